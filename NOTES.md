@@ -1,0 +1,16 @@
+# Notes
+
+## Open questions about the spec
+- **Which side of a cable is in front, and which loop of a stack is on top?** The spec's inputs say only where each loop ends up, so a plan may cross or stack loops in either order. A knitter who needs a left cross rather than a right one has to ask for it in two steps, by way of the back bed.
+- **What is one pass?** We take it to be any number of transfers at one shift, all from the same bed. A carriage that can transfer both ways at once might need fewer passes than our "shortest".
+- **Where is the bed before and after?** We take the beds to be lined up (shift 0) before the plan, and slide them back after it, so the yarn has to reach there too.
+- **How long is the bed?** The spec doesn't pass this in. We ask for it, since a plan that runs off the end would drop loops.
+
+## Rules that must always hold
+1. My yarn is never overstretched, even partway through a plan.
+2. Every loop ends where I asked.
+3. Loops are stacked only when I wanted them together.
+4. The bed never slides further than it can, and no loop is sent off its end.
+5. A plan is called shortest only when no plan has fewer passes.
+6. A row is called impossible only when it has no plan at all.
+7. If the search ran out of effort, it says so.
