@@ -172,3 +172,15 @@ pub fn check_plan(row: Row, passes: [Pass]) -> Bool {
 
   row.find_overstretch(layout, 0) is none and layout == row.targets()
 }
+
+// Loops that have met end on the same needle.
+pub proof fn stay_together(row: Row, passes: [Pass], a: Needle, b: Needle, done: Int) {
+  require 0 <= done <= passes.size
+  decreases passes.size - done
+
+  claim if place(row, passes, a, done) == place(row, passes, b, done) {
+    place(row, passes, a, passes.size) == place(row, passes, b, passes.size)
+  }
+
+  if done < passes.size { stay_together(row, passes, a, b, done + 1) }
+}

@@ -1,0 +1,65 @@
+// What a knitter can count on from any plan. `is_plan` only looks at the moments when the bed
+// stops, and says nothing of stacks, so these show that no harm is done in between.
+
+import ./src/rules { Pass, Row, Shift, is_plan, place, reaches, yarn_holds }
+
+// The bed's shift for pass `k`. It's 0 before the first pass and after the last.
+spec fn shift_of(passes: [Pass], k: Int) -> Shift {
+  if 0 <= k < passes.size { passes[k].shift } else { 0 }
+}
+
+// The yarn reaches at every point of every slide, including the first and the one back to 0.
+pub proof fn yarn_holds_while_sliding(row: Row, passes: [Pass], done: Int, shift: Shift) {
+  require is_plan(row, passes), 0 <= done <= passes.size
+  require min(shift_of(passes, done - 1), shift_of(passes, done)) <= shift
+  require shift <= max(shift_of(passes, done - 1), shift_of(passes, done))
+
+  claim yarn_holds(row, passes, done, shift)
+
+  prove yarn_holds(row, passes, done, shift_of(passes, done - 1))
+  prove yarn_holds(row, passes, done, shift_of(passes, done))
+}
+
+// The yarn reaches partway through pass `k`, whichever of two neighbors the carriage has got to.
+pub proof fn yarn_holds_during_a_pass(row: Row, passes: [Pass], k: Int, i: Int) {
+  require is_plan(row, passes), 0 <= k < passes.size, 0 < i < row.loops.size
+
+  claim every left in k..=k + 1 {
+    every right in k..=k + 1 {
+      reaches(
+        place(row, passes, row.loops[i - 1].start, left),
+        place(row, passes, row.loops[i].start, right),
+        passes[k].shift,
+        row.loops[i - 1].slack,
+      )
+    }
+  }
+}
+
+// Two loops only ever share a needle if they have the same target. That holds between passes, and
+// partway through one, when the carriage has got to loop `i` and not yet to loop `j`.
+pub proof fn only_wanted_stacks(row: Row, passes: [Pass], done: Int, i: Int, j: Int) {
+  require is_plan(row, passes), 0 <= done <= passes.size
+  require 0 <= i < row.loops.size, 0 <= j < row.loops.size
+  require row.loops[i].target != row.loops[j].target
+
+  spec other = place(row, passes, row.loops[j].start, done)
+  claim place(row, passes, row.loops[i].start, done) != other
+  claim if done < passes.size { place(row, passes, row.loops[i].start, done + 1) != other }
+
+  rules.stay_together(row, passes, row.loops[i].start, row.loops[j].start, done)
+  if done < passes.size {
+    rules.stay_together(row, passes, row.loops[i].start, row.loops[j].start, done + 1)
+  }
+}
+
+// The bed stays within its travel, and a loop that starts on a real needle is always on one.
+pub proof fn stays_on_the_machine(row: Row, passes: [Pass], done: Int, i: Int) {
+  require is_plan(row, passes), 0 <= done <= passes.size, 0 <= i < row.loops.size
+  require row.loops[i].start.index < row.needle_count
+
+  claim shift_of(passes, done).abs() <= row.max_shift
+  claim place(row, passes, row.loops[i].start, done).index < row.needle_count
+
+  if done > 0 { stays_on_the_machine(row, passes, done - 1, i) }
+}
