@@ -1,0 +1,55 @@
+// Reasons why a row is impossible that can be seen without a search.
+
+import ./rules { Needle, Pass, Row, is_plan }
+
+// Two loops, by their places in the row's list.
+pub data LoopPair { first: Size, second: Size }
+
+pub type Obstacle =
+  // The yarn from this loop to the next is overstretched already.
+  | stretched_at_start(Size)
+  // The yarn from this loop to the next wouldn't reach between their targets.
+  | stretched_at_target(Size)
+  // These loops share a needle, so they can't go to different targets.
+  | parts_a_stack(LoopPair)
+
+pub spec fn is_impossible(row: Row) -> Bool {
+  every passes: List<Pass> { not is_plan(row, passes) }
+}
+
+pub fn find(row: Row) -> Obstacle? {
+  claim if result is not none { is_impossible(row) }
+
+  if row.find_overstretch(row.starts(), 0) is some(i) { return :stretched_at_start(i) }
+  if row.find_overstretch(row.targets(), 0) is some(i) { return :stretched_at_target(i) }
+
+  pair = try find_unwanted_stack(row, row.starts())
+  prove every passes: List<Pass> { not is_plan(row, passes) } by {
+    rules.stay_together(row, passes, row.loops[pair.first].start, row.loops[pair.second].start, 0)
+  }
+
+  :parts_a_stack(pair)
+}
+
+// Returns two loops that share a needle in this layout, though their targets differ.
+pub fn find_unwanted_stack(row: Row, layout: [Needle]) -> LoopPair? {
+  require layout.size == row.loops.size
+
+  claim if result is some(pair) {
+    pair.first < pair.second < layout.size
+      and layout[pair.first] == layout[pair.second]
+      and row.loops[pair.first].target != row.loops[pair.second].target
+  }
+
+  var holders = Map<Needle, Size>()
+  for second, needle in layout {
+    invariant every held, i in holders { i < second and layout[i] == held }
+
+    if holders.put(needle, second) is some(first)
+        and row.loops[first].target != row.loops[second].target {
+      return LoopPair { first, second }
+    }
+  }
+
+  none
+}
