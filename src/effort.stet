@@ -1,0 +1,18 @@
+// The search's budget. A step is about the work of looking at one loop once.
+
+pub type OutOfEffort {}
+
+pub type Effort { pub readonly left: u64 }
+
+pub fn Effort.new(steps: u64) -> Effort { Effort { left: steps } }
+
+// Pays for some work, or fails and uses up what's left. Pay before you allocate, so that the budget
+// limits memory too.
+pub fn Effort.spend(edit self, steps: Int) fails OutOfEffort {
+  if u64(steps) > @left {
+    @left = 0
+    fail OutOfEffort {}
+  }
+
+  @left -= u64(steps)
+}
