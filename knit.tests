@@ -1,0 +1,52 @@
+import ./src/model
+import ./src/samples { flat_row, front, to_back, to_front }
+
+// Returns the size of the row's plan, if that's safe and is called shortest.
+fn shortest_size(row: Row) -> Int? {
+  :shortest(passes) = plan(row, default_effort) else return none
+  if model.replays_well(row, passes) { passes.size } else { none }
+}
+
+test "a row with nothing to move needs no passes" {
+  expect plan(flat_row([], 0, 0), default_effort) == :shortest([])
+  expect plan(flat_row([0, 0, 0], 1, 0), default_effort) == :shortest([])
+}
+
+test "a decrease takes two passes" {
+  expect plan(flat_row([1, 0, 0], 2, 2), default_effort)
+    == :shortest([to_back(0, [0]), to_front(1, [0])])
+}
+
+test "everyday shaping gets a shortest plan" {
+  expect shortest_size(flat_row([1, 1, 1, 0, 0, 0, 0, -1, -1, -1], 2, 4, margin: 2)) == 3
+  expect shortest_size(flat_row([0, 2, 2, -2, -2, 0], 3, 4, margin: 2)) == 3
+  expect shortest_size(flat_row([0, 1, 0, -1, 0, 1, 0, -1, 0], 2, 4, margin: 2)) == 3
+}
+
+test "a needle past the end of the bed is refused" {
+  var row = flat_row([0, 0, 0], 9, 1)
+  row.loops[2].target = front(3)
+  expect plan(row, default_effort) fails NoSuchNeedle { loop_index: 2 }
+  row.loops[1].start = front(3)
+  expect plan(row, default_effort) fails NoSuchNeedle { loop_index: 1 }
+}
+
+test "with no effort, the search says that it gave up" {
+  // It costs nothing to see that a front loop needs two passes to reach another front needle.
+  expect plan(flat_row([1, 0], 2, 2), 0) == :gave_up(2)
+}
+
+// Returns whether all that an answer says is true, going by the exhaustive planner.
+fn is_truthful(row: Row, answer: Answer) -> Bool {
+  fewest = model.fewest_passes(row)
+  match answer {
+    :shortest(passes) => model.replays_well(row, passes) and fewest == passes.size
+    :impossible(_) => fewest is none
+    :gave_up(min_passes) => fewest is none or (fewest is some(count) and min_passes <= count)
+  }
+}
+
+test "whatever the effort, the answer is true" (seed: u64, effort: u16) {
+  row = model.small_row(seed)
+  expect is_truthful(row, plan(row, u64(effort)))
+}
