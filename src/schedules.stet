@@ -81,13 +81,12 @@ fn useful_strokes(
     if k == size - 1 and not examples.any(i => row.loops[i].target.bed != from) { continue }
 
     effort.spend(2 * Int(row.max_shift) + 1)
-    strokes.push(Stroke { shift: 0, from })
-    for shift in 1..Int(row.max_shift) + 1 {
+    for shift in -Int(row.max_shift)..Int(row.max_shift) + 1 {
       strokes.push(Stroke { shift, from })
-      strokes.push(Stroke { shift: -shift, from })
     }
   }
 
+  strokes.sort_by(stroke => stroke.shift.abs())
   strokes
 }
 

@@ -1,0 +1,77 @@
+// Asks the library to plan some made-up rows, and replays each plan as text diagrams.
+#include <inttypes.h>
+#include <stdlib.h>
+#include "machine.h"
+
+typedef struct {
+  const char *name;
+  int slack, max_shift, margin, count;
+  int offsets[26];
+} Sample;
+
+static const Sample samples[] = {
+    {"Narrow a sleeve at both edges", 2, 2, 1, 10, {1, 1, 1, 0, 0, 0, 0, -1, -1, -1}},
+    {"Cross a cable, two over two", 3, 2, 1, 6, {0, 2, 2, -2, -2, 0}},
+    {"Make eyelets", 2, 2, 1, 9, {0, 1, 0, -1, 0, 0, 1, 0, 0}},
+    {"Cross a cable with tight yarn", 2, 2, 1, 6, {0, 2, 2, -2, -2, 0}},
+};
+
+static void explain(knit_Obstacle obstacle) {
+  printf("  Impossible: ");
+  switch (obstacle.kind) {
+    case knit_Obstacle_stretched_at_start:
+      printf("the yarn after loop %" PRId64 " is overstretched already.\n", obstacle.stretched_at_start);
+      break;
+    case knit_Obstacle_stretched_at_target:
+      printf("the yarn after loop %" PRId64 " would end up overstretched.\n", obstacle.stretched_at_target);
+      break;
+    case knit_Obstacle_parts_a_stack:
+      printf("loops %" PRId64 " and %" PRId64 " share a needle, and can't be parted.\n",
+             obstacle.parts_a_stack.first, obstacle.parts_a_stack.second);
+      break;
+  }
+}
+
+// Plans a row and runs the plan. Returns NULL, or what went wrong.
+static const char *shape(const knit_Row *row) {
+  // With a heap, a call that runs out of memory returns a status and doesn't abort.
+  knit_Heap heap = {.limit = 256 << 20};
+  knit_AnswerOrNoSuchNeedle result;
+  if (knit_try_plan(&heap, row, knit_default_effort, &result) != knit_RETURNED) return knit_stopped();
+  if (result.kind == knit_AnswerOrNoSuchNeedle_failed) {
+    knit_free_heap(&heap);
+    return "a loop is past the end of the bed";
+  }
+
+  const knit_Answer *answer = &result.ok;
+  const char *harm = NULL;
+  switch (answer->kind) {
+    case knit_Answer_shortest:
+      harm = machine_replay(row, answer->shortest, stdout);
+      printf("  Passes: %zu, proven shortest.\n", answer->shortest.size);
+      break;
+    case knit_Answer_impossible:
+      explain(answer->impossible);
+      break;
+    case knit_Answer_gave_up:
+      printf("  Out of effort. Any plan needs at least %" PRId64 " passes.\n", answer->gave_up);
+      break;
+  }
+
+  knit_free_heap(&heap);  // This frees the answer too.
+  return harm;
+}
+
+int main(void) {
+  for (size_t i = 0; i < sizeof samples / sizeof *samples; i++) {
+    const Sample *sample = &samples[i];
+    printf("%s%s (slack %d, shifts up to %d)\n", i ? "\n" : "", sample->name, sample->slack, sample->max_shift);
+    knit_Row row = flat_row(sample->offsets, sample->count, sample->slack, sample->max_shift, sample->margin);
+    const char *problem = shape(&row);
+    free(row.loops.data);
+    if (problem) {
+      fprintf(stderr, "Stopped: %s.\n", problem);
+      return 1;
+    }
+  }
+}

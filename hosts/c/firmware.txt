@@ -1,0 +1,47 @@
+Narrow a sleeve at both edges (slack 2, shifts up to 2)
+  Start
+    back         .  .  .  .  .  .  .  .  .  .  .  .
+    front        .  a  b  c  d  e  f  g  h  i  j  .
+  Pass 1: shift 0, move 6 to the back
+    back         .  a  b  c  .  .  .  .  h  i  j  .
+    front        .  .  .  .  d  e  f  g  .  .  .  .
+  Pass 2: shift -1, move 3 to the front
+    back      .  a  b  c  .  .  .  .  .  .  .  .
+    front        .  .  .  .  d  e  f gh  i  j  .  .
+  Pass 3: shift 1, move 3 to the front
+    back            .  .  .  .  .  .  .  .  .  .  .  .
+    front        .  .  a  b cd  e  f gh  i  j  .  .
+  Passes: 3, proven shortest.
+
+Cross a cable, two over two (slack 3, shifts up to 2)
+  Start
+    back         .  .  .  .  .  .  .  .
+    front        .  a  b  c  d  e  f  .
+  Pass 1: shift 0, move 4 to the back
+    back         .  .  b  c  d  e  .  .
+    front        .  a  .  .  .  .  f  .
+  Pass 2: shift -2, move 2 to the front
+    back   .  .  b  c  .  .  .  .
+    front        .  a  d  e  .  .  f  .
+  Pass 3: shift 2, move 2 to the front
+    back               .  .  .  .  .  .  .  .
+    front        .  a  d  e  b  c  f  .
+  Passes: 3, proven shortest.
+
+Make eyelets (slack 2, shifts up to 2)
+  Start
+    back         .  .  .  .  .  .  .  .  .  .  .
+    front        .  a  b  c  d  e  f  g  h  i  .
+  Pass 1: shift 0, move 3 to the back
+    back         .  .  b  .  d  .  .  g  .  .  .
+    front        .  a  .  c  .  e  f  .  h  i  .
+  Pass 2: shift -1, move 1 to the front
+    back      .  .  b  .  .  .  .  g  .  .  .
+    front        .  a  . cd  .  e  f  .  h  i  .
+  Pass 3: shift 1, move 2 to the front
+    back            .  .  .  .  .  .  .  .  .  .  .
+    front        .  a  .  3  .  e  f  . gh  i  .
+  Passes: 3, proven shortest.
+
+Cross a cable with tight yarn (slack 2, shifts up to 2)
+  Impossible: the yarn after loop 0 would end up overstretched.
