@@ -1,16 +1,23 @@
 // Plans the bed shifts and loop transfers that shape one row on a flatbed knitting machine.
 
-import ./src/effort { Effort, OutOfEffort }
+import ./src/beam
+import ./src/effort { Effort }
 import ./src/obstacles { Obstacle }
 import ./src/rules { Pass, Row }
 import ./src/schedules { Search }
+import ./src/stages
 
 // Enough effort for most rows.
 export const default_effort: u64 = 100_000_000
 
+// A safe plan, and the fewest passes that the search couldn't rule out.
+pub data BestFound { passes: List<Pass>, min_passes: Size }
+
 pub type Answer =
   // A safe plan. No plan has fewer passes.
   | shortest(List<Pass>)
+  // A safe plan. The effort ran out before the search could tell whether there's a shorter one.
+  | unproven(BestFound)
   // The row has no safe plan.
   | impossible(Obstacle)
   // The effort ran out before a plan was found. If there is one, it has at least this many passes.
@@ -26,6 +33,7 @@ pub data NoSuchNeedle { loop_index: Size }
 export fn plan(row: Row, effort: u64) -> Answer fails NoSuchNeedle {
   claim fails == row.loops.any(each => max(each.start.index, each.target.index) >= row.needle_count)
   claim if succeeds and result is :shortest(passes) { rules.is_plan(row, passes) }
+  claim if succeeds and result is :unproven(best) { rules.is_plan(row, best.passes) }
 
   if row.loops.find_where(each => max(each.start.index, each.target.index) >= row.needle_count)
       is some(loop_index) {
@@ -34,11 +42,38 @@ export fn plan(row: Row, effort: u64) -> Answer fails NoSuchNeedle {
 
   if obstacles.find(row) is some(obstacle) { return :impossible(obstacle) }
 
-  var search = Search.new(row), budget = Effort.new(effort)
-  found = search.deepen(row, Int.max_value(), edit budget) catch OutOfEffort(_) { none }
-  passes = found else return :gave_up(search.min_passes)
+  // Most rows have a plan of a few passes, which trying schedules finds at once.
+  var search = Search.new(row), budget = Effort.new(effort), share = budget.split_off(16)
+  var best = search.deepen(row, Int.max_value(), edit share)
+  budget.reclaim(share)
+
+  if best is none { best = find_any_plan(row, search.min_passes, edit budget) }
+  if search.deepen(row, best?.size else Int.max_value(), edit budget) is some(shorter) {
+    best = shorter
+  }
+
+  passes = best else return :gave_up(search.min_passes)
   if not rules.check_plan(row, passes) { panic("the search made an unsafe plan") }
-  :shortest(passes)
+  if passes.size <= search.min_passes { return :shortest(passes) }
+  :unproven(BestFound { passes, min_passes: search.min_passes })
+}
+
+// Tries the searches that prove nothing, and returns the best plan that they find.
+fn find_any_plan(row: Row, min_passes: Size, edit budget: Effort) -> List<Pass>? {
+  var share = budget.split_off(4)
+  swept = beam.find_plan(row, min_passes, edit share)
+  budget.reclaim(share)
+
+  // Having a plan at all matters more than proving anything about it.
+  share = budget.split_off(if swept is none { 2 } else { 6 })
+  staged = stages.find_plan(row, edit share)
+  budget.reclaim(share)
+
+  if staged is some(passes) and passes.size < (swept?.size else Int.max_value()) {
+    staged
+  } else {
+    swept
+  }
 }
 
 // Returns whether these passes do the row safely. Use it on a plan that was stored or written by

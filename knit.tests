@@ -41,6 +41,10 @@ fn is_truthful(row: Row, answer: Answer) -> Bool {
   fewest = model.fewest_passes(row)
   match answer {
     :shortest(passes) => model.replays_well(row, passes) and fewest == passes.size
+    :unproven(best) => model.replays_well(row, best.passes)
+      and fewest is some(count)
+      and best.min_passes <= count
+      and best.min_passes < best.passes.size
     :impossible(_) => fewest is none
     :gave_up(min_passes) => fewest is none or (fewest is some(count) and min_passes <= count)
   }
@@ -49,4 +53,11 @@ fn is_truthful(row: Row, answer: Answer) -> Bool {
 test "whatever the effort, the answer is true" (seed: u64, effort: u16) {
   row = model.small_row(seed)
   expect is_truthful(row, plan(row, u64(effort)))
+}
+
+test "a plan that's too long to prove shortest says so" {
+  row = flat_row([20, 20], 1, 1, margin: 21)
+  :unproven(best) = plan(row, 100_000) else panic("expected an unproven plan")
+  expect model.replays_well(row, best.passes)
+  expect best.passes.size == 20 and best.min_passes < 20
 }

@@ -2,7 +2,7 @@
 
 pub type OutOfEffort {}
 
-pub type Effort { pub readonly left: u64 }
+pub unique type Effort { pub readonly left: u64 }
 
 pub fn Effort.new(steps: u64) -> Effort { Effort { left: steps } }
 
@@ -16,3 +16,15 @@ pub fn Effort.spend(edit self, steps: Int) fails OutOfEffort {
 
   @left -= u64(steps)
 }
+
+// Sets aside one of this many equal parts of what's left.
+pub fn Effort.split_off(edit self, parts: u64) -> Effort {
+  require parts > 0
+
+  share = @left / parts
+  @left -= share
+  Effort { left: share }
+}
+
+// Takes back what's left of a part that was set aside.
+pub fn Effort.reclaim(edit self, take share: Effort) { @left += share.left }

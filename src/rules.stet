@@ -110,6 +110,17 @@ pub spec fn is_plan(row: Row, passes: [Pass]) -> Bool {
 pub fn Row.starts(self) -> List<Needle> { @loops.map(each => each.start) }
 pub fn Row.targets(self) -> List<Needle> { @loops.map(each => each.target) }
 
+// Returns a row with the same machine and yarn, whose loops go from one layout to another.
+pub fn Row.between(self, starts: [Needle], targets: [Needle]) -> Row {
+  loops = List.filled_by(@loops.size, i => Loop {
+    start: starts[i],
+    target: targets[i],
+    slack: @loops[i].slack,
+  })
+
+  Row { needle_count: @needle_count, max_shift: @max_shift, loops }
+}
+
 // Returns the first loop whose yarn doesn't reach the next, if the loops are on these needles.
 pub fn Row.find_overstretch(self, layout: [Needle], shift: Shift) -> Size? {
   require layout.size == @loops.size

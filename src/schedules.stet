@@ -1,7 +1,7 @@
 // Finds a shortest plan by trying every schedule of 0 passes, then of 1, and so on. Each size that
 // fails is a proof that the row needs more.
 
-import ./effort { Effort }
+import ./effort { Effort, OutOfEffort }
 import ./fitting
 import ./routes { Stroke, max_strokes }
 import ./rules { Bed, Needle, Pass, Row, Shift }
@@ -25,14 +25,23 @@ pub fn Search.new(row: Row) -> Search {
   Search { min_passes: 0, examples, suspects: List.filled_by(row.loops.size, i => Size(i)) }
 }
 
-// Returns a plan of `min_passes` passes, raising that until there is one. Returns none once it has
-// reached `limit`, or is more than a schedule can hold.
+// Returns a plan of `min_passes` passes, raising that until there is one. Returns none if it
+// reaches `limit` or outgrows a schedule, or the effort runs out. A later call carries on from that
+// size.
 pub fn Search.deepen(edit self, row: Row, limit: Int, edit effort: Effort) -> List<Pass>? {
   while @min_passes < limit and @min_passes <= max_strokes {
-    if complete(row, [], @min_passes, @examples, edit @suspects, edit effort) is some(passes) {
-      return passes
+    found = complete(
+      row,
+      [],
+      @min_passes,
+      @examples,
+      edit @suspects,
+      edit effort,
+    ) catch OutOfEffort(_) {
+      return none
     }
 
+    if found is not none { return found }
     @min_passes += 1
   }
 

@@ -50,6 +50,11 @@ static const char *shape(const knit_Row *row) {
       harm = machine_replay(row, answer->shortest, stdout);
       printf("  Passes: %zu, proven shortest.\n", answer->shortest.size);
       break;
+    case knit_Answer_unproven:
+      harm = machine_replay(row, answer->unproven.passes, stdout);
+      printf("  Passes: %zu. Out of effort, so a plan of as few as %" PRId64 " wasn't ruled out.\n",
+             answer->unproven.passes.size, answer->unproven.min_passes);
+      break;
     case knit_Answer_impossible:
       explain(answer->impossible);
       break;

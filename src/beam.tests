@@ -1,0 +1,30 @@
+import ./model
+import ./samples { flat_row }
+
+fn found(row: Row) -> List<Pass>? {
+  var effort = Effort.new(1_000_000)
+  find_plan(row, 0, edit effort)
+}
+
+test "a long walk is made in as many shifts as it takes" {
+  row = flat_row([9, 9, 9], 1, 1, margin: 10)
+  expect found(row) is some(passes) and passes.size == 10 and model.replays_well(row, passes)
+}
+
+test "increases are spread across a row" {
+  row = flat_row(List.filled_by(24, i => i / 2), 2, 2, margin: 12)
+
+  // By hand, it's a pass for each of the 11 gaps, and one to pick up the loops before every four.
+  expect found(row) is some(passes) and passes.size <= 14 and model.replays_well(row, passes)
+}
+
+test "it stops by itself on a row that can't be done" {
+  var effort = Effort.new(1_000_000)
+  expect find_plan(flat_row([1, 0], 1, 0), 0, edit effort) is none
+  expect effort.left > 0
+}
+
+test "whatever it finds is safe" (seed: u64) {
+  row = model.small_row(seed)
+  expect if found(row) is some(passes) { model.replays_well(row, passes) } else { true }
+}
