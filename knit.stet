@@ -6,6 +6,7 @@ import ./src/obstacles { Obstacle }
 import ./src/rules { Pass, Row }
 import ./src/schedules { Search }
 import ./src/stages
+import ./src/trimming
 
 // Enough effort for most rows.
 export const default_effort: u64 = 100_000_000
@@ -69,11 +70,15 @@ fn find_any_plan(row: Row, min_passes: Size, edit budget: Effort) -> List<Pass>?
   staged = stages.find_plan(row, edit share)
   budget.reclaim(share)
 
-  if staged is some(passes) and passes.size < (swept?.size else Int.max_value()) {
-    staged
-  } else {
-    swept
+  var plans = List<List<Pass>>()
+  for found in [swept, staged] {
+    passes = found else continue
+    share = budget.split_off(4)
+    plans.push(trimming.trim(row, passes, edit share))
+    budget.reclaim(share)
   }
+
+  plans.min_by(passes => passes.size)
 }
 
 // Returns whether these passes do the row safely. Use it on a plan that was stored or written by

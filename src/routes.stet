@@ -65,12 +65,14 @@ pub fn transfer_count(route: Route, schedule: [Stroke]) -> Int {
   count
 }
 
-// Returns the passes that send loops along these routes.
+// Returns the passes that send loops along these routes, leaving out any that would be idle.
 pub fn to_passes(routes: [Route], schedule: [Stroke]) -> List<Pass> {
-  List.filled_by(schedule.size, k => {
+  passes = List.filled_by(schedule.size, k => {
     var needles = routes.filter(route => route[k] != route[k + 1]).map(route => route[k].index)
     needles.sort()
     needles.dedup()
     Pass { shift: schedule[k].shift, from: schedule[k].from, needles }
   })
+
+  passes.filter(pass => not pass.needles.is_empty())
 }

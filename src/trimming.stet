@@ -1,0 +1,72 @@
+// Shortens a plan by leaving out a pass, and choosing all of the needles around it afresh.
+
+import ./effort { Effort, OutOfEffort }
+import ./fitting
+import ./routes { Stroke }
+import ./rules { Bed, Pass, Row }
+
+// How many passes are replanned together. Short stretches are cheap, and long ones find more.
+const stretch_sizes = [3, 5, 7, 9]
+
+// Returns a plan that's no longer than this one.
+pub fn trim(row: Row, take passes: List<Pass>, edit effort: Effort) -> List<Pass> {
+  var suspects = List.filled_by(row.loops.size, i => Size(i))
+  for size in stretch_sizes {
+    trim_stretches(row, edit passes, size, edit suspects, edit effort) catch OutOfEffort(_) {
+      break
+    }
+  }
+
+  passes
+}
+
+fn trim_stretches(
+  row: Row,
+  edit passes: List<Pass>,
+  size: Int,
+  edit suspects: [Size],
+  edit effort: Effort,
+) {
+  var before = row.starts(), from = 0
+  while from < passes.size {
+    to = min(from + size, passes.size)
+    effort.spend(4 * size * before.size)
+    var after = copy before
+    for pass in passes[from..to] { after = row.after(after, pass) }
+
+    schedule = passes[from..to].map(pass => Stroke { shift: pass.shift, from: pass.from })
+    if refit(row.between(before, after), schedule, edit suspects, edit effort) is some(shorter) {
+      passes = passes[..from] + shorter + passes[to..]
+      continue
+    }
+
+    if to == passes.size { return }
+    before = row.after(before, passes[from])
+    from += 1
+  }
+}
+
+// Tries the schedule without each stroke, and then with each two in a row replaced by any one.
+fn refit(
+  stretch: Row,
+  schedule: [Stroke],
+  edit suspects: [Size],
+  edit effort: Effort,
+) -> List<Pass>? {
+  for k in 0..schedule.size {
+    found = fitting.fit(stretch, schedule[..k] + schedule[k + 1..], edit suspects, edit effort)
+    if found is not none { return found }
+  }
+
+  for k in 1..schedule.size {
+    for from in Bed.all {
+      for shift in -Int(stretch.max_shift)..=Int(stretch.max_shift) {
+        changed = schedule[..k - 1] + [Stroke { shift, from }] + schedule[k + 1..]
+        found = fitting.fit(stretch, changed, edit suspects, edit effort)
+        if found is not none { return found }
+      }
+    }
+  }
+
+  none
+}
