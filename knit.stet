@@ -2,6 +2,7 @@
 
 import ./src/beam
 import ./src/effort { Effort }
+import ./src/maze
 import ./src/obstacles { Obstacle }
 import ./src/rules { Pass, Row }
 import ./src/schedules { Search }
@@ -49,6 +50,17 @@ export fn plan(row: Row, effort: u64) -> Answer fails NoSuchNeedle {
   budget.reclaim(share)
 
   if best is none { best = find_any_plan(row, search.min_passes, edit budget) }
+  if best is none {
+    share = budget.split_off(2)
+    match maze.explore(row, edit share) {
+      :stuck(loops) => return :impossible(:stuck(loops))
+      :solved(passes) => best = trimming.trim(row, passes, edit share)
+      :undecided => {}
+    }
+
+    budget.reclaim(share)
+  }
+
   if search.deepen(row, best?.size else Int.max_value(), edit budget) is some(shorter) {
     best = shorter
   }

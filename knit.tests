@@ -61,3 +61,13 @@ test "a plan that's too long to prove shortest says so" {
   expect model.replays_well(row, best.passes)
   expect best.passes.size == 20 and best.min_passes < 20
 }
+
+test "a small row is always decided, and truly" {
+  set_time_limit(120s)
+  row = model.small_row(u64(each(0..200)))
+  answer = plan(row, 1_000_000)
+  expect is_truthful(row, answer)
+  expect answer is not :gave_up(_)
+
+  if model.fewest_passes(row) is some(count) and count <= 6 { expect shortest_size(row) == count }
+}

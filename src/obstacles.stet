@@ -1,4 +1,4 @@
-// Reasons why a row is impossible that can be seen without a search.
+// Reasons why a row is impossible.
 
 import ./rules { Needle, Pass, Row, is_plan }
 
@@ -12,11 +12,14 @@ pub type Obstacle =
   | stretched_at_target(Size)
   // These loops share a needle, so they can't go to different targets.
   | parts_a_stack(LoopPair)
+  // The loops from the first to the second can't all reach their targets, whatever the others do.
+  | stuck(LoopPair)
 
 pub spec fn is_impossible(row: Row) -> Bool {
   every passes: List<Pass> { not is_plan(row, passes) }
 }
 
+// Returns a reason that can be seen without a search.
 pub fn find(row: Row) -> Obstacle? {
   claim if result is not none { is_impossible(row) }
 

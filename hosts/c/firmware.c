@@ -29,6 +29,10 @@ static void explain(knit_Obstacle obstacle) {
       printf("loops %" PRId64 " and %" PRId64 " share a needle, and can't be parted.\n",
              obstacle.parts_a_stack.first, obstacle.parts_a_stack.second);
       break;
+    case knit_Obstacle_stuck:
+      printf("loops %" PRId64 " to %" PRId64 " can't all reach their targets.\n", obstacle.stuck.first,
+             obstacle.stuck.second);
+      break;
   }
 }
 

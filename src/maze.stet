@@ -1,0 +1,131 @@
+// Shows that a row is impossible, by listing every layout that some run of its loops can get into.
+// Loops only get in each other's way, so if a few of them can't be placed, the whole row can't.
+
+import ./effort { Effort, OutOfEffort }
+import ./obstacles { LoopPair }
+import ./rules { Needle, Pass, Row, Shift }
+
+pub type Finding =
+  // The loops from the first to the second can't all reach their targets.
+  | stuck(LoopPair)
+  // A plan for the whole row, which is probably a long one.
+  | solved(List<Pass>)
+  | undecided
+
+// Explores each single loop, then each two neighbors, and so on up to the whole row. The row must
+// have no obstacle.
+pub fn explore(row: Row, edit effort: Effort) -> Finding {
+  for size in 1..=row.loops.size {
+    for first in 0..=row.loops.size - size {
+      part = Row {
+        needle_count: row.needle_count,
+        max_shift: row.max_shift,
+        loops: copy row.loops[first..first + size],
+      }
+
+      found = solve(part, edit effort) catch OutOfEffort(_) { return :undecided }
+      passes = found else return :stuck(LoopPair { first, second: first + size - 1 })
+      if size == row.loops.size { return :solved(passes) }
+    }
+  }
+
+  :undecided
+}
+
+// One needle's loops are transferred. A pass can always be made as several of these.
+data Move { shift: Shift, needle: Needle, layout: List<Needle> }
+
+// How a layout was first reached, from the one at the position `parent`.
+data Origin { parent: Size, shift: Shift, needle: Needle }
+
+// What it costs to keep a layout, apart from its loops. It's about its size in bytes.
+const storage_cost = 200
+
+// Returns a plan, or none if the row is impossible.
+fn solve(row: Row, edit effort: Effort) -> List<Pass>? {
+  effort.spend(storage_cost + 4 * row.loops.size)
+  targets = row.targets()
+  var seen = Map<List<Needle>, Origin?>(), open = Heap<(Int, Size)>()
+  seen[row.starts()] = none
+  open.push((0, 0), (a, b) => a < b)
+
+  // The closest layouts come first, so that an easy row is soon done with.
+  while open.pop((a, b) => a < b) is some((_, parent)) {
+    if seen.key_at(parent) == targets { return retrace(seen, parent) }
+    for move in moves(row, seen.key_at(parent), edit effort) {
+      if seen.has(move.layout) { continue }
+      effort.spend(storage_cost + 4 * targets.size)
+      open.push((distance(move.layout, targets), seen.size), (a, b) => a < b)
+      seen[move.layout] = Origin { parent, shift: move.shift, needle: move.needle }
+    }
+  }
+
+  if not is_dead_end(row, Set.of(seen.keys()), edit effort) { panic("the search missed a layout") }
+  none
+}
+
+fn distance(layout: [Needle], targets: [Needle]) -> Int {
+  var total = 0
+  for i, needle in layout {
+    total += 2 * (Int(needle.index) - Int(targets[i].index)).abs()
+      + Int(needle.bed != targets[i].bed)
+  }
+
+  total
+}
+
+// Returns the passes that lead to a layout, joining the moves that can share one.
+fn retrace(seen: Map<List<Needle>, Origin?>, end: Size) -> List<Pass> {
+  var steps = List<Origin>(), at = end
+  while seen.value_at(at) is some(origin) {
+    steps.push(origin)
+    at = origin.parent
+  }
+
+  steps.reverse()
+  steps.chunks_by(step => (step.shift, step.needle.bed)).map(run => Pass {
+    shift: run[0].shift,
+    from: run[0].needle.bed,
+    needles: run.map(step => step.needle.index).sorted(),
+  })
+}
+
+// Returns each move that neither overstretches the yarn nor makes an unwanted stack.
+fn moves(row: Row, layout: [Needle], edit effort: Effort) -> List<Move> {
+  var found = List<Move>()
+  for shift in -Int(row.max_shift)..Int(row.max_shift) + 1 {
+    effort.spend(layout.size)
+    if row.find_overstretch(layout, shift) is not none { continue }
+    for i, needle in layout {
+      effort.spend(10 + 4 * layout.size)
+      across = row.facing(needle, shift) else continue
+      if is_blocked(row, layout, i, across) { continue }
+      found.push(Move {
+        shift,
+        needle,
+        layout: layout.map(each => if each == needle { across } else { each }),
+      })
+    }
+  }
+
+  found
+}
+
+// Returns whether a needle holds a loop that loop `i` mustn't be stacked with.
+fn is_blocked(row: Row, layout: [Needle], i: Size, needle: Needle) -> Bool {
+  for j, other in layout {
+    if other == needle and row.loops[j].target != row.loops[i].target { return true }
+  }
+
+  false
+}
+
+// Returns whether these layouts include the start but not the goal, and no move leads out of them.
+fn is_dead_end(row: Row, layouts: Set<List<Needle>>, edit effort: Effort) -> Bool {
+  if not layouts.has(row.starts()) or layouts.has(row.targets()) { return false }
+  for layout in layouts {
+    if not moves(row, layout, edit effort).all(move => layouts.has(move.layout)) { return false }
+  }
+
+  true
+}
