@@ -36,6 +36,7 @@ export fn plan(row: Row, effort: u64) -> Answer fails NoSuchNeedle {
   claim fails == row.loops.any(each => max(each.start.index, each.target.index) >= row.needle_count)
   claim if succeeds and result is :shortest(passes) { rules.is_plan(row, passes) }
   claim if succeeds and result is :unproven(best) { rules.is_plan(row, best.passes) }
+  claim if succeeds and result is :impossible(_) { obstacles.is_impossible(row) }
 
   if row.loops.find_where(each => max(each.start.index, each.target.index) >= row.needle_count)
       is some(loop_index) {

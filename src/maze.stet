@@ -1,9 +1,11 @@
 // Shows that a row is impossible, by listing every layout that some run of its loops can get into.
 // Loops only get in each other's way, so if a few of them can't be placed, the whole row can't.
 
+part proofs/maze
+
 import ./effort { Effort, OutOfEffort }
-import ./obstacles { LoopPair }
-import ./rules { Needle, Pass, Row, Shift }
+import ./obstacles { LoopPair, is_impossible }
+import ./rules { Needle, Pass, Row, Shift, is_plan, place, reaches, yarn_holds }
 
 pub type Finding =
   // The loops from the first to the second can't all reach their targets.
@@ -15,6 +17,8 @@ pub type Finding =
 // Explores each single loop, then each two neighbors, and so on up to the whole row. The row must
 // have no obstacle.
 pub fn explore(row: Row, edit effort: Effort) -> Finding {
+  claim if result is :stuck(_) { is_impossible(row) }
+
   for size in 1..=row.loops.size {
     for first in 0..=row.loops.size - size {
       part = Row {
@@ -24,7 +28,14 @@ pub fn explore(row: Row, edit effort: Effort) -> Finding {
       }
 
       found = solve(part, edit effort) catch OutOfEffort(_) { return :undecided }
-      passes = found else return :stuck(LoopPair { first, second: first + size - 1 })
+      passes = found else {
+        prove every passes: List<Pass> { not is_plan(row, passes) } by {
+          part_has_the_plan(row, part, first, passes)
+        }
+
+        return :stuck(LoopPair { first, second: first + size - 1 })
+      }
+
       if size == row.loops.size { return :solved(passes) }
     }
   }
@@ -43,6 +54,8 @@ const storage_cost = 200
 
 // Returns a plan, or none if the row is impossible.
 fn solve(row: Row, edit effort: Effort) -> List<Pass>? {
+  claim if succeeds and result is none { is_impossible(row) }
+
   effort.spend(storage_cost + 4 * row.loops.size)
   targets = row.targets()
   var seen = Map<List<Needle>, Origin?>(), open = Heap<(Int, Size)>()
@@ -92,11 +105,29 @@ fn retrace(seen: Map<List<Needle>, Origin?>, end: Size) -> List<Pass> {
 
 // Returns each move that neither overstretches the yarn nor makes an unwanted stack.
 fn moves(row: Row, layout: [Needle], edit effort: Effort) -> List<Move> {
+  require layout.size == row.loops.size
+
+  claim if succeeds {
+    every shift in -Int(row.max_shift)..Int(row.max_shift) + 1 {
+      every i in 0..layout.size { lists_move(row, layout, shift, i, result) }
+    }
+  }
+
   var found = List<Move>()
   for shift in -Int(row.max_shift)..Int(row.max_shift) + 1 {
+    invariant every tried in -Int(row.max_shift)..shift {
+      every j in 0..layout.size { lists_move(row, layout, tried, j, found) }
+    }
+
     effort.spend(layout.size)
     if row.find_overstretch(layout, shift) is not none { continue }
     for i, needle in layout {
+      invariant every tried in -Int(row.max_shift)..shift {
+        every j in 0..layout.size { lists_move(row, layout, tried, j, found) }
+      }
+
+      invariant every j in 0..i { lists_move(row, layout, shift, j, found) }
+
       effort.spend(10 + 4 * layout.size)
       across = row.facing(needle, shift) else continue
       if is_blocked(row, layout, i, across) { continue }
@@ -122,9 +153,24 @@ fn is_blocked(row: Row, layout: [Needle], i: Size, needle: Needle) -> Bool {
 
 // Returns whether these layouts include the start but not the goal, and no move leads out of them.
 fn is_dead_end(row: Row, layouts: Set<List<Needle>>, edit effort: Effort) -> Bool {
+  claim if succeeds and result { is_impossible(row) }
+
   if not layouts.has(row.starts()) or layouts.has(row.targets()) { return false }
-  for layout in layouts {
+  all = layouts.keys()
+  for done, layout in all {
+    invariant every earlier in all[..done] { is_enclosed(row, earlier, all) }
+
     if not moves(row, layout, edit effort).all(move => layouts.has(move.layout)) { return false }
+  }
+
+  prove every passes: List<Pass> { not is_plan(row, passes) } by {
+    if is_plan(row, passes) {
+      prove is_at(row, passes, 0, row.starts())
+      stays_inside(row, all, passes, passes.size)
+      prove every layout in all {
+        if is_at(row, passes, passes.size, layout) { layout == row.targets() }
+      }
+    }
   }
 
   true
