@@ -4,11 +4,22 @@
 // settles the matter, and where it doesn't, we guess a route and back up if it fails.
 
 import ./effort { Effort }
-import ./routes { Route, Stroke, agree }
+import ./routes { Route, Stroke, agree, fits, has_trace }
 import ./rules { Pass, Row }
 
 // The routes that loop `index` may still take. None goes outside the needles `low..=high`.
 data Options { index: Size, routes: Frozen<List<Route>>, low: u16, high: u16 }
+
+// The route that these passes give the loop is still among its options.
+spec fn allows(row: Row, passes: [Pass], options: Options) -> Bool {
+  options.index < row.loops.size
+    and has_trace(row, passes, row.loops[options.index].start, passes.size, options.routes.value)
+}
+
+// The passes are a plan on this schedule that the field hasn't ruled out.
+spec fn is_open(row: Row, schedule: [Stroke], passes: [Pass], field: [Options]) -> Bool {
+  fits(row, schedule, passes) and every options in field { allows(row, passes, options) }
+}
 
 // Returns a plan that follows the schedule, or none if there isn't one. The row must have no
 // obstacle.
@@ -22,8 +33,16 @@ pub fn fit(
   edit suspects: [Size],
   edit effort: Effort,
 ) -> List<Pass>? {
+  claim every passes: List<Pass> {
+    if succeeds and result is none { not fits(row, schedule, passes) }
+  }
+
   var field = List<Options>()
   for rank in 0..suspects.size {
+    invariant every passes: List<Pass> {
+      if fits(row, schedule, passes) { is_open(row, schedule, passes, field) }
+    }
+
     if not admit(row, schedule, suspects[rank], edit field, edit effort) {
       for at in reverse 0..rank { suspects.swap(at, at + 1) }
       return none
@@ -42,9 +61,19 @@ fn admit(
   edit field: List<Options>,
   edit effort: Effort,
 ) -> Bool {
+  claim every passes: List<Pass> {
+    if succeeds and is_open(row, schedule, passes, old field) {
+      result and is_open(row, schedule, passes, field)
+    }
+  }
+
   var newcomer = options_for(row, schedule, index, edit effort)
   effort.spend(field.size)
   for other in field {
+    invariant every passes: List<Pass> {
+      if is_open(row, schedule, passes, field) { allows(row, passes, newcomer) }
+    }
+
     if may_interfere(newcomer, other) {
       _ = narrow(row, schedule, edit newcomer, other, edit effort)
     }
@@ -56,6 +85,10 @@ fn admit(
 }
 
 fn options_for(row: Row, schedule: [Stroke], index: Size, edit effort: Effort) -> Options {
+  claim every passes: List<Pass> {
+    if succeeds and fits(row, schedule, passes) { allows(row, passes, result) }
+  }
+
   each = row.loops[index]
   var found = routes.all_from(row, each.start, schedule, edit effort)
   found.retain(route => route[schedule.size] == each.target)
@@ -82,6 +115,14 @@ fn narrow(
   other: Options,
   edit effort: Effort,
 ) -> Bool {
+  claim every passes: List<Pass> {
+    if fits(row, schedule, passes)
+        and allows(row, passes, old options)
+        and allows(row, passes, other) {
+      allows(row, passes, options)
+    }
+  }
+
   effort.spend(options.routes.size * other.routes.size)
   kept = options.routes.filter(
     route => other.routes.any(
@@ -102,11 +143,29 @@ fn settle(
   changed: Size,
   edit effort: Effort,
 ) -> Bool {
+  claim every passes: List<Pass> {
+    if succeeds and is_open(row, schedule, passes, old field) {
+      result and is_open(row, schedule, passes, field)
+    }
+  }
+
   var pending: List<Size> = [changed]
   while pending.pop() is some(source) {
+    invariant every passes: List<Pass> {
+      if is_open(row, schedule, passes, old field) { is_open(row, schedule, passes, field) }
+    }
+
     effort.spend(field.size)
     cause = copy field[source]
     for at in 0..field.size {
+      invariant every passes: List<Pass> {
+        if is_open(row, schedule, passes, old field) { is_open(row, schedule, passes, field) }
+      }
+
+      invariant every passes: List<Pass> {
+        if is_open(row, schedule, passes, old field) { allows(row, passes, cause) }
+      }
+
       if at == source or not may_interfere(field[at], cause) { continue }
       if not narrow(row, schedule, edit field[at], cause, edit effort) { continue }
       if field[at].routes.is_empty() { return false }
@@ -118,14 +177,20 @@ fn settle(
 }
 
 // Returns routes that all agree, or none if a settled field has no such choice.
-fn choose(
-  row: Row,
-  schedule: [Stroke],
-  take whole: List<Options>,
-  edit effort: Effort,
-) -> List<Route>? {
-  var open: List<List<Options>> = [whole], focus: Size = 0
-  while open.pop() is some(field) {
+fn choose(row: Row, schedule: [Stroke], whole: [Options], edit effort: Effort) -> List<Route>? {
+  claim every passes: List<Pass> {
+    if succeeds and result is none { not is_open(row, schedule, passes, whole) }
+  }
+
+  var open: List<List<Options>> = [copy whole], focus: Size = 0
+  while not open.is_empty() {
+    invariant every passes: List<Pass> {
+      if is_open(row, schedule, passes, whole) {
+        any field in open { is_open(row, schedule, passes, field) }
+      }
+    }
+
+    field = open.remove(open.size - 1)
     match choose_greedily(row, schedule, field, focus, edit effort) {
       :chosen(found) => return found
       :stuck(at) => focus = at
@@ -133,15 +198,41 @@ fn choose(
 
     // In a settled field, a loop with one route agrees with everything, so this one has several.
     choices = field[focus].routes
-    for half in [choices[1..], choices[..1]] {
-      effort.spend(field.size)
-      var guess = copy field
-      guess[focus].routes = Frozen.of(copy half)
-      if settle(row, schedule, edit guess, focus, edit effort) { open.push(guess) }
+    if restricted(row, schedule, field, focus, choices[1..], edit effort) is some(rest) {
+      open.push(rest)
+    }
+
+    if restricted(row, schedule, field, focus, choices[..1], edit effort) is some(first) {
+      open.push(first)
     }
   }
 
   none
+}
+
+// Returns the settled field in which one loop has just these routes, or none if that's hopeless.
+fn restricted(
+  row: Row,
+  schedule: [Stroke],
+  field: [Options],
+  at: Size,
+  kept: [Route],
+  edit effort: Effort,
+) -> List<Options>? {
+  require at < field.size
+
+  claim every passes: List<Pass> {
+    if succeeds
+        and is_open(row, schedule, passes, field)
+        and has_trace(row, passes, row.loops[field[at].index].start, passes.size, kept) {
+      result is some(guess) and is_open(row, schedule, passes, guess)
+    }
+  }
+
+  effort.spend(3 * field.size)
+  var guess = copy field
+  guess[at].routes = Frozen.of(copy kept)
+  if settle(row, schedule, edit guess, at, edit effort) { guess } else { none }
 }
 
 type Attempt = chosen(List<Route>) | stuck(Size)

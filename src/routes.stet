@@ -19,25 +19,52 @@ pub spec fn follows(passes: [Pass], schedule: [Stroke]) -> Bool {
   }
 }
 
+// The passes are a plan for the row, and have just these strokes.
+pub spec fn fits(row: Row, schedule: [Stroke], passes: [Pass]) -> Bool {
+  is_plan(row, passes) and passes.size == schedule.size and follows(passes, schedule)
+}
+
 // The first `done` passes take a loop from `start` along this route.
 pub spec fn traces(row: Row, passes: [Pass], start: Needle, done: Int, route: Route) -> Bool {
   done <= max_strokes and every k in 0..=done { route[k] == place(row, passes, start, k) }
+}
+
+pub spec fn has_trace(row: Row, passes: [Pass], start: Needle, done: Int, routes: [Route]) -> Bool {
+  any route in routes { traces(row, passes, start, done, route) }
+}
+
+// One of the routes is the same as `base` for `done` strokes, and then goes to `next`.
+spec fn has_branch(routes: [Route], base: Route, done: Int, next: Needle) -> Bool {
+  0 <= done < max_strokes and any route in routes {
+    route[done + 1] == next and every k in 0..=done { route[k] == base[k] }
+  }
 }
 
 // Returns every route from a needle, wherever it ends.
 pub fn all_from(row: Row, start: Needle, schedule: [Stroke], edit effort: Effort) -> List<Route> {
   require schedule.size <= max_strokes
 
+  claim every passes: List<Pass> {
+    if succeeds and follows(passes, schedule) {
+      has_trace(row, passes, start, schedule.size, result)
+    }
+  }
+
   var routes: List<Route> = [[start; max_strokes + 1]]
+  prove every passes: List<Pass> { traces(row, passes, start, 0, routes[0]) }
   for done, stroke in schedule {
+    invariant every passes: List<Pass> {
+      if follows(passes, schedule) { has_trace(row, passes, start, done, routes) }
+    }
+
     effort.spend(routes.size)
-    for i in 0..routes.size {
-      here = routes[i][done]
-      routes[i][done + 1] = here
-      if here.bed == stroke.from and row.facing(here, stroke.shift) is some(across) {
-        var moved = routes[i]
-        moved[done + 1] = across
-        routes.push(moved)
+    spec before = routes
+    branch(row, stroke, done, edit routes)
+    prove every passes: List<Pass> {
+      if follows(passes, schedule) { has_trace(row, passes, start, done + 1, routes) }
+    } by {
+      if before.first_where(route => traces(row, passes, start, done, route)) is some(base) {
+        prove has_branch(routes, base, done, place(row, passes, start, done + 1))
       }
     }
   }
@@ -45,9 +72,49 @@ pub fn all_from(row: Row, start: Needle, schedule: [Stroke], edit effort: Effort
   routes
 }
 
+// Takes each route one stroke further, as two routes if the loop can either stay or be transferred.
+fn branch(row: Row, stroke: Stroke, done: Size, edit routes: List<Route>) {
+  require done < max_strokes
+
+  claim every base in old routes { has_branch(routes, base, done, base[done]) }
+  claim every base in old routes {
+    if base[done].bed == stroke.from and row.facing(base[done], stroke.shift) is some(across) {
+      has_branch(routes, base, done, across)
+    }
+  }
+
+  for edit route in routes { route[done + 1] = route[done] }
+  spec stayed = routes
+  for i in 0..routes.size {
+    invariant stayed.size <= routes.size and every j in 0..stayed.size { routes[j] == stayed[j] }
+    invariant every base in (old routes)[..i] {
+      if base[done].bed == stroke.from and row.facing(base[done], stroke.shift) is some(across) {
+        has_branch(routes, base, done, across)
+      }
+    }
+
+    here = routes[i][done]
+    if here.bed == stroke.from and row.facing(here, stroke.shift) is some(across) {
+      var moved = routes[i]
+      moved[done + 1] = across
+      routes.push(moved)
+    }
+  }
+}
+
 // Returns whether loops `i` and `j` can take these routes in the same plan. They can't part once
 // they've met, and if they're neighbors, their yarn has to reach.
 pub fn agree(row: Row, schedule: [Stroke], i: Size, a: Route, j: Size, b: Route) -> Bool {
+  claim every passes: List<Pass> {
+    if fits(row, schedule, passes)
+        and i < row.loops.size
+        and j < row.loops.size
+        and traces(row, passes, row.loops[i].start, passes.size, a)
+        and traces(row, passes, row.loops[j].start, passes.size, b) {
+      result
+    }
+  }
+
   are_neighbors = (i - j).abs() == 1
   for k, stroke in schedule {
     if a[k] == b[k] and a[k + 1] != b[k + 1] { return false }
