@@ -4,7 +4,7 @@ import ./src/beam
 import ./src/effort { Effort }
 import ./src/maze
 import ./src/obstacles { Obstacle }
-import ./src/rules { Pass, Row }
+import ./src/rules { Pass, Row, is_impossible, is_plan, needs_at_least }
 import ./src/schedules { Search }
 import ./src/stages
 import ./src/trimming
@@ -34,9 +34,18 @@ pub data NoSuchNeedle { loop_index: Size }
 // The beds have to be lined up before the first pass. Line them up again after the last.
 export fn plan(row: Row, effort: u64) -> Answer fails NoSuchNeedle {
   claim fails == row.loops.any(each => max(each.start.index, each.target.index) >= row.needle_count)
-  claim if succeeds and result is :shortest(passes) { rules.is_plan(row, passes) }
-  claim if succeeds and result is :unproven(best) { rules.is_plan(row, best.passes) }
-  claim if succeeds and result is :impossible(_) { obstacles.is_impossible(row) }
+  claim if succeeds and result is :shortest(passes) {
+    is_plan(row, passes) and needs_at_least(row, passes.size)
+  }
+
+  claim if succeeds and result is :unproven(best) {
+    is_plan(row, best.passes)
+      and needs_at_least(row, best.min_passes)
+      and best.min_passes < best.passes.size
+  }
+
+  claim if succeeds and result is :impossible(_) { is_impossible(row) }
+  claim if succeeds and result is :gave_up(min_passes) { needs_at_least(row, min_passes) }
 
   if row.loops.find_where(each => max(each.start.index, each.target.index) >= row.needle_count)
       is some(loop_index) {
@@ -97,7 +106,7 @@ fn find_any_plan(row: Row, min_passes: Size, edit budget: Effort) -> List<Pass>?
 // Returns whether these passes do the row safely. Use it on a plan that was stored or written by
 // hand.
 export fn is_safe_plan(row: Row, passes: [Pass]) -> Bool {
-  claim result == rules.is_plan(row, passes)
+  claim result == is_plan(row, passes)
 
   rules.check_plan(row, passes)
 }

@@ -32,8 +32,8 @@ test "a needle past the end of the bed is refused" {
 }
 
 test "with no effort, the search says that it gave up" {
-  // It costs nothing to see that a front loop needs two passes to reach another front needle.
-  expect plan(flat_row([1, 0], 2, 2), 0) == :gave_up(2)
+  // It costs nothing to see that the row isn't done already.
+  expect plan(flat_row([1, 0], 2, 2), 0) == :gave_up(1)
 }
 
 // Returns whether all that an answer says is true, going by the exhaustive planner.

@@ -4,8 +4,8 @@
 part proofs/maze
 
 import ./effort { Effort, OutOfEffort }
-import ./obstacles { LoopPair, is_impossible }
-import ./rules { Needle, Pass, Row, Shift, is_plan, place, reaches, yarn_holds }
+import ./obstacles { LoopPair }
+import ./rules { Needle, Pass, Row, Shift, is_impossible, is_plan, place, reaches, yarn_holds }
 
 pub type Finding =
   // The loops from the first to the second can't all reach their targets.

@@ -1,6 +1,6 @@
 // Reasons why a row is impossible.
 
-import ./rules { Needle, Pass, Row, is_plan }
+import ./rules { Needle, Pass, Row, is_impossible, is_plan }
 
 // Two loops, by their places in the row's list.
 pub data LoopPair { first: Size, second: Size }
@@ -14,10 +14,6 @@ pub type Obstacle =
   | parts_a_stack(LoopPair)
   // The loops from the first to the second can't all reach their targets, whatever the others do.
   | stuck(LoopPair)
-
-pub spec fn is_impossible(row: Row) -> Bool {
-  every passes: List<Pass> { not is_plan(row, passes) }
-}
 
 // Returns a reason that can be seen without a search.
 pub fn find(row: Row) -> Obstacle? {

@@ -107,6 +107,18 @@ pub spec fn is_plan(row: Row, passes: [Pass]) -> Bool {
     and every each in row.loops { place(row, passes, each.start, passes.size) == each.target }
 }
 
+// No plan has fewer passes than this.
+pub spec fn needs_at_least(row: Row, count: Int) -> Bool {
+  every passes: List<Pass> {
+    if is_plan(row, passes) { passes.size >= count }
+  }
+}
+
+// The row has no plan of any size.
+pub spec fn is_impossible(row: Row) -> Bool {
+  every passes: List<Pass> { not is_plan(row, passes) }
+}
+
 pub fn Row.starts(self) -> List<Needle> { @loops.map(each => each.start) }
 pub fn Row.targets(self) -> List<Needle> { @loops.map(each => each.target) }
 

@@ -1,10 +1,12 @@
 // Finds a shortest plan by trying every schedule of 0 passes, then of 1, and so on. Each size that
 // fails is a proof that the row needs more.
 
+part proofs/schedules
+
 import ./effort { Effort, OutOfEffort }
 import ./fitting
-import ./routes { Stroke, max_strokes }
-import ./rules { Bed, Needle, Pass, Row, Shift }
+import ./routes { Stroke, follows, max_strokes, traces }
+import ./rules { Bed, Needle, Pass, Row, is_plan, needs_at_least, place, yarn_holds }
 
 pub type Search {
   // No plan has fewer passes than this.
@@ -15,6 +17,8 @@ pub type Search {
 }
 
 pub fn Search.new(row: Row) -> Search {
+  claim result.min_passes == 0
+
   var kinds = Set<(Bed, Bed, Int)>(), examples = List<Size>()
   for i, each in row.loops {
     offset = Int(each.target.index) - Int(each.start.index)
@@ -29,18 +33,12 @@ pub fn Search.new(row: Row) -> Search {
 // reaches `limit` or outgrows a schedule, or the effort runs out. A later call carries on from that
 // size.
 pub fn Search.deepen(edit self, row: Row, limit: Int, edit effort: Effort) -> List<Pass>? {
-  while @min_passes < limit and @min_passes <= max_strokes {
-    found = complete(
-      row,
-      [],
-      @min_passes,
-      @examples,
-      edit @suspects,
-      edit effort,
-    ) catch OutOfEffort(_) {
-      return none
-    }
+  claim if needs_at_least(row, old @min_passes) { needs_at_least(row, @min_passes) }
 
+  while @min_passes < limit and @min_passes <= max_strokes {
+    invariant if needs_at_least(row, old @min_passes) { needs_at_least(row, @min_passes) }
+
+    found = @try_size(row, edit effort) catch OutOfEffort(_) { return none }
     if found is not none { return found }
     @min_passes += 1
   }
@@ -48,55 +46,130 @@ pub fn Search.deepen(edit self, row: Row, limit: Int, edit effort: Effort) -> Li
   none
 }
 
-// Returns a plan of `size` passes that begins with these strokes, or none if there isn't one.
-fn complete(
-  row: Row,
-  begun: [Stroke],
-  size: Size,
-  examples: [Size],
-  edit suspects: [Size],
-  edit effort: Effort,
-) -> List<Pass>? {
-  require begun.size <= size
-  decreases size - begun.size
-
-  if begun.size == size { return fitting.fit(row, begun, edit suspects, edit effort) }
-
-  var strokes = useful_strokes(row, begun.size, size, examples, edit effort)
-  if begun.size + 1 == size {
-    keep_finishers(row, begun, examples, edit strokes, edit effort)
+// Returns a plan of `min_passes` passes, or none if there isn't one.
+fn Search.try_size(edit self, row: Row, edit effort: Effort) -> List<Pass>? {
+  claim @min_passes == old @min_passes
+  claim if succeeds and result is none and needs_at_least(row, @min_passes) {
+    needs_at_least(row, @min_passes + 1)
   }
 
-  for stroke in strokes {
-    found = complete(row, begun + [stroke], size, examples, edit suspects, edit effort)
-    if found is not none { return found }
-  }
-
-  none
+  menus = menus_for(row, @min_passes, edit effort)
+  prove every passes: List<Pass> { follows(passes, []) }
+  complete(row, [], menus, @examples, edit @suspects, edit effort)
 }
 
-// Returns what pass `k` of `size` could be, smallest shifts first. A shortest plan has no idle
-// pass, so its first is from a bed where a loop starts, and its last is to a bed where one ends.
-fn useful_strokes(
-  row: Row,
-  k: Size,
-  size: Size,
-  examples: [Size],
-  edit effort: Effort,
-) -> List<Stroke> {
-  var strokes = List<Stroke>()
-  for from in [Bed.front, :back] {
-    if k == 0 and not examples.any(i => row.loops[i].start.bed == from) { continue }
-    if k == size - 1 and not examples.any(i => row.loops[i].target.bed != from) { continue }
-
-    effort.spend(2 * Int(row.max_shift) + 1)
-    for shift in -Int(row.max_shift)..Int(row.max_shift) + 1 {
-      strokes.push(Stroke { shift, from })
+// Returns the strokes that each pass of a shortest plan could be, if it has this size.
+fn menus_for(row: Row, size: Size, edit effort: Effort) -> List<List<Stroke>> {
+  claim every passes: List<Pass> {
+    if succeeds and needs_at_least(row, size) and is_plan(row, passes) and passes.size == size {
+      is_on_menus(passes, result)
     }
+  }
+
+  var menus = List<List<Stroke>>()
+  for k in 0..size {
+    invariant menus.size == k
+    invariant every passes: List<Pass> {
+      if needs_at_least(row, size) and is_plan(row, passes) and passes.size == size {
+        every j in 0..k { menus[j].has(stroke_of(passes[j])) }
+      }
+    }
+
+    effort.spend(32 * (2 * Int(row.max_shift) + 1))
+    menus.push(menu_for(row, k, size))
+  }
+
+  menus
+}
+
+fn menu_for(row: Row, k: Size, size: Size) -> List<Stroke> {
+  require k < size
+
+  claim every passes: List<Pass> {
+    if needs_at_least(row, size) and is_plan(row, passes) and passes.size == size {
+      result.has(stroke_of(passes[k]))
+    }
+  } by {
+    first_pass_is_not_idle(row, passes)
+    last_pass_is_not_idle(row, passes)
+    prove rules.is_possible(row, passes[k])
+  }
+
+  has_front = is_useful(row, k, size, :front)
+  has_back = is_useful(row, k, size, :back)
+  all_strokes(row).filter(stroke => if stroke.from is :front { has_front } else { has_back })
+}
+
+// A shortest plan has no idle pass, so its first is from a bed where a loop starts, and its last is
+// to a bed where one ends.
+fn is_useful(row: Row, k: Size, size: Size, from: Bed) -> Bool {
+  (k > 0 or row.loops.any(each => each.start.bed == from))
+    and (k < size - 1 or row.loops.any(each => each.target.bed != from))
+}
+
+// Returns every stroke that the machine can make, with the smallest shifts first.
+fn all_strokes(row: Row) -> List<Stroke> {
+  claim every stroke: Stroke {
+    if stroke.shift.abs() <= row.max_shift { result.has(stroke) }
+  }
+
+  var strokes = List<Stroke>()
+  for shift in -Int(row.max_shift)..Int(row.max_shift) + 1 {
+    invariant every stroke: Stroke {
+      if -Int(row.max_shift) <= stroke.shift < shift { strokes.has(stroke) }
+    }
+
+    strokes.push(Stroke { shift, from: :front })
+    strokes.push(Stroke { shift, from: :back })
   }
 
   strokes.sort_by(stroke => stroke.shift.abs())
   strokes
+}
+
+// Returns a plan that begins with these strokes and takes the rest from the menus, or none if there
+// isn't one.
+fn complete(
+  row: Row,
+  begun: [Stroke],
+  menus: [List<Stroke>],
+  examples: [Size],
+  edit suspects: [Size],
+  edit effort: Effort,
+) -> List<Pass>? {
+  require begun.size <= menus.size
+  decreases menus.size - begun.size
+
+  claim every passes: List<Pass> {
+    if succeeds and result is none { not is_candidate(row, passes, begun, menus) }
+  }
+
+  if begun.size == menus.size { return fitting.fit(row, begun, edit suspects, edit effort) }
+
+  var strokes = copy menus[begun.size]
+  effort.spend(strokes.size)
+  if begun.size + 1 == menus.size {
+    keep_finishers(row, begun, examples, edit strokes, edit effort)
+  }
+
+  for tried, stroke in strokes {
+    invariant every passes: List<Pass> {
+      if is_candidate(row, passes, begun, menus) {
+        strokes[tried..].has(stroke_of(passes[begun.size]))
+      }
+    }
+
+    longer = begun + [stroke]
+    found = complete(row, longer, menus, examples, edit suspects, edit effort)
+    if found is not none { return found }
+    prove every passes: List<Pass> {
+      if is_candidate(row, passes, begun, menus) and stroke_of(passes[begun.size]) == stroke {
+        is_candidate(row, passes, longer, menus)
+      }
+    }
+  }
+
+  none
 }
 
 // Drops the last strokes that would leave some loop short of its target. That's most of them, and
@@ -108,11 +181,37 @@ fn keep_finishers(
   edit strokes: List<Stroke>,
   edit effort: Effort,
 ) {
+  claim every passes: List<Pass> {
+    if ends_with_one_of(row, passes, begun, old strokes) {
+      ends_with_one_of(row, passes, begun, strokes)
+    }
+  }
+
   for i in examples {
+    invariant every passes: List<Pass> {
+      if ends_with_one_of(row, passes, begun, old strokes) {
+        ends_with_one_of(row, passes, begun, strokes)
+      }
+    }
+
     if strokes.is_empty() { return }
     each = row.loops[i]
     found = routes.all_from(row, each.start, begun, edit effort)
     effort.spend(found.size + strokes.size)
+    prove every passes: List<Pass> {
+      if ends_with_one_of(row, passes, begun, strokes) {
+        any route in found {
+          can_finish(route[begun.size], stroke_of(passes[begun.size]), each.target)
+        }
+      }
+    } by {
+      prove can_finish(
+        place(row, passes, each.start, begun.size),
+        stroke_of(passes[begun.size]),
+        each.target,
+      )
+    }
+
     strokes.retain(stroke => found.any(route => can_finish(route[begun.size], stroke, each.target)))
   }
 }

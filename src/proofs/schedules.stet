@@ -1,0 +1,96 @@
+// Terms for the search's claims, and why it may skip plans that begin or end with an idle pass.
+
+part of schedules
+
+spec fn stroke_of(pass: Pass) -> Stroke { Stroke { shift: pass.shift, from: pass.from } }
+
+spec fn is_on_menus(passes: [Pass], menus: [List<Stroke>]) -> Bool {
+  passes.size == menus.size and every k, pass in passes { menus[k].has(stroke_of(pass)) }
+}
+
+// A plan that `complete` is asked to look for.
+spec fn is_candidate(row: Row, passes: [Pass], begun: [Stroke], menus: [List<Stroke>]) -> Bool {
+  is_plan(row, passes) and follows(passes, begun) and is_on_menus(passes, menus)
+}
+
+// A plan that's made of the strokes `begun`, and then one of `strokes`.
+spec fn ends_with_one_of(row: Row, passes: [Pass], begun: [Stroke], strokes: [Stroke]) -> Bool {
+  is_plan(row, passes)
+    and follows(passes, begun)
+    and passes.size == begun.size + 1
+    and strokes.has(stroke_of(passes[begun.size]))
+}
+
+proof fn is_no_shorter(row: Row, count: Int, passes: List<Pass>) {
+  require needs_at_least(row, count), is_plan(row, passes)
+
+  claim passes.size >= count
+}
+
+proof fn places_without_first(row: Row, passes: [Pass], start: Needle, done: Int) {
+  require 0 <= done < passes.size, start.bed != passes[0].from
+
+  claim place(row, passes[1..], start, done) == place(row, passes, start, done + 1)
+
+  if done > 0 { places_without_first(row, passes, start, done - 1) }
+}
+
+proof fn places_without_last(row: Row, passes: [Pass], start: Needle, done: Int) {
+  require 0 <= done < passes.size
+
+  claim place(row, passes[..passes.size - 1], start, done) == place(row, passes, start, done)
+
+  if done > 0 { places_without_last(row, passes, start, done - 1) }
+}
+
+// Otherwise the plan would work without that pass.
+proof fn first_pass_is_not_idle(row: Row, passes: List<Pass>) {
+  require is_plan(row, passes), passes.size > 0, needs_at_least(row, passes.size)
+
+  claim any each in row.loops { each.start.bed == passes[0].from }
+
+  if every each in row.loops { each.start.bed != passes[0].from } {
+    spec rest = passes[1..]
+    prove every done in 0..passes.size {
+      every each in row.loops {
+        place(row, rest, each.start, done) == place(row, passes, each.start, done + 1)
+      }
+    } by {
+      places_without_first(row, passes, each.start, done)
+    }
+
+    prove every k, pass in rest {
+      pass == passes[k + 1] and yarn_holds(row, rest, k, pass.shift)
+    }
+
+    prove yarn_holds(row, rest, 0, 0) and yarn_holds(row, rest, rest.size, 0)
+    prove is_plan(row, rest)
+    is_no_shorter(row, passes.size, rest)
+  }
+}
+
+proof fn last_pass_is_not_idle(row: Row, passes: List<Pass>) {
+  require is_plan(row, passes), passes.size > 0, needs_at_least(row, passes.size)
+
+  claim any each in row.loops { each.target.bed != passes[passes.size - 1].from }
+
+  if every each in row.loops { each.target.bed == passes[passes.size - 1].from } {
+    spec rest = passes[..passes.size - 1]
+    prove every done in 0..passes.size {
+      every each in row.loops {
+        place(row, rest, each.start, done) == place(row, passes, each.start, done)
+      }
+    } by {
+      places_without_last(row, passes, each.start, done)
+    }
+
+    prove every each in row.loops {
+      place(row, rest, each.start, rest.size) == place(row, passes, each.start, passes.size)
+    }
+
+    prove every k, pass in rest { pass == passes[k] and yarn_holds(row, rest, k, pass.shift) }
+    prove yarn_holds(row, rest, 0, 0) and yarn_holds(row, rest, rest.size, 0)
+    prove is_plan(row, rest)
+    is_no_shorter(row, passes.size, rest)
+  }
+}
