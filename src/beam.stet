@@ -75,7 +75,7 @@ fn openings(row: Row, edit effort: Effort) -> List<Draft> {
   layout = row.starts()
   var drafts = List<Draft>()
   for shift in -Int(row.max_shift)..=Int(row.max_shift) {
-    effort.spend(layout.size + 1)
+    effort.spend_on_layout(layout.size)
     if row.find_overstretch(layout, shift) is none {
       drafts.push(Draft { passes: [], layout, shift })
     }
@@ -98,7 +98,8 @@ fn add_successors(row: Row, draft: Draft, from: Bed, edit next: List<Draft>, edi
       if needles.is_empty() or tried.has(needles) { continue }
       tried.push(needles)
 
-      effort.spend(4 * moved.size + draft.passes.size)
+      effort.spend_on_layout(moved.size)
+      effort.spend(draft.passes.size)
       pass = Pass { shift: draft.shift, from, needles }
       layout = row.after(draft.layout, pass)
 

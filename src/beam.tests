@@ -2,7 +2,7 @@ import ./model
 import ./samples { flat_row }
 
 fn found(row: Row) -> List<Pass>? {
-  var effort = Effort.new(1_000_000)
+  var effort = Effort.new(2_000_000)
   find_plan(row, 0, edit effort)
 }
 

@@ -17,6 +17,11 @@ pub fn Effort.spend(edit self, steps: Int) fails OutOfEffort {
   @left -= u64(steps)
 }
 
+// Pays to keep a layout of this many loops, at about a step for each byte.
+pub fn Effort.spend_on_layout(edit self, loop_count: Size) fails OutOfEffort {
+  @spend(200 + 4 * loop_count)
+}
+
 // Sets aside one of this many equal parts of what's left.
 pub fn Effort.split_off(edit self, parts: u64) -> Effort {
   require parts > 0

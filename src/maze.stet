@@ -49,14 +49,11 @@ data Move { shift: Shift, needle: Needle, layout: List<Needle> }
 // How a layout was first reached, from the one at the position `parent`.
 data Origin { parent: Size, shift: Shift, needle: Needle }
 
-// What it costs to keep a layout, apart from its loops. It's about its size in bytes.
-const storage_cost = 200
-
 // Returns a plan, or none if the row is impossible.
 fn solve(row: Row, edit effort: Effort) -> List<Pass>? {
   claim if succeeds and result is none { is_impossible(row) }
 
-  effort.spend(storage_cost + 4 * row.loops.size)
+  effort.spend_on_layout(row.loops.size)
   targets = row.targets()
   var seen = Map<List<Needle>, Origin?>(), open = Heap<(Int, Size)>()
   seen[row.starts()] = none
@@ -67,7 +64,7 @@ fn solve(row: Row, edit effort: Effort) -> List<Pass>? {
     if seen.key_at(parent) == targets { return retrace(seen, parent) }
     for move in moves(row, seen.key_at(parent), edit effort) {
       if seen.has(move.layout) { continue }
-      effort.spend(storage_cost + 4 * targets.size)
+      effort.spend_on_layout(targets.size)
       open.push((distance(move.layout, targets), seen.size), (a, b) => a < b)
       seen[move.layout] = Origin { parent, shift: move.shift, needle: move.needle }
     }

@@ -12,3 +12,6 @@ compile() {
 compile firmware
 dist/firmware > dist/firmware.txt
 diff hosts/c/firmware.txt dist/firmware.txt
+
+compile test
+dist/test

@@ -14,24 +14,30 @@ static const Sample samples[] = {
     {"Cross a cable, two over two", 3, 2, 1, 6, {0, 2, 2, -2, -2, 0}},
     {"Make eyelets", 2, 2, 1, 9, {0, 1, 0, -1, 0, 0, 1, 0, 0}},
     {"Cross a cable with tight yarn", 2, 2, 1, 6, {0, 2, 2, -2, -2, 0}},
+    {"Decrease on a bed that's jammed", 2, 0, 1, 4, {1, 0, 0, 0}},
+    {"Walk a strap across the bed", 1, 1, 9, 3, {9, 9, 9}},
 };
 
 static void explain(knit_Obstacle obstacle) {
   printf("  Impossible: ");
   switch (obstacle.kind) {
     case knit_Obstacle_stretched_at_start:
-      printf("the yarn after loop %" PRId64 " is overstretched already.\n", obstacle.stretched_at_start);
+      printf("the yarn after loop %c is overstretched already.\n", letter(obstacle.stretched_at_start));
       break;
     case knit_Obstacle_stretched_at_target:
-      printf("the yarn after loop %" PRId64 " would end up overstretched.\n", obstacle.stretched_at_target);
+      printf("the yarn after loop %c would end up overstretched.\n", letter(obstacle.stretched_at_target));
       break;
     case knit_Obstacle_parts_a_stack:
-      printf("loops %" PRId64 " and %" PRId64 " share a needle, and can't be parted.\n",
-             obstacle.parts_a_stack.first, obstacle.parts_a_stack.second);
+      printf("loops %c and %c share a needle, and can't be parted.\n",
+             letter(obstacle.parts_a_stack.first), letter(obstacle.parts_a_stack.second));
       break;
     case knit_Obstacle_stuck:
-      printf("loops %" PRId64 " to %" PRId64 " can't all reach their targets.\n", obstacle.stuck.first,
-             obstacle.stuck.second);
+      if (obstacle.stuck.first == obstacle.stuck.second) {
+        printf("loop %c can't reach its target.\n", letter(obstacle.stuck.first));
+      } else {
+        printf("loops %c to %c can't all reach their targets.\n", letter(obstacle.stuck.first),
+               letter(obstacle.stuck.second));
+      }
       break;
   }
 }
@@ -39,7 +45,7 @@ static void explain(knit_Obstacle obstacle) {
 // Plans a row and runs the plan. Returns NULL, or what went wrong.
 static const char *shape(const knit_Row *row) {
   // With a heap, a call that runs out of memory returns a status and doesn't abort.
-  knit_Heap heap = {.limit = 256 << 20};
+  knit_Heap heap = {.limit = 64 << 20};
   knit_AnswerOrNoSuchNeedle result;
   if (knit_try_plan(&heap, row, knit_default_effort, &result) != knit_RETURNED) return knit_stopped();
   if (result.kind == knit_AnswerOrNoSuchNeedle_failed) {

@@ -44,4 +44,43 @@ Make eyelets (slack 2, shifts up to 2)
   Passes: 3, proven shortest.
 
 Cross a cable with tight yarn (slack 2, shifts up to 2)
-  Impossible: the yarn after loop 0 would end up overstretched.
+  Impossible: the yarn after loop a would end up overstretched.
+
+Decrease on a bed that's jammed (slack 2, shifts up to 0)
+  Impossible: loop a can't reach its target.
+
+Walk a strap across the bed (slack 1, shifts up to 1)
+  Start
+    back      .  .  .  .  .  .  .  .  .  .  .  .  .  .  .  .  .  .  .  .  .
+    front     .  .  .  .  .  .  .  .  .  a  b  c  .  .  .  .  .  .  .  .  .
+  Pass 1: shift -1, move 3 to the back
+    back   .  .  .  .  .  .  .  .  .  .  a  b  c  .  .  .  .  .  .  .  .
+    front     .  .  .  .  .  .  .  .  .  .  .  .  .  .  .  .  .  .  .  .  .
+  Pass 2: shift 1, move 3 to the front
+    back         .  .  .  .  .  .  .  .  .  .  .  .  .  .  .  .  .  .  .  .  .
+    front     .  .  .  .  .  .  .  .  .  .  .  a  b  c  .  .  .  .  .  .  .
+  Pass 3: shift -1, move 3 to the back
+    back   .  .  .  .  .  .  .  .  .  .  .  .  a  b  c  .  .  .  .  .  .
+    front     .  .  .  .  .  .  .  .  .  .  .  .  .  .  .  .  .  .  .  .  .
+  Pass 4: shift 1, move 3 to the front
+    back         .  .  .  .  .  .  .  .  .  .  .  .  .  .  .  .  .  .  .  .  .
+    front     .  .  .  .  .  .  .  .  .  .  .  .  .  a  b  c  .  .  .  .  .
+  Pass 5: shift -1, move 3 to the back
+    back   .  .  .  .  .  .  .  .  .  .  .  .  .  .  a  b  c  .  .  .  .
+    front     .  .  .  .  .  .  .  .  .  .  .  .  .  .  .  .  .  .  .  .  .
+  Pass 6: shift 1, move 3 to the front
+    back         .  .  .  .  .  .  .  .  .  .  .  .  .  .  .  .  .  .  .  .  .
+    front     .  .  .  .  .  .  .  .  .  .  .  .  .  .  .  a  b  c  .  .  .
+  Pass 7: shift -1, move 3 to the back
+    back   .  .  .  .  .  .  .  .  .  .  .  .  .  .  .  .  a  b  c  .  .
+    front     .  .  .  .  .  .  .  .  .  .  .  .  .  .  .  .  .  .  .  .  .
+  Pass 8: shift 1, move 3 to the front
+    back         .  .  .  .  .  .  .  .  .  .  .  .  .  .  .  .  .  .  .  .  .
+    front     .  .  .  .  .  .  .  .  .  .  .  .  .  .  .  .  .  a  b  c  .
+  Pass 9: shift -1, move 3 to the back
+    back   .  .  .  .  .  .  .  .  .  .  .  .  .  .  .  .  .  .  a  b  c
+    front     .  .  .  .  .  .  .  .  .  .  .  .  .  .  .  .  .  .  .  .  .
+  Pass 10: shift 0, move 3 to the front
+    back      .  .  .  .  .  .  .  .  .  .  .  .  .  .  .  .  .  .  .  .  .
+    front     .  .  .  .  .  .  .  .  .  .  .  .  .  .  .  .  .  .  a  b  c
+  Passes: 10. Out of effort, so a plan of as few as 9 wasn't ruled out.

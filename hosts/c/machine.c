@@ -68,7 +68,7 @@ static void draw_needle(const Machine *machine, knit_Needle needle, FILE *out) {
   size_t height = 0;
   for (size_t i = 0; i < machine->row->loops.size; i++) {
     if (!is_same(machine->holders[i], needle)) continue;
-    if (height < 2) letters[height] = (char)('a' + i % 26);
+    if (height < 2) letters[height] = letter(i);
     height++;
   }
 

@@ -10,6 +10,9 @@
 // each step on `diagrams`, unless that's NULL.
 const char *machine_replay(const knit_Row *row, knit_PassList passes, FILE *diagrams);
 
+// What a loop is called in the diagrams.
+static inline char letter(size_t loop_index) { return (char)('a' + loop_index % 26); }
+
 // Makes a row of front loops, side by side, that are each to move by an offset. There are `margin`
 // free needles at each end. Free its `loops.data` afterward.
 knit_Row flat_row(const int *offsets, int count, int slack, int max_shift, int margin);

@@ -1,0 +1,170 @@
+// Tests the library as the firmware sees it: on wide rows, at the ends of its ranges, and when it's
+// misused or short of memory. Every plan is replayed on the simulated machine.
+#include <stdlib.h>
+#include <string.h>
+#include "machine.h"
+
+enum { MEMORY_LIMIT = 64 << 20, MAX_NEEDLES = UINT16_MAX };
+
+#define EXPECT(condition) \
+  do { \
+    if (!(condition)) { \
+      printf("test.c:%d: failed: %s\n", __LINE__, #condition); \
+      exit(1); \
+    } \
+  } while (0)
+
+typedef struct { int kind; size_t pass_count; } Outcome;
+
+static int offsets[MAX_NEEDLES];
+
+// Plans a row, replays the plan if there is one, and frees the row.
+static Outcome run(knit_Row row, uint64_t effort) {
+  knit_Heap heap = {.limit = MEMORY_LIMIT};
+  knit_AnswerOrNoSuchNeedle result;
+  EXPECT(knit_try_plan(&heap, &row, effort, &result) == knit_RETURNED);
+  EXPECT(result.kind == knit_AnswerOrNoSuchNeedle_ok);
+
+  Outcome outcome = {.kind = result.ok.kind};
+  if (outcome.kind == knit_Answer_shortest || outcome.kind == knit_Answer_unproven) {
+    knit_PassList passes = outcome.kind == knit_Answer_shortest ? result.ok.shortest : result.ok.unproven.passes;
+    EXPECT(machine_replay(&row, passes, NULL) == NULL);
+    EXPECT(knit_is_safe_plan(&row, (knit_PassSlice){passes.data, passes.size}));
+    outcome.pass_count = passes.size;
+  }
+
+  knit_free_heap(&heap);
+  free(row.loops.data);
+  return outcome;
+}
+
+static bool is_shortest(Outcome outcome, size_t pass_count) {
+  return outcome.kind == knit_Answer_shortest && outcome.pass_count == pass_count;
+}
+
+static bool has_plan(Outcome outcome) {
+  return outcome.kind == knit_Answer_shortest || outcome.kind == knit_Answer_unproven;
+}
+
+static int random_below(int limit) {
+  static uint64_t state = 1;
+  state = state * 6364136223846793005u + 1442695040888963407u;
+  return (int)(state >> 33) % limit;
+}
+
+// Makes a row from `offsets`, and clears them. Each slack is 2, or just what the targets need.
+static knit_Row tight_row(int count, int max_shift, int margin) {
+  knit_Row row = flat_row(offsets, count, 2, max_shift, margin);
+  for (int i = 1; i < count; i++) {
+    int span = abs(1 + offsets[i] - offsets[i - 1]);
+    if (span > 2) row.loops.data[i - 1].slack = (uint16_t)span;
+  }
+
+  memset(offsets, 0, sizeof offsets);
+  return row;
+}
+
+static knit_Row sleeve(int count, int max_shift) {
+  for (int i = 0; i < 3; i++) offsets[i] = 1, offsets[count - 1 - i] = -1;
+  return tight_row(count, max_shift, 0);
+}
+
+// Cables of up to `widest` over `widest`, with a plain loop between them.
+static knit_Row aran(int count, int widest, int max_shift) {
+  for (int at = 1; at + 2 * widest < count; at++) {
+    int left = 1 + random_below(widest), right = 1 + random_below(widest);
+    for (int i = 0; i < left; i++) offsets[at++] = right;
+    for (int i = 0; i < right; i++) offsets[at++] = -left;
+  }
+  return tight_row(count, max_shift, 8);
+}
+
+static knit_Row lace(int count, int farthest, int max_shift) {
+  for (int i = 1; i < count; i++) {
+    int offset = offsets[i - 1] + random_below(3) - 1;
+    offsets[i] = abs(offset) <= farthest ? offset : offsets[i - 1];
+  }
+  return tight_row(count, max_shift, 8);
+}
+
+static void test_real_rows(void) {
+  EXPECT(is_shortest(run(sleeve(1000, 4), knit_default_effort), 3));
+  EXPECT(is_shortest(run(aran(1000, 1, 4), knit_default_effort), 3));
+  EXPECT(run(lace(200, 2, 4), knit_default_effort).kind == knit_Answer_shortest);
+  EXPECT(has_plan(run(lace(200, 4, 4), knit_default_effort)));
+  EXPECT(has_plan(run(aran(200, 3, 4), knit_default_effort)));
+
+  // Knitting every two loops together halves the row.
+  for (int i = 0; i < 200; i++) offsets[i] = -(i / 2);
+  EXPECT(has_plan(run(tight_row(200, 4, 0), knit_default_effort)));
+}
+
+// Whatever the effort and however busy the row, the call returns and any plan is safe.
+static void test_made_up_rows(void) {
+  for (int round = 0; round < 300; round++) {
+    int count = 8 + random_below(40), size = 1 + random_below(4), max_shift = random_below(5);
+    knit_Row row = round % 2 ? aran(count, size, max_shift) : lace(count, size, max_shift);
+    run(row, (uint64_t)1 << random_below(23));
+  }
+}
+
+// These are far beyond any real machine. They only have to be answered, within the memory limit.
+static void test_largest_rows(void) {
+  run(sleeve(MAX_NEEDLES, 1), knit_default_effort);
+  run(aran(MAX_NEEDLES - 16, 3, UINT16_MAX), knit_default_effort);
+
+  for (int i = 0; i < 6; i++) offsets[i] = 5 - 2 * i;
+  run(flat_row(offsets, 6, UINT16_MAX, UINT16_MAX, 30000), knit_default_effort);
+
+  offsets[0] = 30000;
+  run(flat_row(offsets, 1, 0, 1, 30000), knit_default_effort);
+  EXPECT(is_shortest(run(flat_row(offsets, 1, 0, UINT16_MAX, 30000), UINT64_MAX), 2));
+  memset(offsets, 0, sizeof offsets);
+}
+
+static void test_bad_calls(void) {
+  knit_Row row = sleeve(200, 4);
+  knit_AnswerOrNoSuchNeedle result;
+  knit_Heap small = {.limit = 1000};
+  EXPECT(knit_try_plan(&small, &row, knit_default_effort, &result) == knit_OUT_OF_MEMORY);
+
+  row.loops.data[7].target.index = row.needle_count;
+  result = knit_plan(&row, knit_default_effort);
+  EXPECT(result.kind == knit_AnswerOrNoSuchNeedle_failed && result.failed.loop_index == 7);
+
+  knit_Heap heap = {0};
+  row.loops.data[7].target = (knit_Needle){.bed = 2, .index = 7};
+  EXPECT(knit_try_plan(&heap, &row, knit_default_effort, &result) != knit_RETURNED);
+  free(row.loops.data);
+}
+
+// The other tests lean on the simulated machine, so it has to notice harm.
+static void test_machine(void) {
+  uint16_t first = 0, second = 1;
+  knit_Pass passes[] = {
+      {.shift = 0, .from = knit_Bed_front, .needles = {&first, 1, 0}},
+      {.shift = 1, .from = knit_Bed_back, .needles = {&first, 1, 0}},
+  };
+  knit_PassList plan = {passes, 2, 0};
+  knit_Row row = flat_row((int[]){0, 0}, 2, 1, 1, 0);
+  EXPECT(!strcmp(machine_replay(&row, plan, NULL), "two loops were stacked by mistake"));
+
+  passes[0].needles.data = &second;
+  EXPECT(!strcmp(machine_replay(&row, plan, NULL), "the yarn broke"));
+
+  row.max_shift = 0;
+  EXPECT(!strcmp(machine_replay(&row, plan, NULL), "the bed hit its stop"));
+
+  plan.size = 1;
+  EXPECT(!strcmp(machine_replay(&row, plan, NULL), "a loop missed its target"));
+  free(row.loops.data);
+}
+
+int main(void) {
+  test_machine();
+  test_bad_calls();
+  test_real_rows();
+  test_made_up_rows();
+  test_largest_rows();
+  puts("The C tests passed.");
+}
