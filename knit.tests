@@ -1,3 +1,4 @@
+import random
 import ./src/model
 import ./src/samples { flat_row, front, to_back, to_front }
 
@@ -45,6 +46,9 @@ fn is_truthful(row: Row, answer: Answer) -> Bool {
       and fewest is some(count)
       and best.min_passes <= count
       and best.min_passes < best.passes.size
+    :impossible(:stuck(loops)) => fewest is none
+      and model.fewest_passes(Row { ..row, loops: copy row.loops[loops.first..loops.second + 1] })
+        is none
     :impossible(_) => fewest is none
     :gave_up(min_passes) => fewest is none or (fewest is some(count) and min_passes <= count)
   }
@@ -70,4 +74,35 @@ test "a small row is always decided, and truly" {
   expect answer is not :gave_up(_)
 
   if model.fewest_passes(row) is some(count) and count <= 6 { expect shortest_size(row) == count }
+}
+
+test "an impossible row says why" {
+  expect plan(flat_row([0, 2, 2, -2, -2, 0], 2, 4), default_effort)
+    == :impossible(:stretched_at_target(0))
+  expect plan(flat_row([0, 1, 0], 2, 0), 1_000_000) is :impossible(:stuck(loops))
+    and loops.first == 1
+}
+
+// The proofs are all in terms of `is_plan`, so this checks that it means what the spec does.
+test "a damaged plan is safe just when it does no harm on the slow machine" {
+  seed = u64(each(0..200))
+  var row = model.small_row(seed), rng = random.new(seed)
+  :shortest(passes) = plan(row, 100_000) else return
+  expect is_safe_plan(row, passes)
+  if passes.is_empty() { return }
+
+  for _ in 0..20 {
+    var damaged = copy passes, tighter = copy row
+    k = rng.below(passes.size)
+    match rng.below(6) {
+      0 => damaged[k].shift = rng.below(7) - 3
+      1 => damaged[k].needles.push(u16(rng.below(6)))
+      2 => damaged.insert(k, to_back(rng.below(7) - 3, []))
+      3 => damaged.swap(k, rng.below(passes.size))
+      4 => tighter.loops[rng.below(row.loops.size)].slack = u16(rng.below(4))
+      else => tighter.max_shift = u16(rng.below(2))
+    }
+
+    expect is_safe_plan(tighter, damaged) == model.replays_well(tighter, damaged)
+  }
 }

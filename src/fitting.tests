@@ -1,4 +1,4 @@
-import ./samples { flat_row, to_back, to_front }
+import ./samples { back, flat_row, front, to_back, to_front }
 
 fn fitted(row: Row, schedule: [Stroke]) -> List<Pass>? {
   var suspects = List.filled_by(row.loops.size, i => Size(i)), effort = Effort.new(1_000_000)
@@ -34,4 +34,28 @@ test "the loop that spoiled a schedule is looked at first next time" {
 test "running out of effort isn't taken for a bad fit" {
   var suspects: List<Size> = [0, 1], effort = Effort.new(3)
   expect fit(flat_row([1, 0], 2, 1), out_right_left, edit suspects, edit effort) fails _
+}
+
+// Chooses routes for loops that each have to come by way of one of their own back needles, and
+// returns which. Any two can be placed, so only guessing can tell whether they all can.
+fn stopovers(choices: [List<Int>]) -> List<u16>? {
+  field = List.filled_by(choices.size, i => {
+    found = choices[i].map(index => {
+      var route: Route = [front(i); routes.max_strokes + 1]
+      route[0] = back(index)
+      route
+    })
+
+    Options { index: 2 * i, routes: Frozen.of(found), low: 0, high: 9 }
+  })
+
+  var effort = Effort.new(10_000)
+  chosen = try choose(flat_row([], 0, 0), [Stroke { shift: 0, from: :back }], field, edit effort)
+  chosen.map(route => route[0].index).sorted()
+}
+
+test "a wrong guess is taken back" { expect stopovers([[0, 1, 2], [0, 1], [0, 1]]) == [0, 1, 2] }
+
+test "three loops can't share two needles, though any two can" {
+  expect stopovers([[0, 1], [0, 1], [0, 1]]) is none
 }
