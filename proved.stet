@@ -15,9 +15,6 @@ pub proof fn yarn_holds_while_sliding(row: Row, passes: [Pass], done: Int, shift
   require shift <= max(shift_of(passes, done - 1), shift_of(passes, done))
 
   claim yarn_holds(row, passes, done, shift)
-
-  prove yarn_holds(row, passes, done, shift_of(passes, done - 1))
-  prove yarn_holds(row, passes, done, shift_of(passes, done))
 }
 
 // The yarn reaches partway through pass `k`, whichever of two neighbors the carriage has got to.
@@ -47,7 +44,6 @@ pub proof fn only_wanted_stacks(row: Row, passes: [Pass], done: Int, i: Int, j: 
   claim place(row, passes, row.loops[i].start, done) != other
   claim if done < passes.size { place(row, passes, row.loops[i].start, done + 1) != other }
 
-  rules.stay_together(row, passes, row.loops[i].start, row.loops[j].start, done)
   if done < passes.size {
     rules.stay_together(row, passes, row.loops[i].start, row.loops[j].start, done + 1)
   }

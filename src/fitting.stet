@@ -158,14 +158,6 @@ fn settle(
     effort.spend(field.size)
     cause = copy field[source]
     for at in 0..field.size {
-      invariant every passes: List<Pass> {
-        if is_open(row, schedule, passes, old field) { is_open(row, schedule, passes, field) }
-      }
-
-      invariant every passes: List<Pass> {
-        if is_open(row, schedule, passes, old field) { allows(row, passes, cause) }
-      }
-
       if at == source or not may_interfere(field[at], cause) { continue }
       if not narrow(row, schedule, edit field[at], cause, edit effort) { continue }
       if field[at].routes.is_empty() { return false }

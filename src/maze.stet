@@ -28,14 +28,7 @@ pub fn explore(row: Row, edit effort: Effort) -> Finding {
       }
 
       found = solve(part, edit effort) catch OutOfEffort(_) { return :undecided }
-      passes = found else {
-        prove every passes: List<Pass> { not is_plan(row, passes) } by {
-          part_has_the_plan(row, part, first, passes)
-        }
-
-        return :stuck(LoopPair { first, second: first + size - 1 })
-      }
-
+      passes = found else return :stuck(LoopPair { first, second: first + size - 1 })
       if size == row.loops.size { return :solved(passes) }
     }
   }
@@ -112,10 +105,6 @@ fn moves(row: Row, layout: [Needle], edit effort: Effort) -> List<Move> {
 
   var found = List<Move>()
   for shift in -Int(row.max_shift)..Int(row.max_shift) + 1 {
-    invariant every tried in -Int(row.max_shift)..shift {
-      every j in 0..layout.size { lists_move(row, layout, tried, j, found) }
-    }
-
     effort.spend(layout.size)
     if row.find_overstretch(layout, shift) is not none { continue }
     for i, needle in layout {
@@ -162,7 +151,6 @@ fn is_dead_end(row: Row, layouts: Set<List<Needle>>, edit effort: Effort) -> Boo
 
   prove every passes: List<Pass> { not is_plan(row, passes) } by {
     if is_plan(row, passes) {
-      prove is_at(row, passes, 0, row.starts())
       stays_inside(row, all, passes, passes.size)
       prove every layout in all {
         if is_at(row, passes, passes.size, layout) { layout == row.targets() }

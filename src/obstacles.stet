@@ -23,6 +23,8 @@ pub fn find(row: Row) -> Obstacle? {
   if row.find_overstretch(row.targets(), 0) is some(i) { return :stretched_at_target(i) }
 
   pair = try find_unwanted_stack(row, row.starts())
+
+  // Loops that start together end together, so one of them would miss its target.
   prove every passes: List<Pass> { not is_plan(row, passes) } by {
     rules.stay_together(row, passes, row.loops[pair.first].start, row.loops[pair.second].start, 0)
   }

@@ -84,15 +84,7 @@ fn branch(row: Row, stroke: Stroke, done: Size, edit routes: List<Route>) {
   }
 
   for edit route in routes { route[done + 1] = route[done] }
-  spec stayed = routes
   for i in 0..routes.size {
-    invariant stayed.size <= routes.size and every j in 0..stayed.size { routes[j] == stayed[j] }
-    invariant every base in (old routes)[..i] {
-      if base[done].bed == stroke.from and row.facing(base[done], stroke.shift) is some(across) {
-        has_branch(routes, base, done, across)
-      }
-    }
-
     here = routes[i][done]
     if here.bed == stroke.from and row.facing(here, stroke.shift) is some(across) {
       var moved = routes[i]

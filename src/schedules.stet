@@ -36,8 +36,6 @@ pub fn Search.deepen(edit self, row: Row, limit: Int, edit effort: Effort) -> Li
   claim if needs_at_least(row, old @min_passes) { needs_at_least(row, @min_passes) }
 
   while @min_passes < limit and @min_passes <= max_strokes {
-    invariant if needs_at_least(row, old @min_passes) { needs_at_least(row, @min_passes) }
-
     found = @try_size(row, edit effort) catch OutOfEffort(_) { return none }
     if found is not none { return found }
     @min_passes += 1
@@ -54,7 +52,6 @@ fn Search.try_size(edit self, row: Row, edit effort: Effort) -> List<Pass>? {
   }
 
   menus = menus_for(row, @min_passes, edit effort)
-  prove every passes: List<Pass> { follows(passes, []) }
   complete(row, [], menus, @examples, edit @suspects, edit effort)
 }
 
@@ -69,11 +66,6 @@ fn menus_for(row: Row, size: Size, edit effort: Effort) -> List<List<Stroke>> {
   var menus = List<List<Stroke>>()
   for k in 0..size {
     invariant menus.size == k
-    invariant every passes: List<Pass> {
-      if needs_at_least(row, size) and is_plan(row, passes) and passes.size == size {
-        every j in 0..k { menus[j].has(stroke_of(passes[j])) }
-      }
-    }
 
     effort.spend(32 * (2 * Int(row.max_shift) + 1))
     menus.push(menu_for(row, k, size))
@@ -92,7 +84,6 @@ fn menu_for(row: Row, k: Size, size: Size) -> List<Stroke> {
   } by {
     first_pass_is_not_idle(row, passes)
     last_pass_is_not_idle(row, passes)
-    prove rules.is_possible(row, passes[k])
   }
 
   has_front = is_useful(row, k, size, :front)
@@ -162,11 +153,6 @@ fn complete(
     longer = begun + [stroke]
     found = complete(row, longer, menus, examples, edit suspects, edit effort)
     if found is not none { return found }
-    prove every passes: List<Pass> {
-      if is_candidate(row, passes, begun, menus) and stroke_of(passes[begun.size]) == stroke {
-        is_candidate(row, passes, longer, menus)
-      }
-    }
   }
 
   none
@@ -188,29 +174,10 @@ fn keep_finishers(
   }
 
   for i in examples {
-    invariant every passes: List<Pass> {
-      if ends_with_one_of(row, passes, begun, old strokes) {
-        ends_with_one_of(row, passes, begun, strokes)
-      }
-    }
-
     if strokes.is_empty() { return }
     each = row.loops[i]
     found = routes.all_from(row, each.start, begun, edit effort)
     effort.spend(found.size + strokes.size)
-    prove every passes: List<Pass> {
-      if ends_with_one_of(row, passes, begun, strokes) {
-        any route in found {
-          can_finish(route[begun.size], stroke_of(passes[begun.size]), each.target)
-        }
-      }
-    } by {
-      prove can_finish(
-        place(row, passes, each.start, begun.size),
-        stroke_of(passes[begun.size]),
-        each.target,
-      )
-    }
 
     strokes.retain(stroke => found.any(route => can_finish(route[begun.size], stroke, each.target)))
   }

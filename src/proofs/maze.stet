@@ -80,9 +80,7 @@ proof fn one_needle_stays_inside(
 
   spec shift = passes[k].shift
   spec needle = Needle { bed: passes[k].from, index: passes[k].needles[count] }
-  prove rules.is_possible(row, passes[k]) and yarn_holds(row, passes, k, shift)
   spec across = row.facing(needle, shift) else needle
-  prove row.facing(needle, shift) == across
   prove every j in 0..layout.size {
     midway(row, passes, k, count + 1, row.loops[j].start)
       == if layout[j] == needle { across } else { layout[j] }
@@ -96,15 +94,10 @@ proof fn one_needle_stays_inside(
     prove every j in 0..layout.size {
       if layout[j] == across { row.loops[j].target == row.loops[i].target }
     } by {
-      prove place(row, passes, row.loops[i].start, k + 1) == across
-      prove place(row, passes, row.loops[j].start, k + 1) == across
       rules.stay_together(row, passes, row.loops[i].start, row.loops[j].start, k + 1)
     }
 
     prove can_move(row, layout, shift, i)
-    prove every next in all {
-      if is_move(row, layout, shift, i, next) { is_midway(row, passes, k, count + 1, next) }
-    }
   }
 }
 
@@ -115,11 +108,7 @@ proof fn one_pass_stays_inside(row: Row, all: [List<Needle>], passes: [Pass], k:
 
   claim any layout in all { is_midway(row, passes, k, count, layout) }
 
-  if count == 0 {
-    prove every layout in all {
-      if is_at(row, passes, k, layout) { is_midway(row, passes, k, 0, layout) }
-    }
-  } else {
+  if count > 0 {
     one_pass_stays_inside(row, all, passes, k, count - 1)
     if all.first_where(each => is_midway(row, passes, k, count - 1, each)) is some(layout) {
       one_needle_stays_inside(row, all, passes, k, count - 1, layout)
@@ -138,44 +127,5 @@ proof fn stays_inside(row: Row, all: [List<Needle>], passes: [Pass], done: Int) 
     spec count = passes[done - 1].needles.size
     stays_inside(row, all, passes, done - 1)
     one_pass_stays_inside(row, all, passes, done - 1, count)
-    prove every layout in all {
-      if is_midway(row, passes, done - 1, count, layout) { is_at(row, passes, done, layout) }
-    }
-  }
-}
-
-proof fn same_places(row: Row, part: Row, passes: [Pass], start: Needle, done: Int) {
-  require part.needle_count == row.needle_count
-
-  claim place(part, passes, start, done) == place(row, passes, start, done)
-
-  if done > 0 { same_places(row, part, passes, start, done - 1) }
-}
-
-// A plan for a row is also a plan for any run of its loops.
-proof fn part_has_the_plan(row: Row, part: Row, first: Int, passes: [Pass]) {
-  require part.needle_count == row.needle_count, part.max_shift == row.max_shift
-  require 0 <= first, first + part.loops.size <= row.loops.size
-  require every i in 0..part.loops.size { part.loops[i] == row.loops[first + i] }
-
-  claim if is_plan(row, passes) { is_plan(part, passes) }
-
-  prove every done in 0..=passes.size {
-    every i in 0..part.loops.size {
-      place(part, passes, part.loops[i].start, done)
-        == place(row, passes, row.loops[first + i].start, done)
-    }
-  } by {
-    same_places(row, part, passes, part.loops[i].start, done)
-  }
-
-  prove every done in 0..=passes.size {
-    every shift: Shift {
-      if yarn_holds(row, passes, done, shift) { yarn_holds(part, passes, done, shift) }
-    }
-  }
-
-  prove every pass in passes {
-    if rules.is_possible(row, pass) { rules.is_possible(part, pass) }
   }
 }

@@ -21,29 +21,7 @@ spec fn ends_with_one_of(row: Row, passes: [Pass], begun: [Stroke], strokes: [St
     and strokes.has(stroke_of(passes[begun.size]))
 }
 
-proof fn is_no_shorter(row: Row, count: Int, passes: List<Pass>) {
-  require needs_at_least(row, count), is_plan(row, passes)
-
-  claim passes.size >= count
-}
-
-proof fn places_without_first(row: Row, passes: [Pass], start: Needle, done: Int) {
-  require 0 <= done < passes.size, start.bed != passes[0].from
-
-  claim place(row, passes[1..], start, done) == place(row, passes, start, done + 1)
-
-  if done > 0 { places_without_first(row, passes, start, done - 1) }
-}
-
-proof fn places_without_last(row: Row, passes: [Pass], start: Needle, done: Int) {
-  require 0 <= done < passes.size
-
-  claim place(row, passes[..passes.size - 1], start, done) == place(row, passes, start, done)
-
-  if done > 0 { places_without_last(row, passes, start, done - 1) }
-}
-
-// Otherwise the plan would work without that pass.
+// A shortest plan's first pass is from a bed where a loop starts.
 proof fn first_pass_is_not_idle(row: Row, passes: List<Pass>) {
   require is_plan(row, passes), passes.size > 0, needs_at_least(row, passes.size)
 
@@ -55,20 +33,14 @@ proof fn first_pass_is_not_idle(row: Row, passes: List<Pass>) {
       every each in row.loops {
         place(row, rest, each.start, done) == place(row, passes, each.start, done + 1)
       }
-    } by {
-      places_without_first(row, passes, each.start, done)
     }
 
-    prove every k, pass in rest {
-      pass == passes[k + 1] and yarn_holds(row, rest, k, pass.shift)
-    }
-
-    prove yarn_holds(row, rest, 0, 0) and yarn_holds(row, rest, rest.size, 0)
+    // That's a shorter plan, and there's none.
     prove is_plan(row, rest)
-    is_no_shorter(row, passes.size, rest)
   }
 }
 
+// A shortest plan's last pass is to a bed where a loop ends.
 proof fn last_pass_is_not_idle(row: Row, passes: List<Pass>) {
   require is_plan(row, passes), passes.size > 0, needs_at_least(row, passes.size)
 
@@ -80,17 +52,9 @@ proof fn last_pass_is_not_idle(row: Row, passes: List<Pass>) {
       every each in row.loops {
         place(row, rest, each.start, done) == place(row, passes, each.start, done)
       }
-    } by {
-      places_without_last(row, passes, each.start, done)
     }
 
-    prove every each in row.loops {
-      place(row, rest, each.start, rest.size) == place(row, passes, each.start, passes.size)
-    }
-
-    prove every k, pass in rest { pass == passes[k] and yarn_holds(row, rest, k, pass.shift) }
-    prove yarn_holds(row, rest, 0, 0) and yarn_holds(row, rest, rest.size, 0)
+    // That's a shorter plan, and there's none.
     prove is_plan(row, rest)
-    is_no_shorter(row, passes.size, rest)
   }
 }
