@@ -1,7 +1,7 @@
 # Notes
 
 ## Open questions about the spec
-- **Which side of a cable is in front, and which loop of a stack is on top?** The spec's inputs say only where each loop ends up, so a plan may cross or stack loops in either order. A knitter who needs a left cross rather than a right one has to ask for it in two steps, by way of the back bed.
+- **Which side of a cable is in front, and which loop of a stack is on top?** The spec's inputs say only where each loop ends up, so a plan may cross or stack loops in either order. That shows in the fabric, so telling a left cross from a right one would need a new input.
 - **What is one pass?** We take it to be any number of transfers at one shift, all from the same bed. A carriage that can transfer both ways at once might need fewer passes than our "shortest".
 - **Where is the bed before and after?** We take the beds to be lined up (shift 0) before the plan, and slide them back after it, so the yarn has to reach there too.
 - **How long is the bed?** The spec doesn't pass this in. We ask for it, since a plan that runs off the end would drop loops.
@@ -14,3 +14,10 @@
 5. A plan is called shortest only when no plan has fewer passes.
 6. A row is called impossible only when it has no plan at all.
 7. If the search ran out of effort, it says so.
+
+## Other rules
+- The yarn is one strand, from the first loop to the last. The last loop isn't joined to the first, as it would be in a tube.
+- Loops may start or end on either bed, and may start in a stack. A stack can be of any height.
+- A row whose yarn is overstretched already is impossible, even if no loop has to move.
+- Needle numbers, shifts and slack fit in 16 bits.
+- However much effort it's given, the search never proves that a row needs more than 12 passes. A longer plan is answered as unproven.
