@@ -2,7 +2,7 @@
 A library for a flatbed knitting machine's C firmware. Tell it where each loop of a row is and where it should end up, how far the bed slides and how far the yarn stretches. It finds a safe sequence of bed shifts and loop transfers, in as few passes as it can.
 
 ## Try it
-This builds the library, and a simulated machine that plans some made-up rows and draws each pass.
+This builds the library, and a simulated machine that plans some made-up rows and draws each pass. For firmware that you ship, write `release` in place of `build`.
 
 ```sh
 stet build --lib c knit.stet -o dist/c
@@ -96,6 +96,6 @@ For every row and any effort:
 
 **Checked on every call:** that the plan you get is safe. The proved checker replays it first, and if it were unsafe, the call would stop instead of returning it. The list of layouts that shows some loops to be stuck is checked in the same way.
 
-**Only tested:** that the search finds plans, and how short the unproven ones are; which loops an `impossible` names; that effort limits time and memory; that no call panics; and the C code. Answers for small rows are compared with an exhaustive planner that was written separately, and test/hosts.sh replays plans for wide rows on the simulated machine.
+**Only tested:** that the search finds plans, and how short the unproven ones are; which loops an `impossible` names; that effort limits time and memory; that no call panics; and the C code. Answers for small rows are compared with an exhaustive planner that shares only its types with the library, and test/hosts.sh replays plans for wide rows on the simulated machine.
 
 All of this is about a model of the machine, in which stretch is measured along the bed in whole needles, and the gap between the beds isn't counted.
