@@ -61,6 +61,7 @@ int main(void) {
 - **For each pass,** slide the back bed to `shift`, and transfer the listed needles of the bed `from` straight across. At a shift of 1, back needle 4 faces front needle 5. Start with the beds lined up, and line them up again after the last pass.
 - **A plan doesn't control which side of a cable is in front,** or which loop of a stack is on top. See NOTES.md.
 - `knit_plan` aborts if it runs out of memory or is given a bed that's neither front nor back. `knit_try_plan` returns a status instead, and can cap the memory, as hosts/c/firmware.c shows.
+- Leave `knit_plan` 1 MB of stack if you can, as the toolchain advises. Its one recursion is at most 12 deep, and the demo ran with 128 KB but not with 64.
 - `knit_is_safe_plan` checks a plan that was stored or written by hand.
 
 | Answer | Meaning |
