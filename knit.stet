@@ -3,7 +3,7 @@
 import ./src/beam
 import ./src/effort { Effort }
 import ./src/maze
-import ./src/obstacles { Obstacle }
+import ./src/obstacles { Obstacle, is_at_fault }
 import ./src/rules { Pass, Row, is_impossible, is_plan, needs_at_least }
 import ./src/schedules { Search }
 import ./src/stages
@@ -34,6 +34,11 @@ pub data NoSuchNeedle { loop_index: Size }
 // The beds have to be lined up before the first pass. Line them up again after the last.
 export fn plan(row: Row, effort: u64) -> Answer fails NoSuchNeedle {
   claim fails == row.loops.any(each => max(each.start.index, each.target.index) >= row.needle_count)
+  claim if fails NoSuchNeedle { loop_index } {
+    row.loops.get(loop_index) is some(each)
+      and max(each.start.index, each.target.index) >= row.needle_count
+  }
+
   claim if succeeds and result is :shortest(passes) {
     is_plan(row, passes) and needs_at_least(row, passes.size)
   }
@@ -44,7 +49,10 @@ export fn plan(row: Row, effort: u64) -> Answer fails NoSuchNeedle {
       and best.min_passes < best.passes.size
   }
 
-  claim if succeeds and result is :impossible(_) { is_impossible(row) }
+  claim if succeeds and result is :impossible(obstacle) {
+    is_impossible(row) and is_at_fault(row, obstacle)
+  }
+
   claim if succeeds and result is :gave_up(min_passes) { needs_at_least(row, min_passes) }
 
   if row.loops.find_where(each => max(each.start.index, each.target.index) >= row.needle_count)

@@ -1,5 +1,6 @@
 import random
 import ./src/model
+import ./src/rules { Loop }
 import ./src/samples { flat_row, front, to_back, to_front }
 
 // Returns the size of the row's plan, if that's safe and is called shortest.
@@ -37,6 +38,28 @@ test "with no effort, the search says that it gave up" {
   expect plan(flat_row([1, 0], 2, 2), 0) == :gave_up(1)
 }
 
+// Returns whether the row would have a plan if it had only these loops.
+fn is_doable(row: Row, loops: [Loop]) -> Bool {
+  model.fewest_passes(Row { ..row, loops }) is not none
+}
+
+// Returns whether the loops that are named would be trouble by themselves, in the way that's said.
+fn blames_the_right_loops(row: Row, obstacle: Obstacle) -> Bool {
+  match obstacle {
+    :stretched_at_start(i) =>
+      not is_doable(row, row.loops[i..i + 2].map(each => Loop { ..each, target: each.start }))
+    :stretched_at_target(i) =>
+      not is_doable(row, row.loops[i..i + 2].map(each => Loop { ..each, start: each.target }))
+    :parts_a_stack(pair) => row.loops[pair.first].start == row.loops[pair.second].start
+      and row.loops[pair.first].target != row.loops[pair.second].target
+
+    // Naming the whole row would be true but no help, so it must take both ends to be stuck.
+    :stuck(run) => not is_doable(row, row.loops[run.first..run.second + 1])
+      and is_doable(row, row.loops[run.first..run.second])
+      and is_doable(row, row.loops[run.first + 1..run.second + 1])
+  }
+}
+
 // Returns whether all that an answer says is true, going by the exhaustive planner.
 fn is_truthful(row: Row, answer: Answer) -> Bool {
   fewest = model.fewest_passes(row)
@@ -46,10 +69,7 @@ fn is_truthful(row: Row, answer: Answer) -> Bool {
       and fewest is some(count)
       and best.min_passes <= count
       and best.min_passes < best.passes.size
-    :impossible(:stuck(loops)) => fewest is none
-      and model.fewest_passes(Row { ..row, loops: copy row.loops[loops.first..loops.second + 1] })
-        is none
-    :impossible(_) => fewest is none
+    :impossible(obstacle) => fewest is none and blames_the_right_loops(row, obstacle)
     :gave_up(min_passes) => fewest is none or (fewest is some(count) and min_passes <= count)
   }
 }
@@ -57,6 +77,24 @@ fn is_truthful(row: Row, answer: Answer) -> Bool {
 test "whatever the effort, the answer is true" (seed: u64, effort: u16) {
   row = model.small_row(seed)
   expect is_truthful(row, plan(row, u64(effort)))
+}
+
+// `small_row` keeps clear of the obstacles that need no search, so this puts them in.
+test "a row with a slip in it is refused for the loops at fault" {
+  seed = u64(each(0..200))
+  var row = model.small_row(seed), rng = random.new(seed + 1_000)
+  for _ in 0..2 {
+    i = rng.below(row.loops.size)
+    match rng.below(3) {
+      0 => row.loops[i].slack = u16(rng.below(2))
+      1 => row.loops[i].target = front(rng.below(row.needle_count))
+      else => row.loops[i].start = row.loops[rng.below(row.loops.size)].start
+    }
+  }
+
+  answer = plan(row, 1_000_000)
+  expect is_truthful(row, answer)
+  expect answer is not :gave_up(_)
 }
 
 test "a plan that's too long to prove shortest says so" {

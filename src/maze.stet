@@ -4,7 +4,7 @@
 part proofs/maze
 
 import ./effort { Effort, OutOfEffort }
-import ./obstacles { LoopPair }
+import ./obstacles { LoopPair, is_at_fault }
 import ./rules { Needle, Pass, Row, Shift, is_impossible, is_plan, place, reaches, yarn_holds }
 
 pub type Finding =
@@ -17,7 +17,7 @@ pub type Finding =
 // Explores each single loop, then each two neighbors, and so on up to the whole row. The row must
 // have no obstacle.
 pub fn explore(row: Row, edit effort: Effort) -> Finding {
-  claim if result is :stuck(_) { is_impossible(row) }
+  claim if result is :stuck(run) { is_impossible(row) and is_at_fault(row, :stuck(run)) }
 
   for size in 1..=row.loops.size {
     for first in 0..=row.loops.size - size {

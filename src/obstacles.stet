@@ -1,6 +1,6 @@
 // Reasons why a row is impossible.
 
-import ./rules { Needle, Pass, Row, is_impossible, is_plan }
+import ./rules { Needle, Pass, Row, is_impossible, is_plan, reaches }
 
 // Two loops, by their places in the row's list.
 pub data LoopPair { first: Size, second: Size }
@@ -15,9 +15,25 @@ pub type Obstacle =
   // The loops from the first to the second can't all reach their targets, whatever the others do.
   | stuck(LoopPair)
 
+// The loops that the obstacle names are in the row, and what it says of them is true.
+pub spec fn is_at_fault(row: Row, obstacle: Obstacle) -> Bool {
+  loops = row.loops
+  match obstacle {
+    :stretched_at_start(i) =>
+      i + 1 < loops.size and not reaches(loops[i].start, loops[i + 1].start, 0, loops[i].slack)
+    :stretched_at_target(i) =>
+      i + 1 < loops.size and not reaches(loops[i].target, loops[i + 1].target, 0, loops[i].slack)
+    :parts_a_stack(pair) => pair.first < pair.second < loops.size
+      and loops[pair.first].start == loops[pair.second].start
+      and loops[pair.first].target != loops[pair.second].target
+    :stuck(run) => run.first <= run.second < loops.size
+      and is_impossible(Row { ..row, loops: loops[run.first..run.second + 1] })
+  }
+}
+
 // Returns a reason that can be seen without a search.
 pub fn find(row: Row) -> Obstacle? {
-  claim if result is not none { is_impossible(row) }
+  claim if result is some(obstacle) { is_impossible(row) and is_at_fault(row, obstacle) }
 
   if row.find_overstretch(row.starts(), 0) is some(i) { return :stretched_at_start(i) }
   if row.find_overstretch(row.targets(), 0) is some(i) { return :stretched_at_target(i) }

@@ -141,6 +141,10 @@ pub fn Row.find_overstretch(self, layout: [Needle], shift: Shift) -> Size? {
     reaches(layout[i - 1], layout[i], shift, @loops[i - 1].slack)
   }
 
+  claim if result is some(i) {
+    i + 1 < layout.size and not reaches(layout[i], layout[i + 1], shift, @loops[i].slack)
+  }
+
   for i in 1..layout.size {
     if not reaches(layout[i - 1], layout[i], shift, @loops[i - 1].slack) { return i - 1 }
   }
