@@ -1,7 +1,14 @@
 // What a knitter can count on from any plan. `is_plan` only looks at the moments when the bed
 // stops, and says nothing of stacks, so these show that no harm is done in between.
 
-import ./src/rules { Pass, Row, Shift, is_plan, place, reaches, yarn_holds }
+import ./src/rules { Needle, Pass, Row, Shift, is_plan, place }
+
+// How many needles apart two loops are. This doesn't use the library's own geometry, so that a slip
+// there can't change what's claimed here.
+spec fn gap(a: Needle, b: Needle, shift: Int) -> Int {
+  slid = (Int(a.bed is :back) - Int(b.bed is :back)) * shift
+  (Int(a.index) - Int(b.index) + slid).abs()
+}
 
 // The bed's shift for pass `k`. It's 0 before the first pass and after the last.
 spec fn shift_of(passes: [Pass], k: Int) -> Shift {
@@ -14,7 +21,13 @@ pub proof fn yarn_holds_while_sliding(row: Row, passes: [Pass], done: Int, shift
   require min(shift_of(passes, done - 1), shift_of(passes, done)) <= shift
   require shift <= max(shift_of(passes, done - 1), shift_of(passes, done))
 
-  claim yarn_holds(row, passes, done, shift)
+  claim every i in 1..row.loops.size {
+    gap(
+      place(row, passes, row.loops[i - 1].start, done),
+      place(row, passes, row.loops[i].start, done),
+      shift,
+    ) <= row.loops[i - 1].slack
+  }
 }
 
 // The yarn reaches partway through pass `k`, whichever of two neighbors the carriage has got to.
@@ -23,12 +36,11 @@ pub proof fn yarn_holds_during_a_pass(row: Row, passes: [Pass], k: Int, i: Int) 
 
   claim every left in k..=k + 1 {
     every right in k..=k + 1 {
-      reaches(
+      gap(
         place(row, passes, row.loops[i - 1].start, left),
         place(row, passes, row.loops[i].start, right),
         passes[k].shift,
-        row.loops[i - 1].slack,
-      )
+      ) <= row.loops[i - 1].slack
     }
   }
 }
@@ -58,4 +70,28 @@ pub proof fn stays_on_the_machine(row: Row, passes: [Pass], done: Int, i: Int) {
   claim place(row, passes, row.loops[i].start, done).index < row.needle_count
 
   if done > 0 { stays_on_the_machine(row, passes, done - 1, i) }
+}
+
+// A loop that pass `k` transfers lands on the real needle that's straight across, and any other
+// stays where it is. `place` leaves a loop alone if no needle faces it, where a machine would drop
+// it, so this shows that a plan never counts on that.
+pub proof fn no_loop_is_dropped(row: Row, passes: [Pass], k: Int, start: Needle) {
+  require is_plan(row, passes), 0 <= k < passes.size
+
+  spec before = place(row, passes, start, k)
+  spec after = place(row, passes, start, k + 1)
+  claim if before.bed == passes[k].from and passes[k].needles.has(before.index) {
+    after.bed != before.bed
+      and after.index < row.needle_count
+      and gap(before, after, passes[k].shift) == 0
+  } else {
+    after == before
+  }
+}
+
+// Each loop ends on its target.
+pub proof fn every_loop_arrives(row: Row, passes: [Pass]) {
+  require is_plan(row, passes)
+
+  claim every each in row.loops { place(row, passes, each.start, passes.size) == each.target }
 }
