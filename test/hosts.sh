@@ -5,13 +5,15 @@ set -eu
 stet build --lib c knit.stet -o dist/c
 
 compile() {
-  cc -O2 -Wall -Wextra -Werror -Idist/c "hosts/c/$1.c" hosts/c/machine.c \
-    dist/c/knit_rt.c dist/c/knit_try.c dist/c/libknit.a -pthread -o "dist/$1"
+  program=$1
+  shift
+  cc -O2 -Wall -Wextra -Werror -Idist/c "$@" \
+    dist/c/knit_rt.c dist/c/knit_try.c dist/c/libknit.a -pthread -o "dist/$program"
 }
 
-compile firmware
+compile firmware hosts/c/firmware.c hosts/c/machine.c
 dist/firmware > dist/firmware.txt
 diff hosts/c/firmware.txt dist/firmware.txt
 
-compile test
+compile test hosts/c/test.c hosts/c/machine.c hosts/c/rows.c
 dist/test

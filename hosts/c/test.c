@@ -3,6 +3,7 @@
 #include <stdlib.h>
 #include <string.h>
 #include "machine.h"
+#include "rows.h"
 
 enum { MEMORY_LIMIT = 64 << 20, MAX_NEEDLES = UINT16_MAX };
 
@@ -15,8 +16,6 @@ enum { MEMORY_LIMIT = 64 << 20, MAX_NEEDLES = UINT16_MAX };
   } while (0)
 
 typedef struct { int kind; size_t pass_count; } Outcome;
-
-static int offsets[MAX_NEEDLES];
 
 // Plans a row, replays the plan if there is one, and frees the row.
 static Outcome run(knit_Row row, uint64_t effort) {
@@ -46,57 +45,13 @@ static bool has_plan(Outcome outcome) {
   return outcome.kind == knit_Answer_shortest || outcome.kind == knit_Answer_unproven;
 }
 
-static int random_below(int limit) {
-  static uint64_t state = 1;
-  state = state * 6364136223846793005u + 1442695040888963407u;
-  return (int)(state >> 33) % limit;
-}
-
-// Makes a row from `offsets`, and clears them. Each slack is 2, or just what the targets need.
-static knit_Row tight_row(int count, int max_shift, int margin) {
-  knit_Row row = flat_row(offsets, count, 2, max_shift, margin);
-  for (int i = 1; i < count; i++) {
-    int span = abs(1 + offsets[i] - offsets[i - 1]);
-    if (span > 2) row.loops.data[i - 1].slack = (uint16_t)span;
-  }
-
-  memset(offsets, 0, sizeof offsets);
-  return row;
-}
-
-static knit_Row sleeve(int count, int max_shift) {
-  for (int i = 0; i < 3; i++) offsets[i] = 1, offsets[count - 1 - i] = -1;
-  return tight_row(count, max_shift, 0);
-}
-
-// Cables of up to `widest` over `widest`, with a plain loop between them.
-static knit_Row aran(int count, int widest, int max_shift) {
-  for (int at = 1; at + 2 * widest < count; at++) {
-    int left = 1 + random_below(widest), right = 1 + random_below(widest);
-    for (int i = 0; i < left; i++) offsets[at++] = right;
-    for (int i = 0; i < right; i++) offsets[at++] = -left;
-  }
-  return tight_row(count, max_shift, 8);
-}
-
-static knit_Row lace(int count, int farthest, int max_shift) {
-  for (int i = 1; i < count; i++) {
-    int offset = offsets[i - 1] + random_below(3) - 1;
-    offsets[i] = abs(offset) <= farthest ? offset : offsets[i - 1];
-  }
-  return tight_row(count, max_shift, 8);
-}
-
 static void test_real_rows(void) {
   EXPECT(is_shortest(run(sleeve(1000, 4), knit_default_effort), 3));
   EXPECT(is_shortest(run(aran(1000, 1, 4), knit_default_effort), 3));
   EXPECT(run(lace(200, 2, 4), knit_default_effort).kind == knit_Answer_shortest);
   EXPECT(has_plan(run(lace(200, 4, 4), knit_default_effort)));
   EXPECT(has_plan(run(aran(200, 3, 4), knit_default_effort)));
-
-  // Knitting every two loops together halves the row.
-  for (int i = 0; i < 200; i++) offsets[i] = -(i / 2);
-  EXPECT(has_plan(run(tight_row(200, 4, 0), knit_default_effort)));
+  EXPECT(has_plan(run(gather(200, 4), knit_default_effort)));
 }
 
 // Whatever the effort and however busy the row, the call returns and any plan is safe.
@@ -113,13 +68,9 @@ static void test_largest_rows(void) {
   run(sleeve(MAX_NEEDLES, 1), knit_default_effort);
   run(aran(MAX_NEEDLES - 16, 3, UINT16_MAX), knit_default_effort);
 
-  for (int i = 0; i < 6; i++) offsets[i] = 5 - 2 * i;
-  run(flat_row(offsets, 6, UINT16_MAX, UINT16_MAX, 30000), knit_default_effort);
-
-  offsets[0] = 30000;
-  run(flat_row(offsets, 1, 0, 1, 30000), knit_default_effort);
-  EXPECT(is_shortest(run(flat_row(offsets, 1, 0, UINT16_MAX, 30000), UINT64_MAX), 2));
-  memset(offsets, 0, sizeof offsets);
+  run(flat_row((int[]){5, 3, 1, -1, -3, -5}, 6, UINT16_MAX, UINT16_MAX, 30000), knit_default_effort);
+  run(flat_row((int[]){30000}, 1, 0, 1, 30000), knit_default_effort);
+  EXPECT(is_shortest(run(flat_row((int[]){30000}, 1, 0, UINT16_MAX, 30000), UINT64_MAX), 2));
 }
 
 static void test_bad_calls(void) {
