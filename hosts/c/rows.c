@@ -14,6 +14,7 @@ int random_below(int limit) {
 }
 
 static knit_Needle front(int index) { return (knit_Needle){knit_Bed_front, (uint16_t)index}; }
+static knit_Needle back(int index) { return (knit_Needle){knit_Bed_back, (uint16_t)index}; }
 
 // Makes a row of front loops, side by side, that stay where they are.
 static knit_Row plain_row(int count, int max_shift, int margin) {
@@ -78,6 +79,74 @@ knit_Row lace(int count, int farthest, int max_shift) {
     int next = offset + random_below(3) - 1;
     if (abs(next) <= farthest) offset = next;
     move_by(&row.loops.data[i], offset);
+  }
+  return with_enough_yarn(row);
+}
+
+static void make_purl(knit_Loop *loop) { loop->start.bed = loop->target.bed = knit_Bed_back; }
+
+knit_Row cables_on_purl(int count, int widest, int max_shift) {
+  knit_Row row = plain_row(count, max_shift, MARGIN);
+  for (int at = 0; at < count;) {
+    for (int i = 0; i < 2 && at < count; i++) make_purl(&row.loops.data[at++]);
+    if (at + 2 * widest < count) at = cross_cable(row, at, widest);
+  }
+  return with_enough_yarn(row);
+}
+
+knit_Row rib(int count, int width, int max_shift) {
+  knit_Row row = plain_row(count, max_shift, MARGIN);
+  for (int i = 0; i < count; i++) {
+    if (i / width % 2) make_purl(&row.loops.data[i]);
+    if (i < 2 * width) move_by(&row.loops.data[i], 2 * width);
+    if (i >= count - 2 * width) move_by(&row.loops.data[i], -2 * width);
+  }
+  return with_enough_yarn(row);
+}
+
+knit_Row rib_to_plain(int count, int width, int max_shift) {
+  knit_Row row = plain_row(count, max_shift, MARGIN);
+  for (int i = 0; i < count; i++) {
+    if (i / width % 2) row.loops.data[i].start.bed = knit_Bed_back;
+    move_by(&row.loops.data[i], i / 20 - count / 40);
+  }
+  return with_enough_yarn(row);
+}
+
+// Returns the needle that's this far around a tube, which has `half` loops on each bed.
+static knit_Needle around_tube(int half, int at) {
+  return at < half ? front(MARGIN + 2 * at) : back(MARGIN + 2 * (2 * half - 1 - at) + 1);
+}
+
+static knit_Row plain_tube(int count, int max_shift) {
+  knit_Row row = plain_row(count, max_shift, MARGIN);
+  for (int i = 0; i < count; i++) {
+    row.loops.data[i] = (knit_Loop){around_tube(count / 2, i), around_tube(count / 2, i), 3};
+  }
+  return row;
+}
+
+knit_Row narrowed_tube(int count, int depth, int max_shift) {
+  knit_Row row = plain_tube(count, max_shift);
+  for (int i = 0, half = count / 2; i < count; i++) {
+    int inward = i < half ? 2 : -2;
+    if (i % half < depth) move_by(&row.loops.data[i], inward);
+    if (i % half >= half - depth) move_by(&row.loops.data[i], -inward);
+  }
+  return row;
+}
+
+knit_Row turned_tube(int count, int turn, int max_shift) {
+  knit_Row row = plain_tube(count, max_shift);
+  for (int i = 0; i < count; i++) row.loops.data[i].target = around_tube(count / 2, (i + turn) % count);
+  return row;
+}
+
+knit_Row stacked_lace(int count, int farthest, int max_shift) {
+  knit_Row row = lace(count, farthest, max_shift);
+  for (int i = 1; i < count; i++) {
+    knit_Loop *loop = &row.loops.data[i];
+    if (random_below(4) == 0) *loop = (knit_Loop){loop[-1].start, loop[-1].target, loop->slack};
   }
   return with_enough_yarn(row);
 }

@@ -23,4 +23,25 @@ knit_Row aran(int count, int widest, int max_shift);
 // Each loop moves by about as much as its neighbor, and by `farthest` at most.
 knit_Row lace(int count, int farthest, int max_shift);
 
+// Cables of up to `widest` over `widest`, with two loops on the back bed between them.
+knit_Row cables_on_purl(int count, int widest, int max_shift);
+
+// Ribs of `width` loops on each bed in turn. One repeat at each edge is stacked on the next.
+knit_Row rib(int count, int width, int max_shift);
+
+// The same ribs all come to the front bed, and a gap opens after every 20 loops.
+knit_Row rib_to_plain(int count, int width, int max_shift);
+
+// Lace in which about one loop in four starts on its neighbor's needle.
+knit_Row stacked_lace(int count, int farthest, int max_shift);
+
+// A tube runs along the front bed and returns along the back. It's on every other needle, so that
+// each loop faces a free one, and its slack is 3. `count` has to be even.
+
+// On both beds, `depth` loops at each edge move in by one stitch.
+knit_Row narrowed_tube(int count, int depth, int max_shift);
+
+// Each loop moves `turn` stitches around the tube.
+knit_Row turned_tube(int count, int turn, int max_shift);
+
 #endif

@@ -54,6 +54,29 @@ static void test_real_rows(void) {
   EXPECT(has_plan(run(gather(200, 4), knit_default_effort)));
 }
 
+typedef knit_Row Pattern(int count, int size, int max_shift);
+
+static Pattern *const two_bed_patterns[] = {
+    cables_on_purl, rib, rib_to_plain, stacked_lace, narrowed_tube, turned_tube,
+};
+
+enum { TWO_BED_PATTERN_COUNT = sizeof two_bed_patterns / sizeof *two_bed_patterns };
+
+// An unsafe plan from any of the searches would stop the call. Which search has the last word
+// depends on the effort, so that's drawn too.
+static void test_both_beds_and_stacks(void) {
+  seed_rows(2);
+  for (int round = 0; round < 50 * TWO_BED_PATTERN_COUNT; round++) {
+    int count = 24 + 2 * random_below(60), size = 1 + random_below(3), max_shift = 1 + random_below(4);
+    Pattern *pattern = two_bed_patterns[round % TWO_BED_PATTERN_COUNT];
+    run(pattern(count, size, max_shift), (uint64_t)1 << (15 + random_below(9)));
+  }
+
+  for (int i = 0; i < TWO_BED_PATTERN_COUNT; i++) {
+    EXPECT(has_plan(run(two_bed_patterns[i](200, 1, 2), knit_default_effort)));
+  }
+}
+
 // Whatever the effort and however busy the row, the call returns and any plan is safe.
 static void test_made_up_rows(void) {
   for (int round = 0; round < 300; round++) {
@@ -117,5 +140,6 @@ int main(void) {
   test_real_rows();
   test_made_up_rows();
   test_largest_rows();
+  test_both_beds_and_stacks();
   puts("The C tests passed.");
 }
