@@ -17,8 +17,8 @@ enum { MEMORY_LIMIT = 64 << 20, MAX_NEEDLES = UINT16_MAX };
 
 typedef struct { int kind; size_t pass_count; } Outcome;
 
-// Plans a row, replays the plan if there is one, and frees the row.
-static Outcome run(knit_Row row, uint64_t effort) {
+// Plans a row, and replays the plan if there is one.
+static Outcome plan(knit_Row row, uint64_t effort) {
   knit_Heap heap = {.limit = MEMORY_LIMIT};
   knit_AnswerOrNoSuchNeedle result;
   EXPECT(knit_try_plan(&heap, &row, effort, &result) == knit_RETURNED);
@@ -33,6 +33,12 @@ static Outcome run(knit_Row row, uint64_t effort) {
   }
 
   knit_free_heap(&heap);
+  return outcome;
+}
+
+// Does the same, and then frees the row.
+static Outcome run(knit_Row row, uint64_t effort) {
+  Outcome outcome = plan(row, effort);
   free(row.loops.data);
   return outcome;
 }
@@ -77,12 +83,43 @@ static void test_both_beds_and_stacks(void) {
   }
 }
 
-// Whatever the effort and however busy the row, the call returns and any plan is safe.
+// Plans a row, with more effort each time that the search gives up, as far as the default.
+static Outcome plan_until_decided(knit_Row row, uint64_t effort) {
+  Outcome outcome = plan(row, effort);
+  while (outcome.kind == knit_Answer_gave_up && effort < knit_default_effort) {
+    effort = 8 * effort < knit_default_effort ? 8 * effort : knit_default_effort;
+    outcome = plan(row, effort);
+  }
+  return outcome;
+}
+
+static bool moves_sideways(knit_Row row) {
+  for (size_t i = 0; i < row.loops.size; i++) {
+    if (row.loops.data[i].start.index != row.loops.data[i].target.index) return true;
+  }
+  return false;
+}
+
+// Whatever the effort and however busy the row, the call returns and any plan is safe. With the
+// default effort at most, each row that's known to have a plan gets one.
 static void test_made_up_rows(void) {
+  int undecided_count = 0;
   for (int round = 0; round < 300; round++) {
     int count = 8 + random_below(40), size = 1 + random_below(4), max_shift = random_below(5);
-    knit_Row row = round % 2 ? aran(count, size, max_shift) : lace(count, size, max_shift);
-    run(row, (uint64_t)1 << random_below(23));
+    bool has_cables = round % 2;
+    knit_Row row = has_cables ? aran(count, size, max_shift) : lace(count, size, max_shift);
+    Outcome outcome = plan_until_decided(row, (uint64_t)1 << random_below(23));
+
+    if (max_shift == 0 && moves_sideways(row)) {
+      EXPECT(outcome.kind == knit_Answer_impossible);
+    } else if (outcome.kind == knit_Answer_gave_up) {
+      // Two rows, with the widest cables on a bed that barely slides, have never been decided.
+      EXPECT(has_cables && size == 4 && max_shift == 1 && ++undecided_count <= 2);
+    } else {
+      EXPECT(has_plan(outcome));
+    }
+
+    free(row.loops.data);
   }
 }
 
