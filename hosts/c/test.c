@@ -15,7 +15,7 @@ enum { MEMORY_LIMIT = 64 << 20, MAX_NEEDLES = UINT16_MAX };
     } \
   } while (0)
 
-typedef struct { int kind; size_t pass_count; } Outcome;
+typedef struct { int kind; size_t pass_count, transfer_count, min_passes; } Outcome;
 
 // Plans a row, and replays the plan if there is one.
 static Outcome plan(knit_Row row, uint64_t effort) {
@@ -30,6 +30,8 @@ static Outcome plan(knit_Row row, uint64_t effort) {
     EXPECT(machine_replay(&row, passes, NULL) == NULL);
     EXPECT(knit_is_safe_plan(&row, (knit_PassSlice){passes.data, passes.size}));
     outcome.pass_count = passes.size;
+    outcome.min_passes = outcome.kind == knit_Answer_shortest ? passes.size : (size_t)result.ok.unproven.min_passes;
+    for (size_t k = 0; k < passes.size; k++) outcome.transfer_count += passes.data[k].needles.size;
   }
 
   knit_free_heap(&heap);
@@ -57,7 +59,9 @@ static void test_real_rows(void) {
   EXPECT(run(lace(200, 2, 4), knit_default_effort).kind == knit_Answer_shortest);
   EXPECT(has_plan(run(lace(200, 4, 4), knit_default_effort)));
   EXPECT(has_plan(run(aran(200, 3, 4), knit_default_effort)));
-  EXPECT(has_plan(run(gather(200, 4), knit_default_effort)));
+
+  Outcome gathered = run(gather(200, 4), knit_default_effort);
+  EXPECT(has_plan(gathered) && gathered.pass_count <= 80);
 }
 
 typedef knit_Row Pattern(int count, int size, int max_shift);
@@ -81,6 +85,57 @@ static void test_both_beds_and_stacks(void) {
   for (int i = 0; i < TWO_BED_PATTERN_COUNT; i++) {
     EXPECT(has_plan(run(two_bed_patterns[i](200, 1, 2), knit_default_effort)));
   }
+}
+
+// The best that the default effort has done for a wide row.
+typedef struct {
+  Pattern *pattern;
+  int count, size, max_shift;
+  size_t pass_count, transfer_count, min_passes;
+} Record;
+
+static const Record records[] = {
+    // pattern, count, size, max_shift, passes, transfers, lower bound
+    {cables_on_purl, 140, 2, 1, 11, 228, 8},
+    {cables_on_purl, 140, 3, 1, 26, 510, 9},
+    {cables_on_purl, 140, 3, 2, 14, 478, 7},
+    {cables_on_purl, 140, 3, 4, 9, 554, 6},
+    {aran, 200, 2, 1, 8, 642, 8},
+    {aran, 200, 3, 2, 17, 408, 7},
+    {aran, 200, 3, 4, 10, 328, 6},
+    {lace, 200, 4, 1, 9, 523, 9},
+    {lace, 200, 4, 4, 8, 437, 6},
+    {stacked_lace, 200, 4, 2, 7, 459, 7},
+    {stacked_lace, 200, 4, 4, 8, 364, 6},
+    {rib, 200, 1, 1, 6, 13, 6},
+    {rib, 200, 2, 2, 6, 212, 6},
+    {rib_to_plain, 200, 1, 1, 11, 640, 9},
+    {rib_to_plain, 200, 2, 2, 8, 688, 7},
+    {narrowed_tube, 200, 3, 4, 5, 33, 5},
+    {turned_tube, 200, 1, 1, 7, 798, 7},
+    {turned_tube, 200, 3, 2, 18, 1192, 8},
+};
+
+// Nothing else notices if plans grow longer, move more loops or are proven less often. A row always
+// gets the same answer, so there's no allowance. If you beat a record, write in the new one.
+static void test_records(void) {
+  bool is_worse = false;
+  for (size_t i = 0; i < sizeof records / sizeof *records; i++) {
+    Record best = records[i];
+    seed_rows(1);
+    Outcome now = run(best.pattern(best.count, best.size, best.max_shift), knit_default_effort);
+    EXPECT(has_plan(now));
+
+    // Passes come first, so a shorter plan may make more transfers.
+    if (now.pass_count > best.pass_count || now.min_passes < best.min_passes ||
+        (now.pass_count == best.pass_count && now.transfer_count > best.transfer_count)) {
+      printf("records[%zu]: %zu passes, %zu transfers and a lower bound of %zu, where it had %zu, %zu and %zu\n", i,
+             now.pass_count, now.transfer_count, now.min_passes, best.pass_count, best.transfer_count, best.min_passes);
+      is_worse = true;
+    }
+  }
+
+  EXPECT(!is_worse);
 }
 
 // Plans a row, with more effort each time that the search gives up, as far as the default.
@@ -178,5 +233,6 @@ int main(void) {
   test_made_up_rows();
   test_largest_rows();
   test_both_beds_and_stacks();
+  test_records();
   puts("The C tests passed.");
 }
