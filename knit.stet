@@ -100,10 +100,25 @@ fn find_any_plan(row: Row, min_passes: Size, edit budget: Effort) -> List<Pass>?
   staged = stages.find_plan(row, edit share)
   budget.reclaim(share)
 
+  shortest_trimmed(row, [swept, staged], edit budget)
+}
+
+// Trims each plan that was found, and returns the one that's then shortest.
+fn shortest_trimmed(row: Row, finds: [List<Pass>?], edit budget: Effort) -> List<Pass>? {
+  claim every found in finds {
+    if found is some(passes) { result is some(best) and best.size <= passes.size }
+  }
+
   var plans = List<List<Pass>>()
-  for found in [swept, staged] {
+  for done, found in finds {
+    invariant every earlier in finds[..done] {
+      if earlier is some(passes) {
+        any kept in plans { kept.size <= passes.size }
+      }
+    }
+
     passes = found else continue
-    share = budget.split_off(4)
+    var share = budget.split_off(4)
     plans.push(trimming.trim(row, passes, edit share))
     budget.reclaim(share)
   }

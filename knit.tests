@@ -104,6 +104,18 @@ test "a plan that's too long to prove shortest says so" {
   expect best.passes.size == 20 and best.min_passes < 20
 }
 
+test "of two plans, the one that's shorter once it's trimmed is kept" {
+  row = flat_row([1, 0, 0, 0, -1], 2, 1)
+  left = [to_back(0, [0]), to_front(1, [0])]
+  right = [to_back(0, [4]), to_front(-1, [4])]
+  detour = [to_back(0, [2]), to_front(0, [2])]
+  finds: List<List<Pass>?> = [left[..] + detour + right, none, left[..] + right]
+
+  var nothing = Effort.new(0), plenty = Effort.new(1_000_000)
+  expect shortest_trimmed(row, finds, edit nothing)?.size == 4
+  expect shortest_trimmed(row, finds, edit plenty)?.size == 3
+}
+
 test "a small row is always decided, and truly" {
   set_time_limit(120s)
   row = model.small_row(u64(each(0..200)))

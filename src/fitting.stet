@@ -37,6 +37,8 @@ pub fn fit(
     if succeeds and result is none { not fits(row, schedule, passes) }
   }
 
+  claim if succeeds and result is some(passes) { passes.size <= schedule.size }
+
   var field = List<Options>()
   for rank in 0..suspects.size {
     invariant every passes: List<Pass> {

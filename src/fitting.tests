@@ -16,6 +16,12 @@ test "only the loops that have to move are transferred" {
     == [to_back(0, [0, 4]), to_front(1, [0]), to_front(-1, [4])]
 }
 
+test "a loop that's home isn't sent there and back, though the schedule has room for that" {
+  with_room = out_right_left + [Stroke { shift: 0, from: :back }]
+  expect fitted(flat_row([1, 0, 0, 0, -1], 9, 1), with_room)
+    == [to_back(0, [0, 4]), to_front(1, [0]), to_front(-1, [4])]
+}
+
 test "a schedule without the right shift doesn't fit" {
   expect fitted(flat_row([2, 0, 0], 3, 2), out_right_left) is none
 }

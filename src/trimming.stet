@@ -10,6 +10,8 @@ const stretch_sizes = [3, 5, 7, 9]
 
 // Returns a plan that's no longer than this one.
 pub fn trim(row: Row, take passes: List<Pass>, edit effort: Effort) -> List<Pass> {
+  claim result.size <= (old passes).size
+
   var suspects = List.filled_by(row.loops.size, i => Size(i))
   for size in stretch_sizes {
     trim_stretches(row, edit passes, size, edit suspects, edit effort) catch OutOfEffort(_) {
@@ -27,6 +29,8 @@ fn trim_stretches(
   edit suspects: [Size],
   edit effort: Effort,
 ) {
+  claim passes.size <= (old passes).size
+
   var before = row.starts(), from = 0
   while from < passes.size {
     to = min(from + size, passes.size)
@@ -53,6 +57,8 @@ fn refit(
   edit suspects: [Size],
   edit effort: Effort,
 ) -> List<Pass>? {
+  claim if succeeds and result is some(passes) { passes.size < schedule.size }
+
   for k in 0..schedule.size {
     found = fitting.fit(stretch, schedule[..k] + schedule[k + 1..], edit suspects, edit effort)
     if found is not none { return found }
