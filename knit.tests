@@ -2,6 +2,7 @@ import random
 import ./src/model
 import ./src/rules { Loop }
 import ./src/samples { flat_row, front, to_back, to_front }
+import ./src/scrambles { scramble }
 
 // Returns the size of the row's plan, if that's safe and is called shortest.
 fn shortest_size(row: Row) -> Int? {
@@ -124,6 +125,25 @@ test "a small row is always decided, and truly" {
   expect answer is not :gave_up(_)
 
   if model.fewest_passes(row) is some(count) and count <= 6 { expect shortest_size(row) == count }
+}
+
+test "a wide row that has a plan of a few passes gets a shortest one" {
+  set_time_limit(120s)
+  made = scramble(u64(each(0..40)), each(2..6))
+  expect shortest_size(made.row) is some(count) and count <= made.passes.size
+}
+
+test "whatever the effort, a wide row's answer squares with a known plan" (seed: u64) {
+  set_time_limit(120s)
+  made = scramble(seed, 3 + Int(seed % 7))
+  known = made.passes.size
+  expect is_safe_plan(made.row, made.passes)
+  expect match plan(made.row, each(10_000, 1_000_000)) {
+    :shortest(passes) => model.replays_well(made.row, passes) and passes.size <= known
+    :unproven(best) => model.replays_well(made.row, best.passes) and best.min_passes <= known
+    :impossible(_) => false
+    :gave_up(min_passes) => min_passes <= known
+  }
 }
 
 test "an impossible row says why" {

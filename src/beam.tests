@@ -1,5 +1,6 @@
 import ./model
 import ./samples { flat_row }
+import ./scrambles { scramble }
 
 fn found(row: Row) -> List<Pass>? {
   var effort = Effort.new(2_000_000)
@@ -27,4 +28,18 @@ test "it stops by itself on a row that can't be done" {
 test "whatever it finds is safe" (seed: u64) {
   row = model.small_row(seed)
   expect if found(row) is some(passes) { model.replays_well(row, passes) } else { true }
+}
+
+test "it finds safe plans for wide rows, on both beds and with stacks" {
+  set_time_limit(120s)
+  var found_count = 0
+  for seed in 0..40 {
+    row = scramble(u64(seed), 2 + seed % 4).row
+    passes = found(row) else continue
+    expect model.replays_well(row, passes)
+    found_count += 1
+  }
+
+  // One row takes more effort than this test gives.
+  expect found_count >= 39
 }

@@ -4,7 +4,7 @@
 import random
 import ./rules { Bed, Loop, Needle, Pass, Row }
 
-fn along(needle: Needle, shift: Int) -> Int {
+pub fn along(needle: Needle, shift: Int) -> Int {
   Int(needle.index) + if needle.bed == :back { shift } else { 0 }
 }
 

@@ -1,0 +1,88 @@
+// Wide rows that are known to have a plan, since the plan is made up first. The targets are
+// wherever it leaves the loops, and the yarn is just as long as it needs.
+
+import random
+import ./model
+import ./rules { Loop, Needle, Pass, Row }
+import ./samples { back, front }
+
+pub data Scramble { row: Row, passes: List<Pass> }
+
+type Ground = plain | rib | purl_patches | stacks | tube
+
+// The needles that a row starts on, in the yarn's order.
+fn cast_on(ground: Ground, count: Int, margin: Int, edit rng: random.Rng) -> List<Needle> {
+  var layout = List<Needle>(), index = margin, is_purl = false
+  for i in 0..count {
+    if rng.below(3) == 0 { is_purl = not is_purl }
+    if rng.below(4) > 0 and i > 0 { index += 1 }
+    layout.push(match ground {
+      :plain => front(margin + i)
+      :rib => if i % 2 == 0 { front(margin + i) } else { back(margin + i) }
+      :purl_patches => if is_purl { back(margin + i) } else { front(margin + i) }
+      :stacks => if is_purl { back(index) } else { front(index) }
+      :tube => if 2 * i < count {
+        front(margin + 2 * i)
+      } else {
+        back(margin + 2 * (count - i) - 1)
+      }
+    })
+  }
+
+  layout
+}
+
+// Lets out the yarn until it reaches in this layout.
+fn loosen(edit loops: [Loop], layout: [Needle], shift: Int) {
+  for i in 1..loops.size {
+    span = (model.along(layout[i], shift) - model.along(layout[i - 1], shift)).abs()
+    loops[i - 1].slack = max(loops[i - 1].slack, u16(span))
+  }
+}
+
+// Makes up a row of 20 to 59 loops, and a plan of this many passes for it.
+pub fn scramble(seed: u64, pass_count: Int) -> Scramble {
+  var rng = random.new(seed)
+  count = 20 + rng.below(40)
+  margin = rng.below(4)
+  max_shift = 1 + rng.below(3)
+  needle_count = count + 2 * margin
+
+  var layout = cast_on(Ground.all[rng.below(Ground.all.size)], count, margin, edit rng)
+  var loops = layout.map(start => Loop { start, target: start, slack: 0 }), passes = List<Pass>()
+  loosen(edit loops, layout, 0)
+  for _ in 0..pass_count {
+    shift = rng.below(2 * max_shift + 1) - max_shift
+    from = layout[rng.below(count)].bed
+    loosen(edit loops, layout, shift)
+
+    // Needles are taken in runs, as they are in real shaping.
+    var needles = List<u16>(), is_taking = rng.below(2) == 0
+    for index in 0..needle_count {
+      if rng.below(5) == 0 { is_taking = not is_taking }
+      across = if from is :front { index - shift } else { index + shift }
+      if not is_taking or not 0 <= across < needle_count { continue }
+
+      needles.push(u16(index))
+      for edit needle in layout {
+        if needle.bed == from and needle.index == index {
+          needle = if from is :front { back(across) } else { front(across) }
+        }
+      }
+    }
+
+    passes.push(Pass { shift, from, needles })
+  }
+
+  loosen(edit loops, layout, 0)
+  for i, needle in layout { loops[i].target = needle }
+  Scramble {
+    row: Row { needle_count: u16(needle_count), max_shift: u16(max_shift), loops },
+    passes,
+  }
+}
+
+test "a scrambled row's own plan does no harm" (seed: u64) {
+  made = scramble(seed, Int(seed % 9))
+  expect model.replays_well(made.row, made.passes)
+}
