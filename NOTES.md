@@ -20,4 +20,3 @@
 - Loops may start or end on either bed, and may start in a stack. A stack can be of any height.
 - A row whose yarn is overstretched already is impossible, even if no loop has to move.
 - Needle numbers, shifts and slack fit in 16 bits.
-- However much effort it's given, the search never proves that a row needs more than 12 passes. A longer plan is answered as unproven.

@@ -67,7 +67,7 @@ int main(void) {
 | Answer | Meaning |
 |-|-|
 | `shortest` | A safe plan. None has fewer passes. |
-| `unproven` | A safe plan, but the effort ran out. Any plan needs at least `min_passes`. |
+| `unproven` | A safe plan, which may not be the shortest. Any plan needs at least `min_passes`. If that's below `knit_max_lower_bound`, which is 12, the effort ran out. If it's 12, no effort can raise it, though more might still find a shorter plan. |
 | `impossible` | There's no safe plan. It names the loops at fault, counting from 0. |
 | `gave_up` | The effort ran out with no plan found. Any plan needs at least this many passes. |
 

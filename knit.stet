@@ -4,6 +4,7 @@ import ./src/beam
 import ./src/effort { Effort }
 import ./src/maze
 import ./src/obstacles { Obstacle, is_at_fault }
+import ./src/routes
 import ./src/rules { Pass, Row, is_impossible, is_plan, needs_at_least }
 import ./src/schedules { Search }
 import ./src/stages
@@ -12,13 +13,17 @@ import ./src/trimming
 // Enough effort for most rows.
 export const default_effort: u64 = 100_000_000
 
+// However much effort it's given, the search never proves that a row needs more passes than this.
+export const max_lower_bound: Size = routes.max_strokes + 1
+
 // A safe plan, and the fewest passes that the search couldn't rule out.
 pub data BestFound { passes: List<Pass>, min_passes: Size }
 
 pub type Answer =
   // A safe plan. No plan has fewer passes.
   | shortest(List<Pass>)
-  // A safe plan. The effort ran out before the search could tell whether there's a shorter one.
+  // A safe plan. There may be a shorter one. If `min_passes` is below `max_lower_bound`, the effort
+  // ran out. If it's equal, no effort can raise it, though more might still find a shorter plan.
   | unproven(BestFound)
   // The row has no safe plan.
   | impossible(Obstacle)
@@ -47,6 +52,7 @@ export fn plan(row: Row, effort: u64) -> Answer fails NoSuchNeedle {
     is_plan(row, best.passes)
       and needs_at_least(row, best.min_passes)
       and best.min_passes < best.passes.size
+      and best.min_passes <= max_lower_bound
   }
 
   claim if succeeds and result is :impossible(obstacle) {
@@ -60,10 +66,20 @@ export fn plan(row: Row, effort: u64) -> Answer fails NoSuchNeedle {
     fail NoSuchNeedle { loop_index }
   }
 
+  var budget = Effort.new(effort)
+  solve(row, edit budget)
+}
+
+// Does the work of `plan`, for a row whose needles all exist.
+fn solve(row: Row, edit budget: Effort) -> Answer {
+  // The search doesn't stop short of a proof while it has both the effort and the reach for one.
+  claim if result is :unproven(best) { budget.left == 0 or best.min_passes == max_lower_bound }
+  claim if result is :gave_up(min_passes) { budget.left == 0 or min_passes == max_lower_bound }
+
   if obstacles.find(row) is some(obstacle) { return :impossible(obstacle) }
 
   // Most rows have a plan of a few passes, which trying schedules finds at once.
-  var search = Search.new(row), budget = Effort.new(effort), share = budget.split_off(16)
+  var search = Search.new(row), share = budget.split_off(16)
   var best = search.deepen(row, Int.max_value(), edit share)
   budget.reclaim(share)
 

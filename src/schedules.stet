@@ -34,6 +34,12 @@ pub fn Search.new(row: Row) -> Search {
 // size.
 pub fn Search.deepen(edit self, row: Row, limit: Int, edit effort: Effort) -> List<Pass>? {
   claim if needs_at_least(row, old @min_passes) { needs_at_least(row, @min_passes) }
+  claim @min_passes <= max(old @min_passes, max_strokes + 1)
+  claim if result is some(passes) {
+    passes.size <= @min_passes
+  } else {
+    @min_passes >= limit or @min_passes > max_strokes or effort.left == 0
+  }
 
   while @min_passes < limit and @min_passes <= max_strokes {
     found = @try_size(row, edit effort) catch OutOfEffort(_) { return none }
@@ -47,6 +53,7 @@ pub fn Search.deepen(edit self, row: Row, limit: Int, edit effort: Effort) -> Li
 // Returns a plan of `min_passes` passes, or none if there isn't one.
 fn Search.try_size(edit self, row: Row, edit effort: Effort) -> List<Pass>? {
   claim @min_passes == old @min_passes
+  claim if fails { effort.left == 0 } else if result is some(passes) { passes.size <= @min_passes }
   claim if succeeds and result is none and needs_at_least(row, @min_passes) {
     needs_at_least(row, @min_passes + 1)
   }
@@ -131,6 +138,7 @@ fn complete(
   require begun.size <= menus.size
   decreases menus.size - begun.size
 
+  claim if fails { effort.left == 0 } else if result is some(passes) { passes.size <= menus.size }
   claim every passes: List<Pass> {
     if succeeds and result is none { not is_candidate(row, passes, begun, menus) }
   }

@@ -16,4 +16,4 @@ dist/firmware > dist/firmware.txt
 diff hosts/c/firmware.txt dist/firmware.txt
 
 compile test hosts/c/test.c hosts/c/machine.c hosts/c/rows.c
-dist/test
+dist/test "$@"

@@ -62,8 +62,10 @@ static const char *shape(const knit_Row *row) {
       break;
     case knit_Answer_unproven:
       harm = machine_replay(row, answer->unproven.passes, stdout);
-      printf("  Passes: %zu. Out of effort, so a plan of as few as %" PRId64 " wasn't ruled out.\n",
-             answer->unproven.passes.size, answer->unproven.min_passes);
+      printf("  Passes: %zu. %s, so a plan of as few as %" PRId64 " wasn't ruled out.\n",
+             answer->unproven.passes.size,
+             answer->unproven.min_passes < knit_max_lower_bound ? "Out of effort" : "Too long to prove",
+             answer->unproven.min_passes);
       break;
     case knit_Answer_impossible:
       explain(answer->impossible);

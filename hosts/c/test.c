@@ -178,6 +178,26 @@ static void test_made_up_rows(void) {
   }
 }
 
+// One loop walks along a bed that slides 1, which takes a pass for each needle.
+static Outcome walk(int distance, uint64_t effort) {
+  knit_Row row = flat_row(&distance, 1, 0, 1, 0);
+  row.needle_count = 40;
+  return run(row, effort);
+}
+
+static void test_running_out_of_effort(void) {
+  Outcome outcome = walk(30, 1000000);
+  EXPECT(outcome.kind == knit_Answer_unproven && outcome.pass_count == 30);
+  EXPECT(outcome.min_passes < knit_max_lower_bound);
+}
+
+// This tries every schedule that there is, which takes about half a minute.
+static void test_limit_of_proofs(void) {
+  Outcome outcome = walk(30, UINT64_MAX);
+  EXPECT(outcome.kind == knit_Answer_unproven && outcome.pass_count == 30);
+  EXPECT(outcome.min_passes == knit_max_lower_bound);
+}
+
 // These are far beyond any real machine. They only have to be answered, within the memory limit.
 static void test_largest_rows(void) {
   run(sleeve(MAX_NEEDLES, 1), knit_default_effort);
@@ -226,7 +246,7 @@ static void test_machine(void) {
   free(row.loops.data);
 }
 
-int main(void) {
+int main(int argc, char **argv) {
   test_machine();
   test_bad_calls();
   test_real_rows();
@@ -234,5 +254,7 @@ int main(void) {
   test_largest_rows();
   test_both_beds_and_stacks();
   test_records();
+  test_running_out_of_effort();
+  if (argc > 1 && !strcmp(argv[1], "--slow")) test_limit_of_proofs();
   puts("The C tests passed.");
 }
