@@ -72,7 +72,7 @@ int main(void) {
 | `gave_up` | The effort ran out with no plan found. Any plan needs at least this many passes. |
 
 ## Effort
-`effort` is counted in steps and not in time, so a row always gets the same answer. On a desktop, a step took about 10 ns, so the default is about a second for a row that uses it all. Rows of 200 loops took about 3 MB at most, and the worst row that we tried took 24 MB.
+`effort` is counted in steps and not in time, so a row always gets the same answer. On a desktop, a step took about 10 ns, so the default is about a second for a row that uses it all. Rows of 200 loops took under 4 MB, and the worst row that we tried took 24 MB.
 
 With the default, decreases and simple cables on 1,000 loops are proven shortest in a few milliseconds. Proofs reach about 8 passes if the bed slides 1 needle each way, and about 5 or 6 if it slides 4. Longer plans are usually `unproven`. Wide rows of assorted cables on a bed that barely slides may get `gave_up`.
 

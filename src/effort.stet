@@ -9,6 +9,9 @@ pub fn Effort.new(steps: u64) -> Effort { Effort { left: steps } }
 // Pays for some work, or fails and uses up what's left. Pay before you allocate, so that the budget
 // limits memory too.
 pub fn Effort.spend(edit self, steps: Int) fails OutOfEffort {
+  claim fails == (steps > old @left)
+  claim @left == max(old @left - steps, 0)
+
   if u64(steps) > @left {
     @left = 0
     fail OutOfEffort {}
@@ -26,10 +29,16 @@ pub fn Effort.spend_on_layout(edit self, loop_count: Size) fails OutOfEffort {
 pub fn Effort.split_off(edit self, parts: u64) -> Effort {
   require parts > 0
 
+  claim result.left == old @left / parts and @left + result.left == old @left
+
   share = @left / parts
   @left -= share
   Effort { left: share }
 }
 
 // Takes back what's left of a part that was set aside.
-pub fn Effort.reclaim(edit self, take share: Effort) { @left += share.left }
+pub fn Effort.reclaim(edit self, take share: Effort) {
+  claim @left == old @left + (old share).left
+
+  @left += share.left
+}

@@ -2,10 +2,11 @@
 // misused or short of memory. Every plan is replayed on the simulated machine.
 #include <stdlib.h>
 #include <string.h>
+#include <time.h>
 #include "machine.h"
 #include "rows.h"
 
-enum { MEMORY_LIMIT = 64 << 20, MAX_NEEDLES = UINT16_MAX };
+enum { MEMORY_LIMIT = 64 << 20, REAL_MEMORY_LIMIT = 4 << 20, MAX_NEEDLES = UINT16_MAX };
 
 #define EXPECT(condition) \
   do { \
@@ -17,11 +18,26 @@ enum { MEMORY_LIMIT = 64 << 20, MAX_NEEDLES = UINT16_MAX };
 
 typedef struct { int kind; size_t pass_count, transfer_count, min_passes; } Outcome;
 
-// Plans a row, and replays the plan if there is one.
+// A call may take a byte for each step of effort, and a little for the row itself. A real machine's
+// row may take no more than the README tells the firmware to expect.
+static size_t memory_limit(knit_Row row, uint64_t effort) {
+  bool is_real = row.needle_count <= 216 && row.max_shift <= 4 && effort <= knit_default_effort;
+  size_t most = is_real ? REAL_MEMORY_LIMIT : MEMORY_LIMIT;
+  size_t paid_for = effort < most ? effort + 128 * row.loops.size + (64 << 10) : most;
+  return paid_for < most ? paid_for : most;
+}
+
+// A step takes about 10 ns. This allows 20 times that, for a slow machine, so it only catches a
+// search that has stopped paying for its work.
+static double seconds_limit(uint64_t effort) { return 1 + 200e-9 * (double)effort; }
+
+// Plans a row within those limits, and replays the plan if there is one.
 static Outcome plan(knit_Row row, uint64_t effort) {
-  knit_Heap heap = {.limit = MEMORY_LIMIT};
+  knit_Heap heap = {.limit = memory_limit(row, effort)};
   knit_AnswerOrNoSuchNeedle result;
+  clock_t began = clock();
   EXPECT(knit_try_plan(&heap, &row, effort, &result) == knit_RETURNED);
+  EXPECT((double)(clock() - began) / CLOCKS_PER_SEC <= seconds_limit(effort));
   EXPECT(result.kind == knit_AnswerOrNoSuchNeedle_ok);
 
   Outcome outcome = {.kind = result.ok.kind};
@@ -208,6 +224,17 @@ static void test_largest_rows(void) {
   EXPECT(is_shortest(run(flat_row((int[]){30000}, 1, 0, UINT16_MAX, 30000), UINT64_MAX), 2));
 }
 
+// These rows keep the searches busy until the effort is gone, and `plan` holds them to its limits.
+static void test_effort_limits_memory(void) {
+  for (uint64_t effort = 1000; effort <= 10000000; effort *= 10) {
+    seed_rows(1);
+    run(aran(1000, 3, 4), effort);
+    run(aran(200, 3, 1000), effort);
+    run(flat_row((int[]){30000}, 1, 0, 1, 30000), effort);
+    run(flat_row((int[]){7, 5, 3, 1, -1, -3, -5, -7}, 8, 1, 20, 300), effort);
+  }
+}
+
 static void test_bad_calls(void) {
   knit_Row row = sleeve(200, 4);
   knit_AnswerOrNoSuchNeedle result;
@@ -254,6 +281,7 @@ int main(int argc, char **argv) {
   test_largest_rows();
   test_both_beds_and_stacks();
   test_records();
+  test_effort_limits_memory();
   test_running_out_of_effort();
   if (argc > 1 && !strcmp(argv[1], "--slow")) test_limit_of_proofs();
   puts("The C tests passed.");
