@@ -20,3 +20,4 @@
 - Loops may start or end on either bed, and may start in a stack. A stack can be of any height.
 - A row whose yarn is overstretched already is impossible, even if no loop has to move.
 - Needle numbers, shifts and slack fit in 16 bits.
+- Each pass of a plan names at least one needle, and lists its needles once each, from left to right.

@@ -117,6 +117,16 @@ test "of two plans, the one that's shorter once it's trimmed is kept" {
   expect shortest_trimmed(row, finds, edit plenty)?.size == 3
 }
 
+test "a cramped row that defeats the other searches gets the maze's plan, trimmed" {
+  row = model.small_row(488)
+  var effort = Effort.new(1_000_000)
+  expect find_any_plan(row, 0, edit effort) is none
+
+  // The maze's own plan has 18 passes.
+  :unproven(best) = plan(row, 1_000_000) else panic("expected an unproven plan")
+  expect model.replays_well(row, best.passes) and best.passes.size <= 16
+}
+
 test "a small row is always decided, and truly" {
   set_time_limit(120s)
   row = model.small_row(u64(each(0..200)))

@@ -1,5 +1,5 @@
 import ./model
-import ./samples { flat_row }
+import ./samples { back, flat_row, front }
 import ./scrambles { scramble }
 
 fn found(row: Row) -> List<Pass>? {
@@ -23,6 +23,16 @@ test "it stops by itself on a row that can't be done" {
   var effort = Effort.new(1_000_000)
   expect find_plan(flat_row([1, 0], 1, 0), 0, edit effort) is none
   expect effort.left > 0
+}
+
+test "a stack isn't chosen for one loop's sake if another's yarn wouldn't reach" {
+  var row = flat_row([0, 0, 0], 1, 1)
+  row.loops[0].target = back(0)
+  row.loops[1].target = back(0)
+  layout = [front(0), front(0), front(1)]
+  moved = [back(0), back(0), front(1)]
+  expect choose_needles(row, layout, moved, 0, 0) == [0]
+  expect choose_needles(row, layout, moved, -1, 0) == []
 }
 
 test "whatever it finds is safe" (seed: u64) {

@@ -31,7 +31,15 @@ static size_t memory_limit(knit_Row row, uint64_t effort) {
 // search that has stopped paying for its work.
 static double seconds_limit(uint64_t effort) { return 1 + 200e-9 * (double)effort; }
 
-// Plans a row within those limits, and replays the plan if there is one.
+// The carriage meets the needles in order, and each pass is worth its trip.
+static bool is_tidy(knit_Pass pass) {
+  for (size_t n = 1; n < pass.needles.size; n++) {
+    if (pass.needles.data[n - 1] >= pass.needles.data[n]) return false;
+  }
+  return pass.needles.size > 0;
+}
+
+// Plans a row within the limits above, and replays the plan if there is one.
 static Outcome plan(knit_Row row, uint64_t effort) {
   knit_Heap heap = {.limit = memory_limit(row, effort)};
   knit_AnswerOrNoSuchNeedle result;
@@ -47,7 +55,10 @@ static Outcome plan(knit_Row row, uint64_t effort) {
     EXPECT(knit_is_safe_plan(&row, (knit_PassSlice){passes.data, passes.size}));
     outcome.pass_count = passes.size;
     outcome.min_passes = outcome.kind == knit_Answer_shortest ? passes.size : (size_t)result.ok.unproven.min_passes;
-    for (size_t k = 0; k < passes.size; k++) outcome.transfer_count += passes.data[k].needles.size;
+    for (size_t k = 0; k < passes.size; k++) {
+      EXPECT(is_tidy(passes.data[k]));
+      outcome.transfer_count += passes.data[k].needles.size;
+    }
   }
 
   knit_free_heap(&heap);
