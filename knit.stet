@@ -3,7 +3,7 @@
 import ./src/beam
 import ./src/effort { Effort }
 import ./src/maze
-import ./src/obstacles { Obstacle, is_at_fault }
+import ./src/obstacles { Obstacle, has_no_stuck_run_below, is_at_fault }
 import ./src/routes
 import ./src/rules { Pass, Row, is_impossible, is_plan, needs_at_least }
 import ./src/schedules { Search }
@@ -57,6 +57,10 @@ export fn plan(row: Row, effort: u64) -> Answer fails NoSuchNeedle {
 
   claim if succeeds and result is :impossible(obstacle) {
     is_impossible(row) and is_at_fault(row, obstacle)
+  }
+
+  claim if succeeds and result is :impossible(:stuck(run)) {
+    has_no_stuck_run_below(row, run.second - run.first + 1)
   }
 
   claim if succeeds and result is :gave_up(min_passes) { needs_at_least(row, min_passes) }

@@ -1,11 +1,14 @@
 // Shows that a row is impossible, by listing every layout that some run of its loops can get into.
 // Loops only get in each other's way, so if a few of them can't be placed, the whole row can't.
 
-part proofs/maze
+part proofs/maze, proofs/reachable
 
 import ./effort { Effort, OutOfEffort }
-import ./obstacles { LoopPair, is_at_fault }
-import ./rules { Needle, Pass, Row, Shift, is_impossible, is_plan, place, reaches, yarn_holds }
+import ./obstacles { LoopPair, has_no_stuck_run_below, is_at_fault }
+import ./rules {
+  Needle, Pass, Row, Shift, has_sound_ends, is_impossible, is_plan, is_possible, place, reaches,
+  yarn_holds,
+}
 
 pub type Finding =
   // The loops from the first to the second can't all reach their targets.
@@ -18,9 +21,20 @@ pub type Finding =
 // have no obstacle.
 pub fn explore(row: Row, edit effort: Effort) -> Finding {
   claim if result is :stuck(run) { is_impossible(row) and is_at_fault(row, :stuck(run)) }
+  claim if result is :stuck(run) and has_sound_ends(row) {
+    has_no_stuck_run_below(row, run.second - run.first + 1)
+  }
 
   for size in 1..=row.loops.size {
-    for first in 0..=row.loops.size - size {
+    invariant if has_sound_ends(row) { has_no_stuck_run_below(row, size) }
+
+    for first in 0..row.loops.size - size + 1 {
+      invariant if has_sound_ends(row) {
+        every earlier in 0..first {
+          not is_impossible(Row { ..row, loops: row.loops[earlier..earlier + size] })
+        }
+      }
+
       part = Row {
         needle_count: row.needle_count,
         max_shift: row.max_shift,
@@ -45,21 +59,39 @@ data Origin { parent: Size, shift: Shift, needle: Needle }
 // Returns a plan, or none if the row is impossible.
 fn solve(row: Row, edit effort: Effort) -> List<Pass>? {
   claim if succeeds and result is none { is_impossible(row) }
+  claim if succeeds and result is not none and has_sound_ends(row) { not is_impossible(row) }
 
   effort.spend_on_layout(row.loops.size)
   targets = row.targets()
   var seen = Map<List<Needle>, Origin?>(), open = Heap<(Int, Size)>()
   seen[row.starts()] = none
   open.push((0, 0), (a, b) => a < b)
+  proof start_is_reachable(row, row.starts())
 
   // The closest layouts come first, so that an easy row is soon done with.
   while open.pop((a, b) => a < b) is some((_, parent)) {
-    if seen.key_at(parent) == targets { return retrace(seen, parent) }
+    invariant if has_sound_ends(row) {
+      every layout, _ in seen { is_reachable(row, layout, seen.size) }
+    }
+
+    spec here = if parent < seen.size { seen.key_at(parent) } else { targets }
+    spec depth = seen.size
+    if seen.key_at(parent) == targets {
+      proof reachable_targets_have_a_plan(row, here, depth)
+      return retrace(seen, parent)
+    }
+
     for move in moves(row, seen.key_at(parent), edit effort) {
+      invariant seen.size >= depth
+      invariant if has_sound_ends(row) {
+        every layout, _ in seen { is_reachable(row, layout, seen.size) }
+      }
+
       if seen.has(move.layout) { continue }
       effort.spend_on_layout(targets.size)
       open.push((distance(move.layout, targets), seen.size), (a, b) => a < b)
       seen[move.layout] = Origin { parent, shift: move.shift, needle: move.needle }
+      proof move_is_reachable(row, here, move, depth)
     }
   }
 
@@ -103,8 +135,14 @@ fn moves(row: Row, layout: [Needle], edit effort: Effort) -> List<Move> {
     }
   }
 
+  claim if succeeds {
+    every move in result { is_safe_move(row, layout, move) }
+  }
+
   var found = List<Move>()
   for shift in -Int(row.max_shift)..Int(row.max_shift) + 1 {
+    invariant every move in found { is_safe_move(row, layout, move) }
+
     effort.spend(layout.size)
     if row.find_overstretch(layout, shift) is not none { continue }
     for i, needle in layout {
@@ -113,6 +151,7 @@ fn moves(row: Row, layout: [Needle], edit effort: Effort) -> List<Move> {
       }
 
       invariant every j in 0..i { lists_move(row, layout, shift, j, found) }
+      invariant every move in found { is_safe_move(row, layout, move) }
 
       effort.spend(10 + 4 * layout.size)
       across = row.facing(needle, shift) else continue

@@ -31,6 +31,15 @@ pub spec fn is_at_fault(row: Row, obstacle: Obstacle) -> Bool {
   }
 }
 
+// Any run of fewer than `size` neighbors would have a plan, if the row had no other loops.
+pub spec fn has_no_stuck_run_below(row: Row, size: Int) -> Bool {
+  every count in 1..size {
+    every first in 0..row.loops.size - count + 1 {
+      not is_impossible(Row { ..row, loops: row.loops[first..first + count] })
+    }
+  }
+}
+
 // Returns a reason that can be seen without a search.
 pub fn find(row: Row) -> Obstacle? {
   claim if result is some(obstacle) { is_impossible(row) and is_at_fault(row, obstacle) }

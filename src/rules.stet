@@ -119,6 +119,15 @@ pub spec fn is_impossible(row: Row) -> Bool {
   every passes: List<Pass> { not is_plan(row, passes) }
 }
 
+// Each loop starts on a real needle, and the yarn reaches both at the start and at the targets.
+pub spec fn has_sound_ends(row: Row) -> Bool {
+  (every each in row.loops { each.start.index < row.needle_count })
+    and every i in 1..row.loops.size {
+      reaches(row.loops[i - 1].start, row.loops[i].start, 0, row.loops[i - 1].slack)
+        and reaches(row.loops[i - 1].target, row.loops[i].target, 0, row.loops[i - 1].slack)
+    }
+}
+
 pub fn Row.starts(self) -> List<Needle> { @loops.map(each => each.start) }
 pub fn Row.targets(self) -> List<Needle> { @loops.map(each => each.target) }
 
