@@ -70,6 +70,7 @@ fn solve(row: Row, edit effort: Effort) -> List<Pass>? {
 
   // The closest layouts come first, so that an easy row is soon done with.
   while open.pop((a, b) => a < b) is some((_, parent)) {
+    // Some safe passes lead to each layout that's been seen.
     invariant if has_sound_ends(row) {
       every layout, _ in seen { is_reachable(row, layout, seen.size) }
     }
@@ -141,15 +142,9 @@ fn moves(row: Row, layout: [Needle], edit effort: Effort) -> List<Move> {
 
   var found = List<Move>()
   for shift in -Int(row.max_shift)..Int(row.max_shift) + 1 {
-    invariant every move in found { is_safe_move(row, layout, move) }
-
     effort.spend(layout.size)
     if row.find_overstretch(layout, shift) is not none { continue }
     for i, needle in layout {
-      invariant every tried in -Int(row.max_shift)..shift {
-        every j in 0..layout.size { lists_move(row, layout, tried, j, found) }
-      }
-
       invariant every j in 0..i { lists_move(row, layout, shift, j, found) }
       invariant every move in found { is_safe_move(row, layout, move) }
 

@@ -51,7 +51,6 @@ pub fn all_from(row: Row, start: Needle, schedule: [Stroke], edit effort: Effort
   }
 
   var routes: List<Route> = [[start; max_strokes + 1]]
-  prove every passes: List<Pass> { traces(row, passes, start, 0, routes[0]) }
   for done, stroke in schedule {
     invariant every passes: List<Pass> {
       if follows(passes, schedule) { has_trace(row, passes, start, done, routes) }

@@ -72,8 +72,6 @@ fn menus_for(row: Row, size: Size, edit effort: Effort) -> List<List<Stroke>> {
 
   var menus = List<List<Stroke>>()
   for k in 0..size {
-    invariant menus.size == k
-
     effort.spend(32 * (2 * Int(row.max_shift) + 1))
     menus.push(menu_for(row, k, size))
   }

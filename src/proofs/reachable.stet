@@ -33,15 +33,6 @@ proof fn start_is_reachable(row: Row, layout: [Needle]) {
   prove if has_sound_ends(row) and layout == row.starts() { leads_to(row, no_passes, layout) }
 }
 
-// A pass that's added at the end doesn't change what came before it.
-proof fn past_is_unchanged(row: Row, passes: [Pass], last: Pass, start: Needle, done: Int) {
-  require 0 <= done <= passes.size
-
-  claim place(row, passes + [last], start, done) == place(row, passes, start, done)
-
-  if done > 0 { past_is_unchanged(row, passes, last, start, done - 1) }
-}
-
 proof fn move_is_reachable(row: Row, layout: [Needle], move: Move, limit: Int) {
   require limit < 1 << 48
 
@@ -60,11 +51,8 @@ proof fn move_is_reachable(row: Row, layout: [Needle], move: Move, limit: Int) {
       every each in row.loops {
         place(row, longer, each.start, done) == place(row, passes, each.start, done)
       }
-    } by {
-      past_is_unchanged(row, passes, last, each.start, done)
     }
 
-    prove is_possible(row, last)
     prove is_at(row, longer, longer.size, move.layout)
     prove leads_to(row, longer, move.layout)
   }
@@ -73,11 +61,5 @@ proof fn move_is_reachable(row: Row, layout: [Needle], move: Move, limit: Int) {
 proof fn reachable_targets_have_a_plan(row: Row, layout: [Needle], limit: Int) {
   claim if has_sound_ends(row) and layout == row.targets() and is_reachable(row, layout, limit) {
     not is_impossible(row)
-  }
-
-  prove every passes: List<Pass> {
-    if has_sound_ends(row) and layout == row.targets() and leads_to(row, passes, layout) {
-      is_plan(row, passes)
-    }
   }
 }

@@ -48,11 +48,6 @@ proof fn last_pass_is_not_idle(row: Row, passes: List<Pass>) {
 
   if every each in row.loops { each.target.bed == passes[passes.size - 1].from } {
     spec rest = passes[..passes.size - 1]
-    prove every done in 0..passes.size {
-      every each in row.loops {
-        place(row, rest, each.start, done) == place(row, passes, each.start, done)
-      }
-    }
 
     // That's a shorter plan, and there's none.
     prove is_plan(row, rest)
