@@ -4,6 +4,7 @@
 - **Which side of a cable is in front, and which loop of a stack is on top?** The spec's inputs say only where each loop ends up, so a plan may cross or stack loops in either order. That shows in the fabric, so telling a left cross from a right one would need a new input.
 - **What is one pass?** We take it to be any number of transfers at one shift, all from the same bed. A carriage that can transfer both ways at once might need fewer passes than our "shortest".
 - **Where is the bed before and after?** We take the beds to be lined up (shift 0) before the plan, and slide them back after it, so the yarn has to reach there too.
+- **Is a pass worth any number of transfers?** The spec asks only for few passes, so we take it that it is. But each transfer is a chance to drop a stitch. A decrease at each edge of a 200-loop rib gets 5 passes and 788 transfers on a bed that slides 2, where 6 passes can do it in 13.
 - **How long is the bed?** The spec doesn't pass this in. We ask for it, since a plan that runs off the end would drop loops.
 
 ## Rules that must always hold
@@ -21,3 +22,4 @@
 - A row whose yarn is overstretched already is impossible, even if no loop has to move.
 - Needle numbers, shifts and slack fit in 16 bits.
 - Each pass of a plan names at least one needle, and lists its needles once each, from left to right.
+- `knit_is_safe_plan` judges the plan and not the row. Unlike `knit_plan`, it doesn't refuse a loop that's past the end of the bed, if that loop is on its target and the plan leaves it alone.

@@ -74,7 +74,9 @@ int main(void) {
 ## Effort
 `effort` is counted in steps and not in time, so a row always gets the same answer. On a desktop, a step took about 10 ns, so the default is about a second for a row that uses it all. Rows of 200 loops took under 4 MB, and the worst row that we tried took 24 MB.
 
-With the default, decreases and simple cables on 1,000 loops are proven shortest in a few milliseconds. Proofs reach about 8 passes if the bed slides 1 needle each way, and about 5 or 6 if it slides 4. Longer plans are usually `unproven`. Wide rows of assorted cables on a bed that barely slides may get `gave_up`.
+With the default, decreases and simple cables on 1,000 loops are proven shortest in a few milliseconds. Proofs reach about 8 passes if the bed slides 1 needle each way, and about 5 or 6 if it slides 4. Longer plans are usually `unproven`. Wide rows of assorted cables, ribs or tubes on a bed that barely slides may get `gave_up`, and so did 4 of 150 rows with tight yarn that were known to have a plan of 8 passes.
+
+The search is after few passes, and only then few transfers. To save a pass, it may move every loop of a row across and back.
 
 ## How it searches
 | File in src/ | Its job |
@@ -88,15 +90,29 @@ With the default, decreases and simple cables on 1,000 loops are proven shortest
 | maze.stet | Failing those, explores every layout of a few neighbors, to show that they're stuck |
 
 ## What's proved
-For every row and any effort:
+For every row and any effort, if the call returns:
 - **A plan is only called shortest if no safe plan has fewer passes,** and each "at least" is true.
 - **A row is only called impossible if it has no safe plan,** of any length.
-- **A safe plan does no harm.** The yarn is never overstretched, even partway through a slide or a pass. Every loop ends on its target, and two loops only ever share a needle if they have the same target. The bed stays within its travel, and no loop leaves it.
+- **The loops that an `impossible` names are at fault.** Their yarn doesn't reach, or they share a needle and have different targets, or they'd have no plan even with the bed to themselves. In that last case, every shorter run of neighbors would have one. The row may have other faults too.
+- **If `unproven` or `gave_up` comes with a lower bound below 12, all of the effort was spent,** as the search counts it.
+- **A safe plan does no harm.** The yarn is never overstretched, even partway through a slide or a pass. Every loop ends on its target, and two loops only ever share a needle if they have the same target. The bed stays within its travel, and each loop that's transferred lands on a real needle, straight across.
+- Trimming never lengthens a plan. Where the beam or the stages found plans, the one that's kept is no longer than any of them.
 - `knit_is_safe_plan` accepts exactly the safe plans.
-- `knit_plan` refuses a row exactly when a start or a target is past the end of the bed.
-
-**Checked on every call:** that the plan you get is safe. The proved checker replays it first, and if it were unsafe, the call would stop instead of returning it. The list of layouts that shows some loops to be stuck is checked in the same way.
-
-**Only tested:** that the search finds plans, and how short the unproven ones are; which loops an `impossible` names; that effort limits time and memory; that no call panics; and the C code. Answers for small rows are compared with an exhaustive planner that shares only its types with the library, and test/hosts.sh replays plans for wide rows on the simulated machine.
+- `knit_plan` refuses a row exactly when a start or a target is past the end of the bed, and names such a loop.
 
 All of this is about a model of the machine, in which stretch is measured along the bed in whole needles, and the gap between the beds isn't counted.
+
+## What's checked on every call
+**That the plan you get is safe.** The searches aren't proved to make safe plans. The proved checker replays the plan first, and if it were unsafe, the call would stop instead of returning it. The list of layouts that shows some loops to be stuck is checked in the same way.
+
+## What's only tested
+| What | How |
+|-|-|
+| The model is the machine that the spec describes | Plans are replayed on two other simulated machines, one in Stet and one in C. Damaged plans are compared with the first |
+| The searches make safe plans, and no call panics | Wide rows of cables, lace, ribs, purl grounds, tubes and stacks, at many efforts |
+| Plans are found | Small rows are compared with an exhaustive planner that shares only its types with the library. Wide rows that were made from a plan of up to 5 passes have to get a shortest one. Of 300 rows of cables and lace, all but 2 have to be decided |
+| How short the unproven plans are, and how many transfers a plan makes | 18 wide rows may do no worse than the records in hosts/c/test.c |
+| Effort limits time and memory | Each row that hosts/c/test.c plans is allowed about a byte and 200 ns for a step, and 4 MB at most on a bed of up to 216 needles that slides up to 4 |
+| The C code | test/hosts.sh runs it |
+
+`stet test --scripts` runs all of those. slow/hosts.sh also gives one row unlimited effort, to see its lower bound stop at 12.
