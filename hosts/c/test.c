@@ -262,6 +262,29 @@ static void test_bad_calls(void) {
   free(row.loops.data);
 }
 
+// Asks whether a plan is safe, and expects an answer and not a stop.
+static bool is_safe(knit_Row row, const knit_Pass *passes, size_t count) {
+  knit_Heap heap = {0};
+  bool verdict;
+  EXPECT(knit_try_is_safe_plan(&heap, &row, (knit_PassSlice){passes, count}, &verdict) == knit_RETURNED);
+  knit_free_heap(&heap);
+  return verdict;
+}
+
+static void test_damaged_plans(void) {
+  uint16_t first = 0;
+  knit_Pass passes[] = {
+      {.shift = 0, .from = knit_Bed_front, .needles = {&first, 1, 0}},
+      {.shift = 1, .from = knit_Bed_back, .needles = {&first, 1, 0}},
+  };
+  knit_Row row = flat_row((int[]){1, 0}, 2, 2, 1, 0);
+  EXPECT(is_safe(row, passes, 2));
+
+  passes[1].shift = 65537;
+  EXPECT(!is_safe(row, passes, 2));
+  free(row.loops.data);
+}
+
 // The other tests lean on the simulated machine, so it has to notice harm.
 static void test_machine(void) {
   uint16_t first = 0, second = 1;
@@ -287,6 +310,7 @@ static void test_machine(void) {
 int main(int argc, char **argv) {
   test_machine();
   test_bad_calls();
+  test_damaged_plans();
   test_real_rows();
   test_made_up_rows();
   test_largest_rows();
