@@ -150,6 +150,7 @@ fn shortest_trimmed(row: Row, finds: [List<Pass>?], edit budget: Effort) -> List
 // hand.
 export fn is_safe_plan(row: Row, passes: [Pass]) -> Bool {
   claim result == is_plan(row, passes)
+  claim never panics
 
   rules.check_plan(row, passes)
 }

@@ -280,8 +280,23 @@ static void test_damaged_plans(void) {
   knit_Row row = flat_row((int[]){1, 0}, 2, 2, 1, 0);
   EXPECT(is_safe(row, passes, 2));
 
-  passes[1].shift = 65537;
-  EXPECT(!is_safe(row, passes, 2));
+  // Whichever bit of a stored shift or needle is flipped, the plan is refused.
+  for (knit_Pass *pass = passes; pass < passes + 2; pass++) {
+    knit_Pass stored = *pass;
+    for (int bit = 0; bit < 64; bit++) {
+      pass->shift = stored.shift ^ (int64_t)((uint64_t)1 << bit);
+      EXPECT(!is_safe(row, passes, 2));
+    }
+
+    *pass = stored;
+    for (int bit = 0; bit < 16; bit++) {
+      pass->needles.data = &(uint16_t){(uint16_t)(1 << bit)};
+      EXPECT(!is_safe(row, passes, 2));
+    }
+
+    *pass = stored;
+  }
+
   free(row.loops.data);
 }
 
