@@ -20,6 +20,6 @@
 - The yarn is one strand, from the first loop to the last. The last loop isn't joined to the first, as it would be in a tube.
 - Loops may start or end on either bed, and may start in a stack. A stack can be of any height.
 - A row whose yarn is overstretched already is impossible, even if no loop has to move.
-- Needle numbers, shifts and slack fit in 16 bits.
+- Needle numbers, the bed's travel and slack fit in 16 bits.
 - Each pass of a plan names at least one needle, and lists its needles once each, from left to right.
 - `knit_is_safe_plan` judges the plan and not the row. Unlike `knit_plan`, it doesn't refuse a loop that's past the end of the bed, if that loop is on its target and the plan leaves it alone.

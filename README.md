@@ -62,7 +62,7 @@ int main(void) {
 - **A plan doesn't control which side of a cable is in front,** or which loop of a stack is on top. See NOTES.md.
 - `knit_plan` aborts if it runs out of memory or is given a bed that's neither front nor back. `knit_try_plan` returns a status instead, and can cap the memory, as hosts/c/firmware.c shows.
 - Leave `knit_plan` 1 MB of stack if you can, as the toolchain advises. Its one recursion is at most 12 deep, and the demo ran with 128 KB but not with 64.
-- `knit_is_safe_plan` checks a plan that was stored or written by hand.
+- `knit_is_safe_plan` checks a plan that was stored or written by hand. It too aborts if it runs out of memory or meets a bed that's neither front nor back, so if the plan may be damaged, call `knit_try_is_safe_plan`.
 
 | Answer | Meaning |
 |-|-|
@@ -97,7 +97,7 @@ For every row and any effort, if the call returns:
 - **If `unproven` or `gave_up` comes with a lower bound below 12, the search had no effort left.** That the effort all went on useful work is only tested.
 - **A safe plan does no harm.** The yarn is never overstretched, even partway through a slide or a pass. Every loop ends on its target, and two loops only ever share a needle if they have the same target. The bed stays within its travel, and each loop that's transferred lands on a real needle, straight across.
 - Trimming never lengthens a plan. The function that chooses between the beam's plan and the staged one returns a plan that's no longer than either. That it's given both, that it trims them and that its choice reaches you are only tested.
-- `knit_is_safe_plan` accepts exactly the safe plans.
+- `knit_is_safe_plan` accepts exactly the safe plans, and refuses the rest without a panic.
 - `knit_plan` refuses a row exactly when a start or a target is past the end of the bed, and names such a loop.
 
 All of this is about a model of the machine, in which stretch is measured along the bed in whole needles, and the gap between the beds isn't counted.

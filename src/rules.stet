@@ -30,7 +30,9 @@ pub type Shift = Int where -65_535 <= it <= 65_535
 
 // One trip of the carriage. Slide the back bed to `shift`, and then move all that's on each of
 // these needles of the bed `from` to the needle that faces it.
-pub data Pass { shift: Shift, from: Bed, needles: List<u16> }
+//
+// A stored plan may have been damaged, so any shift is let in, for the checker to refuse.
+pub data Pass { shift: Int, from: Bed, needles: List<u16> }
 
 pub fn Bed.other(self) -> Bed {
   claim result != self
@@ -66,7 +68,8 @@ pub fn reaches(a: Needle, b: Needle, shift: Shift, slack: u16) -> Bool {
 // Where a loop that's on `needle` will be after one pass.
 pub spec fn carried(row: Row, pass: Pass, needle: Needle) -> Needle {
   is_moved = needle.bed == pass.from and pass.needles.has(needle.index)
-  if is_moved { row.facing(needle, pass.shift) else needle } else { needle }
+  shift = Shift.of(pass.shift) else return needle
+  if is_moved { row.facing(needle, shift) else needle } else { needle }
 }
 
 // Where a loop that began on `start` is after the first `done` passes. That depends only on its
@@ -176,7 +179,7 @@ pub fn Row.after(self, layout: [Needle], pass: Pass) -> List<Needle> {
 fn Row.can_make(self, pass: Pass) -> Bool {
   claim result == is_possible(self, pass)
 
-  pass.shift.abs() <= @max_shift
+  -Int(@max_shift) <= pass.shift <= @max_shift
     and pass.needles.all(
       index => index < @needle_count
         and @facing(Needle { bed: pass.from, index }, pass.shift) is not none

@@ -297,6 +297,11 @@ static void test_damaged_plans(void) {
     *pass = stored;
   }
 
+  // A bed that's neither front nor back can't be let in, so that's reported by the status.
+  knit_Heap heap = {0};
+  bool verdict;
+  passes[1].from = 2;
+  EXPECT(knit_try_is_safe_plan(&heap, &row, (knit_PassSlice){passes, 2}, &verdict) != knit_RETURNED);
   free(row.loops.data);
 }
 
