@@ -34,6 +34,14 @@ test "a needle past the end of the bed is refused" {
   expect plan(row, default_effort) fails NoSuchNeedle { loop_index: 1 }
 }
 
+test "no plan is safe for a loop that's past the end of the bed, even one that leaves it alone" {
+  var row = flat_row([1, 0, 0], 2, 1)
+  passes = [to_back(0, [0]), to_front(1, [0])]
+  expect is_safe_plan(row, passes)
+  row.needle_count = 2
+  expect not is_safe_plan(row, passes)
+}
+
 test "with no effort, the search says that it gave up" {
   // It costs nothing to see that the row isn't done already.
   expect plan(flat_row([1, 0], 2, 2), 0) == :gave_up(1)
