@@ -179,15 +179,16 @@ test "a damaged plan is safe just when it does no harm on the slow machine" {
   expect is_safe_plan(row, passes)
   if passes.is_empty() { return }
 
-  for _ in 0..20 {
+  for _ in 0..24 {
     var damaged = copy passes, tighter = copy row
     k = rng.below(passes.size)
-    match rng.below(6) {
+    match rng.below(7) {
       0 => damaged[k].shift = rng.below(7) - 3
       1 => damaged[k].needles.push(u16(rng.below(6)))
       2 => damaged.insert(k, to_back(rng.below(7) - 3, []))
       3 => damaged.swap(k, rng.below(passes.size))
       4 => tighter.loops[rng.below(row.loops.size)].slack = u16(rng.below(4))
+      5 => tighter.needle_count = u16(rng.below(row.needle_count))
       else => tighter.max_shift = u16(rng.below(2))
     }
 

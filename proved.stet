@@ -61,10 +61,9 @@ pub proof fn only_wanted_stacks(row: Row, passes: [Pass], done: Int, i: Int, j: 
   }
 }
 
-// The bed stays within its travel, and a loop that starts on a real needle is always on one.
+// The bed stays within its travel, and each loop is always on a real needle.
 pub proof fn stays_on_the_machine(row: Row, passes: [Pass], done: Int, i: Int) {
   require is_plan(row, passes), 0 <= done <= passes.size, 0 <= i < row.loops.size
-  require row.loops[i].start.index < row.needle_count
 
   claim shift_of(passes, done).abs() <= row.max_shift
   claim place(row, passes, row.loops[i].start, done).index < row.needle_count

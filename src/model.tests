@@ -11,6 +11,7 @@ pub fn along(needle: Needle, shift: Int) -> Int {
 fn is_harmless(row: Row, layout: [Needle], shift: Int) -> Bool {
   if shift.abs() > row.max_shift { return false }
   for i, needle in layout {
+    if needle.index >= row.needle_count { return false }
     if i > 0
         and (along(needle, shift) - along(layout[i - 1], shift)).abs() > row.loops[i - 1].slack {
       return false
