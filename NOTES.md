@@ -22,4 +22,3 @@
 - A row whose yarn is overstretched already is impossible, even if no loop has to move.
 - Needle numbers, the bed's travel and slack fit in 16 bits.
 - Each pass of a plan names at least one needle, and lists its needles once each, from left to right.
-- `knit_is_safe_plan` judges the plan and not the row. Unlike `knit_plan`, it doesn't refuse a loop that's past the end of the bed, if that loop is on its target and the plan leaves it alone.

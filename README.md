@@ -95,7 +95,7 @@ For every row and any effort, if the call returns:
 - **A row is only called impossible if it has no safe plan,** of any length.
 - **The loops that an `impossible` names are at fault.** Their yarn doesn't reach, or they share a needle and have different targets, or they'd have no plan even with the bed to themselves. In that last case, every shorter run of neighbors would have one. The row may have other faults too.
 - **If `unproven` or `gave_up` comes with a lower bound below 12, the search had no effort left.** That the effort all went on useful work is only tested.
-- **A safe plan does no harm.** The yarn is never overstretched, even partway through a slide or a pass. Every loop ends on its target, and two loops only ever share a needle if they have the same target. The bed stays within its travel, and each loop that's transferred lands on a real needle, straight across.
+- **A safe plan does no harm.** The yarn is never overstretched, even partway through a slide or a pass. Every loop ends on its target, and two loops only ever share a needle if they have the same target. The bed stays within its travel, each loop is always on a real needle, and one that's transferred lands straight across.
 - Trimming never lengthens a plan. The function that chooses between the beam's plan and the staged one returns a plan that's no longer than either. That it's given both, that it trims them and that its choice reaches you are only tested.
 - `knit_is_safe_plan` accepts exactly the safe plans, and refuses the rest without a panic.
 - `knit_plan` refuses a row exactly when a start or a target is past the end of the bed, and names such a loop.

@@ -99,10 +99,11 @@ pub spec fn yarn_holds(row: Row, passes: [Pass], done: Int, shift: Shift) -> Boo
   }
 }
 
-// The passes take each loop to its target, from beds that are lined up to beds that are lined up,
-// and the yarn reaches wherever the bed stops.
+// The passes take each loop from a real needle to its target, from beds that are lined up to beds
+// that are lined up, and the yarn reaches wherever the bed stops.
 pub spec fn is_plan(row: Row, passes: [Pass]) -> Bool {
-  yarn_holds(row, passes, 0, 0)
+  (every each in row.loops { each.start.index < row.needle_count })
+    and yarn_holds(row, passes, 0, 0)
     and (every k, pass in passes {
       is_possible(row, pass) and yarn_holds(row, passes, k, pass.shift)
     })
@@ -189,6 +190,8 @@ fn Row.can_make(self, pass: Pass) -> Bool {
 // Replays the passes, and returns whether they're a plan for the row.
 pub fn check_plan(row: Row, passes: [Pass]) -> Bool {
   claim result == is_plan(row, passes)
+
+  if row.loops.any(each => each.start.index >= row.needle_count) { return false }
 
   var layout = row.starts()
   if row.find_overstretch(layout, 0) is not none { return false }

@@ -94,7 +94,11 @@ static void draw(const Machine *machine, const char *title, FILE *out) {
 
 const char *machine_replay(const knit_Row *row, knit_PassList passes, FILE *diagrams) {
   Machine machine = {.row = row, .holders = allocate(row->loops.size, sizeof(knit_Needle))};
-  for (size_t i = 0; i < row->loops.size; i++) machine.holders[i] = row->loops.data[i].start;
+  for (size_t i = 0; i < row->loops.size; i++) {
+    machine.holders[i] = row->loops.data[i].start;
+    if (machine.holders[i].index >= row->needle_count) report(&machine, "a loop fell off the bed");
+  }
+
   feel_yarn(&machine);
   draw(&machine, "Start", diagrams);
 

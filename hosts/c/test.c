@@ -324,6 +324,10 @@ static void test_machine(void) {
 
   plan.size = 1;
   EXPECT(!strcmp(machine_replay(&row, plan, NULL), "a loop missed its target"));
+
+  plan.size = 0;
+  row.needle_count = 1;
+  EXPECT(!strcmp(machine_replay(&row, plan, NULL), "a loop fell off the bed"));
   free(row.loops.data);
 }
 
