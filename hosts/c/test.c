@@ -114,6 +114,13 @@ static void test_both_beds_and_stacks(void) {
   }
 }
 
+// Each of these has a plan that uses little of the travel.
+static void test_long_travel(void) {
+  seed_rows(1);
+  EXPECT(has_plan(run(lace(200, 2, 50), knit_default_effort)));
+  EXPECT(run(sleeve(200, UINT16_MAX), knit_default_effort).pass_count == 3);
+}
+
 // The best that the default effort has done for a wide row.
 typedef struct {
   Pattern *pattern;
@@ -339,6 +346,7 @@ int main(int argc, char **argv) {
   test_made_up_rows();
   test_largest_rows();
   test_both_beds_and_stacks();
+  test_long_travel();
   test_records();
   test_effort_limits_memory();
   test_running_out_of_effort();
