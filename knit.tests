@@ -151,6 +151,19 @@ test "a wide row that has a plan of a few passes gets a shortest one" {
   expect shortest_size(made.row) is some(count) and count <= made.passes.size
 }
 
+test "a wide row with a plan of a few passes gets one as short, however far the bed can slide" {
+  set_time_limit(120s)
+  made = scramble(u64(each(0..5)), 5)
+  row = Row { ..made.row, max_shift: each(20, 100, 65_535) }
+  passes = match plan(row, default_effort) {
+    :shortest(found) => found
+    :unproven(best) => best.passes
+    else => panic("expected a plan")
+  }
+
+  expect model.replays_well(row, passes) and passes.size <= made.passes.size
+}
+
 test "whatever the effort, a wide row's answer squares with a known plan" (seed: u64) {
   set_time_limit(120s)
   made = scramble(seed, 3 + Int(seed % 7))
