@@ -76,6 +76,8 @@ int main(void) {
 
 With the default, decreases and simple cables on 1,000 loops are proven shortest in a few milliseconds. Proofs reach about 8 passes if the bed slides 1 needle each way, and about 5 or 6 if it slides 4. Longer plans are usually `unproven`. Wide rows of assorted cables, ribs or tubes on a bed that barely slides may get `gave_up`, and so did 4 of 150 rows with tight yarn that were known to have a plan of 8 passes.
 
+On a bed that slides further than 4, a row that's still unproven is planned again as if it slid 4, and the shorter plan is kept. Even so, more travel sometimes gives a longer `unproven` plan. You can always pass a smaller `max_shift`, though `shortest` and `impossible` then hold only for that travel.
+
 The search is after few passes, and only then few transfers. To save a pass, it may move every loop of a row across and back.
 
 ## How it searches
@@ -110,8 +112,8 @@ All of this is about a model of the machine, in which stretch is measured along 
 |-|-|
 | The model is the machine that the spec describes | Plans are replayed on two other simulated machines, one in Stet and one in C. Damaged plans are compared with the first |
 | The searches make safe plans, and no call panics | Wide rows of cables, lace, ribs, purl grounds, tubes and stacks, at many efforts |
-| Plans are found | Small rows are compared with an exhaustive planner that shares only its types with the library. Wide rows that were made from a plan of up to 5 passes have to get a shortest one. Of 300 rows of cables and lace, all but 2 have to be decided |
-| How short the unproven plans are, and how many transfers a plan makes | 18 wide rows may do no worse than the records in hosts/c/test.c |
+| Plans are found | Small rows are compared with an exhaustive planner that shares only its types with the library. Wide rows that were made from a plan of up to 5 passes have to get a shortest one, or one of no more than 5 passes if the bed is then made to slide much further. Of 300 rows of cables and lace, all but 2 have to be decided |
+| How short the unproven plans are, and how many transfers a plan makes | 21 wide rows may do no worse than the records in hosts/c/test.c |
 | Effort limits time and memory | Each row that hosts/c/test.c plans is allowed about a byte and 200 ns for a step, and 4 MB at most on a bed of up to 216 needles that slides up to 4 |
 | The C code | test/hosts.sh runs it |
 

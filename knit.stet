@@ -6,7 +6,7 @@ import ./src/maze
 import ./src/obstacles { Obstacle, has_no_stuck_run_below, is_at_fault }
 import ./src/routes
 import ./src/rules { Pass, Row, is_impossible, is_plan, needs_at_least }
-import ./src/schedules { Search }
+import ./src/schedules { Search, plan_exactly }
 import ./src/stages
 import ./src/trimming
 
@@ -15,6 +15,9 @@ export const default_effort: u64 = 100_000_000
 
 // However much effort it's given, the search never proves that a row needs more passes than this.
 export const max_lower_bound: Size = routes.max_strokes + 1
+
+// Most rows need the bed to slide no further than this.
+const short_travel: u16 = 4
 
 // A safe plan, and the fewest passes that the search couldn't rule out.
 pub data BestFound { passes: List<Pass>, min_passes: Size }
@@ -88,6 +91,7 @@ fn solve(row: Row, edit budget: Effort) -> Answer {
   budget.reclaim(share)
 
   if best is none { best = find_any_plan(row, search.min_passes, edit budget) }
+  try_short_travel(row, search.min_passes, edit best, edit budget)
   if best is none {
     share = budget.split_off(2)
     match maze.explore(row, edit share) {
@@ -121,6 +125,21 @@ fn find_any_plan(row: Row, min_passes: Size, edit budget: Effort) -> List<Pass>?
   budget.reclaim(share)
 
   shortest_trimmed(row, [swept, staged], edit budget)
+}
+
+// Each search tries every shift, so a bed that slides far spreads the effort thin. This plans the
+// row again as if the bed slid less, and keeps that plan if it's better.
+fn try_short_travel(row: Row, min_passes: Size, edit best: List<Pass>?, edit budget: Effort) {
+  claim if old best is some(before) { best is some(after) and after.size <= before.size }
+
+  limit = best?.size else Int.max_value()
+  if row.max_shift <= short_travel or limit <= min_passes { return }
+
+  limited = Row { ..row, max_shift: short_travel }
+  var share = budget.split_off(2)
+  found = plan_exactly(limited, 4, edit share) else find_any_plan(limited, min_passes, edit share)
+  budget.reclaim(share)
+  if found is some(passes) and passes.size < limit { best = passes }
 }
 
 // Trims each plan that was found, and returns the one that's then shortest.

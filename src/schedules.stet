@@ -50,6 +50,14 @@ pub fn Search.deepen(edit self, row: Row, limit: Int, edit effort: Effort) -> Li
   none
 }
 
+// Looks for a shortest plan, with one of `parts` equal parts of the effort.
+pub fn plan_exactly(row: Row, parts: Int, edit effort: Effort) -> List<Pass>? {
+  var search = Search.new(row), share = effort.split_off(u64(parts))
+  found = search.deepen(row, Int.max_value(), edit share)
+  effort.reclaim(share)
+  found
+}
+
 // Returns a plan of `min_passes` passes, or none if there isn't one.
 fn Search.try_size(edit self, row: Row, edit effort: Effort) -> List<Pass>? {
   claim @min_passes == old @min_passes

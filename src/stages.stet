@@ -4,7 +4,7 @@
 import ./beam
 import ./effort { Effort }
 import ./rules { Pass, Row, reaches }
-import ./schedules { Search }
+import ./schedules { plan_exactly }
 
 // The loops `from..to`, which can be at their starts or their targets whatever the others are at.
 data Feature { from: Size, to: Size }
@@ -91,12 +91,4 @@ fn plan_stage(stage: Row, stages_left: Int, edit effort: Effort) -> List<Pass>? 
   }
 
   none
-}
-
-// Looks for a shortest plan, with one of `parts` equal parts of the effort.
-fn plan_exactly(stage: Row, parts: Int, edit effort: Effort) -> List<Pass>? {
-  var search = Search.new(stage), share = effort.split_off(u64(parts))
-  found = search.deepen(stage, Int.max_value(), edit share)
-  effort.reclaim(share)
-  found
 }

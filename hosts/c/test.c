@@ -82,6 +82,7 @@ static bool has_plan(Outcome outcome) {
 
 static void test_real_rows(void) {
   EXPECT(is_shortest(run(sleeve(1000, 4), knit_default_effort), 3));
+  EXPECT(run(sleeve(200, UINT16_MAX), knit_default_effort).pass_count == 3);
   EXPECT(is_shortest(run(aran(1000, 1, 4), knit_default_effort), 3));
   EXPECT(run(lace(200, 2, 4), knit_default_effort).kind == knit_Answer_shortest);
   EXPECT(has_plan(run(lace(200, 4, 4), knit_default_effort)));
@@ -114,13 +115,6 @@ static void test_both_beds_and_stacks(void) {
   }
 }
 
-// Each of these has a plan that uses little of the travel.
-static void test_long_travel(void) {
-  seed_rows(1);
-  EXPECT(has_plan(run(lace(200, 2, 50), knit_default_effort)));
-  EXPECT(run(sleeve(200, UINT16_MAX), knit_default_effort).pass_count == 3);
-}
-
 // The best that the default effort has done for a wide row.
 typedef struct {
   Pattern *pattern;
@@ -134,11 +128,14 @@ static const Record records[] = {
     {cables_on_purl, 140, 3, 1, 26, 510, 9},
     {cables_on_purl, 140, 3, 2, 14, 478, 7},
     {cables_on_purl, 140, 3, 4, 9, 554, 6},
+    {cables_on_purl, 200, 3, 8, 7, 374, 5},
     {aran, 200, 2, 1, 8, 642, 8},
     {aran, 200, 3, 2, 17, 408, 7},
     {aran, 200, 3, 4, 10, 328, 6},
     {lace, 200, 4, 1, 9, 523, 9},
     {lace, 200, 4, 4, 8, 437, 6},
+    {lace, 200, 3, 16, 7, 405, 5},
+    {lace, 200, 2, 50, 5, 295, 4},
     {stacked_lace, 200, 4, 2, 7, 459, 7},
     {stacked_lace, 200, 4, 4, 8, 364, 6},
     {rib, 200, 1, 1, 6, 13, 6},
@@ -346,7 +343,6 @@ int main(int argc, char **argv) {
   test_made_up_rows();
   test_largest_rows();
   test_both_beds_and_stacks();
-  test_long_travel();
   test_records();
   test_effort_limits_memory();
   test_running_out_of_effort();
