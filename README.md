@@ -72,7 +72,9 @@ int main(void) {
 | `gave_up` | The effort ran out with no plan found. Any plan needs at least this many passes. |
 
 ## Effort
-`effort` is counted in steps and not in time, so a row always gets the same answer. On a desktop, a step took about 10 ns, so the default is about a second for a row that uses it all. Rows of 200 loops took under 4 MB, and the worst row that we tried took 24 MB.
+`effort` is counted in steps and not in time, so a row always gets the same answer. On a desktop, a step took about 10 ns, so the default is about a second for a row that uses it all.
+
+Effort is also the only limit on memory. Most rows of 200 loops take under 4 MB with the default, but **one with a cable in very tight yarn took 15 MB,** and the worst row that we tried took 29 MB. If memory is short, call `knit_try_plan` with a cap, and try again with less effort if it's reached. On a bed of 216 needles, no row that we tried took more than a byte for each step, plus 64 KB and 128 bytes a loop. Beds that slide thousands of needles took about twice that.
 
 With the default, decreases and simple cables on 1,000 loops are proven shortest in a few milliseconds. Proofs reach about 8 passes if the bed slides 1 needle each way, and about 5 or 6 if it slides 4. Longer plans are usually `unproven`. Wide rows of assorted cables, ribs or tubes on a bed that barely slides may get `gave_up`, and so did 4 of 150 rows with tight yarn that were known to have a plan of 8 passes.
 
@@ -114,7 +116,7 @@ All of this is about a model of the machine, in which stretch is measured along 
 | The searches make safe plans, and no call panics | Wide rows of cables, lace, ribs, purl grounds, tubes and stacks, at many efforts |
 | Plans are found | Small rows are compared with an exhaustive planner that shares only its types with the library. Wide rows that were made from a plan of up to 5 passes have to get a shortest one, or one of no more than 5 passes if the bed is then made to slide much further. Of 300 rows of cables and lace, all but 2 have to be decided |
 | How short the unproven plans are, and how many transfers a plan makes | 21 wide rows may do no worse than the records in hosts/c/test.c |
-| Effort limits time and memory | Each row that hosts/c/test.c plans is allowed about a byte and 200 ns for a step, and 4 MB at most on a bed of up to 216 needles that slides up to 4 |
+| Effort limits time and memory | Each row that hosts/c/test.c plans is allowed about a byte and 200 ns for a step, and 4 MB at most on a bed of up to 216 needles that slides up to 4. Cables in very tight yarn are allowed 16 MB |
 | The C code | test/hosts.sh runs it |
 
 `stet test --scripts` runs all of those. slow/hosts.sh also gives one row unlimited effort, to see its lower bound stop at 12.

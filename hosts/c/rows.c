@@ -73,6 +73,16 @@ knit_Row aran(int count, int widest, int max_shift) {
   return with_enough_yarn(row);
 }
 
+knit_Row tight_cable(int count, int width, int max_shift) {
+  knit_Row row = plain_row(count, max_shift, MARGIN);
+  for (int i = 0; i < count; i++) row.loops.data[i].slack = 1;
+  for (int i = 0; i < width; i++) {
+    move_by(&row.loops.data[count / 10 + i], width);
+    move_by(&row.loops.data[count / 10 + width + i], -width);
+  }
+  return with_enough_yarn(row);
+}
+
 knit_Row lace(int count, int farthest, int max_shift) {
   knit_Row row = plain_row(count, max_shift, MARGIN);
   for (int i = 1, offset = 0; i < count; i++) {

@@ -20,6 +20,9 @@ knit_Row gather(int count, int max_shift);
 // Cables of up to `widest` over `widest`, with a plain loop between them.
 knit_Row aran(int count, int widest, int max_shift);
 
+// One cable of `width` over `width`, in a row whose slack is 1 and not 2.
+knit_Row tight_cable(int count, int width, int max_shift);
+
 // Each loop moves by about as much as its neighbor, and by `farthest` at most.
 knit_Row lace(int count, int farthest, int max_shift);
 

@@ -6,7 +6,7 @@
 #include "machine.h"
 #include "rows.h"
 
-enum { MEMORY_LIMIT = 64 << 20, REAL_MEMORY_LIMIT = 4 << 20, MAX_NEEDLES = UINT16_MAX };
+enum { MEMORY_LIMIT = 64 << 20, USUAL_MEMORY_LIMIT = 4 << 20, MAX_NEEDLES = UINT16_MAX };
 
 #define EXPECT(condition) \
   do { \
@@ -18,11 +18,8 @@ enum { MEMORY_LIMIT = 64 << 20, REAL_MEMORY_LIMIT = 4 << 20, MAX_NEEDLES = UINT1
 
 typedef struct { int kind; size_t pass_count, transfer_count, min_passes; } Outcome;
 
-// A call may take a byte for each step of effort, and a little for the row itself. A real machine's
-// row may take no more than the README tells the firmware to expect.
-static size_t memory_limit(knit_Row row, uint64_t effort) {
-  bool is_real = row.needle_count <= 216 && row.max_shift <= 4 && effort <= knit_default_effort;
-  size_t most = is_real ? REAL_MEMORY_LIMIT : MEMORY_LIMIT;
+// A call may take a byte for each step of effort, and a little for the row itself, up to `most`.
+static size_t memory_limit(knit_Row row, uint64_t effort, size_t most) {
   size_t paid_for = effort < most ? effort + 128 * row.loops.size + (64 << 10) : most;
   return paid_for < most ? paid_for : most;
 }
@@ -40,8 +37,8 @@ static bool is_tidy(knit_Pass pass) {
 }
 
 // Plans a row within the limits above, and replays the plan if there is one.
-static Outcome plan(knit_Row row, uint64_t effort) {
-  knit_Heap heap = {.limit = memory_limit(row, effort)};
+static Outcome plan_within(knit_Row row, uint64_t effort, size_t most_memory) {
+  knit_Heap heap = {.limit = memory_limit(row, effort, most_memory)};
   knit_AnswerOrNoSuchNeedle result;
   clock_t began = clock();
   EXPECT(knit_try_plan(&heap, &row, effort, &result) == knit_RETURNED);
@@ -63,6 +60,12 @@ static Outcome plan(knit_Row row, uint64_t effort) {
 
   knit_free_heap(&heap);
   return outcome;
+}
+
+// Does the same, and holds a real machine's row to the memory that the README says is usual.
+static Outcome plan(knit_Row row, uint64_t effort) {
+  bool is_real = row.needle_count <= 216 && row.max_shift <= 4 && effort <= knit_default_effort;
+  return plan_within(row, effort, is_real ? USUAL_MEMORY_LIMIT : MEMORY_LIMIT);
 }
 
 // Does the same, and then frees the row.
@@ -250,6 +253,17 @@ static void test_effort_limits_memory(void) {
   }
 }
 
+// A cable whose yarn is too tight to cross takes the most memory of any real row that we know, since
+// its layouts are listed all along the bed.
+static void test_tight_cables(void) {
+  for (int width = 2; width <= 6; width += 2) {
+    knit_Row row = tight_cable(200, width, 1);
+    for (uint64_t effort = 1000; effort < knit_default_effort; effort *= 4) plan_within(row, effort, 16 << 20);
+    EXPECT(plan_within(row, knit_default_effort, 16 << 20).kind == knit_Answer_impossible);
+    free(row.loops.data);
+  }
+}
+
 static void test_bad_calls(void) {
   knit_Row row = sleeve(200, 4);
   knit_AnswerOrNoSuchNeedle result;
@@ -345,6 +359,7 @@ int main(int argc, char **argv) {
   test_both_beds_and_stacks();
   test_records();
   test_effort_limits_memory();
+  test_tight_cables();
   test_running_out_of_effort();
   if (argc > 1 && !strcmp(argv[1], "--slow")) test_limit_of_proofs();
   puts("The C tests passed.");
