@@ -58,6 +58,7 @@ int main(void) {
 }
 ```
 - **List the loops in the order that the yarn runs through them.** A loop's `slack` is how many needles apart it and the next may ever be. Give loops the same target to stack them.
+- **For a tube, list the first loop again at the end.** Otherwise the last loop's `slack` is ignored, and a plan may overstretch the seam.
 - **For each pass,** slide the back bed to `shift`, and transfer the listed needles of the bed `from` straight across. At a shift of 1, back needle 4 faces front needle 5. Start with the beds lined up, and line them up again after the last pass.
 - **A plan doesn't control which side of a cable is in front,** or which loop of a stack is on top. See NOTES.md.
 - `knit_plan` aborts if it runs out of memory or is given a bed that's neither front nor back. `knit_try_plan` returns a status instead, and can cap the memory, as hosts/c/firmware.c shows.

@@ -1,7 +1,7 @@
 import random
 import ./src/model
 import ./src/rules { Loop }
-import ./src/samples { flat_row, front, to_back, to_front }
+import ./src/samples { back, flat_row, front, to_back, to_front }
 import ./src/scrambles { scramble }
 
 // Returns the size of the row's plan, if that's safe and is called shortest.
@@ -24,6 +24,23 @@ test "everyday shaping gets a shortest plan" {
   expect shortest_size(flat_row([1, 1, 1, 0, 0, 0, 0, -1, -1, -1], 2, 4, margin: 2)) == 3
   expect shortest_size(flat_row([0, 2, 2, -2, -2, 0], 3, 4, margin: 2)) == 3
   expect shortest_size(flat_row([0, 1, 0, -1, 0, 1, 0, -1, 0], 2, 4, margin: 2)) == 3
+}
+
+test "a tube's seam is kept if its first loop is listed again at the end" {
+  loops: List<Loop> = [
+    Loop { start: front(0), target: front(0), slack: 4 },
+    Loop { start: front(2), target: front(4), slack: 4 },
+    Loop { start: back(3), target: back(3), slack: 4 },
+    Loop { start: back(1), target: back(1), slack: 1 },
+  ]
+
+  open = Row { needle_count: 6, max_shift: 2, loops }
+  closed = Row { ..open, loops: loops + [loops[0]] }
+
+  // This slides the last loop 3 needles away from the first.
+  careless = [to_back(0, [2]), to_front(2, [2])]
+  expect is_safe_plan(open, careless) and not is_safe_plan(closed, careless)
+  expect shortest_size(closed) is some(count) and model.fewest_passes(closed) == count
 }
 
 test "a needle past the end of the bed is refused" {
