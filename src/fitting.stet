@@ -125,6 +125,11 @@ fn narrow(
     }
   }
 
+  // This is the search's inner loop, so effort only limits time if each pair of routes is paid for.
+  claim if succeeds {
+    old effort.left - effort.left >= (old options).routes.size * other.routes.size
+  }
+
   effort.spend(options.routes.size * other.routes.size)
   kept = options.routes.filter(
     route => other.routes.any(
