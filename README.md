@@ -77,7 +77,7 @@ int main(void) {
 
 Effort is also the only limit on memory. Most rows of 200 loops take under 4 MB with the default, but **one with a cable in very tight yarn took 15 MB,** and the worst row that we tried took 29 MB. If memory is short, call `knit_try_plan` with a cap, and try again with less effort if it's reached. On a bed of 216 needles, no row that we tried took more than a byte for each step, plus 64 KB and 128 bytes a loop. Beds that slide thousands of needles took about twice that.
 
-With the default, decreases and simple cables on 1,000 loops are proven shortest in a few milliseconds. Proofs reach about 8 passes if the bed slides 1 needle each way, and about 5 or 6 if it slides 4. Longer plans are usually `unproven`. Wide rows of assorted cables, ribs or tubes on a bed that barely slides may get `gave_up`, and so did 4 of 150 rows with tight yarn that were known to have a plan of 8 passes.
+With the default, decreases and simple cables on 1,000 loops are proven shortest in a few milliseconds. Proofs reach about 8 passes if the bed slides 1 needle each way, and about 5 or 6 if it slides 4. Longer plans are usually `unproven`. Wide rows of assorted cables, ribs or tubes on a bed that barely slides may get `gave_up`, and so did 4 of 150 rows with tight yarn that were known to have a plan of 8 passes. If you get `gave_up`, try more effort: those 4 were answered with 10 times the default.
 
 On a bed that slides further than 4, a row that's still unproven is planned again as if it slid 4, and the shorter plan is kept. Even so, more travel sometimes gives a longer `unproven` plan. You can always pass a smaller `max_shift`, though `shortest` and `impossible` then hold only for that travel.
 

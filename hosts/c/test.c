@@ -202,7 +202,7 @@ static void test_made_up_rows(void) {
     if (max_shift == 0 && moves_sideways(row)) {
       EXPECT(outcome.kind == knit_Answer_impossible);
     } else if (outcome.kind == knit_Answer_gave_up) {
-      // Two rows, with the widest cables on a bed that barely slides, have never been decided.
+      // Two rows, with the widest cables on a bed that barely slides, need 20 times the effort.
       EXPECT(has_cables && size == 4 && max_shift == 1 && ++undecided_count <= 2);
     } else {
       EXPECT(has_plan(outcome));
