@@ -108,7 +108,12 @@ fn solve(row: Row, edit budget: Effort) -> Answer {
   }
 
   passes = best else return :gave_up(search.min_passes)
-  if not rules.check_plan(row, passes) { panic("the search made an unsafe plan") }
+  if not rules.check_plan(row, passes) {
+    // The searches don't know about layers yet.
+    if row.has_layers() { return :gave_up(search.min_passes) }
+    panic("the search made an unsafe plan")
+  }
+
   if passes.size <= search.min_passes { return :shortest(passes) }
   :unproven(BestFound { passes, min_passes: search.min_passes })
 }

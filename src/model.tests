@@ -25,13 +25,67 @@ fn is_harmless(row: Row, layout: [Needle], shift: Int) -> Bool {
   true
 }
 
+// How one loop is seen from another. A step to the next of these is a quarter turn.
+type View = left | in_front | right | behind
+
+// Two loops, of which one at least has a layer. Loop `i` is seen from loop `j`.
+data Twist { i: Int, j: Int, view: View, turn: Int }
+
+// Returns how `a` is seen from `b`, or none if they're on one needle.
+fn view_of(a: Needle, b: Needle, shift: Int) -> View? {
+  if a == b { return none }
+  if along(a, shift) < along(b, shift) { return :left }
+  if along(a, shift) > along(b, shift) { return :right }
+  if a.bed == :front { :in_front } else { :behind }
+}
+
+// Loops that start on one needle stay as they lie, so they're left out.
+fn first_twists(row: Row) -> List<Twist> {
+  var twists = List<Twist>()
+  for j, b in row.loops {
+    for i, a in row.loops[..j] {
+      if a.layer == 0 and b.layer == 0 { continue }
+      if view_of(a.start, b.start, 0) is some(view) { twists.push(Twist { i, j, view, turn: 0 }) }
+    }
+  }
+
+  twists
+}
+
 // Slides the bed a needle at a time, and returns whether no harm was done.
-fn can_slide(row: Row, layout: [Needle], from: Int, to: Int) -> Bool {
-  for shift in min(from, to)..=max(from, to) {
+fn slide(row: Row, layout: [Needle], edit twists: [Twist], from: Int, to: Int) -> Bool {
+  for step in 0..=(to - from).abs() {
+    shift = from + step * (to - from).sign()
     if not is_harmless(row, layout, shift) { return false }
+    for edit twist in twists {
+      view = view_of(layout[twist.i], layout[twist.j], shift) else continue
+      twist.turn += [0, 1, 99, -1][(Int(view) - Int(twist.view)).floor_mod(4)]
+      twist.view = view
+    }
   }
 
   true
+}
+
+// Returns whether two loops that are on their targets keep the rules for wraps, cables and stacks.
+fn lies_well(row: Row, twist: Twist) -> Bool {
+  (a, b) = (row.loops[twist.i], row.loops[twist.j])
+  if twist.turn.abs() > 2 { return false }
+  if a.layer == 0 or b.layer == 0 or a.layer == b.layer { return true }
+
+  wanted = if a.layer < b.layer { View.in_front } else { View.behind }
+  if a.target == b.target { return twist.view == wanted }
+
+  began = view_of(a.start, b.start, 0) else panic("they start apart")
+  if (began, twist.view) is not ((:left, :right) | (:right, :left)) { return true }
+  View.all[(Int(began) + twist.turn / 2).floor_mod(4)] == wanted
+}
+
+// Lines the beds up, and returns whether the row is then done.
+fn finishes(row: Row, layout: [Needle], take twists: List<Twist>, shift: Int) -> Bool {
+  layout == row.loops.map(each => each.target)
+    and slide(row, layout, edit twists, shift, 0)
+    and twists.all(twist => lies_well(row, twist))
 }
 
 // Moves a needle's loops across, and returns whether no harm was done.
@@ -46,18 +100,19 @@ fn transfer(row: Row, edit layout: [Needle], from: Needle, shift: Int) -> Bool {
   is_harmless(row, layout, shift)
 }
 
-// Returns whether the passes bring each loop to its target, and do no harm on the way.
+// Returns whether the passes bring each loop to its target, lying as its layer asks, and do no harm
+// on the way.
 pub fn replays_well(row: Row, passes: [Pass]) -> Bool {
-  var layout = row.loops.map(each => each.start), shift = 0
+  var layout = row.loops.map(each => each.start), twists = first_twists(row), shift = 0
   for pass in passes {
-    if not can_slide(row, layout, shift, pass.shift) { return false }
+    if not slide(row, layout, edit twists, shift, pass.shift) { return false }
     shift = pass.shift
     for index in pass.needles {
       if not transfer(row, edit layout, Needle { bed: pass.from, index }, shift) { return false }
     }
   }
 
-  can_slide(row, layout, shift, 0) and layout == row.loops.map(each => each.target)
+  finishes(row, layout, twists, shift)
 }
 
 // Returns each layout that one pass can make, by trying every set of loops.
@@ -78,19 +133,25 @@ fn next_layouts(row: Row, layout: [Needle], shift: Int) -> List<List<Needle>> {
   all
 }
 
+// Loops can wind round each other for ever, so the planner stops at a turn and a half.
+const most_turn = 6
+
 // Returns the fewest passes that do the row, or none if it can't be done.
 pub fn fewest_passes(row: Row) -> Int? {
-  var level: List<(List<Needle>, Int)> = [(row.loops.map(each => each.start), 0)]
+  var level: List<(List<Needle>, List<Twist>, Int)> = [
+    (row.loops.map(each => each.start), first_twists(row), 0),
+  ]
   var seen = Set.of(level), count = 0
-  targets = row.loops.map(each => each.target)
   while not level.is_empty() {
-    var next = List<(List<Needle>, Int)>()
-    for (layout, shift) in level {
-      if layout == targets and can_slide(row, layout, shift, 0) { return count }
+    var next = List<(List<Needle>, List<Twist>, Int)>()
+    for (layout, twists, shift) in level {
+      if finishes(row, layout, twists, shift) { return count }
       for to in -Int(row.max_shift)..=Int(row.max_shift) {
-        if not can_slide(row, layout, shift, to) { continue }
+        var slid = copy twists
+        if not slide(row, layout, edit slid, shift, to) { continue }
+        if slid.any(twist => twist.turn.abs() > most_turn) { continue }
         for made in next_layouts(row, layout, to) {
-          if seen.add((made, to)) { next.push((made, to)) }
+          if seen.add((made, slid, to)) { next.push((made, slid, to)) }
         }
       }
     }

@@ -1,6 +1,8 @@
 // What the machine does, and what makes a plan a safe one. Every other module's claims are in
 // these terms.
 
+import ./layers { keeps_layers }
+
 pub type Bed = front | back
 
 // Each bed's needles are numbered from 0, left to right.
@@ -13,6 +15,8 @@ pub data Loop {
   target: Needle,
   // How many needles apart this loop and the next may ever be. The last loop's is ignored.
   slack: u16,
+  // Lower layers go in front, where loops cross or are stacked. 0 means that it has no layer.
+  layer: u16 = 0,
 }
 
 pub data Row {
@@ -101,7 +105,7 @@ pub spec fn yarn_holds(row: Row, passes: [Pass], done: Int, shift: Shift) -> Boo
 
 // The passes take each loop from a real needle to its target, from beds that are lined up to beds
 // that are lined up, and the yarn reaches wherever the bed stops.
-pub spec fn is_plan(row: Row, passes: [Pass]) -> Bool {
+pub spec fn shapes(row: Row, passes: [Pass]) -> Bool {
   (every each in row.loops { each.start.index < row.needle_count })
     and yarn_holds(row, passes, 0, 0)
     and (every k, pass in passes {
@@ -109,6 +113,11 @@ pub spec fn is_plan(row: Row, passes: [Pass]) -> Bool {
     })
     and yarn_holds(row, passes, passes.size, 0)
     and every each in row.loops { place(row, passes, each.start, passes.size) == each.target }
+}
+
+// The passes shape the row, and leave its loops lying as their layers ask.
+pub spec fn is_plan(row: Row, passes: [Pass]) -> Bool {
+  shapes(row, passes) and keeps_layers(row, passes)
 }
 
 // No plan has fewer passes than this.
@@ -134,14 +143,12 @@ pub spec fn has_sound_ends(row: Row) -> Bool {
 
 pub fn Row.starts(self) -> List<Needle> { @loops.map(each => each.start) }
 pub fn Row.targets(self) -> List<Needle> { @loops.map(each => each.target) }
+pub fn Row.has_layers(self) -> Bool { @loops.any(each => each.layer > 0) }
 
-// Returns a row with the same machine and yarn, whose loops go from one layout to another.
+// Returns a row with the same machine, yarn and layers, whose loops go from one layout to another.
 pub fn Row.between(self, starts: [Needle], targets: [Needle]) -> Row {
-  loops = List.filled_by(@loops.size, i => Loop {
-    start: starts[i],
-    target: targets[i],
-    slack: @loops[i].slack,
-  })
+  loops =
+    List.filled_by(@loops.size, i => Loop { ..@loops[i], start: starts[i], target: targets[i] })
 
   Row { needle_count: @needle_count, max_shift: @max_shift, loops }
 }
@@ -190,6 +197,12 @@ fn Row.can_make(self, pass: Pass) -> Bool {
 // Replays the passes, and returns whether they're a plan for the row.
 pub fn check_plan(row: Row, passes: [Pass]) -> Bool {
   claim result == is_plan(row, passes)
+
+  check_shaping(row, passes) and layers.check(row, passes)
+}
+
+fn check_shaping(row: Row, passes: [Pass]) -> Bool {
+  claim result == shapes(row, passes)
 
   if row.loops.any(each => each.start.index >= row.needle_count) { return false }
 

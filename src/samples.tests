@@ -19,3 +19,20 @@ pub fn flat_row(offsets: [Int], slack: u16, max_shift: u16, margin: Int = 0) -> 
 
   Row { needle_count: u16(offsets.size + 2 * margin), max_shift, loops }
 }
+
+// The same row, with these layers.
+pub fn layered(take row: Row, layers: [u16]) -> Row {
+  for i, edit each in row.loops { each.layer = layers[i] }
+  row
+}
+
+// Loops that each go from one needle to another, on a bed of 8 needles that slides 2.
+pub fn short_row(moves: [(Needle, Needle)], layers: [u16]) -> Row {
+  loops = moves.map(((start, target)) => Loop { start, target, slack: 3 })
+  layered(Row { needle_count: 8, max_shift: 2, loops }, layers)
+}
+
+// A cable, two over two, with a plain loop at each side.
+pub fn cable(layers: [u16]) -> Row {
+  layered(flat_row([0, 2, 2, -2, -2, 0], 3, 2, margin: 1), layers)
+}

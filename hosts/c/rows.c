@@ -20,7 +20,7 @@ static knit_Needle back(int index) { return (knit_Needle){knit_Bed_back, (uint16
 static knit_Row plain_row(int count, int max_shift, int margin) {
   knit_Loop *loops = calloc((size_t)count, sizeof *loops);
   if (!loops) abort();
-  for (int i = 0; i < count; i++) loops[i] = (knit_Loop){front(margin + i), front(margin + i), 2};
+  for (int i = 0; i < count; i++) loops[i] = (knit_Loop){front(margin + i), front(margin + i), 2, 0};
   return (knit_Row){
       .needle_count = (uint16_t)(count + 2 * margin),
       .max_shift = (uint16_t)max_shift,
@@ -131,7 +131,7 @@ static knit_Needle around_tube(int half, int at) {
 static knit_Row plain_tube(int count, int max_shift) {
   knit_Row row = plain_row(count, max_shift, MARGIN);
   for (int i = 0; i < count; i++) {
-    row.loops.data[i] = (knit_Loop){around_tube(count / 2, i), around_tube(count / 2, i), 3};
+    row.loops.data[i] = (knit_Loop){around_tube(count / 2, i), around_tube(count / 2, i), 3, 0};
   }
   return row;
 }
@@ -156,7 +156,7 @@ knit_Row stacked_lace(int count, int farthest, int max_shift) {
   knit_Row row = lace(count, farthest, max_shift);
   for (int i = 1; i < count; i++) {
     knit_Loop *loop = &row.loops.data[i];
-    if (random_below(4) == 0) *loop = (knit_Loop){loop[-1].start, loop[-1].target, loop->slack};
+    if (random_below(4) == 0) *loop = (knit_Loop){loop[-1].start, loop[-1].target, loop->slack, 0};
   }
   return with_enough_yarn(row);
 }
