@@ -1,8 +1,8 @@
 import random
 import ./src/model
 import ./src/rules { Loop }
-import ./src/samples { back, flat_row, front, to_back, to_front }
-import ./src/scrambles { scramble }
+import ./src/samples { back, cable, flat_row, front, short_row, to_back, to_front }
+import ./src/scrambles { scramble, with_layers }
 
 // Returns the size of the row's plan, if that's safe and is called shortest.
 fn shortest_size(row: Row) -> Int? {
@@ -24,6 +24,40 @@ test "everyday shaping gets a shortest plan" {
   expect shortest_size(flat_row([1, 1, 1, 0, 0, 0, 0, -1, -1, -1], 2, 4, margin: 2)) == 3
   expect shortest_size(flat_row([0, 2, 2, -2, -2, 0], 3, 4, margin: 2)) == 3
   expect shortest_size(flat_row([0, 1, 0, -1, 0, 1, 0, -1, 0], 2, 4, margin: 2)) == 3
+}
+
+test "a cable crosses either way in three passes" {
+  expect shortest_size(cable([0, 1, 1, 2, 2, 0])) == 3
+  expect shortest_size(cable([0, 2, 2, 1, 1, 0])) == 3
+}
+
+test "a decrease takes a pass more if the loop that moves goes in front" {
+  single = [(front(2), front(3)), (front(3), front(3))]
+  expect shortest_size(short_row(single, [2, 1])) == 2
+  expect shortest_size(short_row(single, [1, 1])) == 2
+  expect shortest_size(short_row(single, [1, 2])) == 3
+
+  double = single[..] + [(front(4), front(3))]
+  expect shortest_size(short_row(double, [2, 1, 3])) == 3
+  expect shortest_size(short_row(double, [1, 2, 3])) == 4
+}
+
+test "loops that start on one needle stay as they lie, whatever their layers" {
+  moves = [(front(2), front(3)), (front(2), front(3))]
+  expect shortest_size(short_row(moves, [2, 1])) == 2
+  expect shortest_size(short_row(moves, [1, 2])) == 2
+}
+
+test "a knit and a purl change places, with either in front" {
+  moves = [(front(3), front(4)), (back(4), back(3))]
+  expect shortest_size(short_row(moves, [1, 2])) == 3
+  expect shortest_size(short_row(moves, [2, 1])) == 4
+}
+
+test "facing loops are stacked, with either in front" {
+  moves = [(front(3), front(3)), (back(3), front(3))]
+  expect shortest_size(short_row(moves, [1, 2])) == 1
+  expect shortest_size(short_row(moves, [2, 1])) == 3
 }
 
 test "a tube's seam is kept if its first loop is listed again at the end" {
@@ -165,6 +199,12 @@ test "a small row is always decided, and truly" {
 test "a wide row that has a plan of a few passes gets a shortest one" {
   set_time_limit(120s)
   made = scramble(u64(each(0..40)), each(2..6))
+  expect shortest_size(made.row) is some(count) and count <= made.passes.size
+}
+
+test "a wide row whose layers are kept by a plan of a few passes gets a shortest one" {
+  set_time_limit(120s)
+  made = with_layers(scramble(u64(each(0..20)), each(2..6)))
   expect shortest_size(made.row) is some(count) and count <= made.passes.size
 }
 

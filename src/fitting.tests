@@ -56,7 +56,8 @@ fn stopovers(choices: [List<Int>]) -> List<u16>? {
   })
 
   var effort = Effort.new(10_000)
-  chosen = try choose(flat_row([], 0, 0), [Stroke { shift: 0, from: :back }], field, edit effort)
+  row = flat_row(List.filled(2 * choices.size, 0), 0, 0)
+  chosen = try choose(row, [Stroke { shift: 0, from: :back }], field, edit effort)
   chosen.map(route => route[0].index).sorted()
 }
 

@@ -1,6 +1,7 @@
 // The ways that one loop can travel, once each pass's shift and direction have been fixed.
 
 import ./effort { Effort }
+import ./layers
 import ./rules { Bed, Needle, Pass, Row, Shift, is_plan, place, reaches }
 
 // The most passes that a schedule can have. Longer ones are too many to try in any case.
@@ -94,7 +95,7 @@ fn branch(row: Row, stroke: Stroke, done: Size, edit routes: List<Route>) {
 }
 
 // Returns whether loops `i` and `j` can take these routes in the same plan. They can't part once
-// they've met, and if they're neighbors, their yarn has to reach.
+// they've met, if they're neighbors, their yarn has to reach, and they have to keep their layers.
 pub fn agree(row: Row, schedule: [Stroke], i: Size, a: Route, j: Size, b: Route) -> Bool {
   claim every passes: List<Pass> {
     if fits(row, schedule, passes)
@@ -114,7 +115,18 @@ pub fn agree(row: Row, schedule: [Stroke], i: Size, a: Route, j: Size, b: Route)
     }
   }
 
-  true
+  if row.loops[i].layer == 0 and row.loops[j].layer == 0 { return true }
+  layers.allows(row.loops[i], row.loops[j], turn_between(schedule, a, b))
+}
+
+// Returns the net turn of two loops that take these routes.
+fn turn_between(schedule: [Stroke], a: Route, b: Route) -> Int {
+  var turn = 0
+  for k, stroke in schedule {
+    turn += layers.pass_turn(a[k], b[k], stroke.shift, a[k + 1], b[k + 1])
+  }
+
+  turn
 }
 
 pub fn transfer_count(route: Route, schedule: [Stroke]) -> Int {

@@ -82,7 +82,26 @@ pub fn scramble(seed: u64, pass_count: Int) -> Scramble {
   }
 }
 
+// Gives layers to as many loops as it can, such that the plan keeps them.
+pub fn with_layers(take made: Scramble) -> Scramble {
+  var rng = random.new(u64(made.row.loops.size))
+  for i in 0..made.row.loops.size {
+    for layer in [1 + rng.below(9), 1 + rng.below(9), 1 + rng.below(9), 0] {
+      made.row.loops[i].layer = u16(layer)
+      if rules.check_plan(made.row, made.passes) { break }
+    }
+  }
+
+  made
+}
+
 test "a scrambled row's own plan does no harm" (seed: u64) {
   made = scramble(seed, Int(seed % 9))
+  expect model.replays_well(made.row, made.passes)
+}
+
+test "nor does it once the row has layers" {
+  made = with_layers(scramble(u64(each(0..20)), 6))
+  expect made.row.loops.count(each => each.layer > 0) > made.row.loops.size / 2
   expect model.replays_well(made.row, made.passes)
 }
