@@ -109,7 +109,7 @@ fn solve(row: Row, edit budget: Effort) -> Answer {
 
   passes = best else return :gave_up(search.min_passes)
   if not rules.check_plan(row, passes) {
-    // Only the exact search knows about layers yet.
+    // The beam and the maze don't know about layers yet.
     if row.has_layers() { return :gave_up(search.min_passes) }
     panic("the search made an unsafe plan")
   }

@@ -4,7 +4,7 @@
 // settles the matter, and where it doesn't, we guess a route and back up if it fails.
 
 import ./effort { Effort }
-import ./routes { Route, Stroke, agree, fits, has_trace }
+import ./routes { Job, Route, agree, fits, has_trace }
 import ./rules { Pass, Row }
 
 // The routes that loop `index` may still take. None goes outside the needles `low..=high`.
@@ -17,8 +17,8 @@ spec fn allows(row: Row, passes: [Pass], options: Options) -> Bool {
 }
 
 // The passes are a plan on this schedule that the field hasn't ruled out.
-spec fn is_open(row: Row, schedule: [Stroke], passes: [Pass], field: [Options]) -> Bool {
-  fits(row, schedule, passes) and every options in field { allows(row, passes, options) }
+spec fn is_open(job: Job, passes: [Pass], field: [Options]) -> Bool {
+  fits(job, passes) and every options in field { allows(job.row, passes, options) }
 }
 
 // Returns a plan that follows the schedule, or none if there isn't one. The row must have no
@@ -27,73 +27,58 @@ spec fn is_open(row: Row, schedule: [Stroke], passes: [Pass], field: [Options]) 
 // `suspects` lists each loop once. They're looked at in that order, and one that spoils a schedule
 // is moved to the front, so that most schedules are refused after a few loops, however wide the
 // row.
-pub fn fit(
-  row: Row,
-  schedule: [Stroke],
-  edit suspects: [Size],
-  edit effort: Effort,
-) -> List<Pass>? {
+pub fn fit(job: Job, edit suspects: [Size], edit effort: Effort) -> List<Pass>? {
   claim every passes: List<Pass> {
-    if succeeds and result is none { not fits(row, schedule, passes) }
+    if succeeds and result is none { not fits(job, passes) }
   }
 
-  claim if succeeds and result is some(passes) { passes.size <= schedule.size }
+  claim if succeeds and result is some(passes) { passes.size <= job.schedule.size }
 
   var field = List<Options>()
   for rank in 0..suspects.size {
     invariant every passes: List<Pass> {
-      if fits(row, schedule, passes) { is_open(row, schedule, passes, field) }
+      if fits(job, passes) { is_open(job, passes, field) }
     }
 
-    if not admit(row, schedule, suspects[rank], edit field, edit effort) {
+    if not admit(job, suspects[rank], edit field, edit effort) {
       for at in reverse 0..rank { suspects.swap(at, at + 1) }
       return none
     }
   }
 
   field.sort_by_int(options => options.index)
-  routes.to_passes(try choose(row, schedule, field, edit effort), schedule)
+  routes.to_passes(try choose(job, field, edit effort), job.schedule)
 }
 
 // Adds a loop to the field. Returns false if that leaves some loop without a route.
-fn admit(
-  row: Row,
-  schedule: [Stroke],
-  index: Size,
-  edit field: List<Options>,
-  edit effort: Effort,
-) -> Bool {
+fn admit(job: Job, index: Size, edit field: List<Options>, edit effort: Effort) -> Bool {
   claim every passes: List<Pass> {
-    if succeeds and is_open(row, schedule, passes, old field) {
-      result and is_open(row, schedule, passes, field)
-    }
+    if succeeds and is_open(job, passes, old field) { result and is_open(job, passes, field) }
   }
 
-  var newcomer = options_for(row, schedule, index, edit effort)
+  var newcomer = options_for(job, index, edit effort)
   effort.spend(field.size)
   for other in field {
     invariant every passes: List<Pass> {
-      if is_open(row, schedule, passes, field) { allows(row, passes, newcomer) }
+      if is_open(job, passes, field) { allows(job.row, passes, newcomer) }
     }
 
-    if may_interfere(newcomer, other) {
-      _ = narrow(row, schedule, edit newcomer, other, edit effort)
-    }
+    if may_interfere(newcomer, other) { _ = narrow(job, edit newcomer, other, edit effort) }
   }
 
   if newcomer.routes.is_empty() { return false }
   field.push(newcomer)
-  settle(row, schedule, edit field, field.size - 1, edit effort)
+  settle(job, edit field, field.size - 1, edit effort)
 }
 
-fn options_for(row: Row, schedule: [Stroke], index: Size, edit effort: Effort) -> Options {
+fn options_for(job: Job, index: Size, edit effort: Effort) -> Options {
   claim every passes: List<Pass> {
-    if succeeds and fits(row, schedule, passes) { allows(row, passes, result) }
+    if succeeds and fits(job, passes) { allows(job.row, passes, result) }
   }
 
-  each = row.loops[index]
-  var found = routes.all_from(row, each.start, schedule, edit effort)
-  found.retain(route => route[schedule.size] == each.target)
+  each = job.row.loops[index]
+  var found = routes.all_from(job.row, each.start, job.schedule, edit effort)
+  found.retain(route => route[job.schedule.size] == each.target)
 
   var low = each.start.index, high = each.start.index
   for route in found {
@@ -110,18 +95,12 @@ fn may_interfere(a: Options, b: Options) -> Bool {
 }
 
 // Drops the routes that agree with none of another loop's. Returns whether there were any.
-fn narrow(
-  row: Row,
-  schedule: [Stroke],
-  edit options: Options,
-  other: Options,
-  edit effort: Effort,
-) -> Bool {
+fn narrow(job: Job, edit options: Options, other: Options, edit effort: Effort) -> Bool {
   claim every passes: List<Pass> {
-    if fits(row, schedule, passes)
-        and allows(row, passes, old options)
-        and allows(row, passes, other) {
-      allows(row, passes, options)
+    if fits(job, passes)
+        and allows(job.row, passes, old options)
+        and allows(job.row, passes, other) {
+      allows(job.row, passes, options)
     }
   }
 
@@ -132,9 +111,7 @@ fn narrow(
 
   effort.spend(options.routes.size * other.routes.size)
   kept = options.routes.filter(
-    route => other.routes.any(
-      theirs => agree(row, schedule, options.index, route, other.index, theirs)
-    )
+    route => other.routes.any(theirs => agree(job, options.index, route, other.index, theirs))
   )
 
   if kept.size == options.routes.size { return false }
@@ -143,30 +120,22 @@ fn narrow(
 }
 
 // Follows up a change to one loop's options. Returns false if some loop is left without a route.
-fn settle(
-  row: Row,
-  schedule: [Stroke],
-  edit field: List<Options>,
-  changed: Size,
-  edit effort: Effort,
-) -> Bool {
+fn settle(job: Job, edit field: List<Options>, changed: Size, edit effort: Effort) -> Bool {
   claim every passes: List<Pass> {
-    if succeeds and is_open(row, schedule, passes, old field) {
-      result and is_open(row, schedule, passes, field)
-    }
+    if succeeds and is_open(job, passes, old field) { result and is_open(job, passes, field) }
   }
 
   var pending: List<Size> = [changed]
   while pending.pop() is some(source) {
     invariant every passes: List<Pass> {
-      if is_open(row, schedule, passes, old field) { is_open(row, schedule, passes, field) }
+      if is_open(job, passes, old field) { is_open(job, passes, field) }
     }
 
     effort.spend(field.size)
     cause = copy field[source]
     for at in 0..field.size {
       if at == source or not may_interfere(field[at], cause) { continue }
-      if not narrow(row, schedule, edit field[at], cause, edit effort) { continue }
+      if not narrow(job, edit field[at], cause, edit effort) { continue }
       if field[at].routes.is_empty() { return false }
       pending.push_unique(at)
     }
@@ -176,34 +145,30 @@ fn settle(
 }
 
 // Returns routes that all agree, or none if a settled field has no such choice.
-fn choose(row: Row, schedule: [Stroke], whole: [Options], edit effort: Effort) -> List<Route>? {
+fn choose(job: Job, whole: [Options], edit effort: Effort) -> List<Route>? {
   claim every passes: List<Pass> {
-    if succeeds and result is none { not is_open(row, schedule, passes, whole) }
+    if succeeds and result is none { not is_open(job, passes, whole) }
   }
 
   var open: List<List<Options>> = [copy whole], focus: Size = 0
   while not open.is_empty() {
     invariant every passes: List<Pass> {
-      if is_open(row, schedule, passes, whole) {
-        any field in open { is_open(row, schedule, passes, field) }
+      if is_open(job, passes, whole) {
+        any field in open { is_open(job, passes, field) }
       }
     }
 
     field = open.remove(open.size - 1)
-    match choose_greedily(row, schedule, field, focus, edit effort) {
+    match choose_greedily(job, field, focus, edit effort) {
       :chosen(found) => return found
       :stuck(at) => focus = at
     }
 
     // In a settled field, a loop with one route agrees with everything, so this one has several.
     choices = field[focus].routes
-    if restricted(row, schedule, field, focus, choices[1..], edit effort) is some(rest) {
-      open.push(rest)
-    }
+    if restricted(job, field, focus, choices[1..], edit effort) is some(rest) { open.push(rest) }
 
-    if restricted(row, schedule, field, focus, choices[..1], edit effort) is some(first) {
-      open.push(first)
-    }
+    if restricted(job, field, focus, choices[..1], edit effort) is some(first) { open.push(first) }
   }
 
   none
@@ -211,8 +176,7 @@ fn choose(row: Row, schedule: [Stroke], whole: [Options], edit effort: Effort) -
 
 // Returns the settled field in which one loop has just these routes, or none if that's hopeless.
 fn restricted(
-  row: Row,
-  schedule: [Stroke],
+  job: Job,
   field: [Options],
   at: Size,
   kept: [Route],
@@ -222,16 +186,16 @@ fn restricted(
 
   claim every passes: List<Pass> {
     if succeeds
-        and is_open(row, schedule, passes, field)
-        and has_trace(row, passes, row.loops[field[at].index].start, passes.size, kept) {
-      result is some(guess) and is_open(row, schedule, passes, guess)
+        and is_open(job, passes, field)
+        and has_trace(job.row, passes, job.row.loops[field[at].index].start, passes.size, kept) {
+      result is some(guess) and is_open(job, passes, guess)
     }
   }
 
   effort.spend(3 * field.size)
   var guess = copy field
   guess[at].routes = Frozen.of(copy kept)
-  if settle(row, schedule, edit guess, at, edit effort) { guess } else { none }
+  if settle(job, edit guess, at, edit effort) { guess } else { none }
 }
 
 type Attempt = chosen(List<Route>) | stuck(Size)
@@ -239,13 +203,7 @@ type Attempt = chosen(List<Route>) | stuck(Size)
 // Gives each loop the route with the fewest transfers that agrees with those chosen so far. It
 // works outward from the last trouble, so a real conflict is met again before anything else is
 // guessed.
-fn choose_greedily(
-  row: Row,
-  schedule: [Stroke],
-  field: [Options],
-  focus: Size,
-  edit effort: Effort,
-) -> Attempt {
+fn choose_greedily(job: Job, field: [Options], focus: Size, edit effort: Effort) -> Attempt {
   var order = List.filled_by(field.size, at => Size(at))
   order.sort_by_int(at => (at - focus).abs())
 
@@ -257,11 +215,13 @@ fn choose_greedily(
       other = field[order[rank]]
       if may_interfere(field[at], other) {
         effort.spend(left.size)
-        left.retain(route => agree(row, schedule, field[at].index, route, other.index, theirs))
+        left.retain(route => agree(job, field[at].index, route, other.index, theirs))
       }
     }
 
-    chosen.push(left.min_by(route => routes.transfer_count(route, schedule)) else return :stuck(at))
+    chosen.push(
+      left.min_by(route => routes.transfer_count(route, job.schedule)) else return :stuck(at)
+    )
   }
 
   :chosen(chosen)

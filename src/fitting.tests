@@ -1,8 +1,9 @@
+import ./routes { Stroke }
 import ./samples { back, flat_row, front, to_back, to_front }
 
 fn fitted(row: Row, schedule: [Stroke]) -> List<Pass>? {
   var suspects = List.filled_by(row.loops.size, i => Size(i)), effort = Effort.new(1_000_000)
-  fit(row, schedule, edit suspects, edit effort)
+  fit(Job { row, schedule }, edit suspects, edit effort)
 }
 
 const out_right_left: List<Stroke> = [
@@ -33,13 +34,21 @@ test "a schedule doesn't fit if it would overstretch the yarn" {
 
 test "the loop that spoiled a schedule is looked at first next time" {
   var suspects: List<Size> = [0, 1, 2], effort = Effort.new(1_000)
-  expect fit(flat_row([0, 0, -2], 3, 2), out_right_left, edit suspects, edit effort) is none
+  expect fit(
+    Job { row: flat_row([0, 0, -2], 3, 2), schedule: out_right_left },
+    edit suspects,
+    edit effort,
+  ) is none
   expect suspects == [2, 0, 1]
 }
 
 test "running out of effort isn't taken for a bad fit" {
   var suspects: List<Size> = [0, 1], effort = Effort.new(3)
-  expect fit(flat_row([1, 0], 2, 1), out_right_left, edit suspects, edit effort) fails _
+  expect fit(
+    Job { row: flat_row([1, 0], 2, 1), schedule: out_right_left },
+    edit suspects,
+    edit effort,
+  ) fails _
 }
 
 // Chooses routes for loops that each have to come by way of one of their own back needles, and
@@ -57,7 +66,7 @@ fn stopovers(choices: [List<Int>]) -> List<u16>? {
 
   var effort = Effort.new(10_000)
   row = flat_row(List.filled(2 * choices.size, 0), 0, 0)
-  chosen = try choose(row, [Stroke { shift: 0, from: :back }], field, edit effort)
+  chosen = try choose(Job { row, schedule: [Stroke { shift: 0, from: :back }] }, field, edit effort)
   chosen.map(route => route[0].index).sorted()
 }
 

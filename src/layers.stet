@@ -3,6 +3,7 @@
 // Seen from one loop, another is to its left, in front, to its right or behind. A *turn* counts the
 // quarter turns in that order, less those in the other. It's the same from either loop's side.
 
+import ./effort { Effort }
 import ./rules { Loop, Needle, Pass, Row, Shift, place, shapes }
 
 // Returns the turn that two loops make as the beds slide from lined up to `shift`. It's the one on
@@ -154,4 +155,27 @@ pub fn check(row: Row, passes: [Pass]) -> Bool {
   }
 
   true
+}
+
+// Returns each two loops that make a net turn, if either has a layer, along with that turn.
+pub fn turns(row: Row, passes: [Pass], edit effort: Effort) -> List<(Size, Size, Int)> {
+  for _ in 0..=passes.size { effort.spend_on_layout(row.loops.size) }
+  layouts = replay(row, passes)
+  spans = spans_of(layouts)
+
+  var found = List<(Size, Size, Int)>()
+  for at, span in spans {
+    for other in spans[at + 1..overlap_end(spans, at)] {
+      effort.spend(1 + passes.size)
+      if row.loops[span.index].layer == 0 and row.loops[other.index].layer == 0 { continue }
+      turn = turn_between(layouts, passes, span.index, other.index)
+      if turn == 0 { continue }
+
+      // This is about the bytes that it takes to keep one, here and in a Map.
+      effort.spend(100)
+      found.push((span.index, other.index, turn))
+    }
+  }
+
+  found
 }

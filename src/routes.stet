@@ -2,6 +2,7 @@
 
 import ./effort { Effort }
 import ./layers
+import ./ledger { Ledger }
 import ./rules { Bed, Needle, Pass, Row, Shift, is_plan, place, reaches }
 
 // The most passes that a schedule can have. Longer ones are too many to try in any case.
@@ -20,9 +21,16 @@ pub spec fn follows(passes: [Pass], schedule: [Stroke]) -> Bool {
   }
 }
 
-// The passes are a plan for the row, and have just these strokes.
-pub spec fn fits(row: Row, schedule: [Stroke], passes: [Pass]) -> Bool {
-  is_plan(row, passes) and passes.size == schedule.size and follows(passes, schedule)
+// A row that's to be done on a schedule. If it's a stretch of a longer plan, `rest` has the turns
+// of that plan's other passes, and it's the whole plan that has to keep the layers.
+pub data Job { row: read Row, schedule: [Stroke], rest: read Ledger? = none }
+
+// The job is a whole row, and the passes are a plan for it that has just its strokes.
+pub spec fn fits(job: Job, passes: [Pass]) -> Bool {
+  job.rest is none
+    and is_plan(job.row, passes)
+    and passes.size == job.schedule.size
+    and follows(passes, job.schedule)
 }
 
 // The first `done` passes take a loop from `start` along this route.
@@ -96,27 +104,29 @@ fn branch(row: Row, stroke: Stroke, done: Size, edit routes: List<Route>) {
 
 // Returns whether loops `i` and `j` can take these routes in the same plan. They can't part once
 // they've met, if they're neighbors, their yarn has to reach, and they have to keep their layers.
-pub fn agree(row: Row, schedule: [Stroke], i: Size, a: Route, j: Size, b: Route) -> Bool {
+pub fn agree(job: Job, i: Size, a: Route, j: Size, b: Route) -> Bool {
   claim every passes: List<Pass> {
-    if fits(row, schedule, passes)
-        and i < row.loops.size
-        and j < row.loops.size
-        and traces(row, passes, row.loops[i].start, passes.size, a)
-        and traces(row, passes, row.loops[j].start, passes.size, b) {
+    if fits(job, passes)
+        and i < job.row.loops.size
+        and j < job.row.loops.size
+        and traces(job.row, passes, job.row.loops[i].start, passes.size, a)
+        and traces(job.row, passes, job.row.loops[j].start, passes.size, b) {
       result
     }
   }
 
   are_neighbors = (i - j).abs() == 1
-  for k, stroke in schedule {
+  for k, stroke in job.schedule {
     if a[k] == b[k] and a[k + 1] != b[k + 1] { return false }
-    if are_neighbors and not reaches(a[k], b[k], stroke.shift, row.loops[min(i, j)].slack) {
+    if are_neighbors and not reaches(a[k], b[k], stroke.shift, job.row.loops[min(i, j)].slack) {
       return false
     }
   }
 
-  if row.loops[i].layer == 0 and row.loops[j].layer == 0 { return true }
-  layers.allows(row.loops[i], row.loops[j], turn_between(schedule, a, b))
+  if job.row.loops[i].layer == 0 and job.row.loops[j].layer == 0 { return true }
+  turn = turn_between(job.schedule, a, b)
+  if job.rest is some(rest) { return rest.allows(i, j, turn) }
+  layers.allows(job.row.loops[i], job.row.loops[j], turn)
 }
 
 // Returns the net turn of two loops that take these routes.

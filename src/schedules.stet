@@ -5,7 +5,7 @@ part proofs/schedules
 
 import ./effort { Effort, OutOfEffort }
 import ./fitting
-import ./routes { Stroke, follows, max_strokes, traces }
+import ./routes { Job, Stroke, follows, max_strokes, traces }
 import ./rules { Bed, Needle, Pass, Row, is_plan, needs_at_least, place, yarn_holds }
 
 pub type Search {
@@ -149,7 +149,9 @@ fn complete(
     if succeeds and result is none { not is_candidate(row, passes, begun, menus) }
   }
 
-  if begun.size == menus.size { return fitting.fit(row, begun, edit suspects, edit effort) }
+  if begun.size == menus.size {
+    return fitting.fit(Job { row, schedule: begun }, edit suspects, edit effort)
+  }
 
   var strokes = copy menus[begun.size]
   effort.spend(strokes.size)

@@ -2,7 +2,8 @@
 
 import ./effort { Effort, OutOfEffort }
 import ./fitting
-import ./routes { Stroke }
+import ./ledger { Ledger }
+import ./routes { Job, Stroke }
 import ./rules { Bed, Pass, Row }
 
 // How many passes are replanned together. Short stretches are cheap, and long ones find more.
@@ -31,6 +32,9 @@ fn trim_stretches(
 ) {
   claim passes.size <= (old passes).size
 
+  var ledger = Ledger.new(row)
+  ledger.add(row, passes, edit effort)
+
   var before = row.starts(), from = 0
   while from < passes.size {
     to = min(from + size, passes.size)
@@ -38,8 +42,9 @@ fn trim_stretches(
     var after = copy before
     for pass in passes[from..to] { after = row.after(after, pass) }
 
-    schedule = passes[from..to].map(pass => Stroke { shift: pass.shift, from: pass.from })
-    if refit(row.between(before, after), schedule, edit suspects, edit effort) is some(shorter) {
+    stretch = row.between(before, after)
+    if shorten(stretch, passes[from..to], edit ledger, edit suspects, edit effort)
+        is some(shorter) {
       passes = passes[..from] + shorter + passes[to..]
       continue
     }
@@ -50,17 +55,43 @@ fn trim_stretches(
   }
 }
 
+// Returns fewer passes that can take the place of these, and enters them in the plan's ledger.
+fn shorten(
+  stretch: Row,
+  passes: [Pass],
+  edit ledger: Ledger,
+  edit suspects: [Size],
+  edit effort: Effort,
+) -> List<Pass>? {
+  claim if succeeds and result is some(shorter) { shorter.size < passes.size }
+
+  ledger.remove(stretch, passes, edit effort)
+  schedule = passes.map(pass => Stroke { shift: pass.shift, from: pass.from })
+  if refit(stretch, schedule, ledger, edit suspects, edit effort) is some(shorter) {
+    // The fitter doesn't compare loops that can't meet, so it may leave out a turn that undid one
+    // elsewhere.
+    ledger.add(stretch, shorter, edit effort)
+    if ledger.is_sound(edit effort) { return shorter }
+    ledger.remove(stretch, shorter, edit effort)
+  }
+
+  ledger.add(stretch, passes, edit effort)
+  none
+}
+
 // Tries the schedule without each stroke, and then with each two in a row replaced by any one.
 fn refit(
   stretch: Row,
   schedule: [Stroke],
+  rest: Ledger,
   edit suspects: [Size],
   edit effort: Effort,
 ) -> List<Pass>? {
   claim if succeeds and result is some(passes) { passes.size < schedule.size }
 
   for k in 0..schedule.size {
-    found = fitting.fit(stretch, schedule[..k] + schedule[k + 1..], edit suspects, edit effort)
+    fewer = schedule[..k] + schedule[k + 1..]
+    found = fitting.fit(Job { row: stretch, schedule: fewer, rest }, edit suspects, edit effort)
     if found is not none { return found }
   }
 
@@ -68,7 +99,8 @@ fn refit(
     for from in Bed.all {
       for shift in -Int(stretch.max_shift)..=Int(stretch.max_shift) {
         changed = schedule[..k - 1] + [Stroke { shift, from }] + schedule[k + 1..]
-        found = fitting.fit(stretch, changed, edit suspects, edit effort)
+        found =
+          fitting.fit(Job { row: stretch, schedule: changed, rest }, edit suspects, edit effort)
         if found is not none { return found }
       }
     }

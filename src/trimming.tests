@@ -1,6 +1,6 @@
 import ./model
-import ./samples { flat_row, to_back, to_front }
-import ./scrambles { scramble }
+import ./samples { flat_row, layered, to_back, to_front }
+import ./scrambles { scramble, with_layers }
 
 fn trimmed(row: Row, passes: [Pass], steps: u64) -> List<Pass> {
   var effort = Effort.new(steps)
@@ -34,4 +34,44 @@ test "a wide row's plan is still safe, on both beds and with stacks" (seed: u64)
   set_time_limit(120s)
   made = scramble(seed, 2 + Int(seed % 11))
   expect model.replays_well(made.row, trimmed(made.row, made.passes, 300_000))
+}
+
+test "a wide row's plan still keeps its layers" (seed: u64) {
+  set_time_limit(120s)
+  made = with_layers(scramble(seed, 2 + Int(seed % 11)))
+  expect model.replays_well(made.row, trimmed(made.row, made.passes, 1_000_000))
+}
+
+test "a pass that's only there for the layers is kept" {
+  row = flat_row([1, 0], 2, 1)
+  passes = [to_back(0, [0, 1]), to_front(1, [0]), to_front(0, [1])]
+  expect trimmed(layered(row, [1, 2]), passes, 100_000) == passes
+  expect trimmed(layered(row, [1, 1]), passes, 100_000).size == 2
+}
+
+test "a whole turn isn't left out unless the one that undoes it is too" {
+  // The fitter always compares neighbors, so the yarn goes by way of a third loop.
+  var row = layered(flat_row([0, 0, 0], 9, 2, margin: 3), [1, 1, 0])
+  row.loops.swap(1, 2)
+  wind = [
+    to_back(0, [4]),
+    to_front(-2, [4]),
+    to_back(0, [2, 3]),
+    to_front(2, [2]),
+    to_front(0, [3]),
+  ]
+  unwind = [
+    to_back(0, [3, 4]),
+    to_front(-2, [4]),
+    to_front(0, [3]),
+    to_back(0, [2]),
+    to_front(2, [2]),
+  ]
+  both = wind[..] + unwind
+  expect model.replays_well(row, both) and not model.replays_well(row, unwind)
+
+  var ledger = Ledger.new(row), suspects: List<Size> = [0, 1, 2], effort = Effort.new(1_000_000)
+  ledger.add(row, both, edit effort)
+  expect shorten(row, wind, edit ledger, edit suspects, edit effort) is none
+  expect trimmed(row, both, 1_000_000) == []
 }
