@@ -9,6 +9,7 @@ import ./src/rules { Pass, Row, is_impossible, is_plan, needs_at_least }
 import ./src/schedules { Search, plan_exactly }
 import ./src/stages
 import ./src/trimming
+import ./src/waypoints
 
 // Enough effort for most rows.
 export const default_effort: u64 = 100_000_000
@@ -109,7 +110,7 @@ fn solve(row: Row, edit budget: Effort) -> Answer {
 
   passes = best else return :gave_up(search.min_passes)
   if not rules.check_plan(row, passes) {
-    // The beam and the maze don't know about layers yet.
+    // The maze doesn't know about layers yet.
     if row.has_layers() { return :gave_up(search.min_passes) }
     panic("the search made an unsafe plan")
   }
@@ -120,7 +121,11 @@ fn solve(row: Row, edit budget: Effort) -> Answer {
 
 // Tries the searches that prove nothing, and returns the best plan that they find.
 fn find_any_plan(row: Row, min_passes: Size, edit budget: Effort) -> List<Pass>? {
-  var share = budget.split_off(4)
+  var share = budget.split_off(3)
+  stepped = if row.has_layers() { waypoints.find_plan(row, edit share) } else { none }
+  budget.reclaim(share)
+
+  share = budget.split_off(4)
   swept = beam.find_plan(row, min_passes, edit share)
   budget.reclaim(share)
 
@@ -129,7 +134,7 @@ fn find_any_plan(row: Row, min_passes: Size, edit budget: Effort) -> List<Pass>?
   staged = stages.find_plan(row, edit share)
   budget.reclaim(share)
 
-  shortest_trimmed(row, [swept, staged], edit budget)
+  shortest_trimmed(row, [swept, staged, stepped], edit budget)
 }
 
 // Each search tries every shift, so a bed that slides far spreads the effort thin. This plans the

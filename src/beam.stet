@@ -1,7 +1,9 @@
 // Looks for a good plan when the shortest is too long to find by trying schedules. It keeps the few
-// most promising layouts after each pass, so failing to find a plan proves nothing.
+// most promising layouts after each pass, so failing to find a plan proves nothing. It doesn't
+// steer by the layers, and only drops a plan that breaks them.
 
 import ./effort { Effort, OutOfEffort }
+import ./layers
 import ./rules { Bed, Needle, Pass, Row, Shift }
 
 // Wider beams seldom find anything better.
@@ -51,7 +53,8 @@ fn sweep(row: Row, settings: Settings, limit: Int, edit effort: Effort) -> List<
     }
 
     if next.first_where(draft => draft.layout == targets) is some(done) {
-      return done.passes.map(pass => pass.value)
+      passes = done.passes.map(pass => pass.value)
+      return if layers.are_kept(row, passes, edit effort) { passes } else { none }
     }
 
     var ranking = List.filled_by(next.size, i => (distance(row, next[i], settings.way_cost), i))

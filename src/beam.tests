@@ -1,5 +1,5 @@
 import ./model
-import ./samples { back, flat_row, front }
+import ./samples { back, flat_row, front, layered }
 import ./scrambles { scramble }
 
 fn found(row: Row) -> List<Pass>? {
@@ -35,8 +35,13 @@ test "a stack isn't chosen for one loop's sake if another's yarn wouldn't reach"
   expect choose_needles(row, layout, moved, -1, 0) == []
 }
 
+test "a plan that would break the layers is dropped" {
+  expect found(layered(flat_row([1, 0], 2, 1), [2, 1]))?.size == 2
+  expect found(layered(flat_row([1, 0], 2, 1), [1, 2]))?.size != 2
+}
+
 test "whatever it finds is safe" (seed: u64) {
-  row = model.small_row(seed)
+  row = each(model.small_row(seed), model.small_layered_row(seed))
   expect if found(row) is some(passes) { model.replays_well(row, passes) } else { true }
 }
 

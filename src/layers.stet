@@ -157,16 +157,32 @@ pub fn check(row: Row, passes: [Pass]) -> Bool {
   true
 }
 
+// Pays for a replay, and for following each two loops that may meet. On a wide row, that can be far
+// more work than it took to find the passes.
+fn pay_to_follow(row: Row, passes: [Pass], edit effort: Effort) {
+  for _ in 0..=passes.size { effort.spend_on_layout(row.loops.size) }
+  spans = spans_of(replay(row, passes))
+  for at in 0..spans.size {
+    effort.spend((overlap_end(spans, at) - at) * (1 + passes.size))
+  }
+}
+
+// Returns whether passes that a search has made to shape the row also keep its layers.
+pub fn are_kept(row: Row, passes: [Pass], edit effort: Effort) -> Bool {
+  if not row.has_layers() { return true }
+  pay_to_follow(row, passes, edit effort)
+  rules.check_plan(row, passes)
+}
+
 // Returns each two loops that make a net turn, if either has a layer, along with that turn.
 pub fn turns(row: Row, passes: [Pass], edit effort: Effort) -> List<(Size, Size, Int)> {
-  for _ in 0..=passes.size { effort.spend_on_layout(row.loops.size) }
+  pay_to_follow(row, passes, edit effort)
   layouts = replay(row, passes)
   spans = spans_of(layouts)
 
   var found = List<(Size, Size, Int)>()
   for at, span in spans {
     for other in spans[at + 1..overlap_end(spans, at)] {
-      effort.spend(1 + passes.size)
       if row.loops[span.index].layer == 0 and row.loops[other.index].layer == 0 { continue }
       turn = turn_between(layouts, passes, span.index, other.index)
       if turn == 0 { continue }

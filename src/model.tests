@@ -183,6 +183,14 @@ pub fn small_row(seed: u64) -> Row {
   Row { needle_count: u16(needle_count), max_shift: u16((rng.below(8) + 3) / 4), loops }
 }
 
+// The same, with layers from 0 to 3, and no more than three loops.
+pub fn small_layered_row(seed: u64) -> Row {
+  var row = small_row(seed), rng = random.new(~seed)
+  row.loops.truncate(3)
+  for edit each in row.loops { each.layer = u16(rng.below(4)) }
+  row
+}
+
 fn any_needle(edit rng: random.Rng, needle_count: Int) -> Needle {
   Needle {
     bed: if rng.below(4) == 0 { :back } else { :front },
