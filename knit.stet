@@ -63,8 +63,11 @@ export fn plan(row: Row, effort: u64) -> Answer fails NoSuchNeedle {
     is_impossible(row) and is_at_fault(row, obstacle)
   }
 
+  // No fewer loops would be stuck, or else that's so with the layers left out, and these still are.
   claim if succeeds and result is :impossible(:stuck(run)) {
     has_no_stuck_run_below(row, run.second - run.first + 1)
+      or (is_at_fault(row.without_layers(), :stuck(run))
+        and has_no_stuck_run_below(row.without_layers(), run.second - run.first + 1))
   }
 
   claim if succeeds and result is :gave_up(min_passes) { needs_at_least(row, min_passes) }
@@ -93,6 +96,17 @@ fn solve(row: Row, edit budget: Effort) -> Answer {
 
   if best is none { best = find_any_plan(row, search.min_passes, edit budget) }
   try_short_travel(row, search.min_passes, edit best, edit budget)
+
+  // Loops that are stuck whatever their layers are far cheaper to find with the layers left out.
+  if best is none and row.has_layers() {
+    share = budget.split_off(2)
+    if maze.explore(row.without_layers(), edit share) is :stuck(loops) {
+      return :impossible(:stuck(loops))
+    }
+
+    budget.reclaim(share)
+  }
+
   if best is none {
     share = budget.split_off(2)
     match maze.explore(row, edit share) {
@@ -109,12 +123,7 @@ fn solve(row: Row, edit budget: Effort) -> Answer {
   }
 
   passes = best else return :gave_up(search.min_passes)
-  if not rules.check_plan(row, passes) {
-    // The maze doesn't know about layers yet.
-    if row.has_layers() { return :gave_up(search.min_passes) }
-    panic("the search made an unsafe plan")
-  }
-
+  if not rules.check_plan(row, passes) { panic("the search made an unsafe plan") }
   if passes.size <= search.min_passes { return :shortest(passes) }
   :unproven(BestFound { passes, min_passes: search.min_passes })
 }

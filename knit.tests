@@ -1,5 +1,6 @@
 import random
 import ./src/model
+import ./src/obstacles { LoopPair }
 import ./src/rules { Loop }
 import ./src/samples { back, cable, flat_row, front, short_row, to_back, to_front }
 import ./src/scrambles { scramble, with_layers }
@@ -60,6 +61,24 @@ test "facing loops are stacked, with either in front" {
   expect shortest_size(short_row(moves, [2, 1])) == 3
 }
 
+test "on a bed that doesn't slide, facing loops can only be stacked as they lie" {
+  moves = [(front(3), front(3)), (back(3), front(3))]
+  expect shortest_size(Row { ..short_row(moves, [1, 2]), max_shift: 0 }) == 1
+  expect plan(Row { ..short_row(moves, [2, 1]), max_shift: 0 }, default_effort)
+    == :impossible(:stuck(LoopPair { first: 0, second: 1 }))
+}
+
+test "a loop can't go between two that share a needle, however it winds round them" {
+  moves = [
+    (front(0), front(0)),
+    (front(2), front(3)),
+    (front(2), front(3)),
+    (front(3), each(front(2), front(3))),
+  ]
+  expect plan(short_row(moves, [0, 1, 3, 2]), default_effort)
+    == :impossible(:stuck(LoopPair { first: 1, second: 3 }))
+}
+
 test "a tube's seam is kept if its first loop is listed again at the end" {
   loops: List<Loop> = [
     Loop { start: front(0), target: front(0), slack: 4 },
@@ -114,10 +133,14 @@ fn blames_the_right_loops(row: Row, obstacle: Obstacle) -> Bool {
       and row.loops[pair.first].target != row.loops[pair.second].target
 
     // Naming the whole row would be true but no help, so it must take both ends to be stuck.
-    :stuck(run) => not is_doable(row, row.loops[run.first..run.second + 1])
-      and is_doable(row, row.loops[run.first..run.second])
-      and is_doable(row, row.loops[run.first + 1..run.second + 1])
+    :stuck(run) => is_least_stuck(row, run) or is_least_stuck(row.without_layers(), run)
   }
+}
+
+fn is_least_stuck(row: Row, run: LoopPair) -> Bool {
+  not is_doable(row, row.loops[run.first..run.second + 1])
+    and is_doable(row, row.loops[run.first..run.second])
+    and is_doable(row, row.loops[run.first + 1..run.second + 1])
 }
 
 // Returns whether all that an answer says is true, going by the exhaustive planner.
@@ -137,6 +160,12 @@ fn is_truthful(row: Row, answer: Answer) -> Bool {
 test "whatever the effort, the answer is true" (seed: u64, effort: u16) {
   row = model.small_row(seed)
   expect is_truthful(row, plan(row, u64(effort)))
+}
+
+test "so it is if the row has layers" (seed: u64, effort: u16) {
+  set_time_limit(120s)
+  row = model.small_layered_row(seed)
+  expect is_truthful(row, plan(row, 4 * u64(effort)))
 }
 
 // `small_row` keeps clear of the obstacles that need no search, so this puts them in.
@@ -196,6 +225,16 @@ test "a small row is always decided, and truly" {
   if model.fewest_passes(row) is some(count) and count <= 6 { expect shortest_size(row) == count }
 }
 
+test "so is a small row that has layers" {
+  set_time_limit(120s)
+  row = model.small_layered_row(u64(each(0..300)))
+  answer = plan(row, default_effort)
+  expect is_truthful(row, answer)
+  expect answer is not :gave_up(_)
+
+  if model.fewest_passes(row) is some(count) and count <= 6 { expect shortest_size(row) == count }
+}
+
 test "a wide row that has a plan of a few passes gets a shortest one" {
   set_time_limit(120s)
   made = scramble(u64(each(0..40)), each(2..6))
@@ -244,7 +283,7 @@ test "an impossible row says why" {
 // The proofs are all in terms of `is_plan`, so this checks that it means what the spec does.
 test "a damaged plan is safe just when it does no harm on the slow machine" {
   seed = u64(each(0..200))
-  var row = model.small_row(seed), rng = random.new(seed)
+  var row = each(model.small_row(seed), model.small_layered_row(seed)), rng = random.new(seed)
   :shortest(passes) = plan(row, 100_000) else return
   expect is_safe_plan(row, passes)
   if passes.is_empty() { return }

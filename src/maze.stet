@@ -1,9 +1,10 @@
 // Shows that a row is impossible, by listing every layout that some run of its loops can get into.
 // Loops only get in each other's way, so if a few of them can't be placed, the whole row can't.
 
-part proofs/maze, proofs/reachable
+part knots, proofs/maze, proofs/reachable
 
-import ./effort { Effort, OutOfEffort }
+import ./effort { Effort }
+import ./layers { pass_turn }
 import ./obstacles { LoopPair, has_no_stuck_run_below, is_at_fault }
 import ./rules {
   Needle, Pass, Row, Shift, has_sound_ends, is_impossible, is_plan, is_possible, place, reaches,
@@ -41,7 +42,14 @@ pub fn explore(row: Row, edit effort: Effort) -> Finding {
         loops: copy row.loops[first..first + size],
       }
 
-      found = solve(part, edit effort) catch OutOfEffort(_) { return :undecided }
+      found = (if part.has_layers() {
+        untangle(part, edit effort)
+      } else {
+        solve(part, edit effort)
+      }) catch _ {
+        return :undecided
+      }
+
       passes = found else return :stuck(LoopPair { first, second: first + size - 1 })
       if size == row.loops.size { return :solved(passes) }
     }
@@ -56,8 +64,9 @@ data Move { shift: Shift, needle: Needle, layout: List<Needle> }
 // How a layout was first reached, from the one at the position `parent`.
 data Origin { parent: Size, shift: Shift, needle: Needle }
 
-// Returns a plan, or none if the row is impossible.
+// Returns a plan for a row that has no layers, or none if it's impossible.
 fn solve(row: Row, edit effort: Effort) -> List<Pass>? {
+  proved require not row.has_layers()
   claim if succeeds and result is none { is_impossible(row) }
   claim if succeeds and result is not none and has_sound_ends(row) { not is_impossible(row) }
 
@@ -111,7 +120,7 @@ fn distance(layout: [Needle], targets: [Needle]) -> Int {
 }
 
 // Returns the passes that lead to a layout, joining the moves that can share one.
-fn retrace(seen: Map<List<Needle>, Origin?>, end: Size) -> List<Pass> {
+fn retrace<State: Key>(seen: Map<State, Origin?>, end: Size) -> List<Pass> {
   var steps = List<Origin>(), at = end
   while seen.value_at(at) is some(origin) {
     steps.push(origin)

@@ -1,5 +1,5 @@
 import ./model
-import ./samples { flat_row }
+import ./samples { flat_row, layered }
 
 fn explored(row: Row, steps: u64 = 10_000_000) -> Finding {
   var effort = Effort.new(steps)
@@ -33,4 +33,22 @@ test "it decides a small row as the exhaustive planner does" (seed: u64) {
     :stuck(_) => expect model.fewest_passes(row) is none
     :undecided => panic("undecided")
   }
+}
+
+test "it decides one that has layers in the same way" {
+  set_time_limit(120s)
+  row = model.small_layered_row(u64(each(0..1_000)))
+  match explored(row, 1_000_000_000) {
+    :solved(passes) => expect model.replays_well(row, passes)
+    :stuck(_) => expect model.fewest_passes(row) is none
+    :undecided => panic("undecided")
+  }
+}
+
+test "a list of knots is only a dead end if nothing leads out of it" {
+  row = layered(flat_row([1, 0], 1, 1), [1, 2])
+  pairs = layered_pairs(row)
+  var effort = Effort.new(1_000)
+  expect not is_knotted(row, pairs, Set.of([first_knot(row, pairs)]), edit effort)
+  expect not is_knotted(row, pairs, Set(), edit effort)
 }

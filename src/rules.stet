@@ -145,6 +145,10 @@ pub fn Row.starts(self) -> List<Needle> { @loops.map(each => each.start) }
 pub fn Row.targets(self) -> List<Needle> { @loops.map(each => each.target) }
 pub fn Row.has_layers(self) -> Bool { @loops.any(each => each.layer > 0) }
 
+pub fn Row.without_layers(self) -> Row {
+  Row { ..self, loops: @loops.map(each => Loop { ..each, layer: 0 }) }
+}
+
 // Returns a row with the same machine, yarn and layers, whose loops go from one layout to another.
 pub fn Row.between(self, starts: [Needle], targets: [Needle]) -> Row {
   loops =

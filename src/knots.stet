@@ -1,0 +1,125 @@
+// The maze for loops that have layers, where it also matters how they've turned round each other.
+//
+// Loops can wind for ever, so turns are only counted modulo four whole turns. That can't hide a
+// plan, and it leaves a finite list.
+
+part of maze
+
+// Two loops, of which one at least has a layer.
+type Pair = (Size, Size)
+
+// A layout, and the net turn of each pair.
+data Knot { layout: List<Needle>, turns: List<i8> }
+
+fn wrapped(turn: Int) -> i8 { i8((turn + 8).floor_mod(16) - 8) }
+
+// Returns a plan, or none if the row is impossible. Fails with `TooWound` if the way that it finds
+// leaves some loops wound four times round each other.
+fn untangle(row: Row, edit effort: Effort) -> List<Pass>? {
+  claim if succeeds and result is none { is_impossible(row) }
+  claim if succeeds and result is some(passes) { is_plan(row, passes) }
+
+  effort.spend(200 + 16 * row.loops.size * row.loops.size)
+  pairs = layered_pairs(row)
+  targets = row.targets()
+  var seen = Map<Knot, Origin?>(), open = Heap<(Int, Size)>()
+  seen[first_knot(row, pairs)] = none
+  open.push((0, 0), (a, b) => a < b)
+
+  while open.pop((a, b) => a < b) is some((_, parent)) {
+    here = copy seen.key_at(parent)
+    if is_done(row, pairs, here) {
+      passes = retrace(seen, parent)
+      return if rules.check_plan(row, passes) { passes } else { fail TooWound {} }
+    }
+
+    for move in moves(row, here.layout, edit effort) {
+      next = knot_after(pairs, here, move, edit effort)
+      if seen.has(next) { continue }
+      effort.spend_on_layout(targets.size + pairs.size)
+      effort.spend(100)
+      open.push(
+        (distance(next.layout, targets) + turns_left(row, pairs, next), seen.size),
+        (a, b) => a < b,
+      )
+      seen[next] = Origin { parent, shift: move.shift, needle: move.needle }
+    }
+  }
+
+  if not is_knotted(row, pairs, Set.of(seen.keys()), edit effort) {
+    panic("the search missed a knot")
+  }
+
+  none
+}
+
+type TooWound {}
+
+fn layered_pairs(row: Row) -> List<Pair> {
+  var pairs = List<Pair>()
+  for j, b in row.loops {
+    for i, a in row.loops[..j] {
+      if a.layer > 0 or b.layer > 0 { pairs.push((i, j)) }
+    }
+  }
+
+  pairs
+}
+
+fn first_knot(row: Row, pairs: [Pair]) -> Knot {
+  Knot { layout: row.starts(), turns: List.filled(pairs.size, i8(0)) }
+}
+
+fn knot_after(pairs: [Pair], knot: Knot, move: Move, edit effort: Effort) -> Knot {
+  effort.spend(10 + pairs.size)
+  turns = List.filled_by(pairs.size, at => {
+    (i, j) = pairs[at]
+    wrapped(
+      knot.turns[at]
+        + pass_turn(knot.layout[i], knot.layout[j], move.shift, move.layout[i], move.layout[j])
+    )
+  })
+
+  Knot { layout: move.layout, turns }
+}
+
+fn is_done(row: Row, pairs: [Pair], knot: Knot) -> Bool {
+  for at, (i, j) in pairs {
+    if not layers.allows(row.loops[i], row.loops[j], knot.turns[at]) { return false }
+  }
+
+  knot.layout == row.targets()
+}
+
+// Returns how many quarter turns the loops are from some that their layers allow.
+fn turns_left(row: Row, pairs: [Pair], knot: Knot) -> Int {
+  var total = 0
+  for at, (i, j) in pairs {
+    var least = 16
+    for turn in -2..=2 {
+      if layers.allows(row.loops[i], row.loops[j], turn) {
+        least = min(least, (turn - knot.turns[at]).abs())
+      }
+    }
+
+    total += least
+  }
+
+  total
+}
+
+// Returns whether these knots include the first but none that's done, and no move leads out of
+// them.
+fn is_knotted(row: Row, pairs: [Pair], knots: Set<Knot>, edit effort: Effort) -> Bool {
+  claim if succeeds and result { is_impossible(row) }
+
+  if not knots.has(first_knot(row, pairs)) { return false }
+  for knot in knots {
+    if is_done(row, pairs, knot) { return false }
+    for move in moves(row, knot.layout, edit effort) {
+      if not knots.has(knot_after(pairs, knot, move, edit effort)) { return false }
+    }
+  }
+
+  true
+}
