@@ -7,16 +7,33 @@ typedef struct {
   const char *name;
   int slack, max_shift, margin, count;
   int offsets[26];
+  uint16_t layers[26];  // Lower layers go in front, and 0 is none.
 } Sample;
 
 static const Sample samples[] = {
-    {"Narrow a sleeve at both edges", 2, 2, 1, 10, {1, 1, 1, 0, 0, 0, 0, -1, -1, -1}},
-    {"Cross a cable, two over two", 3, 2, 1, 6, {0, 2, 2, -2, -2, 0}},
-    {"Make eyelets", 2, 2, 1, 9, {0, 1, 0, -1, 0, 0, 1, 0, 0}},
-    {"Cross a cable with tight yarn", 2, 2, 1, 6, {0, 2, 2, -2, -2, 0}},
-    {"Decrease on a bed that's jammed", 2, 0, 1, 4, {1, 0, 0, 0}},
-    {"Walk a strap across the bed", 1, 1, 9, 3, {9, 9, 9}},
+    {"Narrow a sleeve at both edges", 2, 2, 1, 10, {1, 1, 1, 0, 0, 0, 0, -1, -1, -1}, {0}},
+
+    // A cable or a decrease is named for the way that its front loops lean.
+    {"Cross a left cable, two over two", 3, 2, 1, 6, {0, 2, 2, -2, -2, 0}, {0, 2, 2, 1, 1, 0}},
+    {"Cross a right cable, two over two", 3, 2, 1, 6, {0, 2, 2, -2, -2, 0}, {0, 1, 1, 2, 2, 0}},
+    {"Decrease, leaning left", 3, 2, 2, 2, {1, 0}, {2, 1}},
+    {"Decrease, leaning right", 3, 2, 2, 2, {1, 0}, {1, 2}},
+
+    {"Make eyelets", 2, 2, 1, 9, {0, 1, 0, -1, 0, 0, 1, 0, 0}, {0}},
+    {"Cross a cable with tight yarn", 2, 2, 1, 6, {0, 2, 2, -2, -2, 0}, {0}},
+    {"Decrease on a bed that's jammed", 2, 0, 1, 4, {1, 0, 0, 0}, {0}},
+    {"Walk a strap across the bed", 1, 1, 9, 3, {9, 9, 9}, {0}},
 };
+
+// Gives the row the sample's layers, and says what they are if there are any.
+static void set_layers(knit_Row *row, const Sample *sample) {
+  int shown = 0;
+  for (size_t i = 0; i < row->loops.size; i++) {
+    row->loops.data[i].layer = sample->layers[i];
+    if (sample->layers[i]) printf("%s %c %d", shown++ ? "," : "  Layers:", letter(i), sample->layers[i]);
+  }
+  if (shown) putchar('\n');
+}
 
 static void explain(knit_Obstacle obstacle) {
   printf("  Impossible: ");
@@ -35,7 +52,7 @@ static void explain(knit_Obstacle obstacle) {
       if (obstacle.stuck.first == obstacle.stuck.second) {
         printf("loop %c can't reach its target.\n", letter(obstacle.stuck.first));
       } else {
-        printf("loops %c to %c can't all reach their targets.\n", letter(obstacle.stuck.first),
+        printf("loops %c to %c can't all reach their targets, lying as asked.\n", letter(obstacle.stuck.first),
                letter(obstacle.stuck.second));
       }
       break;
@@ -84,6 +101,7 @@ int main(void) {
     const Sample *sample = &samples[i];
     printf("%s%s (slack %d, shifts up to %d)\n", i ? "\n" : "", sample->name, sample->slack, sample->max_shift);
     knit_Row row = flat_row(sample->offsets, sample->count, sample->slack, sample->max_shift, sample->margin);
+    set_layers(&row, sample);
     const char *problem = shape(&row);
     free(row.loops.data);
     if (problem) {

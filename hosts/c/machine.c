@@ -2,11 +2,19 @@
 
 #include <stdlib.h>
 
+// A quarter turn, as two loops on different beds came level in a slide, or drew apart. It's positive
+// if the one in front was going right.
+typedef struct { size_t first, second; long turn; } Passing;
+
 typedef struct {
   const knit_Row *row;
   knit_Needle *holders;  // The needle that each loop is on.
+  size_t *depths;        // How many loops are in front of each one, on its needle.
   long shift;
   const char *harm;
+  bool is_watching;  // Whether the passings are noted, which is slow.
+  Passing *passings;
+  size_t passing_count, passing_room;
 } Machine;
 
 static void *allocate(size_t count, size_t size) {
@@ -32,11 +40,55 @@ static void feel_yarn(Machine *machine) {
   }
 }
 
+static void note_passing(Machine *machine, size_t i, size_t j, long turn) {
+  if (machine->passing_count == machine->passing_room) {
+    machine->passing_room = 2 * machine->passing_room + 64;
+    machine->passings = realloc(machine->passings, machine->passing_room * sizeof(Passing));
+    if (!machine->passings) abort();
+  }
+  machine->passings[machine->passing_count++] = (Passing){i < j ? i : j, i < j ? j : i, turn};
+}
+
+// Notes a quarter turn for each two loops that face each other now.
+static void note_facing(Machine *machine, long turn) {
+  if (!machine->is_watching) return;
+  const knit_Row *row = machine->row;
+
+  // A list of the loops on each front needle. They're counted from 1 here, and 0 ends a list.
+  size_t *heads = allocate(row->needle_count, sizeof(size_t)), *next = allocate(row->loops.size, sizeof(size_t));
+  for (size_t i = 0; i < row->loops.size; i++) {
+    if (machine->holders[i].bed != knit_Bed_front) continue;
+    next[i] = heads[machine->holders[i].index];
+    heads[machine->holders[i].index] = i + 1;
+  }
+
+  for (size_t j = 0; j < row->loops.size; j++) {
+    long across = position(machine, machine->holders[j]);
+    if (machine->holders[j].bed == knit_Bed_front || across < 0 || across >= row->needle_count) continue;
+    for (size_t i = heads[across]; i; i = next[i - 1]) note_passing(machine, i - 1, j, turn);
+  }
+
+  free(heads);
+  free(next);
+}
+
 static void slide_to(Machine *machine, long shift) {
-  while (machine->shift != shift) {
-    machine->shift += machine->shift < shift ? 1 : -1;
+  while (machine->shift != shift && !machine->harm) {
+    long step = machine->shift < shift ? 1 : -1;
+    note_facing(machine, -step);
+    machine->shift += step;
+    note_facing(machine, -step);
     if (labs(machine->shift) > machine->row->max_shift) report(machine, "the bed hit its stop");
     feel_yarn(machine);
+  }
+}
+
+// Two facing needles' loops are about to be stacked. Those from the back bed will be behind.
+static void stack_up(Machine *machine, knit_Needle front, knit_Needle back) {
+  size_t height = 0;
+  for (size_t i = 0; i < machine->row->loops.size; i++) height += is_same(machine->holders[i], front);
+  for (size_t i = 0; height && i < machine->row->loops.size; i++) {
+    if (is_same(machine->holders[i], back)) machine->depths[i] += height;
   }
 }
 
@@ -50,6 +102,8 @@ static void transfer(Machine *machine, knit_Needle from) {
   }
 
   knit_Needle to = {.bed = is_to_back ? knit_Bed_back : knit_Bed_front, .index = (uint16_t)index};
+  if (machine->is_watching) stack_up(machine, is_to_back ? from : to, is_to_back ? to : from);
+
   const knit_Loop *stacked = NULL;
   for (size_t i = 0; i < row->loops.size; i++) {
     if (is_same(machine->holders[i], from)) machine->holders[i] = to;
@@ -62,13 +116,83 @@ static void transfer(Machine *machine, knit_Needle from) {
   feel_yarn(machine);
 }
 
-// Draws an empty needle as a dot, a loop or two as their letters, and a taller stack as its height.
+static int by_pair(const void *left, const void *right) {
+  const Passing *a = left, *b = right;
+  if (a->first != b->first) return a->first < b->first ? -1 : 1;
+  return (a->second > b->second) - (a->second < b->second);
+}
+
+// Loop `near` has ended up in front of loop `far`, or has crossed it in front.
+static bool defies_layers(const knit_Row *row, size_t near, size_t far) {
+  return row->loops.data[near].layer > row->loops.data[far].layer && row->loops.data[far].layer > 0;
+}
+
+// Says how two loops have crossed, going by their net turn.
+static void inspect_pair(Machine *machine, Passing net, FILE *out) {
+  const knit_Loop *loops = machine->row->loops.data;
+  bool is_first_left = loops[net.first].start.index < loops[net.second].start.index;
+  size_t left = is_first_left ? net.first : net.second, right = is_first_left ? net.second : net.first;
+
+  if (labs(net.turn) > 2) {
+    if (out) fprintf(out, "  Wrapped: %c and %c.\n", letter(net.first), letter(net.second));
+    if (loops[left].layer || loops[right].layer) report(machine, "two loops were left wrapped");
+  } else if (loops[left].start.index < loops[right].start.index && loops[left].target.index > loops[right].target.index) {
+    size_t near = net.turn > 0 ? left : right, far = net.turn > 0 ? right : left;
+    if (out) fprintf(out, "  Crossed: %c in front of %c.\n", letter(near), letter(far));
+    if (defies_layers(machine->row, near, far)) report(machine, "a cable crossed the wrong way");
+  }
+}
+
+static void inspect_crossings(Machine *machine, FILE *out) {
+  if (!machine->passing_count) return;
+  qsort(machine->passings, machine->passing_count, sizeof(Passing), by_pair);
+  for (size_t at = 0; at < machine->passing_count;) {
+    Passing net = machine->passings[at++];
+    while (at < machine->passing_count && !by_pair(&net, &machine->passings[at])) net.turn += machine->passings[at++].turn;
+    inspect_pair(machine, net, out);
+  }
+}
+
+// Says how a needle's loops lie. `stack` has room to list them.
+static void inspect_stack(Machine *machine, knit_Needle needle, size_t *stack, FILE *out) {
+  const knit_Row *row = machine->row;
+  size_t height = 0;
+  for (size_t i = 0; i < row->loops.size; i++) {
+    if (is_same(machine->holders[i], needle)) {
+      stack[machine->depths[i]] = i;
+      height++;
+    }
+  }
+
+  for (size_t far = 1; far < height; far++) {
+    for (size_t near = 0; near < far; near++) {
+      bool began_apart = !is_same(row->loops.data[stack[near]].start, row->loops.data[stack[far]].start);
+      if (began_apart && defies_layers(row, stack[near], stack[far])) report(machine, "a stack lies the wrong way");
+    }
+  }
+
+  if (!out) return;
+  fprintf(out, "  Stacked on %s %d, from front to back:", needle.bed == knit_Bed_front ? "front" : "back", needle.index);
+  for (size_t at = 0; at < height; at++) fprintf(out, " %c", letter(stack[at]));
+  fputs(".\n", out);
+}
+
+static void inspect_stacks(Machine *machine, FILE *out) {
+  size_t *stack = allocate(machine->row->loops.size, sizeof(size_t));
+  for (size_t i = 0; i < machine->row->loops.size; i++) {
+    if (machine->depths[i] == 1) inspect_stack(machine, machine->holders[i], stack, out);
+  }
+  free(stack);
+}
+
+// Draws an empty needle as a dot, a loop or two as their letters, front one first, and a taller stack
+// as its height.
 static void draw_needle(const Machine *machine, knit_Needle needle, FILE *out) {
   char letters[3] = ".";
   size_t height = 0;
   for (size_t i = 0; i < machine->row->loops.size; i++) {
     if (!is_same(machine->holders[i], needle)) continue;
-    if (height < 2) letters[height] = letter(i);
+    if (machine->depths[i] < 2) letters[machine->depths[i]] = letter(i);
     height++;
   }
 
@@ -93,12 +217,23 @@ static void draw(const Machine *machine, const char *title, FILE *out) {
 }
 
 const char *machine_replay(const knit_Row *row, knit_PassList passes, FILE *diagrams) {
-  Machine machine = {.row = row, .holders = allocate(row->loops.size, sizeof(knit_Needle))};
+  Machine machine = {
+      .row = row,
+      .holders = allocate(row->loops.size, sizeof(knit_Needle)),
+      .depths = allocate(row->loops.size, sizeof(size_t)),
+      .is_watching = diagrams != NULL,
+  };
+
+  // The row doesn't say how its stacks lie to begin with, so we put the earlier loops in front.
+  size_t *heights = allocate(2 * (UINT16_MAX + 1), sizeof(size_t));
   for (size_t i = 0; i < row->loops.size; i++) {
     machine.holders[i] = row->loops.data[i].start;
     if (machine.holders[i].index >= row->needle_count) report(&machine, "a loop fell off the bed");
+    machine.depths[i] = heights[2 * machine.holders[i].index + machine.holders[i].bed]++;
+    if (row->loops.data[i].layer) machine.is_watching = true;
   }
 
+  free(heights);
   feel_yarn(&machine);
   draw(&machine, "Start", diagrams);
 
@@ -120,7 +255,14 @@ const char *machine_replay(const knit_Row *row, knit_PassList passes, FILE *diag
     if (!is_same(machine.holders[i], row->loops.data[i].target)) report(&machine, "a loop missed its target");
   }
 
+  if (machine.is_watching && !machine.harm) {
+    inspect_crossings(&machine, diagrams);
+    inspect_stacks(&machine, diagrams);
+  }
+
   free(machine.holders);
+  free(machine.depths);
+  free(machine.passings);
   return machine.harm;
 }
 

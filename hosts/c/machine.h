@@ -7,7 +7,8 @@
 
 // Runs the passes on a machine that holds the row's loops, sliding a needle at a time and making one
 // transfer at a time. Returns NULL if all went well, or else the first harm that was done. Draws
-// each step on `diagrams`, unless that's NULL.
+// each step on `diagrams`, unless that's NULL, and then says there which loops crossed in front and
+// how each stack lies.
 const char *machine_replay(const knit_Row *row, knit_PassList passes, FILE *diagrams);
 
 // What a loop is called in the diagrams.

@@ -349,8 +349,46 @@ static void test_machine(void) {
   free(row.loops.data);
 }
 
+// Returns what the simulated machine says of a plan for two loops with these layers. The library's
+// own check has to agree.
+static const char *verdict(const int *offsets, int first_layer, int second_layer, knit_PassList plan) {
+  knit_Row row = flat_row(offsets, 2, 3, 2, 3);
+  row.loops.data[0].layer = (uint16_t)first_layer;
+  row.loops.data[1].layer = (uint16_t)second_layer;
+  const char *harm = machine_replay(&row, plan, NULL);
+  EXPECT(is_safe(row, plan.data, plan.size) == !harm);
+  free(row.loops.data);
+  return harm ? harm : "safe";
+}
+
+#define COUNT(type, ...) (sizeof(type[]){__VA_ARGS__} / sizeof(type))
+#define PASS(shift, bed, ...) {shift, knit_Bed_##bed, {(uint16_t[]){__VA_ARGS__}, COUNT(uint16_t, __VA_ARGS__), 0}}
+#define PLAN(...) {(knit_Pass[]){__VA_ARGS__}, COUNT(knit_Pass, __VA_ARGS__), 0}
+
+static void test_machine_sees_layers(void) {
+  int cross[] = {1, -1}, stack[] = {1, 0}, stay[] = {0, 0};
+
+  knit_PassList left_in_front = PLAN(PASS(0, front, 3, 4), PASS(1, back, 3), PASS(-1, back, 4));
+  EXPECT(!strcmp(verdict(cross, 1, 2, left_in_front), "safe"));
+  EXPECT(!strcmp(verdict(cross, 2, 0, left_in_front), "safe"));
+  EXPECT(!strcmp(verdict(cross, UINT16_MAX, 2, left_in_front), "a cable crossed the wrong way"));
+
+  knit_PassList left_behind = PLAN(PASS(0, front, 3), PASS(1, back, 3));
+  EXPECT(!strcmp(verdict(stack, 2, 1, left_behind), "safe"));
+  EXPECT(!strcmp(verdict(stack, 1, 2, left_behind), "a stack lies the wrong way"));
+
+  knit_PassList there_and_back = PLAN(PASS(0, front, 4), PASS(-2, back, 4), PASS(-2, front, 2), PASS(0, back, 4));
+  EXPECT(!strcmp(verdict(stay, 2, 1, there_and_back), "safe"));
+
+  knit_PassList whole_turn = PLAN(PASS(0, front, 4), PASS(-2, back, 4), PASS(2, front, 3), PASS(0, back, 1),
+                                  PASS(-1, front, 1, 2), PASS(1, back, 2, 3));
+  EXPECT(!strcmp(verdict(stay, 0, 0, whole_turn), "safe"));
+  EXPECT(!strcmp(verdict(stay, 0, 1, whole_turn), "two loops were left wrapped"));
+}
+
 int main(int argc, char **argv) {
   test_machine();
+  test_machine_sees_layers();
   test_bad_calls();
   test_damaged_plans();
   test_real_rows();
