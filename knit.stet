@@ -98,13 +98,13 @@ fn solve(row: Row, edit budget: Effort) -> Answer {
   try_short_travel(row, search.min_passes, edit best, edit budget)
 
   // Loops that are stuck whatever their layers are far cheaper to find with the layers left out.
+  // The legs have had some of the effort, so this gets more of what's left than the maze usually
+  // does.
   if best is none and row.has_layers() {
-    share = budget.split_off(2)
-    if maze.explore(row.without_layers(), edit share) is :stuck(loops) {
-      return :impossible(:stuck(loops))
-    }
-
-    budget.reclaim(share)
+    spare = budget.split_off(3)
+    finding = maze.explore(row.without_layers(), edit budget)
+    budget.reclaim(spare)
+    if finding is :stuck(loops) { return :impossible(:stuck(loops)) }
   }
 
   if best is none {

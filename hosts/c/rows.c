@@ -160,3 +160,57 @@ knit_Row stacked_lace(int count, int farthest, int max_shift) {
   }
   return with_enough_yarn(row);
 }
+
+knit_Row in_one_layer(knit_Row row) {
+  for (size_t i = 0; i < row.loops.size; i++) row.loops.data[i].layer = 1;
+  return row;
+}
+
+knit_Row in_drawn_layers(knit_Row row) {
+  knit_Loop *loops = row.loops.data;
+  for (int i = 0, sign = 1; i < (int)row.loops.size; i++) {
+    // Layers rise or fall along each run of loops that cross or meet.
+    bool is_apart = true;
+    for (int before = 0; before < i; before++) {
+      for (int after = i; after < i + 8 && after < (int)row.loops.size; after++) {
+        if (loops[before].target.index >= loops[after].target.index) is_apart = false;
+      }
+    }
+
+    if (is_apart) sign = random_below(2) ? 1 : -1;
+    loops[i].layer = (uint16_t)(32768 + sign * loops[i].start.index);
+  }
+  return row;
+}
+
+// Adds two plain loops and a cable of `width` over `width`, at loop `at`. Returns the loop after them.
+static int add_rope(knit_Row row, int at, int width, bool is_left_in_front) {
+  knit_Loop *left = &row.loops.data[at + 2], *right = left + width;
+  for (int i = 0; i < width; i++) {
+    move_by(&left[i], width);
+    move_by(&right[i], -width);
+    (is_left_in_front ? right : left)[i].layer = 2;
+  }
+  return at + 2 + 2 * width;
+}
+
+knit_Row mirrored_ropes(int repeats, int width, int max_shift) {
+  knit_Row row = in_one_layer(plain_row(repeats * (2 + 2 * width) + 2, max_shift, MARGIN));
+  for (int k = 0, at = 0; k < repeats; k++) at = add_rope(row, at, width, k % 2 == 0);
+  return with_enough_yarn(row);
+}
+
+knit_Row mixed_panel(int repeats, int max_shift) {
+  knit_Row row = in_one_layer(plain_row(repeats * 18 + 2, max_shift, MARGIN));
+  for (int k = 0, at = 0; k < repeats; k++) {
+    for (int width = 1; width <= 3; width++) at = add_rope(row, at, width, k % 2 == 0);
+  }
+  return with_enough_yarn(row);
+}
+
+knit_Row feather_and_fan(int repeats, int max_shift) {
+  static const int offsets[18] = {0, -1, -1, -2, -2, -3, -3, -2, -1, 1, 2, 3, 3, 2, 2, 1, 1, 0};
+  knit_Row row = plain_row(repeats * 18, max_shift, MARGIN);
+  for (int i = 0; i < repeats * 18; i++) move_by(&row.loops.data[i], offsets[i % 18]);
+  return with_enough_yarn(row);
+}

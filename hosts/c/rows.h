@@ -47,4 +47,20 @@ knit_Row narrowed_tube(int count, int depth, int max_shift);
 // Each loop moves `turn` stitches around the tube.
 knit_Row turned_tube(int count, int turn, int max_shift);
 
+// Gives every loop layer 1, which only asks that none is left wrapped.
+knit_Row in_one_layer(knit_Row row);
+
+// Gives the loops layers so that each cable and each decrease leans a way that's drawn for it.
+knit_Row in_drawn_layers(knit_Row row);
+
+// Cables of `width` over `width`, between pairs of plain loops. The first has its left half in front,
+// the next its right half, and so on.
+knit_Row mirrored_ropes(int repeats, int width, int max_shift);
+
+// The same, but each repeat has a cable of one over one, two over two and three over three.
+knit_Row mixed_panel(int repeats, int max_shift);
+
+// Lace that repeats every 18 loops, with no layers.
+knit_Row feather_and_fan(int repeats, int max_shift);
+
 #endif

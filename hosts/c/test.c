@@ -172,6 +172,50 @@ static void test_records(void) {
   EXPECT(!is_worse);
 }
 
+static bool has_plan_within(Outcome outcome, size_t pass_count) {
+  return has_plan(outcome) && outcome.pass_count <= pass_count;
+}
+
+static void test_wide_rows_with_layers(void) {
+  EXPECT(is_shortest(run(mirrored_ropes(16, 3, 4), knit_default_effort), 4));
+  EXPECT(has_plan_within(run(mixed_panel(8, 4), knit_default_effort), 12));
+  EXPECT(has_plan_within(run(in_one_layer(feather_and_fan(8, 2)), knit_default_effort), 7));
+
+  // These are planned in legs. The limits are the best that has been done.
+  seed_rows(1);
+  EXPECT(has_plan_within(run(mixed_panel(8, 2), knit_default_effort), 18));
+  EXPECT(has_plan_within(run(in_drawn_layers(aran(200, 3, 1)), knit_default_effort), 19));
+  EXPECT(has_plan_within(run(in_drawn_layers(lace(200, 4, 4)), knit_default_effort), 12));
+  EXPECT(has_plan_within(run(in_drawn_layers(gather(200, 4)), knit_default_effort), 110));
+}
+
+// With no layers, feather and fan gets the plan that it always did, which leaves a wrap.
+static void test_a_wrap_is_noticed(void) {
+  knit_Row row = feather_and_fan(8, 2);
+  knit_AnswerOrNoSuchNeedle result = knit_plan(&row, knit_default_effort);
+  EXPECT(result.kind == knit_AnswerOrNoSuchNeedle_ok && result.ok.kind == knit_Answer_shortest);
+
+  knit_PassList passes = result.ok.shortest;
+  row.loops.data[8].layer = 1;
+  EXPECT(!knit_is_safe_plan(&row, (knit_PassSlice){passes.data, passes.size}));
+  EXPECT(!strcmp(machine_replay(&row, passes, NULL), "two loops were left wrapped"));
+  knit_drop_Answer(&result.ok);
+  free(row.loops.data);
+}
+
+// Whichever search has the last word, its plan keeps the layers, and it stays within its effort.
+static void test_made_up_layers(void) {
+  seed_rows(3);
+  for (int round = 0; round < 400; round++) {
+    int count = 12 + 2 * random_below(30), size = 1 + random_below(3), max_shift = random_below(5);
+    int kind = round % (TWO_BED_PATTERN_COUNT + 2);
+    Pattern *pattern = kind == 0 ? aran : kind == 1 ? lace : two_bed_patterns[kind - 2];
+    knit_Row row = in_drawn_layers(pattern(count, size, max_shift));
+    for (int slips = random_below(8); slips > 0; slips--) row.loops.data[random_below(count)].layer = (uint16_t)random_below(3);
+    run(row, (uint64_t)1 << (12 + random_below(12)));
+  }
+}
+
 // Plans a row, with more effort each time that the search gives up, as far as the default.
 static Outcome plan_until_decided(knit_Row row, uint64_t effort) {
   Outcome outcome = plan(row, effort);
@@ -242,12 +286,30 @@ static void test_largest_rows(void) {
   EXPECT(is_shortest(run(flat_row((int[]){30000}, 1, 0, UINT16_MAX, 30000), UINT64_MAX), 2));
 }
 
+// Comparing every two loops of such a row would take far longer than the effort allows.
+static void test_largest_rows_with_layers(void) {
+  EXPECT(is_shortest(run(mirrored_ropes(125, 3, 4), knit_default_effort), 4));
+  for (uint64_t effort = 1000; effort <= knit_default_effort; effort *= 100) {
+    run(in_one_layer(sleeve(MAX_NEEDLES, 1)), effort);
+    run(mirrored_ropes(8000, 3, UINT16_MAX), effort);
+    run(in_one_layer(flat_row((int[]){30000}, 1, 0, 1, 30000)), effort);
+    run(in_one_layer(flat_row((int[]){5, 3, 1, -1, -3, -5}, 6, UINT16_MAX, UINT16_MAX, 30000)), effort);
+
+    // Every two loops of a stack have to be compared.
+    knit_Row stack = in_one_layer(sleeve(MAX_NEEDLES, 1));
+    for (int i = 1; i < MAX_NEEDLES; i++) stack.loops.data[i] = stack.loops.data[0];
+    run(stack, effort);
+  }
+}
+
 // These rows keep the searches busy until the effort is gone, and `plan` holds them to its limits.
 static void test_effort_limits_memory(void) {
   for (uint64_t effort = 1000; effort <= 10000000; effort *= 10) {
     seed_rows(1);
     run(aran(1000, 3, 4), effort);
     run(aran(200, 3, 1000), effort);
+    run(in_drawn_layers(aran(1000, 3, 4)), effort);
+    run(in_drawn_layers(gather(1000, 4)), effort);
     run(flat_row((int[]){30000}, 1, 0, 1, 30000), effort);
     run(flat_row((int[]){7, 5, 3, 1, -1, -3, -5, -7}, 8, 1, 20, 300), effort);
   }
@@ -260,6 +322,7 @@ static void test_tight_cables(void) {
     knit_Row row = tight_cable(200, width, 1);
     for (uint64_t effort = 1000; effort < knit_default_effort; effort *= 4) plan_within(row, effort, 16 << 20);
     EXPECT(plan_within(row, knit_default_effort, 16 << 20).kind == knit_Answer_impossible);
+    EXPECT(plan_within(in_drawn_layers(row), knit_default_effort, 16 << 20).kind == knit_Answer_impossible);
     free(row.loops.data);
   }
 }
@@ -320,6 +383,25 @@ static void test_damaged_plans(void) {
   bool verdict;
   passes[1].from = 2;
   EXPECT(knit_try_is_safe_plan(&heap, &row, (knit_PassSlice){passes, 2}, &verdict) != knit_RETURNED);
+  free(row.loops.data);
+}
+
+// A stored plan for the widest row is checked at once, since few of its loops can meet.
+static void test_widest_stored_plan(void) {
+  knit_Row row = in_one_layer(sleeve(MAX_NEEDLES, 1));
+  uint16_t left[] = {0, 1, 2}, right[] = {MAX_NEEDLES - 3, MAX_NEEDLES - 2, MAX_NEEDLES - 1};
+  knit_Pass passes[] = {
+      {0, knit_Bed_front, {left, 3, 0}},
+      {1, knit_Bed_back, {left, 3, 0}},
+      {0, knit_Bed_front, {right, 3, 0}},
+      {-1, knit_Bed_back, {right, 3, 0}},
+  };
+
+  clock_t began = clock();
+  EXPECT(is_safe(row, passes, 4));
+  row.loops.data[MAX_NEEDLES - 4].layer = 2;
+  EXPECT(!is_safe(row, passes, 4));
+  EXPECT((double)(clock() - began) / CLOCKS_PER_SEC <= 1);
   free(row.loops.data);
 }
 
@@ -396,6 +478,11 @@ int main(int argc, char **argv) {
   test_largest_rows();
   test_both_beds_and_stacks();
   test_records();
+  test_wide_rows_with_layers();
+  test_a_wrap_is_noticed();
+  test_made_up_layers();
+  test_largest_rows_with_layers();
+  test_widest_stored_plan();
   test_effort_limits_memory();
   test_tight_cables();
   test_running_out_of_effort();
