@@ -102,9 +102,9 @@ fn solve(row: Row, edit budget: Effort) -> Answer {
   // does.
   if best is none and row.has_layers() {
     spare = budget.split_off(3)
-    finding = maze.explore(row.without_layers(), edit budget)
+    stuck = maze.find_stuck_without_layers(row, edit budget)
     budget.reclaim(spare)
-    if finding is :stuck(loops) { return :impossible(:stuck(loops)) }
+    if stuck is some(loops) { return :impossible(:stuck(loops)) }
   }
 
   if best is none {

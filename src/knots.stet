@@ -11,7 +11,11 @@ type Pair = (Size, Size)
 // A layout, and the net turn of each pair.
 data Knot { layout: List<Needle>, turns: List<i8> }
 
-fn wrapped(turn: Int) -> i8 { i8((turn + 8).floor_mod(16) - 8) }
+fn wrapped(turn: Int) -> i8 {
+  claim result == modulo(turn)
+
+  i8((turn + 8).floor_mod(16) - 8)
+}
 
 // Returns a plan, or none if the row is impossible. Fails with `TooWound` if the way that it finds
 // leaves some loops wound four times round each other.
@@ -71,6 +75,12 @@ fn first_knot(row: Row, pairs: [Pair]) -> Knot {
 }
 
 fn knot_after(pairs: [Pair], knot: Knot, move: Move, edit effort: Effort) -> Knot {
+  require knot.turns.size == pairs.size
+
+  claim if succeeds {
+    result.layout == move.layout and has_turned(pairs, knot, move.shift, result)
+  }
+
   effort.spend(10 + pairs.size)
   turns = List.filled_by(pairs.size, at => {
     (i, j) = pairs[at]
@@ -84,6 +94,8 @@ fn knot_after(pairs: [Pair], knot: Knot, move: Move, edit effort: Effort) -> Kno
 }
 
 fn is_done(row: Row, pairs: [Pair], knot: Knot) -> Bool {
+  claim if is_goal(row, pairs, knot) { result }
+
   for at, (i, j) in pairs {
     if not layers.allows(row.loops[i], row.loops[j], knot.turns[at]) { return false }
   }
@@ -111,14 +123,45 @@ fn turns_left(row: Row, pairs: [Pair], knot: Knot) -> Int {
 // Returns whether these knots include the first but none that's done, and no move leads out of
 // them.
 fn is_knotted(row: Row, pairs: [Pair], knots: Set<Knot>, edit effort: Effort) -> Bool {
+  require pairs.all(pair => pair.0 < row.loops.size and pair.1 < row.loops.size)
+
   claim if succeeds and result { is_impossible(row) }
 
-  if not knots.has(first_knot(row, pairs)) { return false }
-  for knot in knots {
-    if is_done(row, pairs, knot) { return false }
-    for move in moves(row, knot.layout, edit effort) {
-      if not knots.has(knot_after(pairs, knot, move, edit effort)) { return false }
+  first = first_knot(row, pairs)
+  if not knots.has(first) { return false }
+  all = knots.keys()
+  for done, knot in all {
+    invariant every earlier in all[..done] {
+      is_tied_in(row, pairs, earlier, all) and not is_goal(row, pairs, earlier)
     }
+
+    if is_done(row, pairs, knot) or not has_no_way_out(row, pairs, knot, knots, edit effort) {
+      return false
+    }
+  }
+
+  proof no_way_out(row, pairs, all, first)
+  true
+}
+
+fn has_no_way_out(
+  row: Row,
+  pairs: [Pair],
+  knot: Knot,
+  knots: Set<Knot>,
+  edit effort: Effort,
+) -> Bool {
+  claim if succeeds and result { is_tied_in(row, pairs, knot, knots.keys()) }
+
+  found = moves(row, knot.layout, edit effort)
+  for done, move in found {
+    invariant every earlier in found[..done] {
+      any next in knots.keys() {
+        next.layout == earlier.layout and has_turned(pairs, knot, earlier.shift, next)
+      }
+    }
+
+    if not knots.has(knot_after(pairs, knot, move, edit effort)) { return false }
   }
 
   true

@@ -3,6 +3,8 @@
 // Seen from one loop, another is to its left, in front, to its right or behind. A *turn* counts the
 // quarter turns in that order, less those in the other. It's the same from either loop's side.
 
+part proofs/layers
+
 import ./effort { Effort }
 import ./rules { Loop, Needle, Pass, Row, Shift, place, shapes }
 
@@ -24,6 +26,8 @@ pub fn pass_turn(a: Needle, b: Needle, shift: Shift, next_a: Needle, next_b: Nee
 // The net turn of the loops that began on `a` and `b`, if the beds are lined up after `done`
 // passes.
 pub spec fn net_turn(row: Row, passes: [Pass], a: Needle, b: Needle, done: Int) -> Int {
+  claim result.abs() <= 4 * max(done, 0)
+
   if not 0 < done <= passes.size { return 0 }
   earlier = net_turn(row, passes, a, b, done - 1)
   shift = Shift.of(passes[done - 1].shift) else return earlier
@@ -98,19 +102,39 @@ data Span { index: Size, low: u16, high: u16 }
 
 // Returns where the loops are before each pass, and after the last.
 fn replay(row: Row, passes: [Pass]) -> List<List<Needle>> {
+  claim result.size == passes.size + 1 and is_replay(row, passes, result)
+
   var layouts: List<List<Needle>> = [row.starts()]
-  for done, pass in passes { layouts.push(row.after(layouts[done], pass)) }
+  for done, pass in passes {
+    invariant layouts.size == done + 1 and is_replay(row, passes, layouts)
+
+    layouts.push(row.after(layouts[done], pass))
+  }
+
   layouts
 }
 
 // Returns each loop's span, in the order of their left ends.
 fn spans_of(layouts: [List<Needle>]) -> List<Span> {
+  proved require layouts.size > 0, every layout in layouts { layout.size == layouts[0].size }
+  claim every span in result { is_span(layouts, span) }
+  claim every i in 0..layouts[0].size {
+    any span in result { span.index == i }
+  }
+
+  claim every q in 0..result.size {
+    every p in 0..q { result[p].low <= result[q].low }
+  }
+
   var spans = List.filled_by(layouts[0].size, i => span_of(layouts, i))
   spans.sort_by_int(span => Int(span.low))
   spans
 }
 
 fn span_of(layouts: [List<Needle>], index: Size) -> Span {
+  proved require layouts.size > 0, every layout in layouts { index < layout.size }
+  claim result.index == index and is_span(layouts, result)
+
   var low = layouts[0][index].index, high = low
   for layout in layouts {
     (low, high) = (min(low, layout[index].index), max(high, layout[index].index))
@@ -121,12 +145,39 @@ fn span_of(layouts: [List<Needle>], index: Size) -> Span {
 
 // Returns where the spans end that come after the one at `at`, and overlap it.
 fn overlap_end(spans: [Span], at: Size) -> Size {
+  require at < spans.size
+
+  claim if (every q in 0..spans.size {
+    every p in 0..q { spans[p].low <= spans[q].low }
+  }) and spans[at].low <= spans[at].high {
+    at < result <= spans.size and every q in result..spans.size { spans[q].low > spans[at].high }
+  }
+
   spans.partition_point(other => other.low <= spans[at].high)
 }
 
 fn turn_between(layouts: [List<Needle>], passes: [Pass], i: Size, j: Size) -> Int {
+  claim every row: Row {
+    if is_replay(row, passes, layouts)
+        and layouts.size == passes.size + 1
+        and i < row.loops.size
+        and j < row.loops.size {
+      result == net_turn(row, passes, row.loops[i].start, row.loops[j].start, passes.size)
+    }
+  }
+
   var turn = 0
   for k, pass in passes {
+    invariant turn.abs() <= 4 * k
+    invariant every row: Row {
+      if is_replay(row, passes, layouts)
+          and layouts.size == passes.size + 1
+          and i < row.loops.size
+          and j < row.loops.size {
+        turn == net_turn(row, passes, row.loops[i].start, row.loops[j].start, k)
+      }
+    }
+
     turn += pass_turn(
       layouts[k][i],
       layouts[k][j],
@@ -148,12 +199,26 @@ pub fn check(row: Row, passes: [Pass]) -> Bool {
   layouts = replay(row, passes)
   spans = spans_of(layouts)
   for at, span in spans {
-    for other in spans[at + 1..overlap_end(spans, at)] {
+    invariant every p in 0..at {
+      every q in p..spans.size { lie_well(row, passes, spans[p].index, spans[q].index) }
+    }
+
+    end = overlap_end(spans, at)
+    for next in at + 1..end {
+      invariant every q in at + 1..next { lie_well(row, passes, span.index, spans[q].index) }
+
+      other = spans[next]
       turn = turn_between(layouts, passes, span.index, other.index)
       if not allows(row.loops[span.index], row.loops[other.index], turn) { return false }
     }
+
+    prove every q in at..spans.size { lie_well(row, passes, span.index, spans[q].index) } by {
+      if q >= end { apart_lie_well(row, passes, layouts, span, spans[q]) }
+      no_turn_together(row, passes, row.loops[span.index].start, passes.size)
+    }
   }
 
+  proof every_pair_is_covered(row, passes, spans)
   true
 }
 

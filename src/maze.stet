@@ -1,14 +1,14 @@
 // Shows that a row is impossible, by listing every layout that some run of its loops can get into.
 // Loops only get in each other's way, so if a few of them can't be placed, the whole row can't.
 
-part knots, proofs/maze, proofs/reachable
+part knots, proofs/knots, proofs/maze, proofs/parts, proofs/reachable
 
 import ./effort { Effort }
-import ./layers { pass_turn }
+import ./layers { is_allowed, net_turn, pass_turn }
 import ./obstacles { LoopPair, has_no_stuck_run_below, is_at_fault }
 import ./rules {
-  Needle, Pass, Row, Shift, has_sound_ends, is_impossible, is_plan, is_possible, place, reaches,
-  yarn_holds,
+  Loop, Needle, Pass, Row, Shift, has_sound_ends, is_impossible, is_plan, is_possible, place,
+  reaches, shapes, yarn_holds,
 }
 
 pub type Finding =
@@ -50,12 +50,35 @@ pub fn explore(row: Row, edit effort: Effort) -> Finding {
         return :undecided
       }
 
+      prove if is_impossible(part) { is_impossible(row) } by { part_needs_a_plan(row, part, first) }
+
       passes = found else return :stuck(LoopPair { first, second: first + size - 1 })
       if size == row.loops.size { return :solved(passes) }
     }
   }
 
   :undecided
+}
+
+// Returns a run of loops that would be stuck even if the row had no layers.
+pub fn find_stuck_without_layers(row: Row, edit effort: Effort) -> LoopPair? {
+  claim if result is some(run) { is_impossible(row) and is_at_fault(row, :stuck(run)) }
+  claim if result is some(run) and has_sound_ends(row) {
+    is_at_fault(row.without_layers(), :stuck(run))
+      and has_no_stuck_run_below(row.without_layers(), run.second - run.first + 1)
+  }
+
+  bare = row.without_layers()
+  :stuck(run) = explore(bare, edit effort) else return none
+
+  proof part_needs_a_plan(row, bare, 0)
+  proof part_needs_a_plan(
+    Row { ..row, loops: row.loops[run.first..run.second + 1] },
+    Row { ..bare, loops: bare.loops[run.first..run.second + 1] },
+    0,
+  )
+  prove if has_sound_ends(row) { has_sound_ends(bare) }
+  run
 }
 
 // One needle's loops are transferred. A pass can always be made as several of these.

@@ -1,7 +1,7 @@
 // The ways that one loop can travel, once each pass's shift and direction have been fixed.
 
 import ./effort { Effort }
-import ./layers
+import ./layers { net_turn }
 import ./ledger { Ledger }
 import ./rules { Bed, Needle, Pass, Row, Shift, is_plan, place, reaches }
 
@@ -131,8 +131,28 @@ pub fn agree(job: Job, i: Size, a: Route, j: Size, b: Route) -> Bool {
 
 // Returns the net turn of two loops that take these routes.
 fn turn_between(schedule: [Stroke], a: Route, b: Route) -> Int {
+  claim every row: Row {
+    every passes: List<Pass> {
+      if follows(passes, schedule)
+          and traces(row, passes, a[0], schedule.size, a)
+          and traces(row, passes, b[0], schedule.size, b) {
+        result == net_turn(row, passes, a[0], b[0], schedule.size)
+      }
+    }
+  }
+
   var turn = 0
   for k, stroke in schedule {
+    invariant every row: Row {
+      every passes: List<Pass> {
+        if follows(passes, schedule)
+            and traces(row, passes, a[0], schedule.size, a)
+            and traces(row, passes, b[0], schedule.size, b) {
+          turn == net_turn(row, passes, a[0], b[0], k)
+        }
+      }
+    }
+
     turn += layers.pass_turn(a[k], b[k], stroke.shift, a[k + 1], b[k + 1])
   }
 

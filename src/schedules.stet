@@ -5,8 +5,9 @@ part proofs/schedules
 
 import ./effort { Effort, OutOfEffort }
 import ./fitting
+import ./layers { net_turn }
 import ./routes { Job, Stroke, follows, max_strokes, traces }
-import ./rules { Bed, Needle, Pass, Row, is_plan, needs_at_least, place, yarn_holds }
+import ./rules { Bed, Needle, Pass, Row, is_plan, needs_at_least, place, shapes, yarn_holds }
 
 pub type Search {
   // No plan has fewer passes than this.

@@ -29,8 +29,9 @@ spec fn is_move(row: Row, layout: [Needle], shift: Int, i: Int, next: [Needle]) 
 }
 
 spec fn lists_move(row: Row, layout: [Needle], shift: Int, i: Int, found: [Move]) -> Bool {
-  not can_move(row, layout, shift, i)
-    or any move in found { is_move(row, layout, shift, i, move.layout) }
+  not can_move(row, layout, shift, i) or any move in found {
+    move.shift == shift and is_move(row, layout, shift, i, move.layout)
+  }
 }
 
 // Each move from this layout leads to one of `all`.
@@ -64,19 +65,31 @@ spec fn is_midway(row: Row, passes: [Pass], k: Int, count: Int, layout: [Needle]
   }
 }
 
-proof fn one_needle_stays_inside(
+// Loop `i` can move, and that takes the layout one needle further through pass `k`.
+spec fn is_next_move(
   row: Row,
-  all: [List<Needle>],
   passes: [Pass],
   k: Int,
   count: Int,
   layout: [Needle],
-) {
+  i: Int,
+) -> Bool {
+  0 <= k < passes.size
+    and can_move(row, layout, passes[k].shift, i)
+    and row.facing(layout[i], passes[k].shift) is some(across)
+    and every j in 0..layout.size {
+      midway(row, passes, k, count + 1, row.loops[j].start)
+        == if layout[j] == layout[i] { across } else { layout[j] }
+    }
+}
+
+// Transferring a pass's next needle either changes nothing, or is a move.
+proof fn one_needle_is_a_move(row: Row, passes: [Pass], k: Int, count: Int, layout: [Needle]) {
   require is_plan(row, passes), 0 <= k < passes.size, 0 <= count < passes[k].needles.size
-  require is_midway(row, passes, k, count, layout), is_enclosed(row, layout, all)
+  require is_midway(row, passes, k, count, layout)
 
   claim is_midway(row, passes, k, count + 1, layout)
-    or any next in all { is_midway(row, passes, k, count + 1, next) }
+    or any i in 0..layout.size { is_next_move(row, passes, k, count, layout, i) }
 
   spec shift = passes[k].shift
   spec needle = Needle { bed: passes[k].from, index: passes[k].needles[count] }
@@ -98,7 +111,25 @@ proof fn one_needle_stays_inside(
     }
 
     prove can_move(row, layout, shift, i)
+    prove is_next_move(row, passes, k, count, layout, i)
   }
+}
+
+proof fn one_needle_stays_inside(
+  row: Row,
+  all: [List<Needle>],
+  passes: [Pass],
+  k: Int,
+  count: Int,
+  layout: [Needle],
+) {
+  require is_plan(row, passes), 0 <= k < passes.size, 0 <= count < passes[k].needles.size
+  require is_midway(row, passes, k, count, layout), is_enclosed(row, layout, all)
+
+  claim is_midway(row, passes, k, count + 1, layout)
+    or any next in all { is_midway(row, passes, k, count + 1, next) }
+
+  one_needle_is_a_move(row, passes, k, count, layout)
 }
 
 proof fn one_pass_stays_inside(row: Row, all: [List<Needle>], passes: [Pass], k: Int, count: Int) {

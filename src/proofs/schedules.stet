@@ -35,9 +35,29 @@ proof fn first_pass_is_not_idle(row: Row, passes: List<Pass>) {
       }
     }
 
+    prove shapes(row, rest)
+    prove every a in row.loops {
+      every b in row.loops {
+        net_turn(row, rest, a.start, b.start, rest.size)
+          == net_turn(row, passes, a.start, b.start, passes.size)
+      }
+    } by {
+      idle_start_makes_no_turn(row, passes, a.start, b.start, rest.size)
+    }
+
     // That's a shorter plan, and there's none.
     prove is_plan(row, rest)
   }
+}
+
+proof fn idle_start_makes_no_turn(row: Row, passes: [Pass], a: Needle, b: Needle, done: Int) {
+  require 0 <= done < passes.size, a.bed != passes[0].from, b.bed != passes[0].from
+
+  claim place(row, passes[1..], a, done) == place(row, passes, a, done + 1)
+  claim place(row, passes[1..], b, done) == place(row, passes, b, done + 1)
+  claim net_turn(row, passes[1..], a, b, done) == net_turn(row, passes, a, b, done + 1)
+
+  if done > 0 { idle_start_makes_no_turn(row, passes, a, b, done - 1) }
 }
 
 // A shortest plan's last pass is to a bed where a loop ends.
@@ -48,8 +68,41 @@ proof fn last_pass_is_not_idle(row: Row, passes: List<Pass>) {
 
   if every each in row.loops { each.target.bed == passes[passes.size - 1].from } {
     spec rest = passes[..passes.size - 1]
+    prove every done in 0..passes.size {
+      every each in row.loops {
+        place(row, rest, each.start, done) == place(row, passes, each.start, done)
+      }
+    }
+
+    prove every each in row.loops { place(row, passes, each.start, rest.size) == each.target }
+    prove shapes(row, rest)
+    prove every a in row.loops {
+      every b in row.loops {
+        net_turn(row, rest, a.start, b.start, rest.size)
+          == net_turn(row, passes, a.start, b.start, passes.size)
+      }
+    } by {
+      later_passes_are_ignored(row, passes, rest, a.start, b.start, rest.size)
+    }
 
     // That's a shorter plan, and there's none.
     prove is_plan(row, rest)
   }
+}
+
+proof fn later_passes_are_ignored(
+  row: Row,
+  passes: [Pass],
+  rest: [Pass],
+  a: Needle,
+  b: Needle,
+  done: Int,
+) {
+  require 0 <= done <= rest.size <= passes.size, rest == passes[..rest.size]
+
+  claim place(row, rest, a, done) == place(row, passes, a, done)
+  claim place(row, rest, b, done) == place(row, passes, b, done)
+  claim net_turn(row, rest, a, b, done) == net_turn(row, passes, a, b, done)
+
+  if done > 0 { later_passes_are_ignored(row, passes, rest, a, b, done - 1) }
 }
