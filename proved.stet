@@ -1,7 +1,8 @@
 // What a knitter can count on from any plan. `is_plan` only looks at the moments when the bed
 // stops, and says nothing of stacks, so these show that no harm is done in between.
 
-import ./src/rules { Needle, Pass, Row, Shift, is_plan, place }
+import ./src/layers { net_turn }
+import ./src/rules { Loop, Needle, Pass, Row, Shift, is_plan, place }
 
 // How many needles apart two loops are. This doesn't use the library's own geometry, so that a slip
 // there can't change what's claimed here.
@@ -93,4 +94,142 @@ pub proof fn every_loop_arrives(row: Row, passes: [Pass]) {
   require is_plan(row, passes)
 
   claim every each in row.loops { place(row, passes, each.start, passes.size) == each.target }
+}
+
+// How `a` is seen from `b`: 0 to its left, 1 in front, 2 to its right or 3 behind. Like `gap`, this
+// and what follows don't use the library's own geometry.
+spec fn view(a: Needle, b: Needle, shift: Int) -> Int {
+  ahead = Int(a.index) - Int(b.index) + (Int(a.bed is :back) - Int(b.bed is :back)) * shift
+  if ahead < 0 { 0 } else if ahead > 0 { 2 } else if a.bed is :front { 1 } else { 3 }
+}
+
+// The quarter turns that two loops make as the bed slides a needle at a time. A step to the next
+// view is one, and a step back undoes it.
+spec fn quarters(a: Needle, b: Needle, from: Int, to: Int) -> Int {
+  decreases (to - from).abs()
+
+  if from == to { return 0 }
+  last = if to > from { to - 1 } else { to + 1 }
+  step = view(a, b, to) - view(a, b, last)
+  quarters(a, b, from, last) + if step == 1 or step == -3 { 1 } else if step == 0 { 0 } else { -1 }
+}
+
+// The quarter turns that the loops from `a` and `b` make in a plan's first few slides. There's one
+// before each pass, and one that lines the beds up.
+spec fn turned(row: Row, passes: [Pass], a: Needle, b: Needle, slides: Int) -> Int {
+  if not 0 < slides <= passes.size + 1 { return 0 }
+  k = slides - 1
+  from = if k > 0 { passes[k - 1].shift } else { 0 }
+  to = if k < passes.size { passes[k].shift } else { 0 }
+  turned(row, passes, a, b, k)
+    + quarters(place(row, passes, a, k), place(row, passes, b, k), from, to)
+}
+
+// No loop that has a layer is left wrapped round another.
+pub proof fn no_loop_is_left_wrapped(row: Row, passes: [Pass], a: Loop, b: Loop) {
+  require is_plan(row, passes), row.loops.has(a), row.loops.has(b), a.layer > 0 or b.layer > 0
+
+  claim turned(row, passes, a.start, b.start, passes.size + 1).abs() <= 2
+
+  turns_match(row, passes, a.start, b.start, passes.size)
+}
+
+// If two loops change sides, the lower layer goes from the left by the front to the right, or back
+// that way.
+pub proof fn cables_cross_as_asked(row: Row, passes: [Pass], near: Loop, far: Loop) {
+  require is_plan(row, passes), row.loops.has(near), row.loops.has(far), 0 < near.layer < far.layer
+
+  spec ends = (view(near.start, far.start, 0), view(near.target, far.target, 0))
+  claim if ends == (0, 2) {
+    turned(row, passes, near.start, far.start, passes.size + 1) == 2
+  }
+
+  claim if ends == (2, 0) {
+    turned(row, passes, near.start, far.start, passes.size + 1) == -2
+  }
+
+  turns_match(row, passes, near.start, far.start, passes.size)
+}
+
+// When pass `k` stacks two loops, the lower layer is the one that was on the front bed. This
+// doesn't speak of turns at all.
+pub proof fn stacks_lie_as_asked(row: Row, passes: [Pass], near: Loop, far: Loop, k: Int) {
+  require is_plan(row, passes), row.loops.has(near), row.loops.has(far), 0 < near.layer < far.layer
+  require 0 <= k < passes.size
+  require place(row, passes, near.start, k) != place(row, passes, far.start, k)
+  require place(row, passes, near.start, k + 1) == place(row, passes, far.start, k + 1)
+
+  claim place(row, passes, near.start, k).bed is :front
+  claim place(row, passes, far.start, k).bed is :back
+
+  turn_gives_the_view(row, passes, near.start, far.start, k)
+  stack_makes_no_turn(row, passes, near.start, far.start, k + 1, passes.size)
+  prove near.start != far.start and near.target == far.target
+  prove (
+    view(near.start, far.start, 0) + net_turn(row, passes, near.start, far.start, k + 1)
+  ).floor_mod(4) == 1
+  one_pass_turns_the_view(row, passes, near.start, far.start, k)
+}
+
+proof fn slide_matches(a: Needle, b: Needle, from: Shift, to: Shift) {
+  decreases (to - from).abs()
+
+  claim quarters(a, b, from, to) == layers.slide_turn(a, b, to) - layers.slide_turn(a, b, from)
+
+  if from != to {
+    slide_matches(a, b, from, if to > from { to - 1 } else { to + 1 })
+  }
+}
+
+// The library's way of counting, a pass at a time, comes to the same.
+proof fn turns_match(row: Row, passes: [Pass], a: Needle, b: Needle, done: Int) {
+  require is_plan(row, passes), 0 <= done <= passes.size
+
+  spec here = (place(row, passes, a, done), place(row, passes, b, done))
+  claim turned(row, passes, a, b, done + 1)
+    == net_turn(row, passes, a, b, done) + layers.slide_turn(here.0, here.1, shift_of(passes, done))
+
+  slide_matches(here.0, here.1, shift_of(passes, done - 1), shift_of(passes, done))
+  if done > 0 { turns_match(row, passes, a, b, done - 1) }
+}
+
+// A pass's turn takes the view from what it was to what it is, or to how the stack was made.
+proof fn one_pass_turns_the_view(row: Row, passes: [Pass], a: Needle, b: Needle, k: Int) {
+  require 0 <= k < passes.size, passes[k].shift.abs() <= row.max_shift
+  require place(row, passes, a, k) != place(row, passes, b, k)
+
+  spec before = (place(row, passes, a, k), place(row, passes, b, k))
+  spec after = (place(row, passes, a, k + 1), place(row, passes, b, k + 1))
+  spec turn = net_turn(row, passes, a, b, k + 1) - net_turn(row, passes, a, b, k)
+  claim if after.0 == after.1 { before.0.bed != before.1.bed }
+  claim (view(before.0, before.1, 0) + turn).floor_mod(4)
+    == if after.0 != after.1 {
+      view(after.0, after.1, 0)
+    } else if before.0.bed is :front {
+      1
+    } else {
+      3
+    }
+}
+
+proof fn turn_gives_the_view(row: Row, passes: [Pass], a: Needle, b: Needle, done: Int) {
+  require is_plan(row, passes), 0 <= done <= passes.size
+  require place(row, passes, a, done) != place(row, passes, b, done)
+
+  claim (view(a, b, 0) + net_turn(row, passes, a, b, done)).floor_mod(4)
+    == view(place(row, passes, a, done), place(row, passes, b, done), 0)
+
+  if done > 0 {
+    turn_gives_the_view(row, passes, a, b, done - 1)
+    one_pass_turns_the_view(row, passes, a, b, done - 1)
+  }
+}
+
+proof fn stack_makes_no_turn(row: Row, passes: [Pass], a: Needle, b: Needle, from: Int, to: Int) {
+  require 0 <= from <= to <= passes.size, place(row, passes, a, from) == place(row, passes, b, from)
+
+  claim place(row, passes, a, to) == place(row, passes, b, to)
+  claim net_turn(row, passes, a, b, to) == net_turn(row, passes, a, b, from)
+
+  if to > from { stack_makes_no_turn(row, passes, a, b, from, to - 1) }
 }
