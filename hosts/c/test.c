@@ -189,6 +189,20 @@ static void test_wide_rows_with_layers(void) {
   EXPECT(has_plan_within(run(in_drawn_layers(gather(200, 4)), knit_default_effort), 110));
 }
 
+// The row is as it should be, but for one pair of facing loops that would have to change places.
+static void test_a_fault_in_a_wide_row(void) {
+  knit_Row row = in_one_layer(flat_row((int[200]){0}, 200, 2, 0, 8));
+  row.loops.data[100].layer = 2;
+  row.loops.data[101].start = (knit_Needle){knit_Bed_back, row.loops.data[100].start.index};
+  row.loops.data[101].target = row.loops.data[100].target;
+
+  knit_AnswerOrNoSuchNeedle result = knit_plan(&row, knit_default_effort);
+  EXPECT(result.kind == knit_AnswerOrNoSuchNeedle_ok && result.ok.kind == knit_Answer_impossible);
+  EXPECT(result.ok.impossible.kind == knit_Obstacle_stuck);
+  EXPECT(result.ok.impossible.stuck.first == 100 && result.ok.impossible.stuck.second == 101);
+  free(row.loops.data);
+}
+
 // With no layers, feather and fan gets the plan that it always did, which leaves a wrap.
 static void test_a_wrap_is_noticed(void) {
   knit_Row row = feather_and_fan(8, 2);
@@ -289,7 +303,7 @@ static void test_largest_rows(void) {
 // Comparing every two loops of such a row would take far longer than the effort allows.
 static void test_largest_rows_with_layers(void) {
   EXPECT(is_shortest(run(mirrored_ropes(125, 3, 4), knit_default_effort), 4));
-  for (uint64_t effort = 1000; effort <= knit_default_effort; effort *= 100) {
+  for (uint64_t effort = 100; effort <= knit_default_effort; effort *= 100) {
     run(in_one_layer(sleeve(MAX_NEEDLES, 1)), effort);
     run(mirrored_ropes(8000, 3, UINT16_MAX), effort);
     run(in_one_layer(flat_row((int[]){30000}, 1, 0, 1, 30000)), effort);
@@ -479,6 +493,7 @@ int main(int argc, char **argv) {
   test_both_beds_and_stacks();
   test_records();
   test_wide_rows_with_layers();
+  test_a_fault_in_a_wide_row();
   test_a_wrap_is_noticed();
   test_made_up_layers();
   test_largest_rows_with_layers();
