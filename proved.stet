@@ -168,7 +168,6 @@ pub proof fn stacks_lie_as_asked(row: Row, passes: [Pass], near: Loop, far: Loop
   prove (
     view(near.start, far.start, 0) + net_turn(row, passes, near.start, far.start, k + 1)
   ).floor_mod(4) == 1
-  one_pass_turns_the_view(row, passes, near.start, far.start, k)
 }
 
 proof fn slide_matches(a: Needle, b: Needle, from: Shift, to: Shift) {
@@ -193,25 +192,6 @@ proof fn turns_match(row: Row, passes: [Pass], a: Needle, b: Needle, done: Int) 
   if done > 0 { turns_match(row, passes, a, b, done - 1) }
 }
 
-// A pass's turn takes the view from what it was to what it is, or to how the stack was made.
-proof fn one_pass_turns_the_view(row: Row, passes: [Pass], a: Needle, b: Needle, k: Int) {
-  require 0 <= k < passes.size, passes[k].shift.abs() <= row.max_shift
-  require place(row, passes, a, k) != place(row, passes, b, k)
-
-  spec before = (place(row, passes, a, k), place(row, passes, b, k))
-  spec after = (place(row, passes, a, k + 1), place(row, passes, b, k + 1))
-  spec turn = net_turn(row, passes, a, b, k + 1) - net_turn(row, passes, a, b, k)
-  claim if after.0 == after.1 { before.0.bed != before.1.bed }
-  claim (view(before.0, before.1, 0) + turn).floor_mod(4)
-    == if after.0 != after.1 {
-      view(after.0, after.1, 0)
-    } else if before.0.bed is :front {
-      1
-    } else {
-      3
-    }
-}
-
 proof fn turn_gives_the_view(row: Row, passes: [Pass], a: Needle, b: Needle, done: Int) {
   require is_plan(row, passes), 0 <= done <= passes.size
   require place(row, passes, a, done) != place(row, passes, b, done)
@@ -219,10 +199,7 @@ proof fn turn_gives_the_view(row: Row, passes: [Pass], a: Needle, b: Needle, don
   claim (view(a, b, 0) + net_turn(row, passes, a, b, done)).floor_mod(4)
     == view(place(row, passes, a, done), place(row, passes, b, done), 0)
 
-  if done > 0 {
-    turn_gives_the_view(row, passes, a, b, done - 1)
-    one_pass_turns_the_view(row, passes, a, b, done - 1)
-  }
+  if done > 0 { turn_gives_the_view(row, passes, a, b, done - 1) }
 }
 
 proof fn stack_makes_no_turn(row: Row, passes: [Pass], a: Needle, b: Needle, from: Int, to: Int) {

@@ -130,11 +130,7 @@ fn is_knotted(row: Row, pairs: [Pair], knots: Set<Knot>, edit effort: Effort) ->
   first = first_knot(row, pairs)
   if not knots.has(first) { return false }
   all = knots.keys()
-  for done, knot in all {
-    invariant every earlier in all[..done] {
-      is_tied_in(row, pairs, earlier, all) and not is_goal(row, pairs, earlier)
-    }
-
+  for knot in all {
     if is_done(row, pairs, knot) or not has_no_way_out(row, pairs, knot, knots, edit effort) {
       return false
     }

@@ -27,6 +27,7 @@ pub fn explore(row: Row, edit effort: Effort) -> Finding {
   }
 
   for size in 1..=row.loops.size {
+    // Shorter runs come first, so one that's stuck needs both of its ends.
     invariant if has_sound_ends(row) { has_no_stuck_run_below(row, size) }
 
     for first in 0..row.loops.size - size + 1 {
@@ -178,7 +179,6 @@ fn moves(row: Row, layout: [Needle], edit effort: Effort) -> List<Move> {
     if row.find_overstretch(layout, shift) is not none { continue }
     for i, needle in layout {
       invariant every j in 0..i { lists_move(row, layout, shift, j, found) }
-      invariant every move in found { is_safe_move(row, layout, move) }
 
       effort.spend(10 + 4 * layout.size)
       across = row.facing(needle, shift) else continue

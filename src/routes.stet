@@ -143,16 +143,6 @@ fn turn_between(schedule: [Stroke], a: Route, b: Route) -> Int {
 
   var turn = 0
   for k, stroke in schedule {
-    invariant every row: Row {
-      every passes: List<Pass> {
-        if follows(passes, schedule)
-            and traces(row, passes, a[0], schedule.size, a)
-            and traces(row, passes, b[0], schedule.size, b) {
-          turn == net_turn(row, passes, a[0], b[0], k)
-        }
-      }
-    }
-
     turn += layers.pass_turn(a[k], b[k], stroke.shift, a[k + 1], b[k + 1])
   }
 

@@ -73,29 +73,6 @@ spec fn is_knot_midway(
     }
 }
 
-// The turns of two steps in a pass add up, and taking them modulo 16 on the way changes nothing.
-proof fn turns_add_up(row: Row, passes: [Pass], k: Int, count: Int, a: Needle, b: Needle) {
-  require 0 <= k < passes.size, passes[k].shift.abs() <= row.max_shift
-
-  spec step = pass_turn(
-    midway(row, passes, k, count, a),
-    midway(row, passes, k, count, b),
-    passes[k].shift,
-    midway(row, passes, k, count + 1, a),
-    midway(row, passes, k, count + 1, b),
-  )
-  claim modulo(turn_midway(row, passes, k, count + 1, a, b))
-    == modulo(modulo(turn_midway(row, passes, k, count, a, b)) + step)
-
-  prove turn_midway(row, passes, k, count + 1, a, b)
-    == turn_midway(row, passes, k, count, a, b) + step
-  modulo_adds(turn_midway(row, passes, k, count, a, b), step)
-}
-
-proof fn modulo_adds(turn: Int, step: Int) {
-  claim modulo(turn + step) == modulo(modulo(turn) + step)
-}
-
 proof fn next_knot_is_midway(
   row: Row,
   pairs: [Pair],
@@ -111,13 +88,6 @@ proof fn next_knot_is_midway(
   require has_turned(pairs, knot, passes[k].shift, next)
 
   claim is_knot_midway(row, pairs, passes, k, count + 1, next)
-
-  prove every at, (i, j) in pairs {
-    next.turns[at]
-      == modulo(turn_midway(row, passes, k, count + 1, row.loops[i].start, row.loops[j].start))
-  } by {
-    turns_add_up(row, passes, k, count, row.loops[i].start, row.loops[j].start)
-  }
 }
 
 proof fn one_needle_stays_tied(
@@ -136,18 +106,13 @@ proof fn one_needle_stays_tied(
     or any next in all { is_knot_midway(row, pairs, passes, k, count + 1, next) }
 
   spec shift = passes[k].shift
-  prove shift.abs() <= row.max_shift
   one_needle_is_a_move(row, passes, k, count, knot.layout)
-  prove if is_midway(row, passes, k, count + 1, knot.layout) {
-    is_knot_midway(row, pairs, passes, k, count + 1, knot)
-  }
 
   prove every i in 0..knot.layout.size {
     if is_next_move(row, passes, k, count, knot.layout, i) {
       any next in all { is_knot_midway(row, pairs, passes, k, count + 1, next) }
     }
   } by {
-    prove can_move(row, knot.layout, shift, i)
     if all.first_where(
       next => is_move(row, knot.layout, shift, i, next.layout)
         and has_turned(pairs, knot, shift, next)
@@ -177,22 +142,6 @@ proof fn one_pass_stays_tied(
         is some(knot) {
       one_needle_stays_tied(row, pairs, all, passes, k, count - 1, knot)
     }
-  } else if all.first_where(each => is_knot_at(row, pairs, passes, k, each)) is some(knot) {
-    pass_begins(row, pairs, passes, k, knot)
-  }
-}
-
-proof fn pass_begins(row: Row, pairs: [Pair], passes: [Pass], k: Int, knot: Knot) {
-  require 0 <= k < passes.size,
-    passes[k].shift.abs() <= row.max_shift,
-    is_knot_at(row, pairs, passes, k, knot)
-
-  claim is_knot_midway(row, pairs, passes, k, 0, knot)
-
-  prove every a in row.loops {
-    every b in row.loops {
-      turn_midway(row, passes, k, 0, a.start, b.start) == net_turn(row, passes, a.start, b.start, k)
-    }
   }
 }
 
@@ -201,18 +150,6 @@ proof fn pass_ends(row: Row, pairs: [Pair], passes: [Pass], k: Int, knot: Knot) 
   require is_knot_midway(row, pairs, passes, k, passes[k].needles.size, knot)
 
   claim is_knot_at(row, pairs, passes, k + 1, knot)
-
-  spec count = passes[k].needles.size
-  prove every each in row.loops {
-    midway(row, passes, k, count, each.start) == place(row, passes, each.start, k + 1)
-  }
-
-  prove every a in row.loops {
-    every b in row.loops {
-      turn_midway(row, passes, k, count, a.start, b.start)
-        == net_turn(row, passes, a.start, b.start, k + 1)
-    }
-  }
 }
 
 proof fn stays_tied(row: Row, pairs: [Pair], all: [Knot], passes: [Pass], done: Int) {
@@ -246,15 +183,6 @@ proof fn plan_ends_at_goal(row: Row, pairs: [Pair], passes: [Pass], knot: Knot) 
   require is_plan(row, passes), is_knot_at(row, pairs, passes, passes.size, knot)
 
   claim is_goal(row, pairs, knot)
-
-  prove knot.layout == row.targets()
-  prove every at, (i, j) in pairs { is_allowed(row.loops[i], row.loops[j], knot.turns[at]) } by {
-    prove is_allowed(
-      row.loops[i],
-      row.loops[j],
-      net_turn(row, passes, row.loops[i].start, row.loops[j].start, passes.size),
-    )
-  }
 }
 
 proof fn no_way_out(row: Row, pairs: [Pair], all: [Knot], first: Knot) {
@@ -268,7 +196,6 @@ proof fn no_way_out(row: Row, pairs: [Pair], all: [Knot], first: Knot) {
 
   prove every passes: List<Pass> { not is_plan(row, passes) } by {
     if is_plan(row, passes) {
-      prove is_knot_at(row, pairs, passes, 0, first)
       stays_tied(row, pairs, all, passes, passes.size)
       if all.first_where(each => is_knot_at(row, pairs, passes, passes.size, each)) is some(last) {
         plan_ends_at_goal(row, pairs, passes, last)

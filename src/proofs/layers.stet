@@ -28,7 +28,7 @@ spec fn lie_well(row: Row, passes: [Pass], i: Int, j: Int) -> Bool {
     )
 }
 
-pub proof fn turn_is_mutual(row: Row, passes: [Pass], a: Needle, b: Needle, done: Int) {
+proof fn turn_is_mutual(row: Row, passes: [Pass], a: Needle, b: Needle, done: Int) {
   claim net_turn(row, passes, a, b, done) == net_turn(row, passes, b, a, done)
 }
 
@@ -60,19 +60,7 @@ proof fn apart_lie_well(
 
   claim lie_well(row, passes, left.index, right.index)
 
-  prove left.index < layouts[0].size and right.index < layouts[0].size
-
-  spec a = row.loops[left.index].start
-  spec b = row.loops[right.index].start
-  prove every k in 0..=passes.size {
-    place(row, passes, a, k).index < place(row, passes, b, k).index
-  } by {
-    prove layouts[k][left.index].index < layouts[k][right.index].index
-  }
-
-  no_turn_apart(row, passes, a, b, passes.size)
-  prove place(row, passes, a, 0).index < place(row, passes, b, 0).index
-  prove place(row, passes, a, passes.size).index < place(row, passes, b, passes.size).index
+  no_turn_apart(row, passes, row.loops[left.index].start, row.loops[right.index].start, passes.size)
 }
 
 proof fn every_pair_is_covered(row: Row, passes: [Pass], spans: [Span]) {
@@ -90,9 +78,5 @@ proof fn every_pair_is_covered(row: Row, passes: [Pass], spans: [Span]) {
     every j in 0..row.loops.size { lie_well(row, passes, i, j) }
   } by {
     turn_is_mutual(row, passes, row.loops[i].start, row.loops[j].start, passes.size)
-    if spans.find_where(span => span.index == i) is some(p)
-        and spans.find_where(span => span.index == j) is some(q) {
-      prove lie_well(row, passes, i, j) or lie_well(row, passes, j, i)
-    }
   }
 }

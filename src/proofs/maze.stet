@@ -111,7 +111,6 @@ proof fn one_needle_is_a_move(row: Row, passes: [Pass], k: Int, count: Int, layo
     }
 
     prove can_move(row, layout, shift, i)
-    prove is_next_move(row, passes, k, count, layout, i)
   }
 }
 

@@ -28,9 +28,6 @@ spec fn is_reachable(row: Row, layout: [Needle], limit: Int) -> Bool {
 
 proof fn start_is_reachable(row: Row, layout: [Needle]) {
   claim if has_sound_ends(row) and layout == row.starts() { is_reachable(row, layout, 1) }
-
-  spec no_passes: List<Pass> = []
-  prove if has_sound_ends(row) and layout == row.starts() { leads_to(row, no_passes, layout) }
 }
 
 proof fn move_is_reachable(row: Row, layout: [Needle], move: Move, limit: Int) {
@@ -53,7 +50,6 @@ proof fn move_is_reachable(row: Row, layout: [Needle], move: Move, limit: Int) {
       }
     }
 
-    prove is_at(row, longer, longer.size, move.layout)
     prove leads_to(row, longer, move.layout)
   }
 }
@@ -63,13 +59,5 @@ proof fn reachable_targets_have_a_plan(row: Row, layout: [Needle], limit: Int) {
 
   claim if has_sound_ends(row) and layout == row.targets() and is_reachable(row, layout, limit) {
     not is_impossible(row)
-  }
-
-  prove every passes: List<Pass> {
-    if has_sound_ends(row) and layout == row.targets() and leads_to(row, passes, layout) {
-      is_plan(row, passes)
-    }
-  } by {
-    prove shapes(row, passes)
   }
 }

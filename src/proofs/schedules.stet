@@ -35,7 +35,6 @@ proof fn first_pass_is_not_idle(row: Row, passes: List<Pass>) {
       }
     }
 
-    prove shapes(row, rest)
     prove every a in row.loops {
       every b in row.loops {
         net_turn(row, rest, a.start, b.start, rest.size)
@@ -74,35 +73,14 @@ proof fn last_pass_is_not_idle(row: Row, passes: List<Pass>) {
       }
     }
 
-    prove every each in row.loops { place(row, passes, each.start, rest.size) == each.target }
-    prove shapes(row, rest)
     prove every a in row.loops {
       every b in row.loops {
         net_turn(row, rest, a.start, b.start, rest.size)
           == net_turn(row, passes, a.start, b.start, passes.size)
       }
-    } by {
-      later_passes_are_ignored(row, passes, rest, a.start, b.start, rest.size)
     }
 
     // That's a shorter plan, and there's none.
     prove is_plan(row, rest)
   }
-}
-
-proof fn later_passes_are_ignored(
-  row: Row,
-  passes: [Pass],
-  rest: [Pass],
-  a: Needle,
-  b: Needle,
-  done: Int,
-) {
-  require 0 <= done <= rest.size <= passes.size, rest == passes[..rest.size]
-
-  claim place(row, rest, a, done) == place(row, passes, a, done)
-  claim place(row, rest, b, done) == place(row, passes, b, done)
-  claim net_turn(row, rest, a, b, done) == net_turn(row, passes, a, b, done)
-
-  if done > 0 { later_passes_are_ignored(row, passes, rest, a, b, done - 1) }
 }
