@@ -180,6 +180,9 @@ fn moves(row: Row, layout: [Needle], edit effort: Effort) -> List<Move> {
     for i, needle in layout {
       invariant every j in 0..i { lists_move(row, layout, shift, j, found) }
 
+      // The prover can find this by itself, but only by a long search.
+      invariant every move in found { is_safe_move(row, layout, move) }
+
       effort.spend(10 + 4 * layout.size)
       across = row.facing(needle, shift) else continue
       if is_blocked(row, layout, i, across) { continue }
