@@ -2,18 +2,21 @@
 # Builds the library for C, and runs the programs in hosts/c. It runs in the package's folder.
 set -eu
 
-stet build --lib c knit.stet -o dist/c
+# Each kind of run has its own folder, so that they can go on at the same time.
+out=dist/tests${1:-}
+
+stet build --lib c knit.stet -o $out/c
 
 compile() {
   program=$1
   shift
-  cc -O2 -Wall -Wextra -Werror -Idist/c "$@" \
-    dist/c/knit_rt.c dist/c/knit_try.c dist/c/libknit.a -pthread -o "dist/$program"
+  cc -O2 -Wall -Wextra -Werror -I$out/c "$@" \
+    $out/c/knit_rt.c $out/c/knit_try.c $out/c/libknit.a -pthread -o "$out/$program"
 }
 
 compile firmware hosts/c/firmware.c hosts/c/machine.c
-dist/firmware > dist/firmware.txt
-diff hosts/c/firmware.txt dist/firmware.txt
+$out/firmware > $out/firmware.txt
+diff hosts/c/firmware.txt $out/firmware.txt
 
 compile test hosts/c/test.c hosts/c/machine.c hosts/c/rows.c
-dist/test "$@"
+$out/test "$@"

@@ -482,9 +482,24 @@ static void test_machine_sees_layers(void) {
   EXPECT(!strcmp(verdict(stay, 0, 1, whole_turn), "two loops were left wrapped"));
 }
 
-int main(int argc, char **argv) {
-  test_machine();
+static void test_layers(void) {
   test_machine_sees_layers();
+  test_wide_rows_with_layers();
+  test_a_fault_in_a_wide_row();
+  test_a_wrap_is_noticed();
+  test_made_up_layers();
+  test_largest_rows_with_layers();
+  test_widest_stored_plan();
+}
+
+int main(int argc, char **argv) {
+  if (argc > 1 && !strcmp(argv[1], "--layers")) {
+    test_layers();
+    puts("The C tests of layers passed.");
+    return 0;
+  }
+
+  test_machine();
   test_bad_calls();
   test_damaged_plans();
   test_real_rows();
@@ -492,12 +507,6 @@ int main(int argc, char **argv) {
   test_largest_rows();
   test_both_beds_and_stacks();
   test_records();
-  test_wide_rows_with_layers();
-  test_a_fault_in_a_wide_row();
-  test_a_wrap_is_noticed();
-  test_made_up_layers();
-  test_largest_rows_with_layers();
-  test_widest_stored_plan();
   test_effort_limits_memory();
   test_tight_cables();
   test_running_out_of_effort();
