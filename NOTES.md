@@ -32,3 +32,6 @@ None.
 - Stacks: if two loops have layers that differ, and start on different needles and end on the same one, the lower layer ends in front.
 - Layers ask nothing else. Equal layers cross or stack either way, loops that start on one needle stay as they lie, and two that start or end facing each other aren't a cable.
 - A row that only its layers rule out is `impossible`, with a `stuck` run of loops, where that's proven. Otherwise it's `gave_up`.
+- If a row is stuck even without its layers, the run that's named may be one that's stuck without them, though its layers rule out a shorter one.
+- A cable or a decrease is named for the way that its front loops lean, seen from the front bed.
+- The row doesn't say how a stack lies at the start, so the simulated machine draws its earlier loops in front.

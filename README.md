@@ -1,5 +1,5 @@
 # Knitting Transfer Planner
-A library for a flatbed knitting machine's C firmware. Tell it where each loop of a row is and where it should end up, how far the bed slides and how far the yarn stretches. It finds a safe sequence of bed shifts and loop transfers, in as few passes as it can.
+A library for a flatbed knitting machine's C firmware. Tell it where each loop of a row is and where it should end up, which loops go in front, how far the bed slides and how far the yarn stretches. It finds a safe sequence of bed shifts and loop transfers, in as few passes as it can.
 
 ## Try it
 This builds the library, and a simulated machine that plans some made-up rows and draws each pass. For firmware that you ship, write `release` in place of `build`.
@@ -10,7 +10,8 @@ cc -O2 -Idist/c hosts/c/firmware.c hosts/c/machine.c dist/c/knit_rt.c dist/c/kni
 dist/firmware
 ```
 ```text
-Cross a cable, two over two (slack 3, shifts up to 2)
+Cross a left cable, two over two (slack 3, shifts up to 2)
+  Layers: b 2, c 2, d 1, e 1
   Start
     back         .  .  .  .  .  .  .  .
     front        .  a  b  c  d  e  f  .
@@ -23,6 +24,10 @@ Cross a cable, two over two (slack 3, shifts up to 2)
   Pass 3: shift 2, move 2 to the front
     back               .  .  .  .  .  .  .  .
     front        .  a  d  e  b  c  f  .
+  Crossed: d in front of b.
+  Crossed: e in front of b.
+  Crossed: d in front of c.
+  Crossed: e in front of c.
   Passes: 3, proven shortest.
 ```
 
@@ -60,10 +65,10 @@ int main(void) {
 - **List the loops in the order that the yarn runs through them.** A loop's `slack` is how many needles apart it and the next may ever be. Give loops the same target to stack them.
 - **For a tube, list the first loop again at the end.** Otherwise the last loop's `slack` is ignored, and a plan may overstretch the seam.
 - **For each pass,** slide the back bed to `shift`, and transfer the listed needles of the bed `from` straight across. At a shift of 1, back needle 4 faces front needle 5. Start with the beds lined up, and line them up again after the last pass.
-- **A plan doesn't control which side of a cable is in front,** or which loop of a stack is on top. See NOTES.md.
+- **To say which loops go in front, give them layers,** as below. Without any, a plan may cross or stack loops either way, or leave two wrapped round each other.
 - `knit_plan` aborts if it runs out of memory or is given a bed that's neither front nor back. `knit_try_plan` returns a status instead, and can cap the memory, as hosts/c/firmware.c shows.
 - Leave `knit_plan` 1 MB of stack if you can, as the toolchain advises. Its one recursion is at most 12 deep, and the demo ran with 128 KB but not with 64.
-- `knit_is_safe_plan` checks a plan that was stored or written by hand. It too aborts if it runs out of memory or meets a bed that's neither front nor back, so if the plan may be damaged, call `knit_try_is_safe_plan`.
+- `knit_is_safe_plan` checks a plan that was stored or written by hand, layers included. It too aborts if it runs out of memory or meets a bed that's neither front nor back, so if the plan may be damaged, call `knit_try_is_safe_plan`.
 
 | Answer | Meaning |
 |-|-|
@@ -72,12 +77,42 @@ int main(void) {
 | `impossible` | There's no safe plan. It names the loops at fault, counting from 0. |
 | `gave_up` | The effort ran out with no plan found. Any plan needs at least this many passes. |
 
+## Say which loop goes in front
+Give each loop a `layer`, from 1 to 65,535. **Lower layers go in front,** which is the front bed's side. A layer of 0, which is what you get if you leave it out, means that the loop has none.
+
+```c
+// A decrease that leans left: the right loop ends in front.
+knit_Loop loops[] = {
+    {.start = {knit_Bed_front, 2}, .target = {knit_Bed_front, 3}, .slack = 3, .layer = 2},
+    {.start = {knit_Bed_front, 3}, .target = {knit_Bed_front, 3}, .slack = 3, .layer = 1},
+};
+```
+
+| To ask for | Loops on front needles | Go to | With layers |
+|-|-|-|-|
+| A left cable, whose right half crosses in front | 2, 3, 4, 5 | 4, 5, 2, 3 | 2, 2, 1, 1 |
+| A right cable, whose left half crosses in front | 2, 3, 4, 5 | 4, 5, 2, 3 | 1, 1, 2, 2 |
+| A decrease that leans left | 2, 3 | 3, 3 | 2, 1 |
+| A decrease that leans right | 2, 3 | 3, 3 | 1, 2 |
+| Just that no loop is left wrapped | any | any | 1 for every loop |
+
+`dist/firmware` draws the first four, and says from its own replay which loops crossed in front and how each stack lies.
+
+A safe plan keeps three rules for every two loops, neighbors or not. NOTES.md says how turns are counted.
+- **Wraps.** If either has a layer, they end up having gone no more than half a turn round each other.
+- **Cables.** If both have layers, which differ, and they change sides, the lower layer goes by in front.
+- **Stacks.** If both have layers, which differ, and they come from different needles to the same one, the lower layer ends in front.
+
+Equal layers cross or stack either way, and loops that start on one needle stay as they lie. Layers can cost passes, and `shortest` and `min_passes` then speak of plans that keep them. If they rule a row out, it's `impossible` with a `stuck` run of loops where that's proven, and `gave_up` otherwise.
+
 ## Effort
 `effort` is counted in steps and not in time, so a row always gets the same answer. On a desktop, a step took about 10 ns, so the default is about a second for a row that uses it all.
 
 Effort is also the only limit on memory. Most rows of 200 loops take under 4 MB with the default, but **one with a cable in very tight yarn took 15 MB,** and the worst row that we tried took 29 MB. If memory is short, call `knit_try_plan` with a cap, and try again with less effort if it's reached. On a bed of 216 needles, no row that we tried took more than a byte for each step, plus 64 KB and 128 bytes a loop. Beds that slide thousands of needles took about twice that.
 
 With the default, decreases and simple cables on 1,000 loops are proven shortest in a few milliseconds. Proofs reach about 8 passes if the bed slides 1 needle each way, and about 5 or 6 if it slides 4. Longer plans are usually `unproven`. Wide rows of assorted cables, ribs or tubes on a bed that barely slides may get `gave_up`, and so did 4 of 150 rows with tight yarn that were known to have a plan of 8 passes. If you get `gave_up`, try more effort: those 4 were answered with 10 times the default.
+
+With layers, on a bed that slides 4, 16 mirrored ropes of three over three get a shortest plan of 4 passes, and a panel of 24 mixed cables gets 9. Feather and fan on 144 loops gets a shortest plan of 6, on a bed that slides 2. Rows whose cables and decreases lean every way get longer plans, and may get `gave_up` if their yarn is very tight or they have thousands of loops. `knit_is_safe_plan` has no effort to limit it, and compares each two loops whose ranges of needles overlap. That's quick for real rows, but took 50 seconds for 65,534 loops of which one half crossed the other.
 
 On a bed that slides further than 4, a row that's still unproven is planned again as if it slid 4, and the shorter plan is kept. Even so, more travel sometimes gives a longer `unproven` plan. You can always pass a smaller `max_shift`, though `shortest` and `impossible` then hold only for that travel.
 
@@ -86,38 +121,41 @@ The search is after few passes, and only then few transfers. To save a pass, it 
 ## How it searches
 | File in src/ | Its job |
 |-|-|
-| rules.stet | Says what a safe plan is, and checks one |
+| rules.stet, layers.stet | Say what a safe plan is, and check one |
 | obstacles.stet | Spots the rows that are plainly impossible |
 | schedules.stet | Tries every sequence of shifts and directions, shortest first |
 | fitting.stet, routes.stet | Decide whether the loops can all travel on one such sequence |
 | beam.stet, stages.stet | Look for any plan, if that's taking too long |
-| trimming.stet | Shortens such a plan |
-| maze.stet | Failing those, explores every layout of a few neighbors, to show that they're stuck |
+| waypoints.stet | Does the same for a row with layers, as a series of short legs |
+| trimming.stet, ledger.stet | Shorten such a plan, and keep its layers |
+| maze.stet, knots.stet | Failing those, explore every layout of a few neighbors, and how they've turned, to show that they're stuck |
 
 ## What's proved
-For every row and any effort, if the call returns:
+A safe plan is one that also keeps the layers. For every row and any effort, if the call returns:
 - **A plan is only called shortest if no safe plan has fewer passes,** and each "at least" is true.
 - **A row is only called impossible if it has no safe plan,** of any length.
-- **The loops that an `impossible` names are at fault.** Their yarn doesn't reach, or they share a needle and have different targets, or they'd have no plan even with the bed to themselves. In that last case, every shorter run of neighbors would have one. The row may have other faults too.
+- **The loops that an `impossible` names are at fault.** Their yarn doesn't reach, or they share a needle and have different targets, or they'd have no plan even with the bed to themselves. In that last case, every shorter run of neighbors would have one, or else both of those things are so with the layers left out. The row may have other faults too.
 - **If `unproven` or `gave_up` comes with a lower bound below 12, the search had no effort left.** That the effort all went on useful work is only tested.
 - **A safe plan does no harm.** The yarn is never overstretched, even partway through a slide or a pass. Every loop ends on its target, and two loops only ever share a needle if they have the same target. The bed stays within its travel, each loop is always on a real needle, and one that's transferred lands straight across.
-- Trimming never lengthens a plan. The function that chooses between the beam's plan and the staged one returns a plan that's no longer than either. That it's given both, that it trims them and that its choice reaches you are only tested.
+- **A safe plan lays the loops as you asked.** Counting quarter turns as the bed slides a needle at a time, no loop that has a layer ends more than half a turn round another, and in a cable the lower layer goes by in front. When two loops with different layers are stacked, the lower one is the one that was on the front bed.
+- Trimming never lengthens a plan. The function that chooses among the beam's plan, the staged one and the one in legs returns a plan that's no longer than any. That it's given them all, that it trims them and that its choice reaches you are only tested.
 - `knit_is_safe_plan` accepts exactly the safe plans, and refuses the rest without a panic.
 - `knit_plan` refuses a row exactly when a start or a target is past the end of the bed, and names such a loop.
 
 All of this is about a model of the machine, in which stretch is measured along the bed in whole needles, and the gap between the beds isn't counted.
 
 ## What's checked on every call
-**That the plan you get is safe.** The searches aren't proved to make safe plans. The proved checker replays the plan first, and if it were unsafe, the call would stop instead of returning it. The list of layouts that shows some loops to be stuck is checked in the same way.
+**That the plan you get is safe.** The searches aren't proved to make safe plans. The proved checker replays the plan first, and if it were unsafe, the call would stop instead of returning it. The list of layouts and turns that shows some loops to be stuck is checked in the same way.
 
 ## What's only tested
 | What | How |
 |-|-|
-| The model is the machine that the spec describes | Plans are replayed on two other simulated machines, one in Stet and one in C. Damaged plans are compared with the first |
-| The searches make safe plans, and no call panics | Wide rows of cables, lace, ribs, purl grounds, tubes and stacks, at many efforts |
-| Plans are found | Small rows are compared with an exhaustive planner that shares only its types with the library. Wide rows that were made from a plan of up to 5 passes have to get a shortest one, or one of no more than 5 passes if the bed is then made to slide much further. Of 300 rows of cables and lace, all but 2 have to be decided |
-| How short the unproven plans are, and how many transfers a plan makes | 21 wide rows may do no worse than the records in hosts/c/test.c |
+| The model is the machine that the spec describes | Plans are replayed on two other simulated machines, one in Stet and one in C. Each follows the turns and the stacks in its own way. Damaged plans are compared with the first |
+| The searches make safe plans, and no call panics | Wide rows of cables, lace, ribs, purl grounds, tubes and stacks, with and without layers, at many efforts |
+| Plans are found | Small rows are compared with an exhaustive planner that shares only its types with the library, and that lets loops with layers wind a turn and a half at most. Wide rows that were made from a plan of up to 5 passes have to get a shortest one, with or without layers. Without, they have to get one of no more than 5 passes if the bed is then made to slide much further. Of 300 rows of cables and lace, all but 2 have to be decided |
+| How short the unproven plans are, and how many transfers a plan makes | 21 wide rows may do no worse than the records in hosts/c/test.c, and 7 with layers have limits on their passes |
+| A row with no layers gets the answer that it did before there were layers | Those 21 records are unchanged. When layers were added, 6,000 rows were also compared with the older library, for their exact answers and their total time |
 | Effort limits time and memory | Each row that hosts/c/test.c plans is allowed about a byte and 200 ns for a step, and 4 MB at most on a bed of up to 216 needles that slides up to 4. Cables in very tight yarn are allowed 16 MB |
-| The C code | test/hosts.sh runs it |
+| The C code | test/hosts.sh and test/layers.sh run it |
 
 `stet test --scripts` runs all of those. slow/hosts.sh also gives one row unlimited effort, to see its lower bound stop at 12.

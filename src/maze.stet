@@ -12,7 +12,7 @@ import ./rules {
 }
 
 pub type Finding =
-  // The loops from the first to the second can't all reach their targets.
+  // The loops from the first to the second can't all reach their targets and keep their layers.
   | stuck(LoopPair)
   // A plan for the whole row, which is probably a long one.
   | solved(List<Pass>)

@@ -12,7 +12,8 @@ pub type Obstacle =
   | stretched_at_target(Size)
   // These loops share a needle, so they can't go to different targets.
   | parts_a_stack(LoopPair)
-  // The loops from the first to the second can't all reach their targets, whatever the others do.
+  // The loops from the first to the second can't all reach their targets and keep their layers,
+  // whatever the others do.
   | stuck(LoopPair)
 
 // The loops that the obstacle names are in the row, and what it says of them is true.
