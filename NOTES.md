@@ -1,7 +1,7 @@
 # Notes
 
 ## Open questions about the spec
-None.
+1. The ticket says that every repeat makes the first one's transfers, in as many passes. That isn't always safe: the copies can overstretch the yarn between two repeats, land on or wrap each other's loops, or run off the end of the bed. On those rows the rules below come first, so the repeats may differ and the row may take more passes than its first repeat. Is that what you want?
 
 ## Rules that must always hold
 1. My yarn is never overstretched, even partway through a plan.
@@ -12,7 +12,9 @@ None.
 6. A plan is called shortest only when no plan that keeps the layers has fewer passes.
 7. A row is called impossible only when it has no plan at all that keeps the layers.
 8. If the search ran out of effort, it says so.
-9. A row with no layers gets the same answer as it did before there were layers, as quickly.
+9. A row with no layers and no repeat gets the same answer as it did before there were layers, as quickly.
+10. A row with no repeat, or with a wrong one, gets the same answer as it did before there were repeats, as quickly.
+11. Effort limits time and memory, and the same row and effort always get the same answer.
 
 ## Other rules
 - A pass is any number of transfers from one bed, at one shift.
@@ -35,3 +37,7 @@ None.
 - If a row is stuck even without its layers, the run that's named may be one that's stuck without them, though its layers rule out a shorter one.
 - A cable or a decrease is named for the way that its front loops lean, seen from the front bed.
 - The row doesn't say how a stack lies at the start, so the simulated machine draws its earlier loops in front.
+- A row's repeat is how many loops one repeat has, counting from its first loop. 0 is none.
+- A row really repeats if each loop after the first repeat is a copy of the loop one repeat before it: the same beds, slack and layer, with its start and target moved along by one distance for the whole row. That may be to the left, to the right or 0. The last repeat may be cut short, and the last loop's slack doesn't matter.
+- For such a row, the first repeat is planned, and the others make the same transfers in the same passes on their own needles, if that's safe for the whole row.
+- A repeat that's 0, isn't less than the number of loops or isn't real is ignored, and is never an error. The check of a stored plan ignores any repeat.
