@@ -2,7 +2,7 @@ import random
 import ./src/model
 import ./src/obstacles { LoopPair }
 import ./src/rules { Loop }
-import ./src/samples { back, cable, flat_row, front, short_row, to_back, to_front }
+import ./src/samples { back, cable, flat_row, front, short_row, to_back, to_front, two_cables }
 import ./src/scrambles { scramble, with_layers }
 
 // Returns the size of the row's plan, if that's safe and is called shortest.
@@ -303,4 +303,18 @@ test "a damaged plan is safe just when it does no harm on the slow machine" {
 
     expect is_safe_plan(tighter, damaged) == model.replays_well(tighter, damaged)
   }
+}
+
+test "the check of a stored plan ignores the repeat" {
+  row = Row { ..two_cables(), repeat: each(0, 5, 6) }
+  expect is_safe_plan(row, [
+    to_back(0, [2, 3, 4, 5, 8, 9, 10, 11]),
+    to_front(2, [2, 3, 8, 9]),
+    to_front(-2, [4, 5, 10, 11]),
+  ])
+  expect not is_safe_plan(row, [
+    to_back(0, [2, 3, 4, 5]),
+    to_front(2, [2, 3]),
+    to_front(-2, [4, 5]),
+  ])
 }

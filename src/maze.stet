@@ -41,6 +41,7 @@ pub fn explore(row: Row, edit effort: Effort) -> Finding {
         needle_count: row.needle_count,
         max_shift: row.max_shift,
         loops: copy row.loops[first..first + size],
+        repeat: row.repeat,
       }
 
       found = (if part.has_layers() {

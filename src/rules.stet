@@ -26,6 +26,9 @@ pub data Row {
   max_shift: u16,
   // The loops, in the order that the yarn runs through them.
   loops: List<Loop>,
+  // How many loops one repeat of the pattern has, counting from the first loop. 0 means none. It's
+  // a hint to the search, and a wrong one is ignored.
+  repeat: u64 = 0,
 }
 
 // How many needles the back bed is to the right of the front one. At a shift of 1, back needle 4

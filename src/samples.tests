@@ -36,3 +36,10 @@ pub fn short_row(moves: [(Needle, Needle)], layers: [u16]) -> Row {
 pub fn cable(layers: [u16]) -> Row {
   layered(flat_row([0, 2, 2, -2, -2, 0], 3, 2, margin: 1), layers)
 }
+
+// Two such cables side by side, with their left halves in front.
+pub fn two_cables() -> Row {
+  offsets = [0, 2, 2, -2, -2, 0]
+  layers: List<u16> = [0, 1, 1, 2, 2, 0]
+  Row { ..layered(flat_row(offsets[..] + offsets, 3, 2, margin: 1), layers + layers), repeat: 6 }
+}
