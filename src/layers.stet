@@ -224,7 +224,7 @@ pub fn check(row: Row, passes: [Pass]) -> Bool {
 
 // Pays for a replay, and for following each two loops that may meet. On a wide row, that can be far
 // more work than it took to find the passes.
-fn pay_to_follow(row: Row, passes: [Pass], edit effort: Effort) {
+pub fn pay_to_follow(row: Row, passes: [Pass], edit effort: Effort) {
   for _ in 0..=passes.size { effort.spend_on_layout(row.loops.size) }
   spans = spans_of(replay(row, passes))
   for at in 0..spans.size {

@@ -1,6 +1,8 @@
-// Rows that are one repeat, several times over.
+// Rows that are one repeat, several times over, so that one repeat's plan may do for them all.
 
-import ./rules { Loop, Needle, Row }
+import ./effort { Effort, OutOfEffort }
+import ./layers
+import ./rules { Loop, Needle, Pass, Row, is_plan }
 
 spec fn is_moved(from: Needle, to: Needle, distance: Int) -> Bool {
   to.bed == from.bed and to.index == from.index + distance
@@ -39,4 +41,51 @@ fn is_copy(earlier: Loop, later: Loop, distance: Int) -> Bool {
       == (earlier.start.bed, earlier.target.bed, earlier.layer)
     and Int(later.start.index) - Int(earlier.start.index) == distance
     and Int(later.target.index) - Int(earlier.target.index) == distance
+}
+
+// Returns a plan in which every repeat makes the transfers that these passes give the one that
+// begins at loop `first`. Returns none if that's unsafe, or the effort runs out.
+//
+// What's safe for one repeat may not be for them all. They can overstretch the yarn between them,
+// land on or wrap each other's loops, or run off the end of the bed.
+pub fn copy_along(row: Row, first: Size, passes: [Pass], edit effort: Effort) -> List<Pass>? {
+  claim if result is some(copied) { is_plan(row, copied) and copied.size <= passes.size }
+
+  {
+    copied = try copies(row, first, passes, edit effort)
+    if row.has_layers() { layers.pay_to_follow(row, copied, edit effort) }
+    if rules.check_plan(row, copied) { copied } else { none }
+  } catch OutOfEffort(_) {
+    none
+  }
+}
+
+fn copies(row: Row, first: Size, passes: [Pass], edit effort: Effort) -> List<Pass>? {
+  size = Size(row.repeat)
+  originals = row.loops[first..first + size]
+
+  var layout = originals.map(each => each.start), copied = List<Pass>()
+  for pass in passes {
+    // This pays to make the pass, and to check it.
+    effort.spend_on_layout(2 * row.loops.size)
+    next = row.after(layout, pass)
+
+    var needles = List<u16>()
+    for i, each in row.loops {
+      at = i % size
+      if next[at] == layout[at] { continue }
+      drift = Int(layout[at].index) - Int(originals[at].start.index)
+      needles.push(try u16.of(Int(each.start.index) + drift))
+    }
+
+    needles.sort()
+    needles.dedup()
+    if not needles.is_empty() {
+      copied.push(Pass { shift: pass.shift, from: pass.from, needles })
+    }
+
+    layout = next
+  }
+
+  copied
 }
