@@ -2,7 +2,7 @@
 
 import ./src/beam
 import ./src/effort { Effort }
-import ./src/maze
+import ./src/maze { Finding }
 import ./src/obstacles { Obstacle, has_no_stuck_run_below, is_at_fault }
 import ./src/routes
 import ./src/rules { Pass, Row, is_impossible, is_plan, needs_at_least }
@@ -89,33 +89,14 @@ fn solve(row: Row, edit budget: Effort) -> Answer {
 
   if obstacles.find(row) is some(obstacle) { return :impossible(obstacle) }
 
-  // Most rows have a plan of a few passes, which trying schedules finds at once.
-  var search = Search.new(row), share = budget.split_off(16)
-  var best = search.deepen(row, Int.max_value(), edit share)
-  budget.reclaim(share)
-
-  if best is none { best = find_any_plan(row, search.min_passes, edit budget) }
-  try_short_travel(row, search.min_passes, edit best, edit budget)
-
-  // Loops that are stuck whatever their layers are far cheaper to find with the layers left out.
-  // The legs have had some of the effort, so this gets more of what's left than the maze usually
-  // does.
-  if best is none and row.has_layers() {
-    spare = budget.split_off(3)
-    stuck = maze.find_stuck_without_layers(row, edit budget)
-    budget.reclaim(spare)
-    if stuck is some(loops) { return :impossible(:stuck(loops)) }
-  }
-
+  var search = Search.new(row)
+  var best = find_first_plan(row, edit search, edit budget)
   if best is none {
-    share = budget.split_off(2)
-    match maze.explore(row, edit share) {
+    match explore_maze(row, edit budget) {
       :stuck(loops) => return :impossible(:stuck(loops))
-      :solved(passes) => best = trimming.trim(row, passes, edit share)
+      :solved(passes) => best = passes
       :undecided => {}
     }
-
-    budget.reclaim(share)
   }
 
   if search.deepen(row, best?.size else Int.max_value(), edit budget) is some(shorter) {
@@ -126,6 +107,37 @@ fn solve(row: Row, edit budget: Effort) -> Answer {
   if not rules.check_plan(row, passes) { panic("the search made an unsafe plan") }
   if passes.size <= search.min_passes { return :shortest(passes) }
   :unproven(BestFound { passes, min_passes: search.min_passes })
+}
+
+// Looks for a plan with some of the effort. It needn't be a shortest one.
+fn find_first_plan(row: Row, edit search: Search, edit budget: Effort) -> List<Pass>? {
+  // Most rows have a plan of a few passes, which trying schedules finds at once.
+  var share = budget.split_off(16)
+  var best = search.deepen(row, Int.max_value(), edit share)
+  budget.reclaim(share)
+
+  if best is none { best = find_any_plan(row, search.min_passes, edit budget) }
+  try_short_travel(row, search.min_passes, edit best, edit budget)
+  best
+}
+
+// Looks for loops that are stuck, with some of the effort. It may come upon a plan instead.
+fn explore_maze(row: Row, edit budget: Effort) -> Finding {
+  // Loops that are stuck whatever their layers are far cheaper to find with the layers left out.
+  // The legs have had some of the effort, so this gets more of what's left than the maze usually
+  // does.
+  if row.has_layers() {
+    spare = budget.split_off(3)
+    stuck = maze.find_stuck_without_layers(row, edit budget)
+    budget.reclaim(spare)
+    if stuck is some(loops) { return :stuck(loops) }
+  }
+
+  var share = budget.split_off(2)
+  var finding = maze.explore(row, edit share)
+  if finding is :solved(passes) { finding = :solved(trimming.trim(row, passes, edit share)) }
+  budget.reclaim(share)
+  finding
 }
 
 // Tries the searches that prove nothing, and returns the best plan that they find.
