@@ -4,6 +4,7 @@ import ./src/beam
 import ./src/effort { Effort }
 import ./src/maze { Finding }
 import ./src/obstacles { Obstacle, has_no_stuck_run_below, is_at_fault }
+import ./src/repeats
 import ./src/routes
 import ./src/rules { Pass, Row, is_impossible, is_plan, needs_at_least }
 import ./src/schedules { Search, plan_exactly }
@@ -89,8 +90,17 @@ fn solve(row: Row, edit budget: Effort) -> Answer {
 
   if obstacles.find(row) is some(obstacle) { return :impossible(obstacle) }
 
-  var search = Search.new(row)
-  var best = find_first_plan(row, edit search, edit budget)
+  var progress = Progress {}
+  if repeats.size_of(row) is some(size) { plan_sample(row, size, edit progress, edit budget) }
+
+  // If that settled the row or used up the effort, there's nothing left for these to do.
+  var search = Search.new(row, progress.min_passes), best = progress.best
+  if best is none and not progress.is_stuck {
+    best = find_first_plan(row, edit search, edit budget)
+  }
+
+  // Even if the sample is stuck, fewer loops may be stuck elsewhere, and those are the ones to
+  // name.
   if best is none {
     match explore_maze(row, edit budget) {
       :stuck(loops) => return :impossible(:stuck(loops))
@@ -107,6 +117,40 @@ fn solve(row: Row, edit budget: Effort) -> Answer {
   if not rules.check_plan(row, passes) { panic("the search made an unsafe plan") }
   if passes.size <= search.min_passes { return :shortest(passes) }
   :unproven(BestFound { passes, min_passes: search.min_passes })
+}
+
+// What a sample has shown of the whole row.
+data Progress { best: List<Pass>? = none, min_passes: Size = 0, is_stuck: Bool = false }
+
+// Plans a row's first repeat as a *sample*, with the bed to itself, and copies that plan along the
+// row. Other loops only get in the way, so the row needs at least the passes that the sample does.
+fn plan_sample(row: Row, size: Size, edit progress: Progress, edit budget: Effort) {
+  sample = Row { ..row, loops: row.loops[..size] }
+  var search = Search.new(sample, progress.min_passes)
+  var found = find_first_plan(sample, edit search, edit budget)
+  progress.min_passes = search.min_passes
+  if found is none {
+    match explore_maze(sample, edit budget) {
+      :stuck(_) => {
+        progress.is_stuck = true
+        return
+      }
+      :solved(passes) => found = passes
+      :undecided => {}
+    }
+  }
+
+  // If the copies clash, the rest of the effort is better spent on more of the row.
+  if found is some(passes) {
+    progress.best = repeats.copy_along(row, 0, passes, edit budget) else return
+  }
+
+  if search.deepen(sample, progress.best?.size else Int.max_value(), edit budget) is some(shorter)
+      and repeats.copy_along(row, 0, shorter, edit budget) is some(copied) {
+    progress.best = copied
+  }
+
+  progress.min_passes = search.min_passes
 }
 
 // Looks for a plan with some of the effort. It needn't be a shortest one.

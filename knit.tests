@@ -2,7 +2,10 @@ import random
 import ./src/model
 import ./src/obstacles { LoopPair }
 import ./src/rules { Loop }
-import ./src/samples { back, cable, flat_row, front, short_row, to_back, to_front, two_cables }
+import ./src/samples {
+  back, cable, flat_row, front, mirrored_ropes, mixed_cables, short_row, to_back, to_front,
+  two_cables,
+}
 import ./src/scrambles { scramble, with_layers }
 
 // Returns the size of the row's plan, if that's safe and is called shortest.
@@ -317,4 +320,46 @@ test "the check of a stored plan ignores the repeat" {
     to_front(2, [2, 3]),
     to_front(-2, [4, 5]),
   ])
+}
+
+test "two cables are crossed in step, in three passes" {
+  var row = two_cables()
+  if each(false, true) { row.loops.reverse() }
+  row.loops[11].slack = each(3, 0)
+  :shortest(passes) = plan(row, default_effort) else panic("expected a shortest plan")
+  expect passes.size == 3 and model.replays_well(row, passes) and model.repeats_in_step(row, passes)
+}
+
+test "on a jammed bed, the same loop is named with a repeat as without" {
+  expect plan(Row { ..two_cables(), max_shift: 0, repeat: each(0, 6) }, default_effort)
+    == :impossible(:stuck(LoopPair { first: 1, second: 1 }))
+}
+
+test "a repeat gets mixed cables a plan, with too little effort for the whole row" {
+  whole = mixed_cables()
+  expect whole.loops.size == 146 and plan(whole, 500_000) is :gave_up(_)
+
+  row = Row { ..whole, repeat: 18 }
+  :unproven(best) = plan(row, 500_000) else panic("expected an unproven plan")
+  expect best.passes.size <= 8 and is_safe_plan(row, best.passes)
+  expect model.repeats_in_step(row, best.passes)
+}
+
+test "mirrored ropes take four passes, with a repeat of two ropes or of four" {
+  row = Row { ..mirrored_ropes(16), repeat: each(16, 32) }
+  :shortest(passes) = plan(row, default_effort) else panic("expected a shortest plan")
+  expect passes.size == 4 and model.replays_well(row, passes) and model.repeats_in_step(row, passes)
+}
+
+test "so do 500 of them" {
+  row = Row { ..mirrored_ropes(500), repeat: 16 }
+  expect row.loops.size == 4_002
+  expect plan(row, default_effort) is :shortest(passes) and passes.size == 4
+}
+
+test "a wrong repeat changes nothing" {
+  row = mirrored_ropes(16)
+  effort = each(10_000, default_effort)
+  answer = plan(row, effort)
+  for repeat in [u64(7), 8, 130, 500] { expect plan(Row { ..row, repeat }, effort) == answer }
 }

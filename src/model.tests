@@ -115,6 +115,24 @@ pub fn replays_well(row: Row, passes: [Pass]) -> Bool {
   finishes(row, layout, twists, shift)
 }
 
+// Returns whether each pass transfers a loop just if it transfers the one a repeat before it.
+pub fn repeats_in_step(row: Row, passes: [Pass]) -> Bool {
+  var layout = row.loops.map(each => each.start)
+  for pass in passes {
+    before = copy layout
+    for index in pass.needles {
+      _ = transfer(row, edit layout, Needle { bed: pass.from, index }, pass.shift)
+    }
+
+    for i in Int(row.repeat)..layout.size {
+      earlier = i - Int(row.repeat)
+      if (layout[i] == before[i]) != (layout[earlier] == before[earlier]) { return false }
+    }
+  }
+
+  true
+}
+
 // Returns each layout that one pass can make, by trying every set of loops.
 fn next_layouts(row: Row, layout: [Needle], shift: Int) -> List<List<Needle>> {
   var all = List<List<Needle>>()

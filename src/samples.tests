@@ -43,3 +43,26 @@ pub fn two_cables() -> Row {
   layers: List<u16> = [0, 1, 1, 2, 2, 0]
   Row { ..layered(flat_row(offsets[..] + offsets, 3, 2, margin: 1), layers + layers), repeat: 6 }
 }
+
+// Cables of these widths, each after two plain loops, and then two plain loops more. Each slack is
+// 2, or what the targets need. With layers, the left and the right halves go in front in turn.
+pub fn panel(widths: [Int], has_layers: Bool) -> Row {
+  var offsets = List<Int>(), layers = List<u16>()
+  for k, width in widths {
+    (left, right) = if k % 2 == 0 { (u16(1), u16(2)) } else { (u16(2), u16(1)) }
+    offsets.extend([0, 0][..] + List.filled(width, width) + List.filled(width, -width))
+    layers.extend([u16(1), 1][..] + List.filled(width, left) + List.filled(width, right))
+  }
+
+  offsets.extend([0, 0])
+  layers.extend([1, 1])
+  var row = flat_row(offsets, 2, 4, margin: 8)
+  for i in 1..offsets.size {
+    row.loops[i - 1].slack = u16(max(2, (1 + offsets[i] - offsets[i - 1]).abs()))
+  }
+
+  if has_layers { layered(row, layers) } else { row }
+}
+
+pub fn mixed_cables() -> Row { panel(List.filled_by(24, k => 1 + k % 3), false) }
+pub fn mirrored_ropes(count: Int) -> Row { panel(List.filled(count, 3), true) }

@@ -17,8 +17,9 @@ pub type Search {
   suspects: List<Size>,
 }
 
-pub fn Search.new(row: Row) -> Search {
-  claim result.min_passes == 0
+// Begins a search, of a row that's known to need at least `min_passes`.
+pub fn Search.new(row: Row, min_passes: Size = 0) -> Search {
+  claim result.min_passes == min_passes
 
   var kinds = Set<(Bed, Bed, Int)>(), examples = List<Size>()
   for i, each in row.loops {
@@ -27,7 +28,7 @@ pub fn Search.new(row: Row) -> Search {
   }
 
   examples.sort_by_int(i => -(Int(row.loops[i].target.index) - Int(row.loops[i].start.index)).abs())
-  Search { min_passes: 0, examples, suspects: List.filled_by(row.loops.size, i => Size(i)) }
+  Search { min_passes, examples, suspects: List.filled_by(row.loops.size, i => Size(i)) }
 }
 
 // Returns a plan of `min_passes` passes, raising that until there is one. Returns none if it
