@@ -21,6 +21,10 @@ export const max_lower_bound: Size = routes.max_strokes + 1
 // Most rows need the bed to slide no further than this.
 const short_travel: u16 = 4
 
+// How many repeats are planned, before the whole row is. One is nearly always enough. If its copies
+// clash, the middle one of three has had to allow for a neighbor on each side.
+const sample_sizes = [1, 3]
+
 // A safe plan, and the fewest passes that the search couldn't rule out.
 pub data BestFound { passes: List<Pass>, min_passes: Size }
 
@@ -91,7 +95,12 @@ fn solve(row: Row, edit budget: Effort) -> Answer {
   if obstacles.find(row) is some(obstacle) { return :impossible(obstacle) }
 
   var progress = Progress {}
-  if repeats.size_of(row) is some(size) { plan_sample(row, size, edit progress, edit budget) }
+  if repeats.size_of(row) is some(size) {
+    for count in sample_sizes {
+      if progress.is_stuck or count * size >= row.loops.size { break }
+      plan_sample(row, count * size, count / 2 * size, edit progress, edit budget)
+    }
+  }
 
   // If that settled the row or used up the effort, there's nothing left for these to do.
   var search = Search.new(row, progress.min_passes), best = progress.best
@@ -122,31 +131,34 @@ fn solve(row: Row, edit budget: Effort) -> Answer {
 // What a sample has shown of the whole row.
 data Progress { best: List<Pass>? = none, min_passes: Size = 0, is_stuck: Bool = false }
 
-// Plans a row's first repeat as a *sample*, with the bed to itself, and copies that plan along the
-// row. Other loops only get in the way, so the row needs at least the passes that the sample does.
-fn plan_sample(row: Row, size: Size, edit progress: Progress, edit budget: Effort) {
-  sample = Row { ..row, loops: row.loops[..size] }
+// Plans a row's first `count` loops as a *sample*, with the bed to themselves, and has every repeat
+// copy the one that begins at loop `first`. Other loops only get in the way, so the row needs at
+// least the passes that the sample does.
+fn plan_sample(row: Row, count: Size, first: Size, edit progress: Progress, edit budget: Effort) {
+  sample = Row { ..row, loops: row.loops[..count] }
   var search = Search.new(sample, progress.min_passes)
-  var found = find_first_plan(sample, edit search, edit budget)
-  progress.min_passes = search.min_passes
-  if found is none {
-    match explore_maze(sample, edit budget) {
-      :stuck(_) => {
-        progress.is_stuck = true
-        return
+  if progress.best is none {
+    var found = find_first_plan(sample, edit search, edit budget)
+    progress.min_passes = search.min_passes
+    if found is none {
+      match explore_maze(sample, edit budget) {
+        :stuck(_) => {
+          progress.is_stuck = true
+          return
+        }
+        :solved(passes) => found = passes
+        :undecided => {}
       }
-      :solved(passes) => found = passes
-      :undecided => {}
+    }
+
+    // If the copies clash, the rest of the effort is better spent on more of the row.
+    if found is some(passes) {
+      progress.best = repeats.copy_along(row, first, passes, edit budget) else return
     }
   }
 
-  // If the copies clash, the rest of the effort is better spent on more of the row.
-  if found is some(passes) {
-    progress.best = repeats.copy_along(row, 0, passes, edit budget) else return
-  }
-
   if search.deepen(sample, progress.best?.size else Int.max_value(), edit budget) is some(shorter)
-      and repeats.copy_along(row, 0, shorter, edit budget) is some(copied) {
+      and repeats.copy_along(row, first, shorter, edit budget) is some(copied) {
     progress.best = copied
   }
 

@@ -3,8 +3,8 @@ import ./src/model
 import ./src/obstacles { LoopPair }
 import ./src/rules { Loop }
 import ./src/samples {
-  back, cable, flat_row, front, mirrored_ropes, mixed_cables, short_row, to_back, to_front,
-  two_cables,
+  back, cable, flat_row, front, mirrored_ropes, mixed_cables, repeated, short_row, to_back,
+  to_front, two_cables,
 }
 import ./src/scrambles { scramble, with_layers }
 
@@ -362,4 +362,31 @@ test "a wrong repeat changes nothing" {
   effort = each(10_000, default_effort)
   answer = plan(row, effort)
   for repeat in [u64(7), 8, 130, 500] { expect plan(Row { ..row, repeat }, effort) == answer }
+}
+
+// Returns the size of the first repeat's own shortest plan, if copies of that would be unsafe.
+fn clashing_size(row: Row) -> Int? {
+  first = Row { ..row, loops: row.loops[..Size(row.repeat)] }
+  :shortest(passes) = plan(first, default_effort) else return none
+  var effort = Effort.new(default_effort)
+  if repeats.copy_along(row, 0, passes, edit effort) is none { passes.size } else { none }
+}
+
+test "if the first repeat's plan clashes with its copies, another may keep them in step" {
+  row = repeated([1, 2, -1], 6)
+  expect clashing_size(row) == 4
+  :shortest(passes) = plan(row, default_effort) else panic("expected a shortest plan")
+  expect passes.size == 4 and model.replays_well(row, passes) and model.repeats_in_step(row, passes)
+}
+
+test "a row takes more passes than its first repeat, if no fewer are safe" {
+  row = repeated([-2, 2, 0], each(2, 3, 4, 6))
+  expect clashing_size(row) == 3
+  expect shortest_size(row) == 4 and shortest_size(Row { ..row, repeat: 0 }) == 4
+}
+
+test "many repeats that clash are still planned with little effort" {
+  row = repeated([-2, 2, 0], 1_000)
+  expect plan(Row { ..row, repeat: 0 }, 1_000_000) is :gave_up(_)
+  expect plan(row, 1_000_000) is :shortest(passes) and passes.size == 4
 }

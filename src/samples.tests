@@ -44,9 +44,25 @@ pub fn two_cables() -> Row {
   Row { ..layered(flat_row(offsets[..] + offsets, 3, 2, margin: 1), layers + layers), repeat: 6 }
 }
 
-// Cables of these widths, each after two plain loops, and then two plain loops more. Each slack is
-// 2, or what the targets need. With layers, the left and the right halves go in front in turn.
-pub fn panel(widths: [Int], has_layers: Bool) -> Row {
+// A flat row in which each slack is 2, or what the targets need if that's more.
+fn snug_row(offsets: [Int], max_shift: u16, margin: Int) -> Row {
+  var row = flat_row(offsets, 2, max_shift, margin)
+  for i in 1..offsets.size {
+    row.loops[i - 1].slack = u16(max(2, (1 + offsets[i] - offsets[i - 1]).abs()))
+  }
+
+  row
+}
+
+// Such a row, whose offsets come `count` times, on a bed that slides 2.
+pub fn repeated(offsets: [Int], count: Int) -> Row {
+  all = List.filled_by(count * offsets.size, i => offsets[i % offsets.size])
+  Row { ..snug_row(all, 2, 4), repeat: u64(offsets.size) }
+}
+
+// Cables of these widths, each after two plain loops, and then two plain loops more. With layers,
+// the left and the right halves go in front in turn.
+fn panel(widths: [Int], has_layers: Bool) -> Row {
   var offsets = List<Int>(), layers = List<u16>()
   for k, width in widths {
     (left, right) = if k % 2 == 0 { (u16(1), u16(2)) } else { (u16(2), u16(1)) }
@@ -56,11 +72,7 @@ pub fn panel(widths: [Int], has_layers: Bool) -> Row {
 
   offsets.extend([0, 0])
   layers.extend([1, 1])
-  var row = flat_row(offsets, 2, 4, margin: 8)
-  for i in 1..offsets.size {
-    row.loops[i - 1].slack = u16(max(2, (1 + offsets[i] - offsets[i - 1]).abs()))
-  }
-
+  row = snug_row(offsets, 4, 8)
   if has_layers { layered(row, layers) } else { row }
 }
 
