@@ -390,3 +390,46 @@ test "many repeats that clash are still planned with little effort" {
   expect plan(Row { ..row, repeat: 0 }, 1_000_000) is :gave_up(_)
   expect plan(row, 1_000_000) is :shortest(passes) and passes.size == 4
 }
+
+test "the fewest loops that are stuck are named, though the first repeat is stuck too" {
+  // Loops 1 and 3 face each other and can't change places. Nor can loop 4 and the next repeat's
+  // first.
+  loops = List.filled_by(20, i => {
+    at = 3 * (i / 5) + [0, 1, 2, 1, 3][i % 5]
+    layer: u16 = [u16(1), 2, 0, 1, 2][i % 5]
+    Loop {
+      start: if layer == 1 { back(at) } else { front(at) },
+      target: front(at),
+      slack: 2,
+      layer,
+    }
+  })
+
+  row = Row { needle_count: 13, max_shift: 0, loops, repeat: 5 }
+  expect plan(Row { ..row, loops: loops[..5] }, default_effort)
+    == :impossible(:stuck(LoopPair { first: 1, second: 3 }))
+  expect plan(row, default_effort) == :impossible(:stuck(LoopPair { first: 4, second: 5 }))
+}
+
+test "whatever the effort, the answer for a row that repeats is true" (seed: u64, effort: u16) {
+  set_time_limit(120s)
+  row = model.small_repeating_row(seed)
+  expect repeats.size_of(row) is not none
+  expect is_truthful(row, plan(row, 4 * u64(effort)))
+}
+
+test "a small row that repeats is always decided, and truly" {
+  set_time_limit(120s)
+  row = model.small_repeating_row(u64(each(0..300)))
+  answer = plan(row, 10_000_000)
+  expect is_truthful(row, answer)
+  expect answer is not :gave_up(_)
+
+  if model.fewest_passes(row) is some(count) and count <= 6 { expect shortest_size(row) == count }
+}
+
+test "whatever the effort, a wrong repeat changes nothing" (seed: u64, effort: u16, repeat: u8) {
+  row = each(model.small_row(seed), model.small_layered_row(seed))
+  hinted = Row { ..row, repeat: u64(repeat % 6) }
+  if repeats.size_of(hinted) is none { expect plan(hinted, u64(effort)) == plan(row, u64(effort)) }
+}
