@@ -183,6 +183,39 @@ knit_Row in_drawn_layers(knit_Row row) {
   return row;
 }
 
+knit_Row without_layers(knit_Row row) {
+  for (size_t i = 0; i < row.loops.size; i++) row.loops.data[i].layer = 0;
+  return row;
+}
+
+knit_Row with_repeat(knit_Row row, uint64_t repeat) {
+  row.repeat = repeat;
+  return row;
+}
+
+knit_Row repeated(knit_Row row, int repeat, int count, int margin) {
+  int lowest = UINT16_MAX, highest = 0;
+  for (int i = 0; i < repeat; i++) {
+    if (row.loops.data[i].start.index < lowest) lowest = row.loops.data[i].start.index;
+    if (row.loops.data[i].target.index < lowest) lowest = row.loops.data[i].target.index;
+  }
+
+  knit_Row whole = with_repeat(plain_row(count, row.max_shift, 0), (uint64_t)repeat);
+  for (int i = 0; i < count; i++) {
+    knit_Loop *loop = &whole.loops.data[i];
+    int distance = margin - lowest + i / repeat * repeat;
+    *loop = row.loops.data[i % repeat];
+    loop->start.index = (uint16_t)(loop->start.index + distance);
+    loop->target.index = (uint16_t)(loop->target.index + distance);
+    if (loop->start.index > highest) highest = loop->start.index;
+    if (loop->target.index > highest) highest = loop->target.index;
+  }
+
+  free(row.loops.data);
+  whole.needle_count = (uint16_t)(highest + 1 + margin);
+  return with_enough_yarn(whole);
+}
+
 // Adds two plain loops and a cable of `width` over `width`, at loop `at`. Returns the loop after them.
 static int add_rope(knit_Row row, int at, int width, bool is_left_in_front) {
   knit_Loop *left = &row.loops.data[at + 2], *right = left + width;

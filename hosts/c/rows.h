@@ -53,6 +53,16 @@ knit_Row in_one_layer(knit_Row row);
 // Gives the loops layers so that each cable and each decrease leans a way that's drawn for it.
 knit_Row in_drawn_layers(knit_Row row);
 
+// Takes the loops' layers away.
+knit_Row without_layers(knit_Row row);
+
+// Says that the row repeats every `repeat` loops, whether it does or not.
+knit_Row with_repeat(knit_Row row, uint64_t repeat);
+
+// Returns `count` loops that repeat the row's first `repeat`, side by side, with `margin` free needles
+// beyond the furthest start or target at each end. It frees the row that it's given.
+knit_Row repeated(knit_Row row, int repeat, int count, int margin);
+
 // Cables of `width` over `width`, between pairs of plain loops. The first has its left half in front,
 // the next its right half, and so on.
 knit_Row mirrored_ropes(int repeats, int width, int max_shift);
