@@ -2,7 +2,7 @@
 
 import ./src/beam
 import ./src/effort { Effort }
-import ./src/maze { Finding }
+import ./src/maze { Finding, start_needs }
 import ./src/obstacles { Obstacle, has_no_stuck_run_below, is_at_fault }
 import ./src/repeats
 import ./src/routes
@@ -20,10 +20,6 @@ export const max_lower_bound: Size = routes.max_strokes + 1
 
 // Most rows need the bed to slide no further than this.
 const short_travel: u16 = 4
-
-// How many repeats are planned, before the whole row is. One is nearly always enough. If its copies
-// clash, the middle one of three has had to allow for a neighbor on each side.
-const sample_sizes = [1, 3]
 
 // A safe plan, and the fewest passes that the search couldn't rule out.
 pub data BestFound { passes: List<Pass>, min_passes: Size }
@@ -94,13 +90,7 @@ fn solve(row: Row, edit budget: Effort) -> Answer {
 
   if obstacles.find(row) is some(obstacle) { return :impossible(obstacle) }
 
-  var progress = Progress {}
-  if repeats.size_of(row) is some(size) {
-    for count in sample_sizes {
-      if progress.is_stuck or count * size >= row.loops.size { break }
-      plan_sample(row, count * size, count / 2 * size, edit progress, edit budget)
-    }
-  }
+  progress = plan_by_repeats(row, edit budget)
 
   // If that settled the row or used up the effort, there's nothing left for these to do.
   var search = Search.new(row, progress.min_passes), best = progress.best
@@ -131,10 +121,40 @@ fn solve(row: Row, edit budget: Effort) -> Answer {
 // What a sample has shown of the whole row.
 data Progress { best: List<Pass>? = none, min_passes: Size = 0, is_stuck: Bool = false }
 
+// If the row really repeats, tries to do it by planning just a repeat or a few.
+fn plan_by_repeats(row: Row, edit budget: Effort) -> Progress {
+  claim needs_at_least(row, result.min_passes) and result.min_passes <= max_lower_bound
+
+  // Any other row is planned whole, from the beginning and with all of its effort.
+  claim if repeats.size_of(row) is none { result == Progress {} and budget.left == old budget.left }
+
+  var progress = Progress {}
+  size = repeats.size_of(row) else return progress
+
+  // One repeat is nearly always enough.
+  plan_sample(row, size, 0, edit progress, edit budget)
+  proof maze.start_needs_no_more(row, size, row.loops.size, progress.min_passes)
+
+  // If its copies clash, the middle one of three has had to allow for a neighbor on each side.
+  if not progress.is_stuck and 3 * size < row.loops.size {
+    proof maze.start_needs_no_more(row, size, 3 * size, progress.min_passes)
+    plan_sample(row, 3 * size, size, edit progress, edit budget)
+    proof maze.start_needs_no_more(row, 3 * size, row.loops.size, progress.min_passes)
+  }
+
+  progress
+}
+
 // Plans a row's first `count` loops as a *sample*, with the bed to themselves, and has every repeat
 // copy the one that begins at loop `first`. Other loops only get in the way, so the row needs at
 // least the passes that the sample does.
 fn plan_sample(row: Row, count: Size, first: Size, edit progress: Progress, edit budget: Effort) {
+  claim if start_needs(row, count, old progress.min_passes) {
+    start_needs(row, count, progress.min_passes)
+  }
+
+  claim progress.min_passes <= max(old progress.min_passes, max_lower_bound)
+
   sample = Row { ..row, loops: row.loops[..count] }
   var search = Search.new(sample, progress.min_passes)
   if progress.best is none {
@@ -167,6 +187,9 @@ fn plan_sample(row: Row, count: Size, first: Size, edit progress: Progress, edit
 
 // Looks for a plan with some of the effort. It needn't be a shortest one.
 fn find_first_plan(row: Row, edit search: Search, edit budget: Effort) -> List<Pass>? {
+  claim if needs_at_least(row, old search.min_passes) { needs_at_least(row, search.min_passes) }
+  claim search.min_passes <= max(old search.min_passes, max_lower_bound)
+
   // Most rows have a plan of a few passes, which trying schedules finds at once.
   var share = budget.split_off(16)
   var best = search.deepen(row, Int.max_value(), edit share)
@@ -179,6 +202,13 @@ fn find_first_plan(row: Row, edit search: Search, edit budget: Effort) -> List<P
 
 // Looks for loops that are stuck, with some of the effort. It may come upon a plan instead.
 fn explore_maze(row: Row, edit budget: Effort) -> Finding {
+  claim if result is :stuck(run) { is_impossible(row) and is_at_fault(row, :stuck(run)) }
+  claim if result is :stuck(run) and rules.has_sound_ends(row) {
+    has_no_stuck_run_below(row, run.second - run.first + 1)
+      or (is_at_fault(row.without_layers(), :stuck(run))
+        and has_no_stuck_run_below(row.without_layers(), run.second - run.first + 1))
+  }
+
   // Loops that are stuck whatever their layers are far cheaper to find with the layers left out.
   // The legs have had some of the effort, so this gets more of what's left than the maze usually
   // does.

@@ -96,6 +96,11 @@ pub proof fn every_loop_arrives(row: Row, passes: [Pass]) {
   claim every each in row.loops { place(row, passes, each.start, passes.size) == each.target }
 }
 
+// Whether a plan is safe doesn't depend on the repeat, so a wrong one can't let a bad plan through.
+pub proof fn the_repeat_is_only_a_hint(row: Row, passes: [Pass], repeat: u64) {
+  claim is_plan(Row { ..row, repeat }, passes) == is_plan(row, passes)
+}
+
 // How `a` is seen from `b`: 0 to its left, 1 in front, 2 to its right or 3 behind. Like `gap`, this
 // and what follows don't use the library's own geometry.
 spec fn view(a: Needle, b: Needle, shift: Int) -> Int {

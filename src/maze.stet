@@ -7,8 +7,8 @@ import ./effort { Effort }
 import ./layers { is_allowed, net_turn, pass_turn }
 import ./obstacles { LoopPair, has_no_stuck_run_below, is_at_fault }
 import ./rules {
-  Loop, Needle, Pass, Row, Shift, has_sound_ends, is_impossible, is_plan, is_possible, place,
-  reaches, shapes, yarn_holds,
+  Loop, Needle, Pass, Row, Shift, has_sound_ends, is_impossible, is_plan, is_possible,
+  needs_at_least, place, reaches, shapes, yarn_holds,
 }
 
 pub type Finding =

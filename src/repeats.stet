@@ -8,25 +8,37 @@ spec fn is_moved(from: Needle, to: Needle, distance: Int) -> Bool {
   to.bed == from.bed and to.index == from.index + distance
 }
 
-// Each loop after the first repeat is a copy of the one a repeat before it, this far to the right.
+// Loop `i` is a copy of the one a repeat before it, this far to the right.
+spec fn follows_suit(row: Row, i: Int, distance: Int) -> Bool {
+  row.repeat <= i < row.loops.size
+    and is_moved(row.loops[i - row.repeat].start, row.loops[i].start, distance)
+    and is_moved(row.loops[i - row.repeat].target, row.loops[i].target, distance)
+    and row.loops[i].layer == row.loops[i - row.repeat].layer
+    and (row.loops[i].slack == row.loops[i - row.repeat].slack or i == row.loops.size - 1)
+}
+
+// So is each loop after the first repeat.
 spec fn repeats_at(row: Row, distance: Int) -> Bool {
-  0 < row.repeat < row.loops.size and every i in Int(row.repeat)..row.loops.size {
-    is_moved(row.loops[i - row.repeat].start, row.loops[i].start, distance)
-      and is_moved(row.loops[i - row.repeat].target, row.loops[i].target, distance)
-      and row.loops[i].layer == row.loops[i - row.repeat].layer
-      and (row.loops[i].slack == row.loops[i - row.repeat].slack or i == row.loops.size - 1)
-  }
+  0 < row.repeat < row.loops.size
+    and every i in Int(row.repeat)..row.loops.size { follows_suit(row, i, distance) }
 }
 
 // Returns how many loops one repeat has, or none if the row doesn't really repeat as it says.
 pub fn size_of(row: Row) -> Size? {
-  claim (result is not none) == any distance: Int { repeats_at(row, distance) }
-  claim if result is some(size) { size == row.repeat }
+  claim if result is some(size) {
+    size == row.repeat
+      and size < row.loops.size
+      and repeats_at(row, row.loops[size].start.index - row.loops[0].start.index)
+  } else {
+    every distance: Int { not repeats_at(row, distance) }
+  }
 
   if not 0 < row.repeat < row.loops.size { return none }
   size = Size(row.repeat)
   distance = Int(row.loops[size].start.index) - Int(row.loops[0].start.index)
   for i in size..row.loops.size {
+    invariant every done in size..i { follows_suit(row, done, distance) }
+
     (earlier, later) = (row.loops[i - size], row.loops[i])
     if not is_copy(earlier, later, distance) { return none }
     if later.slack != earlier.slack and i + 1 < row.loops.size { return none }
