@@ -8,21 +8,25 @@ typedef struct {
   int slack, max_shift, margin, count;
   int offsets[26];
   uint16_t layers[26];  // Lower layers go in front, and 0 is none.
+  int repeat;           // How many loops one repeat has, and 0 is none.
 } Sample;
 
 static const Sample samples[] = {
-    {"Narrow a sleeve at both edges", 2, 2, 1, 10, {1, 1, 1, 0, 0, 0, 0, -1, -1, -1}, {0}},
+    {"Narrow a sleeve at both edges", 2, 2, 1, 10, {1, 1, 1, 0, 0, 0, 0, -1, -1, -1}, {0}, 0},
 
     // A cable or a decrease is named for the way that its front loops lean.
-    {"Cross a left cable, two over two", 3, 2, 1, 6, {0, 2, 2, -2, -2, 0}, {0, 2, 2, 1, 1, 0}},
-    {"Cross a right cable, two over two", 3, 2, 1, 6, {0, 2, 2, -2, -2, 0}, {0, 1, 1, 2, 2, 0}},
-    {"Decrease, leaning left", 3, 2, 2, 2, {1, 0}, {2, 1}},
-    {"Decrease, leaning right", 3, 2, 2, 2, {1, 0}, {1, 2}},
+    {"Cross a left cable, two over two", 3, 2, 1, 6, {0, 2, 2, -2, -2, 0}, {0, 2, 2, 1, 1, 0}, 0},
+    {"Cross a right cable, two over two", 3, 2, 1, 6, {0, 2, 2, -2, -2, 0}, {0, 1, 1, 2, 2, 0}, 0},
+    {"Decrease, leaning left", 3, 2, 2, 2, {1, 0}, {2, 1}, 0},
+    {"Decrease, leaning right", 3, 2, 2, 2, {1, 0}, {1, 2}, 0},
 
-    {"Make eyelets", 2, 2, 1, 9, {0, 1, 0, -1, 0, 0, 1, 0, 0}, {0}},
-    {"Cross a cable with tight yarn", 2, 2, 1, 6, {0, 2, 2, -2, -2, 0}, {0}},
-    {"Decrease on a bed that's jammed", 2, 0, 1, 4, {1, 0, 0, 0}, {0}},
-    {"Walk a strap across the bed", 1, 1, 9, 3, {9, 9, 9}, {0}},
+    {"Cross two cables, as one repeat twice over", 3, 2, 1, 12, {0, 2, 2, -2, -2, 0, 0, 2, 2, -2, -2, 0},
+     {0, 1, 1, 2, 2, 0, 0, 1, 1, 2, 2, 0}, 6},
+
+    {"Make eyelets", 2, 2, 1, 9, {0, 1, 0, -1, 0, 0, 1, 0, 0}, {0}, 0},
+    {"Cross a cable with tight yarn", 2, 2, 1, 6, {0, 2, 2, -2, -2, 0}, {0}, 0},
+    {"Decrease on a bed that's jammed", 2, 0, 1, 4, {1, 0, 0, 0}, {0}, 0},
+    {"Walk a strap across the bed", 1, 1, 9, 3, {9, 9, 9}, {0}, 0},
 };
 
 // Gives the row the sample's layers, and says what they are if there are any.
@@ -102,6 +106,8 @@ int main(void) {
     printf("%s%s (slack %d, shifts up to %d)\n", i ? "\n" : "", sample->name, sample->slack, sample->max_shift);
     knit_Row row = flat_row(sample->offsets, sample->count, sample->slack, sample->max_shift, sample->margin);
     set_layers(&row, sample);
+    row.repeat = (uint64_t)sample->repeat;
+    if (sample->repeat) printf("  Repeat: %d loops\n", sample->repeat);
     const char *problem = shape(&row);
     free(row.loops.data);
     if (problem) {

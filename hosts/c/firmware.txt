@@ -86,6 +86,31 @@ Decrease, leaning right (slack 3, shifts up to 2)
   Stacked on front 3, from front to back: a b.
   Passes: 3, proven shortest.
 
+Cross two cables, as one repeat twice over (slack 3, shifts up to 2)
+  Layers: b 1, c 1, d 2, e 2, h 1, i 1, j 2, k 2
+  Repeat: 6 loops
+  Start
+    back         .  .  .  .  .  .  .  .  .  .  .  .  .  .
+    front        .  a  b  c  d  e  f  g  h  i  j  k  l  .
+  Pass 1: shift 0, move 8 to the back
+    back         .  .  b  c  d  e  .  .  h  i  j  k  .  .
+    front        .  a  .  .  .  .  f  g  .  .  .  .  l  .
+  Pass 2: shift 2, move 4 to the front
+    back               .  .  .  .  d  e  .  .  .  .  j  k  .  .
+    front        .  a  .  .  b  c  f  g  .  .  h  i  l  .
+  Pass 3: shift -2, move 4 to the front
+    back   .  .  .  .  .  .  .  .  .  .  .  .  .  .
+    front        .  a  d  e  b  c  f  g  j  k  h  i  l  .
+  Crossed: b in front of d.
+  Crossed: b in front of e.
+  Crossed: c in front of d.
+  Crossed: c in front of e.
+  Crossed: h in front of j.
+  Crossed: h in front of k.
+  Crossed: i in front of j.
+  Crossed: i in front of k.
+  Passes: 3, proven shortest.
+
 Make eyelets (slack 2, shifts up to 2)
   Start
     back         .  .  .  .  .  .  .  .  .  .  .
