@@ -41,3 +41,4 @@
 - A row really repeats if each loop after the first repeat is a copy of the loop one repeat before it: the same beds, slack and layer, with its start and target moved along by one distance for the whole row. That may be to the left, to the right or 0. The last repeat may be cut short, and the last loop's slack doesn't matter.
 - For such a row, the first repeat is planned, and the others make the same transfers in the same passes on their own needles, if that's safe for the whole row.
 - A repeat that's 0, isn't less than the number of loops or isn't real is ignored, and is never an error. The check of a stored plan ignores any repeat.
+- If the first repeat is stuck, the row is `impossible` once the fewest stuck loops in the whole row have been found, as with no repeat. If the effort runs out first, it's `gave_up`.

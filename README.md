@@ -105,6 +105,32 @@ A safe plan keeps three rules for every two loops, neighbors or not. NOTES.md sa
 
 Equal layers cross or stack either way, and loops that start on one needle stay as they lie. Layers can cost passes, and `shortest` and `min_passes` then speak of plans that keep them. If they rule a row out, it's `impossible` with a `stuck` run of loops where that's proven, and `gave_up` otherwise.
 
+## Say that a row repeats
+If a row is one pattern several times over, set its `repeat` to the number of loops in one repeat, counting from the first loop. The library then plans just that repeat and copies the plan along the bed, which takes far less effort. 0, which is what you get if you leave it out, means none.
+
+```c
+// Two cables of two over two, on front needles 1 to 12. You still list every loop.
+static const int offsets[6] = {0, 2, 2, -2, -2, 0};
+static const uint16_t layers[6] = {0, 1, 1, 2, 2, 0};
+
+knit_Loop loops[12];
+for (int i = 0; i < 12; i++) {
+  loops[i] = (knit_Loop){.start = {knit_Bed_front, 1 + i}, .target = {knit_Bed_front, 1 + i + offsets[i % 6]},
+                         .slack = 3, .layer = layers[i % 6]};
+}
+
+knit_Row row = {.needle_count = 14, .max_shift = 2, .loops = {.data = loops, .size = 12}, .repeat = 6};
+```
+
+`dist/firmware` draws that row. The plan comes back in the usual form, and lists the needles of every repeat.
+
+- **Each loop after the first repeat has to be a copy of the one a repeat before it:** the same beds, slack and layer, with its start and its target moved along by one distance, to the left or the right. The last repeat may be cut short, and the last loop's slack doesn't matter.
+- **A wrong repeat is never an error.** The row is planned whole, and gets the answer that it would with none. `knit_is_safe_plan` ignores the repeat.
+- **Safety comes before copying.** Copies of a plan can overstretch the yarn between two repeats, land on or wrap each other's loops, or run off the end of the bed. Then, if the row has more than three repeats, three are planned together and the middle one is copied. Failing that, the row is planned whole, with the effort that's left. So such a row may take more passes than its first repeat, and its repeats may not all move alike.
+- `shortest`, `min_passes` and `impossible` still speak of the whole row.
+
+At an effort of 500,000, a panel of 24 mixed cables gives up with no repeat, and gets a plan of 7 passes with one. With the default, 500 mirrored ropes get a shortest plan of 4. A repeat doesn't always help: on up to 2 in 100 of the repeating rows that we made up, it led to a longer `unproven` plan or to `gave_up`. The copied plan is checked on the whole row, so a very wide row still needs some effort for each loop.
+
 ## Effort
 `effort` is counted in steps and not in time, so a row always gets the same answer. On a desktop, a step took about 10 ns, so the default is about a second for a row that uses it all.
 
@@ -112,7 +138,7 @@ Effort is also the only limit on memory. Most rows of 200 loops take under 4 MB 
 
 With the default, decreases and simple cables on 1,000 loops are proven shortest in a few milliseconds. Proofs reach about 8 passes if the bed slides 1 needle each way, and about 5 or 6 if it slides 4. Longer plans are usually `unproven`. Wide rows of assorted cables, ribs or tubes on a bed that barely slides may get `gave_up`, and so did 4 of 150 rows with tight yarn that were known to have a plan of 8 passes. If you get `gave_up`, try more effort: those 4 were answered with 10 times the default.
 
-With layers, on a bed that slides 4, 16 mirrored ropes of three over three get a shortest plan of 4 passes, and a panel of 24 mixed cables gets 9. Feather and fan on 144 loops gets a shortest plan of 6, on a bed that slides 2. Rows whose cables and decreases lean every way get longer plans, and may get `gave_up` if their yarn is very tight or they have thousands of loops. `knit_is_safe_plan` has no effort to limit it, and compares each two loops whose ranges of needles overlap. That's quick for real rows, but took 50 seconds for 65,534 loops of which one half crossed the other.
+With layers, on a bed that slides 4, 16 mirrored ropes of three over three get a shortest plan of 4 passes, and a panel of 24 mixed cables gets 9. Feather and fan on 144 loops gets a shortest plan of 6, on a bed that slides 2. Rows whose cables and decreases lean every way get longer plans, and may get `gave_up` if their yarn is very tight or they have thousands of loops and no repeat. `knit_is_safe_plan` has no effort to limit it, and compares each two loops whose ranges of needles overlap. That's quick for real rows, but took 50 seconds for 65,534 loops of which one half crossed the other.
 
 On a bed that slides further than 4, a row that's still unproven is planned again as if it slid 4, and the shorter plan is kept. Even so, more travel sometimes gives a longer `unproven` plan. You can always pass a smaller `max_shift`, though `shortest` and `impossible` then hold only for that travel.
 
@@ -123,6 +149,7 @@ The search is after few passes, and only then few transfers. To save a pass, it 
 |-|-|
 | rules.stet, layers.stet | Say what a safe plan is, and check one |
 | obstacles.stet | Spots the rows that are plainly impossible |
+| repeats.stet | Tells whether a row really repeats, and copies one repeat's plan along it |
 | schedules.stet | Tries every sequence of shifts and directions, shortest first |
 | fitting.stet, routes.stet | Decide whether the loops can all travel on one such sequence |
 | beam.stet, stages.stet | Look for any plan, if that's taking too long |
@@ -131,7 +158,7 @@ The search is after few passes, and only then few transfers. To save a pass, it 
 | maze.stet, knots.stet | Failing those, explore every layout of a few neighbors, and how they've turned, to show that they're stuck |
 
 ## What's proved
-A safe plan is one that also keeps the layers. For every row and any effort, if the call returns:
+A safe plan is one that also keeps the layers. For every row, any repeat and any effort, if the call returns:
 - **A plan is only called shortest if no safe plan has fewer passes,** and each "at least" is true.
 - **A row is only called impossible if it has no safe plan,** of any length.
 - **The loops that an `impossible` names are at fault.** Their yarn doesn't reach, or they share a needle and have different targets, or they'd have no plan even with the bed to themselves. In that last case, every shorter run of neighbors would have one, or else both of those things are so with the layers left out. The row may have other faults too.
@@ -139,13 +166,14 @@ A safe plan is one that also keeps the layers. For every row and any effort, if 
 - **A safe plan does no harm.** The yarn is never overstretched, even partway through a slide or a pass. Every loop ends on its target, and two loops only ever share a needle if they have the same target. The bed stays within its travel, each loop is always on a real needle, and one that's transferred lands straight across.
 - **A safe plan lays the loops as you asked.** Counting quarter turns as the bed slides a needle at a time, no loop that has a layer ends more than half a turn round another, and in a cable the lower layer goes by in front. When two loops with different layers are stacked, the lower one is the one that was on the front bed.
 - Trimming never lengthens a plan. The function that chooses among the beam's plan, the staged one and the one in legs returns a plan that's no longer than any. That it's given them all, that it trims them and that its choice reaches you are only tested.
-- `knit_is_safe_plan` accepts exactly the safe plans, and refuses the rest without a panic.
+- A repeat is taken to be real exactly when the row repeats as described above, and any other costs no effort. That the answer is then the same as with none is only tested.
+- `knit_is_safe_plan` accepts exactly the safe plans, whatever the repeat, and refuses the rest without a panic.
 - `knit_plan` refuses a row exactly when a start or a target is past the end of the bed, and names such a loop.
 
 All of this is about a model of the machine, in which stretch is measured along the bed in whole needles, and the gap between the beds isn't counted.
 
 ## What's checked on every call
-**That the plan you get is safe.** The searches aren't proved to make safe plans. The proved checker replays the plan first, and if it were unsafe, the call would stop instead of returning it. The list of layouts and turns that shows some loops to be stuck is checked in the same way.
+**That the plan you get is safe.** The searches aren't proved to make safe plans. The proved checker replays the plan first, and if it were unsafe, the call would stop instead of returning it. A plan that was copied along the row is replayed too, and dropped if it's unsafe. The list of layouts and turns that shows some loops to be stuck is also checked, and a fault in it would stop the call.
 
 ## What's only tested
 | What | How |
@@ -155,7 +183,9 @@ All of this is about a model of the machine, in which stretch is measured along 
 | Plans are found | Small rows are compared with an exhaustive planner that shares only its types with the library, and that lets loops with layers wind a turn and a half at most. Wide rows that were made from a plan of up to 5 passes have to get a shortest one, with or without layers. Without, they have to get one of no more than 5 passes if the bed is then made to slide much further. Of 300 rows of cables and lace, all but 2 have to be decided |
 | How short the unproven plans are, and how many transfers a plan makes | 21 wide rows may do no worse than the records in hosts/c/test.c, and 7 with layers have limits on their passes |
 | A row with no layers gets the answer that it did before there were layers | Those 21 records are unchanged. When layers were added, 6,000 rows were also compared with the older library, for their exact answers and their total time |
+| The repeats make the same transfers, and a repeat saves effort | Rows of cables and ropes of up to 16,002 loops, and rows whose copies clash. Small rows that repeat are compared with the exhaustive planner, and 600 wide ones with their own answers with no repeat |
+| A row with no repeat, or a wrong one, gets the answer that it did before there were repeats | Wrong repeats are compared with none, and the 21 records are unchanged. When repeats were added, 3,000 rows were also compared with the older library, for their exact answers and their total time |
 | Effort limits time and memory | Each row that hosts/c/test.c plans is allowed about a byte and 200 ns for a step, and 4 MB at most on a bed of up to 216 needles that slides up to 4. Cables in very tight yarn are allowed 16 MB |
-| The C code | test/hosts.sh and test/layers.sh run it |
+| The C code | test/hosts.sh, test/layers.sh and test/repeats.sh run it |
 
 `stet test --scripts` runs all of those. slow/hosts.sh also gives one row unlimited effort, to see its lower bound stop at 12.
