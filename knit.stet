@@ -133,13 +133,11 @@ fn plan_by_repeats(row: Row, edit budget: Effort) -> Progress {
 
   // One repeat is nearly always enough.
   plan_sample(row, size, 0, edit progress, edit budget)
-  proof maze.start_needs_no_more(row, size, row.loops.size, progress.min_passes)
 
   // If its copies clash, the middle one of three has had to allow for a neighbor on each side.
   if not progress.is_stuck and 3 * size < row.loops.size {
     proof maze.start_needs_no_more(row, size, 3 * size, progress.min_passes)
     plan_sample(row, 3 * size, size, edit progress, edit budget)
-    proof maze.start_needs_no_more(row, 3 * size, row.loops.size, progress.min_passes)
   }
 
   progress

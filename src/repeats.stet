@@ -37,8 +37,6 @@ pub fn size_of(row: Row) -> Size? {
   size = Size(row.repeat)
   distance = Int(row.loops[size].start.index) - Int(row.loops[0].start.index)
   for i in size..row.loops.size {
-    invariant every done in size..i { follows_suit(row, done, distance) }
-
     (earlier, later) = (row.loops[i - size], row.loops[i])
     if not is_copy(earlier, later, distance) { return none }
     if later.slack != earlier.slack and i + 1 < row.loops.size { return none }

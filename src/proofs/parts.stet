@@ -34,7 +34,6 @@ pub proof fn start_needs_no_more(row: Row, fewer: Int, more: Int, count: Int) {
 
   spec part = Row { ..row, loops: row.loops[..fewer] }
   part_needs_no_more(Row { ..row, loops: row.loops[..more] }, part, count)
-  part_needs_no_more(row, part, count)
 }
 
 proof fn part_needs_no_more(row: Row, part: Row, count: Int) {
