@@ -158,19 +158,23 @@ The search is after few passes, and only then few transfers. To save a pass, it 
 | maze.stet, knots.stet | Failing those, explore every layout of a few neighbors, and how they've turned, to show that they're stuck |
 
 ## What's proved
-A safe plan is one that also keeps the layers. For every row, any repeat and any effort, if the call returns:
+These hold for every row, with any repeat and any effort. A safe plan is one that also keeps the layers.
 - **A plan is only called shortest if no safe plan has fewer passes,** and each "at least" is true.
 - **A row is only called impossible if it has no safe plan,** of any length.
-- **The loops that an `impossible` names are at fault.** Their yarn doesn't reach, or they share a needle and have different targets, or they'd have no plan even with the bed to themselves. In that last case, every shorter run of neighbors would have one, or else both of those things are so with the layers left out. The row may have other faults too.
-- **If `unproven` or `gave_up` comes with a lower bound below 12, the search had no effort left.** That the effort all went on useful work is only tested.
+- **The loops that an `impossible` names are at fault,** though the row may have other faults too. Their yarn doesn't reach, or they share a needle and have different targets, or they're `stuck`: they'd have no plan even with the bed to themselves.
+- **No shorter run of loops is stuck than the one that's named.** There's one exception. If the named loops would be stuck even without layers, the layers may also rule out a shorter run.
+- **If `unproven` or `gave_up` comes with a lower bound below 12, the search had no effort left.** That your effort all went on useful work is only tested.
 - **A safe plan does no harm.** The yarn is never overstretched, even partway through a slide or a pass. Every loop ends on its target, and two loops only ever share a needle if they have the same target. The bed stays within its travel, each loop is always on a real needle, and one that's transferred lands straight across.
-- **A safe plan lays the loops as you asked.** Counting quarter turns as the bed slides a needle at a time, no loop that has a layer ends more than half a turn round another, and in a cable the lower layer goes by in front. When two loops with different layers are stacked, the lower one is the one that was on the front bed.
-- Trimming never lengthens a plan. The function that chooses among the beam's plan, the staged one and the one in legs returns a plan that's no longer than any. That it's given them all, that it trims them and that its choice reaches you are only tested.
-- A repeat is taken to be real exactly when the row repeats as described above, and any other costs no effort. That the answer is then the same as with none is only tested.
-- `knit_is_safe_plan` accepts exactly the safe plans, whatever the repeat, and refuses the rest without a panic.
-- `knit_plan` refuses a row exactly when a start or a target is past the end of the bed, and names such a loop.
+- **A safe plan lays the loops as you asked.** No loop that has a layer ends more than half a turn round another. If two loops both have layers, which differ, the lower one goes in front when they change sides or the plan stacks them. Two that start or end facing each other don't count as changing sides.
+- **Of the plans that the search finds, you get the best.** Only two steps of this are proved: trimming a plan never lengthens it, and the step that picks among several picks a shortest. The rest is only tested.
+- **A repeat is used exactly when the row really repeats,** and a wrong one costs no effort. That a wrong one gets the same answer as none is only tested.
+- **`knit_is_safe_plan` accepts exactly the safe plans,** whatever the repeat.
+- **`knit_plan` refuses a row exactly when a start or a target is past the end of the bed,** and names such a loop.
 
-All of this is about a model of the machine, in which stretch is measured along the bed in whole needles, and the gap between the beds isn't counted.
+The proofs have these limits:
+- They don't say that a row which has a plan will get one, that an `unproven` plan is anywhere near the shortest, or that effort limits time and memory. Those are only tested.
+- They speak of calls that return. Either call stops if it runs out of memory, or meets a bed that's neither front nor back. That nothing else stops it is proved of `knit_is_safe_plan`, and only tested of `knit_plan`.
+- They're about a model of the machine. Stretch is measured along the bed in whole needles, and the gap between the beds isn't counted. The only yarn is that from each listed loop to the next, so a tube's seam is only covered if you list its first loop again.
 
 ## What's checked on every call
 **That the plan you get is safe.** The searches aren't proved to make safe plans. The proved checker replays the plan first, and if it were unsafe, the call would stop instead of returning it. A plan that was copied along the row is replayed too, and dropped if it's unsafe. The list of layouts and turns that shows some loops to be stuck is also checked, and a fault in it would stop the call.
