@@ -32,3 +32,36 @@ To reverse a row, reverse its list and keep each slack between the same two loop
 - **A tube's seam can break, with no warning, if its first loop isn't listed again.** The README says so. The plan for `turned_tube(16, 3, 4)`, at an effort of 10 million, overstretches a seam of slack 3.
 - **A layer on just one half of a cable doesn't say which way it crosses,** since 0 is none. A cable of 2 over 2 gets the same plan with layers 1, 1, 0, 0 as with 0, 0, 1, 1. With no layers at all, `feather_and_fan(8, 2)` is left with a wrap. The README says both.
 - **Nothing limits the time that `knit_is_safe_plan` takes.** The README's row of 65,534 crossing loops took 34 seconds. No real bed is that wide.
+
+## 2027-01-06, of d1a8e6e
+This second review is of the same code, so the two bugs above are still open. I found one more, which costs a plan. I saw no unsafe plan, no false verdict and no panic on a valid row. But a plan that counts as safe can leave three loops plaited, which is the first question below.
+
+### What I tried
+It was all from C, on a release build. Plans for the made-up rows were replayed on the simulated machine.
+- 4,000 rows made from a known plan of up to 14 passes: flat, rib and tubes with their seams listed, with and without layers. None was called impossible, and no lower bound was above the known plan. 12 gave up.
+- About 6,700 rows of cables, shuffles, lace and cables that cross over center stitches. Where they had layers, I followed every three loops as a braid, as well as every two.
+- Changing one thing in 8 rows: the travel from 1 to 65,535, the slack, the empty needles, the bed and the effort. Also evenly spread shaping, tall stacks, full and jammed beds, and long walks.
+- The C side: 461 caps on memory with a caller's own allocator, 8 threads at once, stacks down to 16 KB, damaged shifts and beds in a stored plan, and 6,000 calls watched for leaks. Each gave the usual answer or the right status, and nothing leaked.
+
+In the rows below, the loops start side by side from needle 8, with 8 empty needles at each end. They're on the front bed, and the effort is the default, unless I say otherwise.
+
+### Bugs
+**1. One ordinary cable that crosses over center stitches gets no plan, even after minutes.** It's two over two across two purls, ten loops in all. The bed has 26 needles and slides 2.
+
+| Start | f8 | f9 | f10 | f11 | b12 | b13 | f14 | f15 | f16 | f17 |
+|-|-|-|-|-|-|-|-|-|-|-|
+| Target | f8 | f9 | f14 | f15 | b12 | b13 | f10 | f11 | f16 | f17 |
+| Slack | 4 | 5 | 4 | 4 | 4 | 4 | 4 | 5 | 4 | 4 |
+| Layer | 1 | 1 | 1 | 1 | 3 | 3 | 2 | 2 | 1 | 1 |
+
+- The right answer is a plan. `knit_is_safe_plan` and the simulated machine both accept this one of 11 passes, which I pieced together from the library's own plans for parts of the crossing: "shift 0, front 10 11; shift 2, back 10 11; shift -2, back 12 13; shift 0, front 10 11; shift 2, front 14 15; shift -1, front 13; shift -2, back 12 13; shift 0, front 12; shift 2, back 10 11 12; shift 0, front 12 13; shift 1, back 14".
+- The library answers `gave_up`. It still does with 300 times the default effort, after 281 seconds. With no layers, it finds 13 passes at the default.
+- `gave_up` is truthful. But the README only warns of it for wide rows or tight yarn, and says to try more effort. This is one common Aran stitch in loose yarn.
+- It isn't alone. It also gives up with the center loops on the front bed, whichever half is in front, though each has a plan of 10. So does three over three across one knit loop, with the same layers and a slack of at least 4, on a bed that slides 3, which has a plan of 9. Of 1,536 single cables of this kind, on beds that slide 1 to 4, 410 gave up. I don't know how many of those have a plan.
+
+### For the owner to decide
+- **A safe plan can leave three loops plaited, though all three have layers.** The rules count only the net turn of each two loops, as you asked, and a plait adds nothing to that. So it isn't a bug by those rules, but a plait doesn't pull out, and `knit_is_safe_plan` and the simulated machine both accept it. Should it count as a wrap? It was rare: 13 of the plans above, all on beds that slide 1 or 2.
+  - On a bed that slides 2, eleven loops move by 0, 0, 4, 4, 4, 0, -4, -4, -4, 0, 0, with slacks 4, 5, 4, 4, 4, 4, 4, 4, 5, 4, 4, all in layer 1. In the 11 passes that come back, the loop from f15 crosses in front of f14's, then f13's in front of f15's, f14's in front of f13's, and f15's in front of f14's again. Those last two were only asked to travel side by side.
+  - On a bed that slides 1, eight loops move by 0, 0, 3, 0, 0, -3, 0, 0, with slacks 2, 4, 2, 2, 2, 4, 2, 2 and layers 1, 1, 1, 2, 2, 2, 1, 1. The plan of 21 passes plaits the loops from f10, f11 and f12. With 10 times the effort, there's one of 10 passes and no plait.
+- **Giving every loop layer 1 can lose a plan that has no wraps.** On a bed that slides 3, twelve loops move by 0, 0, 5, 5, 5, 0, 0, -5, -5, -5, 0, 0, and the middle two are on the back bed. Each slack is 4, or the distance between the targets if that's more. With layer 1 it's `gave_up`, and 10 times the effort finds a plan. With no layers it gets 11 passes, which `knit_is_safe_plan` accepts for layer 1 too.
+- **The README's "try again with less effort" needs a new `knit_Heap`, and it doesn't say so.** Once the cap is reached, every call with that heap gives `knit_HEAP_LOST`, even after `knit_free_heap`. So does checking a good plan after one with a damaged bed. That's how the toolchain's heaps work, and hosts/c/firmware.c makes a new one for each row, but firmware that keeps one heap would never plan again.
