@@ -3,8 +3,8 @@ import ./src/model
 import ./src/obstacles { LoopPair }
 import ./src/rules { Loop }
 import ./src/samples {
-  back, cable, flat_row, front, mirrored_ropes, mixed_cables, repeated, short_row, to_back,
-  to_front, two_cables,
+  back, cable, flat_row, front, mirrored_ropes, mixed_cables, repeated, short_row, snug_row,
+  to_back, to_front, two_cables,
 }
 import ./src/scrambles { scramble, with_layers }
 
@@ -281,6 +281,20 @@ test "an impossible row says why" {
     == :impossible(:stretched_at_target(0))
   expect plan(flat_row([0, 1, 0], 2, 0), 1_000_000) is :impossible(:stuck(loops))
     and loops.first == 1
+}
+
+// Returns a row's answer, and how much of the effort went on it.
+fn answer_and_cost(row: Row, effort: u64) -> (Answer, u64) {
+  var budget = Effort.new(effort)
+  answer = solve(row, edit budget)
+  (answer, effort - budget.left)
+}
+
+test "a stuck cable takes no longer to refuse with more effort" {
+  row = snug_row([0, 0, 2, 2, -2, -2, 0, 0], 1, 1)
+  (answer, cost) = answer_and_cost(row, default_effort)
+  expect answer is :impossible(:stuck(run)) and run.second - run.first == 2
+  expect answer_and_cost(row, each(10_000_000_000, u64.max_value())) == (answer, cost)
 }
 
 // The proofs are all in terms of `is_plan`, so this checks that it means what the spec does.

@@ -44,20 +44,20 @@ pub fn two_cables() -> Row {
   Row { ..layered(flat_row(offsets[..] + offsets, 3, 2, margin: 1), layers + layers), repeat: 6 }
 }
 
-// A flat row in which each slack is 2, or what the targets need if that's more.
-fn snug_row(offsets: [Int], max_shift: u16, margin: Int) -> Row {
-  var row = flat_row(offsets, 2, max_shift, margin)
+// A flat row in which each slack is this much, or what the targets need if that's more.
+pub fn snug_row(offsets: [Int], slack: u16, max_shift: u16, margin: Int = 8) -> Row {
+  var row = flat_row(offsets, slack, max_shift, margin)
   for i in 1..offsets.size {
-    row.loops[i - 1].slack = u16(max(2, (1 + offsets[i] - offsets[i - 1]).abs()))
+    row.loops[i - 1].slack = u16(max(Int(slack), (1 + offsets[i] - offsets[i - 1]).abs()))
   }
 
   row
 }
 
-// Such a row, whose offsets come `count` times, on a bed that slides 2.
+// Such a row with a slack of 2, whose offsets come `count` times, on a bed that slides 2.
 pub fn repeated(offsets: [Int], count: Int) -> Row {
   all = List.filled_by(count * offsets.size, i => offsets[i % offsets.size])
-  Row { ..snug_row(all, 2, 4), repeat: u64(offsets.size) }
+  Row { ..snug_row(all, 2, 2, margin: 4), repeat: u64(offsets.size) }
 }
 
 // Cables of these widths, each after two plain loops, and then two plain loops more. With layers,
@@ -72,7 +72,7 @@ fn panel(widths: [Int], has_layers: Bool) -> Row {
 
   offsets.extend([0, 0])
   layers.extend([1, 1])
-  row = snug_row(offsets, 4, 8)
+  row = snug_row(offsets, 2, 4)
   if has_layers { layered(row, layers) } else { row }
 }
 
