@@ -297,6 +297,30 @@ test "a stuck cable takes no longer to refuse with more effort" {
   expect answer_and_cost(row, each(10_000_000_000, u64.max_value())) == (answer, cost)
 }
 
+test "whatever is impossible at the default effort is refused for no more at a greater one" {
+  set_time_limit(120s)
+  var stuck_count = 0
+  for seed in u64(0)..100 {
+    for row in [
+      model.small_row(seed),
+      model.small_layered_row(seed),
+      model.small_repeating_row(seed),
+    ] {
+      // This leaves out the rows that have a plan, which may well use all the effort.
+      if model.fewest_passes(row) is not none { continue }
+      (answer, cost) = answer_and_cost(row, default_effort)
+      if answer is not :impossible(_) { continue }
+      stuck_count += Int(answer is :impossible(:stuck(_)))
+      for effort in [default_effort + 1, 30 * default_effort, u64.max_value()] {
+        (later, later_cost) = answer_and_cost(row, effort)
+        expect later == answer and later_cost <= cost
+      }
+    }
+  }
+
+  expect stuck_count >= 50
+}
+
 // The proofs are all in terms of `is_plan`, so this checks that it means what the spec does.
 test "a damaged plan is safe just when it does no harm on the slow machine" {
   seed = u64(each(0..200))
