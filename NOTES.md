@@ -15,6 +15,7 @@
 9. A row with no layers and no repeat gets the same answer as it did before there were layers, as quickly.
 10. A row with no repeat, or with a wrong one, gets the same answer as it did before there were repeats, as quickly.
 11. Effort limits time and memory, and the same row and effort always get the same answer.
+12. A row that's impossible at the default effort is refused as quickly at any greater one.
 
 ## Other rules
 - A pass is any number of transfers from one bed, at one shift.

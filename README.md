@@ -134,6 +134,8 @@ At an effort of 500,000, a panel of 24 mixed cables gives up with no repeat, and
 ## Effort
 `effort` is counted in steps and not in time, so a row always gets the same answer. On a desktop, a step took about 10 ns, so the default is about a second for a row that uses it all.
 
+If you give more than the default, the row is first tried with just the default. An `impossible` or a `shortest` then comes back as quickly as it would have. Any other row is tried again with the rest, and gets the better of the two answers. That only helps if you give several times the default, and it may take all that you give.
+
 Effort is also the only limit on memory. Most rows of 200 loops take under 4 MB with the default, but **one with a cable in very tight yarn took 15 MB,** and the worst row that we tried took 29 MB. If memory is short, call `knit_try_plan` with a cap, and try again with less effort if it's reached. On a bed of 216 needles, no row that we tried took more than a byte for each step, plus 64 KB and 128 bytes a loop. Beds that slide thousands of needles took about twice that.
 
 With the default, decreases and simple cables on 1,000 loops are proven shortest in a few milliseconds. Proofs reach about 8 passes if the bed slides 1 needle each way, and about 5 or 6 if it slides 4. Longer plans are usually `unproven`. Wide rows of assorted cables, ribs or tubes on a bed that barely slides may get `gave_up`, and so did 4 of 150 rows with tight yarn that were known to have a plan of 8 passes. If you get `gave_up`, try more effort: those 4 were answered with 10 times the default.

@@ -90,6 +90,45 @@ fn solve(row: Row, edit budget: Effort) -> Answer {
 
   if obstacles.find(row) is some(obstacle) { return :impossible(obstacle) }
 
+  // The searches for a plan each use up a share of the effort before stuck loops are looked for. So
+  // they begin with no more than the default, or more effort would only put off a refusal.
+  spare = budget.split_beyond(default_effort)
+  has_spare = spare.left > 0
+  first = attempt(row, edit budget)
+  budget.reclaim(spare)
+  if not has_spare or first is (:shortest(_) | :impossible(_)) { return first }
+
+  second = attempt(row, edit budget)
+  if second is :impossible(_) { return second }
+  plans = [second, first].filter_map(answer => answer.passes())
+  conclude(plans.min_by(passes => passes.size), max(first.min_passes(), second.min_passes()))
+}
+
+fn Answer.passes(self) -> List<Pass>? {
+  match self {
+    :shortest(passes) => passes
+    :unproven(best) => best.passes
+    :impossible(_) | :gave_up(_) => none
+  }
+}
+
+fn Answer.min_passes(self) -> Size {
+  match self {
+    :shortest(passes) => passes.size
+    :unproven(best) => best.min_passes
+    :gave_up(min_passes) => min_passes
+    :impossible(_) => 0
+  }
+}
+
+fn conclude(best: List<Pass>?, min_passes: Size) -> Answer {
+  passes = best else return :gave_up(min_passes)
+  if passes.size <= min_passes { return :shortest(passes) }
+  :unproven(BestFound { passes, min_passes })
+}
+
+// Gives each search its turn, on a row that has no obstacle.
+fn attempt(row: Row, edit budget: Effort) -> Answer {
   progress = plan_by_repeats(row, edit budget)
 
   // If that settled the row or used up the effort, there's nothing left for these to do.
@@ -112,10 +151,11 @@ fn solve(row: Row, edit budget: Effort) -> Answer {
     best = shorter
   }
 
-  passes = best else return :gave_up(search.min_passes)
-  if not rules.check_plan(row, passes) { panic("the search made an unsafe plan") }
-  if passes.size <= search.min_passes { return :shortest(passes) }
-  :unproven(BestFound { passes, min_passes: search.min_passes })
+  if best is some(passes) and not rules.check_plan(row, passes) {
+    panic("the search made an unsafe plan")
+  }
+
+  conclude(best, search.min_passes)
 }
 
 // What a sample has shown of the whole row.

@@ -36,6 +36,16 @@ pub fn Effort.split_off(edit self, parts: u64) -> Effort {
   Effort { left: share }
 }
 
+// Sets aside all that's left beyond this many steps.
+pub fn Effort.split_beyond(edit self, steps: u64) -> Effort {
+  claim @left == min(old @left, steps) and @left + result.left == old @left
+
+  kept = min(@left, steps)
+  share = @left - kept
+  @left = kept
+  Effort { left: share }
+}
+
 // Takes back what's left of a part that was set aside.
 pub fn Effort.reclaim(edit self, take share: Effort) {
   claim @left == old @left + (old share).left

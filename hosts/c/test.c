@@ -283,6 +283,16 @@ static void test_running_out_of_effort(void) {
   EXPECT(outcome.min_passes < knit_max_lower_bound);
 }
 
+static void test_more_than_the_default_effort(void) {
+  // The one step more is too little for a plan, so the first attempt's has to be kept.
+  Outcome usual = walk(30, knit_default_effort), more = walk(30, knit_default_effort + 1);
+  EXPECT(has_plan(more) && more.pass_count == usual.pass_count && more.min_passes == usual.min_passes);
+
+  clock_t began = clock();
+  EXPECT(run(tight_cable(8, 2, 1), UINT64_MAX).kind == knit_Answer_impossible);
+  EXPECT((double)(clock() - began) / CLOCKS_PER_SEC <= seconds_limit(knit_default_effort));
+}
+
 // This tries every schedule that there is, which takes about half a minute.
 static void test_limit_of_proofs(void) {
   Outcome outcome = walk(30, UINT64_MAX);
@@ -569,6 +579,7 @@ int main(int argc, char **argv) {
   test_effort_limits_memory();
   test_tight_cables();
   test_running_out_of_effort();
+  test_more_than_the_default_effort();
   if (argc > 1 && !strcmp(argv[1], "--slow")) test_limit_of_proofs();
   puts("The C tests passed.");
 }
