@@ -1,7 +1,7 @@
 # Notes
 
 ## Open questions about the spec
-1. The ticket says that every repeat makes the first one's transfers, in as many passes. That isn't always safe: the copies can overstretch the yarn between two repeats, land on or wrap each other's loops, or run off the end of the bed. On those rows the rules below come first, so the repeats may differ and the row may take more passes than its first repeat. Is that what you want?
+None.
 
 ## Rules that must always hold
 1. My yarn is never overstretched, even partway through a plan.
@@ -12,10 +12,9 @@
 6. A plan is called shortest only when no plan that keeps the layers has fewer passes.
 7. A row is called impossible only when it has no plan at all that keeps the layers.
 8. If the search ran out of effort, it says so.
-9. A row with no layers and no repeat gets the same answer as it did before there were layers, as quickly.
-10. A row with no repeat, or with a wrong one, gets the same answer as it did before there were repeats, as quickly.
-11. Effort limits time and memory, and the same row and effort always get the same answer.
-12. A row that's impossible at the default effort is refused as quickly at any greater one.
+9. A row with a wrong repeat gets the same answer as it does with none.
+10. Effort limits time and memory, and the same row and effort always get the same answer.
+11. A row that's impossible at the default effort is refused as quickly at any greater one.
 
 ## Other rules
 - A pass is any number of transfers from one bed, at one shift.
@@ -40,6 +39,6 @@
 - The row doesn't say how a stack lies at the start, so the simulated machine draws its earlier loops in front.
 - A row's repeat is how many loops one repeat has, counting from its first loop. 0 is none.
 - A row really repeats if each loop after the first repeat is a copy of the loop one repeat before it: the same beds, slack and layer, with its start and target moved along by one distance for the whole row. That may be to the left, to the right or 0. The last repeat may be cut short, and the last loop's slack doesn't matter.
-- For such a row, the first repeat is planned, and the others make the same transfers in the same passes on their own needles, if that's safe for the whole row.
+- For such a row, the first repeat is planned, and the others make the same transfers in the same passes on their own needles, if that's safe for the whole row. Safety comes before copying, so otherwise the repeats may move differently, and the row may take more passes than its first repeat.
 - A repeat that's 0, isn't less than the number of loops or isn't real is ignored, and is never an error. The check of a stored plan ignores any repeat.
 - If the first repeat is stuck, the row is `impossible` once the fewest stuck loops in the whole row have been found, as with no repeat. If the effort runs out first, it's `gave_up`.

@@ -188,9 +188,8 @@ The proofs have these limits:
 | The searches make safe plans, and no call panics | Wide rows of cables, lace, ribs, purl grounds, tubes and stacks, with and without layers, at many efforts |
 | Plans are found | Small rows are compared with an exhaustive planner that shares only its types with the library, and that lets loops with layers wind a turn and a half at most. Wide rows that were made from a plan of up to 5 passes have to get a shortest one, with or without layers. Without, they have to get one of no more than 5 passes if the bed is then made to slide much further. Of 300 rows of cables and lace, all but 2 have to be decided |
 | How short the unproven plans are, and how many transfers a plan makes | 21 wide rows may do no worse than the records in hosts/c/test.c, and 7 with layers have limits on their passes |
-| A row with no layers gets the answer that it did before there were layers | Those 21 records are unchanged. When layers were added, 6,000 rows were also compared with the older library, for their exact answers and their total time |
 | The repeats make the same transfers, and a repeat saves effort | Rows of cables and ropes of up to 16,002 loops, and rows whose copies clash. Small rows that repeat are compared with the exhaustive planner, and 600 wide ones with their own answers with no repeat |
-| A row with no repeat, or a wrong one, gets the answer that it did before there were repeats | Wrong repeats are compared with none, and the 21 records are unchanged. When repeats were added, 3,000 rows were also compared with the older library, for their exact answers and their total time |
+| A row with a wrong repeat gets the answer that it would with none | Wrong repeats are compared with none, on small rows and wide ones |
 | Effort limits time and memory | Each row that hosts/c/test.c plans is allowed about a byte and 200 ns for a step, and 4 MB at most on a bed of up to 216 needles that slides up to 4. Cables in very tight yarn are allowed 16 MB |
 | The C code | test/hosts.sh, test/layers.sh and test/repeats.sh run it |
 
