@@ -188,6 +188,18 @@ knit_Row without_layers(knit_Row row) {
   return row;
 }
 
+knit_Row from_other_end(knit_Row row) {
+  knit_Loop *loops = row.loops.data;
+  for (size_t i = 0; i < row.loops.size / 2; i++) {
+    knit_Loop first = loops[i];
+    loops[i] = loops[row.loops.size - 1 - i];
+    loops[row.loops.size - 1 - i] = first;
+  }
+
+  for (size_t i = 1; i < row.loops.size; i++) loops[i - 1].slack = loops[i].slack;
+  return row;
+}
+
 knit_Row with_repeat(knit_Row row, uint64_t repeat) {
   row.repeat = repeat;
   return row;
@@ -239,6 +251,14 @@ knit_Row mixed_panel(int repeats, int max_shift) {
     for (int width = 1; width <= 3; width++) at = add_rope(row, at, width, k % 2 == 0);
   }
   return with_enough_yarn(row);
+}
+
+knit_Row graded_panel(int repeats, int max_shift) {
+  knit_Row row = plain_row(repeats * 28 + 2, max_shift, MARGIN);
+  for (int k = 0, at = 0; k < repeats; k++) {
+    for (int width = 1; width <= 4; width++) at = add_rope(row, at, width, true);
+  }
+  return with_enough_yarn(without_layers(row));
 }
 
 knit_Row feather_and_fan(int repeats, int max_shift) {

@@ -56,6 +56,9 @@ knit_Row in_drawn_layers(knit_Row row);
 // Takes the loops' layers away.
 knit_Row without_layers(knit_Row row);
 
+// Lists the same loops and yarn from the other end.
+knit_Row from_other_end(knit_Row row);
+
 // Says that the row repeats every `repeat` loops, whether it does or not.
 knit_Row with_repeat(knit_Row row, uint64_t repeat);
 
@@ -69,6 +72,9 @@ knit_Row mirrored_ropes(int repeats, int width, int max_shift);
 
 // The same, but each repeat has a cable of one over one, two over two and three over three.
 knit_Row mixed_panel(int repeats, int max_shift);
+
+// Each repeat has cables of one over one up to four over four, with no layers.
+knit_Row graded_panel(int repeats, int max_shift);
 
 // Lace that repeats every 18 loops, with no layers.
 knit_Row feather_and_fan(int repeats, int max_shift);

@@ -549,7 +549,18 @@ static void test_largest_rows_that_repeat(void) {
   }
 }
 
+static void test_panels_from_either_end(void) {
+  for (uint64_t repeat = 0; repeat <= 36; repeat += 36) {
+    EXPECT(has_plan_within(run(with_repeat(mixed_panel(8, 4), repeat), knit_default_effort), 9));
+    EXPECT(has_plan_within(run(with_repeat(from_other_end(mixed_panel(8, 4)), repeat), knit_default_effort), 9));
+  }
+
+  EXPECT(has_plan_within(run(graded_panel(6, 4), knit_default_effort), 7));
+  EXPECT(has_plan_within(run(from_other_end(graded_panel(6, 4)), knit_default_effort), 7));
+}
+
 static void test_repeats(void) {
+  test_panels_from_either_end();
   test_wide_rows_that_repeat();
   test_made_up_repeats();
   test_largest_rows_that_repeat();
