@@ -3,8 +3,8 @@ import ./src/model
 import ./src/obstacles { LoopPair }
 import ./src/rules { Loop }
 import ./src/samples {
-  back, cable, flat_row, front, mirrored_ropes, mixed_cables, repeated, short_row, snug_row,
-  to_back, to_front, two_cables,
+  back, cable, flat_row, from_other_end, front, mirrored_ropes, mixed_cables, repeated, short_row,
+  snug_row, to_back, to_front, two_cables,
 }
 import ./src/scrambles { scramble, with_layers }
 
@@ -470,4 +470,30 @@ test "whatever the effort, a wrong repeat changes nothing" (seed: u64, effort: u
   row = each(model.small_row(seed), model.small_layered_row(seed))
   hinted = Row { ..row, repeat: u64(repeat % 6) }
   if repeats.size_of(hinted) is none { expect plan(hinted, u64(effort)) == plan(row, u64(effort)) }
+}
+
+// Returns whether a row gets as good an answer from its other end, and a true one.
+fn is_alike_from_other_end(row: Row, effort: u64) -> Bool {
+  other = from_other_end(row)
+  match (plan(row, effort), plan(other, effort)) {
+    (:shortest(ours), :shortest(theirs)) =>
+      ours.size == theirs.size and model.replays_well(other, theirs)
+    (:unproven(ours), :unproven(theirs)) =>
+      ours.passes.size == theirs.passes.size and model.replays_well(other, theirs.passes)
+    (:impossible(_), :impossible(obstacle)) => blames_the_right_loops(other, obstacle)
+    (:gave_up(_), :gave_up(_)) => true
+    else => false
+  }
+}
+
+test "a small row gets as good an answer from either end" (seed: u64, effort: u16) {
+  set_time_limit(120s)
+  row = each(model.small_row(seed), model.small_layered_row(seed))
+  expect is_alike_from_other_end(row, 4 * u64(effort))
+}
+
+test "so does a wide one, on both beds and with stacks" {
+  set_time_limit(120s)
+  made = scramble(u64(each(0..20)), 6)
+  expect is_alike_from_other_end(each(made, with_layers(made)).row, each(100_000, 2_000_000))
 }

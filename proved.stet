@@ -1,6 +1,7 @@
 // What a knitter can count on from any plan. `is_plan` only looks at the moments when the bed
 // stops, and says nothing of stacks, so these show that no harm is done in between.
 
+import ./knit { Answer, plan }
 import ./src/layers { net_turn }
 import ./src/rules { Loop, Needle, Pass, Row, Shift, is_plan, place }
 
@@ -99,6 +100,30 @@ pub proof fn every_loop_arrives(row: Row, passes: [Pass]) {
 // Whether a plan is safe doesn't depend on the repeat, so a wrong one can't let a bad plan through.
 pub proof fn the_repeat_is_only_a_hint(row: Row, passes: [Pass], repeat: u64) {
   claim is_plan(Row { ..row, repeat }, passes) == is_plan(row, passes)
+}
+
+// The two rows have the same machine, loops and yarn, listed from opposite ends.
+spec fn are_opposites(row: Row, other: Row) -> Bool {
+  last = row.loops.size - 1
+  (row.needle_count, row.max_shift, row.loops.size)
+      == (other.needle_count, other.max_shift, other.loops.size)
+    and (every i, each in row.loops {
+      other.loops[last - i] == Loop { ..each, slack: other.loops[last - i].slack }
+    })
+    and every i in 0..last { other.loops[last - 1 - i].slack == row.loops[i].slack }
+}
+
+spec fn are_alike(a: Answer, b: Answer) -> Bool {
+  if a is :impossible(_) { b is :impossible(_) } else { a == b }
+}
+
+// With no repeat, the end that a row is listed from never costs a pass or a plan.
+pub proof fn either_end_will_do(row: Row, other: Row, effort: u64) {
+  require are_opposites(row, other), row.repeat == 0, other.repeat == 0
+
+  claim if plan(row, effort) returns ours and plan(other, effort) returns theirs {
+    are_alike(ours, theirs)
+  }
 }
 
 // How `a` is seen from `b`: 0 to its left, 1 in front, 2 to its right or 3 behind. Like `gap`, this

@@ -26,6 +26,13 @@ pub fn layered(take row: Row, layers: [u16]) -> Row {
   row
 }
 
+// The same loops and yarn, listed from the other end.
+pub fn from_other_end(take row: Row) -> Row {
+  row.loops.reverse()
+  for i in 1..row.loops.size { row.loops[i - 1].slack = row.loops[i].slack }
+  row
+}
+
 // Loops that each go from one needle to another, on a bed of 8 needles that slides 2.
 pub fn short_row(moves: [(Needle, Needle)], layers: [u16]) -> Row {
   loops = moves.map(((start, target)) => Loop { start, target, slack: 3 })
