@@ -15,6 +15,7 @@ None.
 9. A row with a wrong repeat gets the same answer as it does with none.
 10. Effort limits time and memory, and the same row and effort always get the same answer.
 11. A row that's impossible at the default effort is refused as quickly at any greater one.
+12. With no repeat, the end that I list a row from never costs me a pass or a plan.
 
 ## Other rules
 - A pass is any number of transfers from one bed, at one shift.
@@ -35,6 +36,7 @@ None.
 - Layers ask nothing else. Equal layers cross or stack either way, loops that start on one needle stay as they lie, and two that start or end facing each other aren't a cable.
 - A row that only its layers rule out is `impossible`, with a `stuck` run of loops, where that's proven. Otherwise it's `gave_up`.
 - If a row is stuck even without its layers, the run that's named may be one that's stuck without them, though its layers rule out a shorter one.
+- Of several stuck runs that are equally short, the one that's named is the nearest to the end of the yarn that starts further left, whichever end the row is listed from.
 - A cable or a decrease is named for the way that its front loops lean, seen from the front bed.
 - The row doesn't say how a stack lies at the start, so the simulated machine draws its earlier loops in front.
 - A row's repeat is how many loops one repeat has, counting from its first loop. 0 is none.

@@ -62,7 +62,7 @@ int main(void) {
   knit_drop_Answer(&result.ok);
 }
 ```
-- **List the loops in the order that the yarn runs through them.** A loop's `slack` is how many needles apart it and the next may ever be. Give loops the same target to stack them.
+- **List the loops in the order that the yarn runs through them.** A loop's `slack` is how many needles apart it and the next may ever be. Give loops the same target to stack them. With no repeat, it doesn't matter which end you list from: you get the same plan.
 - **For a tube, list the first loop again at the end.** Otherwise the last loop's `slack` is ignored, and a plan may overstretch the seam.
 - **For each pass,** slide the back bed to `shift`, and transfer the listed needles of the bed `from` straight across. At a shift of 1, back needle 4 faces front needle 5. Start with the beds lined up, and line them up again after the last pass.
 - **To say which loops go in front, give them layers,** as below. Without any, a plan may cross or stack loops either way, or leave two wrapped round each other.
@@ -151,6 +151,7 @@ The search is after few passes, and only then few transfers. To save a pass, it 
 |-|-|
 | rules.stet, layers.stet | Say what a safe plan is, and check one |
 | obstacles.stet | Spots the rows that are plainly impossible |
+| listing.stet | Turns a row round, if need be, so that the searches see both of its listings alike |
 | repeats.stet | Tells whether a row really repeats, and copies one repeat's plan along it |
 | schedules.stet | Tries every sequence of shifts and directions, shortest first |
 | fitting.stet, routes.stet | Decide whether the loops can all travel on one such sequence |
@@ -169,6 +170,7 @@ These hold for every row, with any repeat and any effort. A safe plan is one tha
 - **A safe plan does no harm.** The yarn is never overstretched, even partway through a slide or a pass. Every loop ends on its target, and two loops only ever share a needle if they have the same target. The bed stays within its travel, each loop is always on a real needle, and one that's transferred lands straight across.
 - **A safe plan lays the loops as you asked.** No loop that has a layer ends more than half a turn round another. If two loops both have layers, which differ, the lower one goes in front when they change sides or the plan stacks them. Two that start or end facing each other don't count as changing sides.
 - **Of the plans that the search finds, you get the best.** Only two steps of this are proved: trimming a plan never lengthens it, and the step that picks among several picks a shortest. The rest is only tested.
+- **With no repeat, a row gets the same answer from either end:** the same plan and lower bound, or `impossible` from both. The loops that an `impossible` names are counted in your order, and if a row has several faults, each end may be told of a different one.
 - **A repeat is used exactly when the row really repeats,** and a wrong one costs no effort. That a wrong one gets the same answer as none is only tested.
 - **`knit_is_safe_plan` accepts exactly the safe plans,** whatever the repeat.
 - **`knit_plan` refuses a row exactly when a start or a target is past the end of the bed,** and names such a loop.

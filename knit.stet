@@ -2,6 +2,7 @@
 
 import ./src/beam
 import ./src/effort { Effort }
+import ./src/listing
 import ./src/maze { Finding, start_needs }
 import ./src/obstacles { Obstacle, has_no_stuck_run_below, is_at_fault }
 import ./src/repeats
@@ -132,22 +133,27 @@ fn attempt(row: Row, edit budget: Effort) -> Answer {
   progress = plan_by_repeats(row, edit budget)
 
   // If that settled the row or used up the effort, there's nothing left for these to do.
-  var search = Search.new(row, progress.min_passes), best = progress.best
+  whole = listing.standard(row)
+  proof listing.plans_are_shared(row, whole, listing.is_backward(row))
+  var search = Search.new(whole, progress.min_passes), best = progress.best
   if best is none and not progress.is_stuck {
-    best = find_first_plan(row, edit search, edit budget)
+    best = find_first_plan(whole, edit search, edit budget)
   }
 
   // Even if the sample is stuck, fewer loops may be stuck elsewhere, and those are the ones to
   // name.
   if best is none {
-    match explore_maze(row, edit budget) {
-      :stuck(loops) => return :impossible(:stuck(loops))
+    match explore_maze(whole, edit budget) {
+      :stuck(loops) => {
+        proof listing.stuck_run_is_shared(row, whole, loops)
+        return :impossible(:stuck(listing.as_listed(row, loops)))
+      }
       :solved(passes) => best = passes
       :undecided => {}
     }
   }
 
-  if search.deepen(row, best?.size else Int.max_value(), edit budget) is some(shorter) {
+  if search.deepen(whole, best?.size else Int.max_value(), edit budget) is some(shorter) {
     best = shorter
   }
 
@@ -193,7 +199,9 @@ fn plan_sample(row: Row, count: Size, first: Size, edit progress: Progress, edit
 
   claim progress.min_passes <= max(old progress.min_passes, max_lower_bound)
 
-  sample = Row { ..row, loops: row.loops[..count] }
+  listed = Row { ..row, loops: row.loops[..count] }
+  sample = listing.standard(listed)
+  proof listing.plans_are_shared(listed, sample, listing.is_backward(listed))
   var search = Search.new(sample, progress.min_passes)
   if progress.best is none {
     var found = find_first_plan(sample, edit search, edit budget)

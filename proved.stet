@@ -3,6 +3,8 @@
 
 import ./knit { Answer, plan }
 import ./src/layers { net_turn }
+import ./src/listing
+import ./src/obstacles
 import ./src/rules { Loop, Needle, Pass, Row, Shift, is_plan, place }
 
 // How many needles apart two loops are. This doesn't use the library's own geometry, so that a slip
@@ -124,6 +126,9 @@ pub proof fn either_end_will_do(row: Row, other: Row, effort: u64) {
   claim if plan(row, effort) returns ours and plan(other, effort) returns theirs {
     are_alike(ours, theirs)
   }
+
+  listing.standard_is_shared(row, other)
+  prove obstacles.has_no_obstacle(row) == obstacles.has_no_obstacle(other)
 }
 
 // How `a` is seen from `b`: 0 to its left, 1 in front, 2 to its right or 3 behind. Like `gap`, this

@@ -41,9 +41,23 @@ pub spec fn has_no_stuck_run_below(row: Row, size: Int) -> Bool {
   }
 }
 
+// The yarn reaches at the start and at the targets, and no stack has to be parted.
+pub spec fn has_no_obstacle(row: Row) -> Bool {
+  (every i in 1..row.loops.size {
+    reaches(row.loops[i - 1].start, row.loops[i].start, 0, row.loops[i - 1].slack)
+      and reaches(row.loops[i - 1].target, row.loops[i].target, 0, row.loops[i - 1].slack)
+  })
+    and every a in row.loops {
+      every b in row.loops {
+        if a.start == b.start { a.target == b.target }
+      }
+    }
+}
+
 // Returns a reason that can be seen without a search.
 pub fn find(row: Row) -> Obstacle? {
   claim if result is some(obstacle) { is_impossible(row) and is_at_fault(row, obstacle) }
+  claim (result is none) == has_no_obstacle(row)
 
   if row.find_overstretch(row.starts(), 0) is some(i) { return :stretched_at_start(i) }
   if row.find_overstretch(row.targets(), 0) is some(i) { return :stretched_at_target(i) }
@@ -68,9 +82,20 @@ pub fn find_unwanted_stack(row: Row, layout: [Needle]) -> LoopPair? {
       and row.loops[pair.first].target != row.loops[pair.second].target
   }
 
+  claim if result is none {
+    every i in 0..layout.size {
+      every j in 0..layout.size {
+        if layout[i] == layout[j] { row.loops[i].target == row.loops[j].target }
+      }
+    }
+  }
+
   var holders = Map<Needle, Size>()
   for second, needle in layout {
     invariant every held, i in holders { i < second and layout[i] == held }
+    invariant every j in 0..second {
+      holders.get(layout[j]) is some(i) and row.loops[i].target == row.loops[j].target
+    }
 
     if holders.put(needle, second) is some(first)
         and row.loops[first].target != row.loops[second].target {
