@@ -497,3 +497,10 @@ test "so does a wide one, on both beds and with stacks" {
   made = scramble(u64(each(0..20)), 6)
   expect is_alike_from_other_end(each(made, with_layers(made)).row, each(100_000, 2_000_000))
 }
+
+test "lace gets its first repeat's plan, at each effort that's enough for that" {
+  offsets = [0, -1, 0, 1, 0, 1, 2, 3, 4, 4, 4, 3]
+  row = Row { ..snug_row(List.filled_by(132, i => offsets[i % 12]), 2, 3), repeat: 12 }
+  :shortest(passes) = plan(row, u64(each(4..=12)) * 50_000) else panic("expected a shortest plan")
+  expect passes.size == 5 and model.replays_well(row, passes) and model.repeats_in_step(row, passes)
+}
