@@ -504,3 +504,32 @@ test "lace gets its first repeat's plan, at each effort that's enough for that" 
   :shortest(passes) = plan(row, u64(each(4..=12)) * 50_000) else panic("expected a shortest plan")
   expect passes.size == 5 and model.replays_well(row, passes) and model.repeats_in_step(row, passes)
 }
+
+// Makes up lace in which each loop moves about as far as its neighbor.
+fn drawn_lace(seed: u64) -> Row {
+  var rng = random.new(seed), offsets: List<Int> = [0]
+  for i in 0..8 + rng.below(6) { offsets.push((offsets[i] + rng.below(3) - 1).clamp(-4, 4)) }
+  all = List.filled_by(10 * offsets.size, i => offsets[i % offsets.size])
+  Row { ..snug_row(all, 2, u16(2 + rng.below(3))), repeat: u64(offsets.size) }
+}
+
+test "a row does as well as its first repeat, if the copies are safe and there's effort to check" {
+  set_time_limit(120s)
+  var copied_count = 0
+  for seed in u64(0)..400 {
+    for row in [drawn_lace(seed), from_other_end(drawn_lace(seed))] {
+      for effort in [u64(200_000), 400_000, 800_000] {
+        (alone, cost) = answer_and_cost(Row { ..row, loops: row.loops[..Size(row.repeat)] }, effort)
+        :shortest(passes) = alone else continue
+
+        // A longer plan may have been found, and its copies checked, on the way to this one.
+        var budget = Effort.new((effort - cost) / 3)
+        if repeats.copy_along(row, 0, passes, edit budget) is none { continue }
+        expect plan(row, effort) is :shortest(copied) and copied.size == passes.size
+        copied_count += 1
+      }
+    }
+  }
+
+  expect copied_count >= 1_000
+}
