@@ -1,7 +1,7 @@
 # Notes
 
 ## Open questions about the spec
-None.
+1. If a first repeat's plan clashes with its copies, the effort can go on a shorter plan for that repeat, or on more of the row, and there's no telling which will pay. You asked for the first repeat's plan, so that comes first. At an effort of 5,000,000, about 5 in 100 made-up rows gave up for that reason, and would otherwise have had a plan. To keep that from happening at the default, the first repeat gets only half of what's left beyond 25,000,000 steps, so one that needs nearly all of a greater effort may not get its plan. Is that the balance that you want?
 
 ## Rules that must always hold
 1. My yarn is never overstretched, even partway through a plan.

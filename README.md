@@ -126,10 +126,10 @@ knit_Row row = {.needle_count = 14, .max_shift = 2, .loops = {.data = loops, .si
 
 - **Each loop after the first repeat has to be a copy of the one a repeat before it:** the same beds, slack and layer, with its start and its target moved along by one distance, to the left or the right. The last repeat may be cut short, and the last loop's slack doesn't matter.
 - **A wrong repeat is never an error.** The row is planned whole, and gets the answer that it would with none. `knit_is_safe_plan` ignores the repeat.
-- **Safety comes before copying.** Copies of a plan can overstretch the yarn between two repeats, land on or wrap each other's loops, or run off the end of the bed. Then, if the row has more than three repeats, three are planned together and the middle one is copied. Failing that, the row is planned whole, with the effort that's left. So such a row may take more passes than its first repeat, and its repeats may not all move alike.
+- **Safety comes before copying.** Copies of a plan can overstretch the yarn between two repeats, land on or wrap each other's loops, or run off the end of the bed. If they do, the search goes on for a shorter plan of the first repeat, whose copies may be safe. That can take up to 25,000,000 steps, and half of any more that are left. Then, if the row has more than three repeats, three are planned together and the middle one is copied. Failing that, the row is planned whole, with the effort that's left. So such a row may take more passes than its first repeat, and its repeats may not all move alike.
 - `shortest`, `min_passes` and `impossible` still speak of the whole row.
 
-At an effort of 500,000, a panel of 24 mixed cables gives up with no repeat, and gets a plan of 7 passes with one. With the default, 500 mirrored ropes get a shortest plan of 4. A repeat doesn't always help: on up to 2 in 100 of the repeating rows that we made up, it led to a longer `unproven` plan or to `gave_up`. The copied plan is checked on the whole row, so a very wide row still needs some effort for each loop.
+At an effort of 500,000, a panel of 24 mixed cables gives up with no repeat, and gets a plan of 7 passes with one. With the default, 500 mirrored ropes get a shortest plan of 4. A repeat doesn't always help: on up to 2 in 100 of the repeating rows that we made up, it led to a longer `unproven` plan or to `gave_up`. Well below the default effort, a row whose copies clash may spend it all on its first repeat, so if it gives up, try it with no repeat too. The copied plan is checked on the whole row, so a very wide row still needs some effort for each loop.
 
 ## Effort
 `effort` is counted in steps and not in time, so a row always gets the same answer. On a desktop, a step took about 10 ns, so the default is about a second for a row that uses it all.
@@ -190,7 +190,7 @@ The proofs have these limits:
 | The searches make safe plans, and no call panics | Wide rows of cables, lace, ribs, purl grounds, tubes and stacks, with and without layers, at many efforts |
 | Plans are found | Small rows are compared with an exhaustive planner that shares only its types with the library, and that lets loops with layers wind a turn and a half at most. Wide rows that were made from a plan of up to 5 passes have to get a shortest one, with or without layers. Without, they have to get one of no more than 5 passes if the bed is then made to slide much further. Of 300 rows of cables and lace, all but 2 have to be decided |
 | How short the unproven plans are, and how many transfers a plan makes | 21 wide rows may do no worse than the records in hosts/c/test.c, and 7 with layers have limits on their passes |
-| The repeats make the same transfers, and a repeat saves effort | Rows of cables and ropes of up to 16,002 loops, and rows whose copies clash. Small rows that repeat are compared with the exhaustive planner, and 600 wide ones with their own answers with no repeat |
+| The repeats make the same transfers, and a repeat saves effort | Rows of cables and ropes of up to 16,002 loops, and rows whose copies clash. Small rows that repeat are compared with the exhaustive planner, 600 wide ones with their own answers with no repeat, and 400 kinds of lace with their first repeats' |
 | A row with a wrong repeat gets the answer that it would with none | Wrong repeats are compared with none, on small rows and wide ones |
 | Effort limits time and memory | Each row that hosts/c/test.c plans is allowed about a byte and 200 ns for a step, and 4 MB at most on a bed of up to 216 needles that slides up to 4. Cables in very tight yarn are allowed 16 MB |
 | The C code | test/hosts.sh, test/layers.sh and test/repeats.sh run it |

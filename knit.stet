@@ -22,6 +22,11 @@ export const max_lower_bound: Size = routes.max_strokes + 1
 // Most rows need the bed to slide no further than this.
 const short_travel: u16 = 4
 
+// If a first repeat's copies clash, the search for a shorter plan gets this much effort, and half
+// of any more. It seldom ends by itself, so with no limit, no effort would be enough to try more of
+// the row.
+const first_repeat_effort: u64 = default_effort / 4
+
 // A safe plan, and the fewest passes that the search couldn't rule out.
 pub data BestFound { passes: List<Pass>, min_passes: Size }
 
@@ -202,7 +207,8 @@ fn plan_sample(row: Row, count: Size, first: Size, edit progress: Progress, edit
   listed = Row { ..row, loops: row.loops[..count] }
   sample = listing.standard(listed)
   proof listing.plans_are_shared(listed, sample, listing.is_backward(listed))
-  var search = Search.new(sample, progress.min_passes)
+  var search = Search.new(sample, progress.min_passes), spare = Effort.new(0)
+  var limit = progress.best?.size else Int.max_value()
   if progress.best is none {
     var found = find_first_plan(sample, edit search, edit budget)
     progress.min_passes = search.min_passes
@@ -217,14 +223,24 @@ fn plan_sample(row: Row, count: Size, first: Size, edit progress: Progress, edit
       }
     }
 
-    // If the copies clash, the rest of the effort is better spent on more of the row.
     if found is some(passes) {
-      progress.best = repeats.copy_along(row, first, passes, edit budget) else return
+      progress.best = repeats.copy_along(row, first, passes, edit budget)
+      limit = progress.best?.size else passes.size
+
+      // This plan's copies clash, but a shorter one's may not. That's only worth the effort for the
+      // first repeat, since after three it's better spent on the whole row.
+      if progress.best is none {
+        if first > 0 { return }
+        spare = budget.split_beyond(first_repeat_effort)
+        budget.reclaim(spare.split_off(2))
+      }
     }
   }
 
-  if search.deepen(sample, progress.best?.size else Int.max_value(), edit budget) is some(shorter)
-      and repeats.copy_along(row, first, shorter, edit budget) is some(copied) {
+  shorter = search.deepen(sample, limit, edit budget)
+  budget.reclaim(spare)
+  if shorter is some(passes)
+      and repeats.copy_along(row, first, passes, edit budget) is some(copied) {
     progress.best = copied
   }
 
