@@ -261,6 +261,24 @@ knit_Row graded_panel(int repeats, int max_shift) {
   return with_enough_yarn(without_layers(row));
 }
 
+knit_Row center_cables(int count, CenterCable cable, int max_shift) {
+  int width = cable.left + cable.center + cable.right;
+  int offsets[] = {width - cable.left, cable.right - cable.left, cable.right - width};
+  knit_Row row = in_one_layer(plain_row(count * (2 + width) + 2, max_shift, MARGIN));
+  for (int i = 0; i < (int)row.loops.size; i++) {
+    knit_Loop *loop = &row.loops.data[i];
+    loop->slack = 4;
+    int at = i % (2 + width) - 2;
+    if (at < 0) continue;
+
+    int part = (at >= cable.left) + (at >= cable.left + cable.center);
+    move_by(loop, offsets[part]);
+    loop->layer = cable.layers[part];
+    if (part == 1 && cable.has_purls) make_purl(loop);
+  }
+  return with_enough_yarn(row);
+}
+
 knit_Row feather_and_fan(int repeats, int max_shift) {
   static const int offsets[18] = {0, -1, -1, -2, -2, -3, -3, -2, -1, 1, 2, 3, 3, 2, 2, 1, 1, 0};
   knit_Row row = plain_row(repeats * 18, max_shift, MARGIN);

@@ -76,6 +76,16 @@ knit_Row mixed_panel(int repeats, int max_shift);
 // Each repeat has cables of one over one up to four over four, with no layers.
 knit_Row graded_panel(int repeats, int max_shift);
 
+// A cable whose halves change places across some center stitches, which may be purls.
+typedef struct {
+  int left, center, right;  // How many loops each part has.
+  bool has_purls;
+  uint16_t layers[3];  // Those of the three parts, from the left.
+} CenterCable;
+
+// `count` such cables, between pairs of plain loops in layer 1. Their slack is 4, and not 2.
+knit_Row center_cables(int count, CenterCable cable, int max_shift);
+
 // Lace that repeats every 18 loops, with no layers.
 knit_Row feather_and_fan(int repeats, int max_shift);
 

@@ -566,6 +566,24 @@ static void test_repeats(void) {
   test_largest_rows_that_repeat();
 }
 
+static bool gets_plan(int count, CenterCable cable, int max_shift) {
+  return has_plan(run(center_cables(count, cable, max_shift), knit_default_effort));
+}
+
+static void test_common_center_cables(void) {
+  for (int has_purls = 0; has_purls <= 1; has_purls++) {
+    EXPECT(gets_plan(1, (CenterCable){2, 2, 2, has_purls, {1, 3, 2}}, 2));
+    EXPECT(gets_plan(1, (CenterCable){2, 2, 2, has_purls, {2, 3, 1}}, 2));
+  }
+
+  EXPECT(gets_plan(1, (CenterCable){3, 1, 3, false, {1, 3, 2}}, 3));
+  EXPECT(gets_plan(1, (CenterCable){3, 2, 3, true, {1, 1, 1}}, 3));
+}
+
+static void test_cables(void) {
+  test_common_center_cables();
+}
+
 int main(int argc, char **argv) {
   if (argc > 1 && !strcmp(argv[1], "--repeats")) {
     test_repeats();
@@ -576,6 +594,12 @@ int main(int argc, char **argv) {
   if (argc > 1 && !strcmp(argv[1], "--layers")) {
     test_layers();
     puts("The C tests of layers passed.");
+    return 0;
+  }
+
+  if (argc > 1 && !strcmp(argv[1], "--cables")) {
+    test_cables();
+    puts("The C tests of cables passed.");
     return 0;
   }
 
