@@ -580,7 +580,20 @@ static void test_common_center_cables(void) {
   EXPECT(gets_plan(1, (CenterCable){3, 2, 3, true, {1, 1, 1}}, 3));
 }
 
+// Draws up to three over three across three, with its parts in any order from front to back, alone or
+// in a panel. Each has to get a plan.
+static void test_made_up_center_cables(void) {
+  seed_rows(5);
+  for (int round = 0; round < 24; round++) {
+    int left = 2 + random_below(2), center = 1 + random_below(3), right = 1 + random_below(3);
+    CenterCable cable = {left, center, right, random_below(2), {0}};
+    for (int part = 0; part < 3; part++) cable.layers[part] = (uint16_t)(1 + random_below(3));
+    EXPECT(gets_plan(round % 3 ? 1 : 2 + random_below(15), cable, 1 + round % 4));
+  }
+}
+
 static void test_cables(void) {
+  test_made_up_center_cables();
   test_common_center_cables();
 }
 
