@@ -142,6 +142,13 @@ With the default, decreases and simple cables on 1,000 loops are proven shortest
 
 With layers, on a bed that slides 4, 16 mirrored ropes of three over three get a shortest plan of 4 passes, and a panel of 24 mixed cables gets 9. Feather and fan on 144 loops gets a shortest plan of 6, on a bed that slides 2. Rows whose cables and decreases lean every way get longer plans, and may get `gave_up` if their yarn is very tight or they have thousands of loops and no repeat. `knit_is_safe_plan` has no effort to limit it, and compares each two loops whose ranges of needles overlap. That's quick for real rows, but took 50 seconds for 65,534 loops of which one half crossed the other.
 
+Cables that cross over center stitches get a plan with the default, though often a long one: 13 to 16 passes for two over two across two, on a bed that slides 2, and hundreds for a wide panel of many kinds. We tried halves of 2 to 4 loops across 1 to 3 knits or purls, in each order from front to back, with a slack of 4, on beds that slide 1 to 4. These may still get `gave_up`:
+- Four over four across two, if the center lies between the halves from front to back.
+- Four over four across three, unless the center is at the back and the bed slides at least 2.
+- Wider cables than those, and those in tighter yarn.
+- Any such cable in a row that has no empty needle at one end of the bed, or has loops that start facing each other.
+- One whose own loops start or end in a stack.
+
 On a bed that slides further than 4, a row that's still unproven is planned again as if it slid 4, and the shorter plan is kept. Even so, more travel sometimes gives a longer `unproven` plan. You can always pass a smaller `max_shift`, though `shortest` and `impossible` then hold only for that travel.
 
 The search is after few passes, and only then few transfers. To save a pass, it may move every loop of a row across and back.
@@ -157,6 +164,7 @@ The search is after few passes, and only then few transfers. To save a pass, it 
 | fitting.stet, routes.stet | Decide whether the loops can all travel on one such sequence |
 | beam.stet, stages.stet | Look for any plan, if that's taking too long |
 | waypoints.stet | Does the same for a row with layers, as a series of short legs |
+| cables.stet, weaving.stet | If those find nothing, cross each kind of cable by itself, a needle at a time |
 | trimming.stet, ledger.stet | Shorten such a plan, and keep its layers |
 | maze.stet, knots.stet | Failing those, explore every layout of a few neighbors, and how they've turned, to show that they're stuck |
 
@@ -188,11 +196,11 @@ The proofs have these limits:
 |-|-|
 | The model is the machine that the spec describes | Plans are replayed on two other simulated machines, one in Stet and one in C. Each follows the turns and the stacks in its own way. Damaged plans are compared with the first |
 | The searches make safe plans, and no call panics | Wide rows of cables, lace, ribs, purl grounds, tubes and stacks, with and without layers, at many efforts |
-| Plans are found | Small rows are compared with an exhaustive planner that shares only its types with the library, and that lets loops with layers wind a turn and a half at most. Wide rows that were made from a plan of up to 5 passes have to get a shortest one, with or without layers. Without, they have to get one of no more than 5 passes if the bed is then made to slide much further. Of 300 rows of cables and lace, all but 2 have to be decided |
+| Plans are found | Small rows are compared with an exhaustive planner that shares only its types with the library, and that lets loops with layers wind a turn and a half at most. Wide rows that were made from a plan of up to 5 passes have to get a shortest one, with or without layers. Without, they have to get one of no more than 5 passes if the bed is then made to slide much further. Of 300 rows of cables and lace, all but 2 have to be decided. 30 rows of cables that cross center stitches have to get a plan |
 | How short the unproven plans are, and how many transfers a plan makes | 21 wide rows may do no worse than the records in hosts/c/test.c, and 7 with layers have limits on their passes |
 | The repeats make the same transfers, and a repeat saves effort | Rows of cables and ropes of up to 16,002 loops, and rows whose copies clash. Small rows that repeat are compared with the exhaustive planner, 600 wide ones with their own answers with no repeat, and 400 kinds of lace with their first repeats' |
 | A row with a wrong repeat gets the answer that it would with none | Wrong repeats are compared with none, on small rows and wide ones |
-| Effort limits time and memory | Each row that hosts/c/test.c plans is allowed about a byte and 200 ns for a step, and 4 MB at most on a bed of up to 216 needles that slides up to 4. Cables in very tight yarn are allowed 16 MB |
-| The C code | test/hosts.sh, test/layers.sh and test/repeats.sh run it |
+| Effort limits time and memory | Each row that hosts/c/test.c plans is allowed about a byte and 200 ns for a step, and 4 MB at most on a bed of up to 216 needles that slides up to 4. Cables in very tight yarn, and made-up ones across center stitches, are allowed 16 MB |
+| The C code | test/hosts.sh, test/layers.sh, test/repeats.sh and test/cables.sh run it |
 
 `stet test --scripts` runs all of those. slow/hosts.sh also gives one row unlimited effort, to see its lower bound stop at 12.

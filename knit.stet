@@ -1,6 +1,7 @@
 // Plans the bed shifts and loop transfers that shape one row on a flatbed knitting machine.
 
 import ./src/beam
+import ./src/cables
 import ./src/effort { Effort }
 import ./src/listing
 import ./src/maze { Finding, start_needs }
@@ -303,7 +304,13 @@ fn find_any_plan(row: Row, min_passes: Size, edit budget: Effort) -> List<Pass>?
   staged = stages.find_plan(row, edit share)
   budget.reclaim(share)
 
-  shortest_trimmed(row, [swept, staged, stepped], edit budget)
+  best = shortest_trimmed(row, [swept, staged, stepped], edit budget)
+  if best is not none { return best }
+
+  share = budget.split_off(2)
+  woven = cables.find_plan(row, edit share)
+  budget.reclaim(share)
+  shortest_trimmed(row, [woven], edit budget)
 }
 
 // Each search tries every shift, so a bed that slides far spreads the effort thin. This plans the

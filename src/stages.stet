@@ -7,7 +7,7 @@ import ./rules { Pass, Row, reaches }
 import ./schedules { plan_exactly }
 
 // The loops `from..to`, which can be at their starts or their targets whatever the others are at.
-data Feature { from: Size, to: Size }
+pub data Feature { from: Size, to: Size }
 
 // Returns a plan that's made of several stages, one after another, or none if it doesn't find one.
 // The row must have no obstacle.
@@ -48,7 +48,7 @@ pub fn find_plan(row: Row, edit effort: Effort) -> List<Pass>? {
 
 // Cuts the row wherever the loops on each side keep to their own needles, and the yarn between them
 // reaches whichever side is done first.
-fn features(row: Row) -> List<Feature> {
+pub fn features(row: Row) -> List<Feature> {
   var lowest_from = List.filled(row.loops.size + 1, Int.max_value())
   for i, each in reverse row.loops {
     lowest_from[i] = min(lowest_from[i + 1], Int(min(each.start.index, each.target.index)))

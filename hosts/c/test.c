@@ -566,18 +566,18 @@ static void test_repeats(void) {
   test_largest_rows_that_repeat();
 }
 
-static bool gets_plan(int count, CenterCable cable, int max_shift) {
-  return has_plan(run(center_cables(count, cable, max_shift), knit_default_effort));
+static bool gets_plan(CenterCable cable, int max_shift) {
+  return has_plan(run(center_cables(1, cable, max_shift), knit_default_effort));
 }
 
 static void test_common_center_cables(void) {
   for (int has_purls = 0; has_purls <= 1; has_purls++) {
-    EXPECT(gets_plan(1, (CenterCable){2, 2, 2, has_purls, {1, 3, 2}}, 2));
-    EXPECT(gets_plan(1, (CenterCable){2, 2, 2, has_purls, {2, 3, 1}}, 2));
+    EXPECT(gets_plan((CenterCable){2, 2, 2, has_purls, {1, 3, 2}}, 2));
+    EXPECT(gets_plan((CenterCable){2, 2, 2, has_purls, {2, 3, 1}}, 2));
   }
 
-  EXPECT(gets_plan(1, (CenterCable){3, 1, 3, false, {1, 3, 2}}, 3));
-  EXPECT(gets_plan(1, (CenterCable){3, 2, 3, true, {1, 1, 1}}, 3));
+  EXPECT(gets_plan((CenterCable){3, 1, 3, false, {1, 3, 2}}, 3));
+  EXPECT(gets_plan((CenterCable){3, 2, 3, true, {1, 1, 1}}, 3));
 }
 
 // Draws up to three over three across three, with its parts in any order from front to back, alone or
@@ -588,7 +588,11 @@ static void test_made_up_center_cables(void) {
     int left = 2 + random_below(2), center = 1 + random_below(3), right = 1 + random_below(3);
     CenterCable cable = {left, center, right, random_below(2), {0}};
     for (int part = 0; part < 3; part++) cable.layers[part] = (uint16_t)(1 + random_below(3));
-    EXPECT(gets_plan(round % 3 ? 1 : 2 + random_below(15), cable, 1 + round % 4));
+
+    // The hardest of these have many layouts to list, as a cable in tight yarn does.
+    knit_Row row = center_cables(round % 3 ? 1 : 2 + random_below(15), cable, 1 + round % 4);
+    EXPECT(has_plan(plan_within(row, knit_default_effort, 16 << 20)));
+    free(row.loops.data);
   }
 }
 
