@@ -3,8 +3,8 @@ import ./src/model
 import ./src/obstacles { LoopPair }
 import ./src/rules { Loop }
 import ./src/samples {
-  back, cable, flat_row, from_other_end, front, mirrored_ropes, mixed_cables, repeated, short_row,
-  snug_row, to_back, to_front, two_cables,
+  back, cable, flat_row, from_other_end, front, mirrored_ropes, mixed_cables, plain_plan,
+  plaiting_plan, wide_cable, repeated, short_row, snug_row, to_back, to_front, two_cables,
 }
 import ./src/scrambles { scramble, with_layers }
 
@@ -344,6 +344,15 @@ test "a damaged plan is safe just when it does no harm on the slow machine" {
 
     expect is_safe_plan(tighter, damaged) == model.replays_well(tighter, damaged)
   }
+}
+
+test "a stored plan that plaits three loops is only safe if one of them has no layer" {
+  var row = wide_cable()
+  expect is_safe_plan(row, plain_plan)
+  expect not is_safe_plan(row, plaiting_plan)
+  expect is_safe_plan(row.without_layers(), plaiting_plan)
+  row.loops[5].layer = 0
+  expect is_safe_plan(row, plaiting_plan)
 }
 
 test "the check of a stored plan ignores the repeat" {

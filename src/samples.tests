@@ -85,3 +85,37 @@ fn panel(widths: [Int], has_layers: Bool) -> Row {
 
 pub fn mixed_cables() -> Row { panel(List.filled_by(24, k => 1 + k % 3), false) }
 pub fn mirrored_ropes(count: Int) -> Row { panel(List.filled(count, 3), true) }
+
+// Three over three across one, all in layer 1.
+pub fn wide_cable() -> Row {
+  layered(snug_row([0, 0, 4, 4, 4, 0, -4, -4, -4, 0, 0], 4, 2), List.filled(11, u16(1)))
+}
+
+// This crosses it with no wrap, but plaits the loops from f13, f14 and f15.
+pub const plaiting_plan: List<Pass> = [
+  to_back(-1, [14, 15, 16]),
+  to_back(-2, [10, 11, 12]),
+  to_front(2, [12, 13, 14]),
+  to_back(0, [9, 14]),
+  to_front(-2, [16]),
+  to_back(1, [14]),
+  to_front(0, [9, 14]),
+  to_back(-1, [13, 15]),
+  to_front(-2, [13, 15, 17]),
+  to_back(2, [13, 15]),
+  to_front(-1, [11, 13, 14, 16]),
+]
+
+pub const plain_plan: List<Pass> = [
+  to_back(-2, [10, 11, 12]),
+  to_back(0, [15, 16]),
+  to_front(2, [13, 14]),
+  to_back(1, [14]),
+  to_front(-1, [13, 15]),
+  to_back(1, [12, 14, 15]),
+  to_front(-2, [13, 16]),
+  to_back(1, [14]),
+  to_front(-1, [11, 13]),
+  to_front(1, [14]),
+  to_front(2, [12]),
+]
