@@ -3,10 +3,10 @@ import ./src/model
 import ./src/obstacles { LoopPair }
 import ./src/rules { Loop }
 import ./src/samples {
-  back, cable, flat_row, from_other_end, front, mirrored_ropes, mixed_cables, plain_plan,
+  back, cable, flat_row, from_other_end, front, layered, mirrored_ropes, mixed_cables, plain_plan,
   plaiting_plan, wide_cable, repeated, short_row, snug_row, to_back, to_front, two_cables,
 }
-import ./src/scrambles { scramble, with_layers }
+import ./src/scrambles { scramble, tangle, with_layers }
 
 // Returns the size of the row's plan, if that's safe and is called shortest.
 fn shortest_size(row: Row) -> Int? {
@@ -353,6 +353,44 @@ test "a stored plan that plaits three loops is only safe if one of them has no l
   expect is_safe_plan(row.without_layers(), plaiting_plan)
   row.loops[5].layer = 0
   expect is_safe_plan(row, plaiting_plan)
+}
+
+test "a plan that wanders is safe just when the slow machine finds no wrap or plait" {
+  set_time_limit(120s)
+  var safe_count = 0, plaited_count = 0
+  for seed in u64(0)..30_000 {
+    made = tangle(seed)
+    is_safe = model.replays_well(made.row, made.passes)
+    expect is_safe_plan(made.row, made.passes) == is_safe
+    safe_count += Int(is_safe)
+    plaited_count += Int(not is_safe and rules.check_plan(made.row, made.passes))
+  }
+
+  // Both have to come up often, for this to show much.
+  expect safe_count >= 5_000 and plaited_count >= 300
+}
+
+test "neither of two cables that are easy to plait is left that way" {
+  set_time_limit(120s)
+  row = each(
+    wide_cable(),
+    layered(snug_row([0, 0, 3, 0, 0, -3, 0, 0], 2, 1), [1, 1, 1, 2, 2, 2, 1, 1]),
+  )
+  expect plan(row, default_effort).passes() is some(passes) and model.replays_well(row, passes)
+}
+
+test "nor is one of any other shape, whichever search has the last word" {
+  set_time_limit(120s)
+  (left, center, right) = (each(2, 3), each(1, 2), each(1..=3))
+  offsets = [0, 0][..]
+    + List.filled(left, center + right)
+    + List.filled(center, right - left)
+    + List.filled(right, -center - left)
+    + [0, 0]
+  row = layered(snug_row(offsets, each(2, 4), each(1, 2)), List.filled(offsets.size, u16(1)))
+  if plan(row, each(1_000_000, 4_000_000)).passes() is some(passes) {
+    expect model.replays_well(row, passes)
+  }
 }
 
 test "the check of a stored plan ignores the repeat" {

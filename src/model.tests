@@ -100,19 +100,104 @@ fn transfer(row: Row, edit layout: [Needle], from: Needle, shift: Int) -> Bool {
   is_harmless(row, layout, shift)
 }
 
-// Returns whether the passes bring each loop to its target, lying as its layer asks, and do no harm
-// on the way.
+// The loops' needles, and where the bed is.
+data Frame { layout: List<Needle>, shift: Int }
+
+fn film_slide(layout: [Needle], from: Int, to: Int, edit film: List<Frame>) {
+  for step in 1..=(to - from).abs() {
+    film.push(Frame { layout, shift: from + step * (to - from).sign() })
+  }
+}
+
+// Two braids of three loops can be pulled into each other just if they have the same matrix, which
+// is Burau's at -1, and the same sum of their crossings' signs.
+data Braid { matrix: [Int; 4] = [1, 0, 0, 1], signs: Int = 0 }
+
+// The loops at `at` and `at + 1` cross. The sign is 1 if the left one goes by in front.
+fn Braid.crossed(self, at: Int, sign: Int) -> Braid {
+  [a, b, c, d] = @matrix
+  matrix = if at == 0 {
+    [a, b + sign * a, c, d + sign * c]
+  } else {
+    [a - sign * b, b, c - sign * d, d]
+  }
+
+  Braid { matrix, signs: @signs + sign }
+}
+
+// Returns whether more crossings can make one braid into another, with each two loops crossing once
+// at most. They then take turns between the left two and the right two, and there are three at
+// most.
+fn can_reach(from: Braid, to: Braid, at: Int, crossings_left: Int) -> Bool {
+  if from == to { return true }
+  if crossings_left == 0 { return false }
+  can_reach(from.crossed(at, 1), to, 1 - at, crossings_left - 1)
+    or can_reach(from.crossed(at, -1), to, 1 - at, crossings_left - 1)
+}
+
+fn is_plaited(row: Row, film: [Frame], take order: [Int; 3]) -> Bool {
+  order.sort_by(i => row.loops[i].start.index)
+  var braid = Braid {}
+  for frame in film {
+    for at in 0..2 {
+      (left, right) = (frame.layout[order[at]], frame.layout[order[at + 1]])
+      if along(left, frame.shift) <= along(right, frame.shift) { continue }
+      braid = braid.crossed(at, if left.bed == :front { 1 } else { -1 })
+      order.swap(at, at + 1)
+    }
+  }
+
+  not can_reach(Braid {}, braid, 0, 3) and not can_reach(Braid {}, braid, 1, 3)
+}
+
+fn can_be_plaited(a: Loop, b: Loop) -> Bool {
+  a.layer > 0
+    and b.layer > 0
+    and a.start.index != b.start.index
+    and a.target.index != b.target.index
+}
+
+// Unless one of three loops gets past each of the others at some time, they can only be wrapped.
+fn has_plait(row: Row, film: [Frame]) -> Bool {
+  for i, a in row.loops {
+    passed = List.filled_by(row.loops.size, j => j).filter(j => {
+      side = (Int(a.start.index) - Int(row.loops[j].start.index)).sign()
+      can_be_plaited(a, row.loops[j])
+        and film.any(
+          frame => (
+            along(frame.layout[i], frame.shift) - along(frame.layout[j], frame.shift)
+          ).sign() == -side
+        )
+    })
+
+    for at, j in passed {
+      for k in passed[..at] {
+        if can_be_plaited(row.loops[j], row.loops[k]) and is_plaited(row, film, [i, j, k]) {
+          return true
+        }
+      }
+    }
+  }
+
+  false
+}
+
+// Returns whether the passes bring each loop to its target, lying as its layer asks and in no
+// plait, and do no harm on the way.
 pub fn replays_well(row: Row, passes: [Pass]) -> Bool {
   var layout = row.loops.map(each => each.start), twists = first_twists(row), shift = 0
+  var film = List<Frame>()
   for pass in passes {
     if not slide(row, layout, edit twists, shift, pass.shift) { return false }
+    film_slide(layout, shift, pass.shift, edit film)
     shift = pass.shift
     for index in pass.needles {
       if not transfer(row, edit layout, Needle { bed: pass.from, index }, shift) { return false }
     }
   }
 
-  finishes(row, layout, twists, shift)
+  film_slide(layout, shift, 0, edit film)
+  finishes(row, layout, twists, shift) and not has_plait(row, film)
 }
 
 // Returns whether each pass transfers a loop just if it transfers the one a repeat before it.
@@ -154,7 +239,8 @@ fn next_layouts(row: Row, layout: [Needle], shift: Int) -> List<List<Needle>> {
 // Loops can wind round each other for ever, so the planner stops at a turn and a half.
 const most_turn = 6
 
-// Returns the fewest passes that do the row, or none if it can't be done.
+// Returns the fewest passes that do the row, or none if it can't be done. Like the library's lower
+// bounds, it allows plaits.
 pub fn fewest_passes(row: Row) -> Int? {
   var level: List<(List<Needle>, List<Twist>, Int)> = [
     (row.loops.map(each => each.start), first_twists(row), 0),

@@ -82,6 +82,35 @@ pub fn scramble(seed: u64, pass_count: Int) -> Scramble {
   }
 }
 
+// Makes up a long plan in which a few loops wander round each other, in loose yarn. Most are in
+// layer 1, and the rest have none. They may start or end facing each other, or in a stack.
+pub fn tangle(seed: u64) -> Scramble {
+  var rng = random.new(seed), layout = List<Needle>(), passes = List<Pass>()
+  for i in 0..3 + rng.below(2) {
+    index = i + rng.below(8) / 7
+    layout.push(if rng.below(4) == 0 { back(index) } else { front(index) })
+  }
+
+  loops =
+    layout.map(start => Loop { start, target: start, slack: 9, layer: u16(rng.below(12) > 0) })
+  var row = Row { needle_count: 5, max_shift: 3, loops }
+  for _ in 0..8 + rng.below(24) {
+    (shift, from) = (rng.below(7) - 3, layout[rng.below(layout.size)].bed)
+    var needles = List<u16>()
+    for needle in layout {
+      if needle.bed != from or rng.below(3) == 0 { continue }
+      across = row.facing(needle, shift) else continue
+      if not layout.has(across) or rng.below(100) == 0 { needles.push(needle.index) }
+    }
+
+    passes.push(Pass { shift, from, needles })
+    layout = row.after(layout, passes[passes.size - 1])
+  }
+
+  for i, needle in layout { row.loops[i].target = needle }
+  Scramble { row, passes }
+}
+
 // Gives layers to as many loops as it can, such that the plan keeps them.
 pub fn with_layers(take made: Scramble) -> Scramble {
   var rng = random.new(u64(made.row.loops.size))

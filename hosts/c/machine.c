@@ -1,10 +1,11 @@
 #include "machine.h"
 
 #include <stdlib.h>
+#include <string.h>
 
 // A quarter turn, as two loops on different beds came level in a slide, or drew apart. It's positive
 // if the one in front was going right.
-typedef struct { size_t first, second; long turn; } Passing;
+typedef struct { size_t first, second; long turn; size_t time; } Passing;
 
 typedef struct {
   const knit_Row *row;
@@ -46,7 +47,8 @@ static void note_passing(Machine *machine, size_t i, size_t j, long turn) {
     machine->passings = realloc(machine->passings, machine->passing_room * sizeof(Passing));
     if (!machine->passings) abort();
   }
-  machine->passings[machine->passing_count++] = (Passing){i < j ? i : j, i < j ? j : i, turn};
+  size_t time = machine->passing_count++;
+  machine->passings[time] = (Passing){i < j ? i : j, i < j ? j : i, turn, time};
 }
 
 // Notes a quarter turn for each two loops that face each other now.
@@ -122,6 +124,13 @@ static int by_pair(const void *left, const void *right) {
   return (a->second > b->second) - (a->second < b->second);
 }
 
+static int by_time(const void *left, const void *right) {
+  const Passing *a = left, *b = right;
+  return (a->time > b->time) - (a->time < b->time);
+}
+
+static int by_pair_and_time(const void *a, const void *b) { return by_pair(a, b) ? by_pair(a, b) : by_time(a, b); }
+
 // Loop `near` has ended up in front of loop `far`, or has crossed it in front.
 static bool defies_layers(const knit_Row *row, size_t near, size_t far) {
   return row->loops.data[near].layer > row->loops.data[far].layer && row->loops.data[far].layer > 0;
@@ -145,12 +154,100 @@ static void inspect_pair(Machine *machine, Passing net, FILE *out) {
 
 static void inspect_crossings(Machine *machine, FILE *out) {
   if (!machine->passing_count) return;
-  qsort(machine->passings, machine->passing_count, sizeof(Passing), by_pair);
+  qsort(machine->passings, machine->passing_count, sizeof(Passing), by_pair_and_time);
   for (size_t at = 0; at < machine->passing_count;) {
     Passing net = machine->passings[at++];
     while (at < machine->passing_count && !by_pair(&net, &machine->passings[at])) net.turn += machine->passings[at++].turn;
     inspect_pair(machine, net, out);
   }
+}
+
+// Two braids of three loops can be pulled into each other just if they have the same matrix, which is
+// Burau's at -1, and the same sum of their crossings' signs.
+typedef struct { long a, b, c, d, signs; } Braid;
+
+static const Braid straight = {1, 0, 0, 1, 0};
+
+// The left two loops cross, or the right two. The sign is 1 if the one in front goes right.
+static Braid crossed(Braid old, bool is_left, long sign) {
+  if (is_left) return (Braid){old.a, old.b + sign * old.a, old.c, old.d + sign * old.c, old.signs + sign};
+  return (Braid){old.a - sign * old.b, old.b, old.c - sign * old.d, old.d, old.signs + sign};
+}
+
+// If each two loops cross once at most, the left two and the right two take turns, three times at most.
+static bool can_reach(Braid from, Braid to, bool is_left, int crossings_left) {
+  if (!memcmp(&from, &to, sizeof to)) return true;
+  return crossings_left > 0 && (can_reach(crossed(from, is_left, 1), to, !is_left, crossings_left - 1) ||
+                                can_reach(crossed(from, is_left, -1), to, !is_left, crossings_left - 1));
+}
+
+static bool can_be_plaited(const knit_Row *row, size_t i, size_t j) {
+  knit_Loop a = row->loops.data[i], b = row->loops.data[j];
+  return a.layer && b.layer && a.start.index != b.start.index && a.target.index != b.target.index;
+}
+
+// Lists each time that two loops that could be plaited got right past each other, once under each of
+// them. The passings have to be sorted. Returns how many there are.
+static size_t list_crossings(const Machine *machine, Passing *crossings) {
+  size_t count = 0;
+  long turn = 0;
+  for (size_t at = 0; at < machine->passing_count; at++) {
+    Passing each = machine->passings[at];
+    if (at > 0 && by_pair(&each, &machine->passings[at - 1])) turn = 0;
+    turn += each.turn;
+    if (labs(turn) < 2 || !can_be_plaited(machine->row, each.first, each.second)) continue;
+    crossings[count++] = each;
+    crossings[count++] = (Passing){each.second, each.first, each.turn, each.time};
+    turn = 0;
+  }
+
+  qsort(crossings, count, sizeof(Passing), by_pair);
+  return count;
+}
+
+// Follows three loops through their crossings. `own` has room to list those.
+static bool is_plaited(const knit_Row *row, const size_t trio[3], const Passing *crossings, size_t count, Passing *own) {
+  size_t own_count = 0, order[3];
+  for (int k = 0; k < 3; k++) {
+    Passing pair = {.first = trio[k], .second = trio[(k + 1) % 3]};
+    const Passing *found = bsearch(&pair, crossings, count, sizeof(Passing), by_pair);
+    while (found && found > crossings && !by_pair(&pair, found - 1)) found--;
+    while (found && found < crossings + count && !by_pair(&pair, found)) own[own_count++] = *found++;
+
+    int rank = 0;
+    for (int other = 0; other < 3; other++) rank += row->loops.data[trio[other]].start.index < row->loops.data[trio[k]].start.index;
+    order[rank] = trio[k];
+  }
+
+  qsort(own, own_count, sizeof(Passing), by_time);
+  Braid braid = straight;
+  for (size_t at = 0; at < own_count; at++) {
+    bool is_left = own[at].first == order[0] || own[at].second == order[0];
+    size_t middle = order[1], outer = is_left ? 0 : 2;
+    order[1] = order[outer];
+    order[outer] = middle;
+    braid = crossed(braid, is_left, own[at].turn);
+  }
+
+  return !can_reach(straight, braid, true, 3) && !can_reach(straight, braid, false, 3);
+}
+
+// Unless one of three loops crosses each of the others, they can only be wrapped.
+static void inspect_plaits(Machine *machine) {
+  Passing *crossings = allocate(machine->passing_count, sizeof(Passing));
+  size_t count = list_crossings(machine, crossings);
+  Passing *own = allocate(count, sizeof(Passing));
+  for (size_t p = 0; p < count; p++) {
+    if (p > 0 && !by_pair(&crossings[p - 1], &crossings[p])) continue;
+    for (size_t q = p + 1; q < count && crossings[q].first == crossings[p].first; q++) {
+      size_t trio[3] = {crossings[p].first, crossings[p].second, crossings[q].second};
+      if (!by_pair(&crossings[q - 1], &crossings[q]) || !can_be_plaited(machine->row, trio[1], trio[2])) continue;
+      if (is_plaited(machine->row, trio, crossings, count, own)) report(machine, "three loops were left plaited");
+    }
+  }
+
+  free(crossings);
+  free(own);
 }
 
 // Says how a needle's loops lie. `stack` has room to list them.
@@ -257,6 +354,7 @@ const char *machine_replay(const knit_Row *row, knit_PassList passes, FILE *diag
 
   if (machine.is_watching && !machine.harm) {
     inspect_crossings(&machine, diagrams);
+    inspect_plaits(&machine);
     inspect_stacks(&machine, diagrams);
   }
 

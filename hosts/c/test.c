@@ -492,8 +492,24 @@ static void test_machine_sees_layers(void) {
   EXPECT(!strcmp(verdict(stay, 0, 1, whole_turn), "two loops were left wrapped"));
 }
 
+static void test_machine_sees_plaits(void) {
+  knit_Row row = center_cables(1, (CenterCable){3, 1, 3, false, {1, 1, 1}}, 2);
+  knit_PassList plaiting = PLAN(PASS(-1, front, 14, 15, 16), PASS(-2, front, 10, 11, 12), PASS(2, back, 12, 13, 14),
+                                PASS(0, front, 9, 14), PASS(-2, back, 16), PASS(1, front, 14), PASS(0, back, 9, 14),
+                                PASS(-1, front, 13, 15), PASS(-2, back, 13, 15, 17), PASS(2, front, 13, 15),
+                                PASS(-1, back, 11, 13, 14, 16));
+  const char *harm = machine_replay(&row, plaiting, NULL);
+  EXPECT(harm && !strcmp(harm, "three loops were left plaited"));
+  EXPECT(!is_safe(row, plaiting.data, plaiting.size));
+
+  row.loops.data[5].layer = 0;
+  EXPECT(!machine_replay(&row, plaiting, NULL) && is_safe(row, plaiting.data, plaiting.size));
+  EXPECT(has_plan(run(in_one_layer(row), knit_default_effort)));
+}
+
 static void test_layers(void) {
   test_machine_sees_layers();
+  test_machine_sees_plaits();
   test_wide_rows_with_layers();
   test_a_fault_in_a_wide_row();
   test_a_wrap_is_noticed();
