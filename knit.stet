@@ -8,7 +8,7 @@ import ./src/maze { Finding, start_needs }
 import ./src/obstacles { Obstacle, has_no_stuck_run_below, is_at_fault }
 import ./src/repeats
 import ./src/routes
-import ./src/rules { Pass, Row, is_impossible, is_plan, needs_at_least }
+import ./src/rules { Pass, Row, is_impossible, is_plan, is_safe, needs_at_least }
 import ./src/schedules { Search, plan_exactly }
 import ./src/stages
 import ./src/trimming
@@ -354,8 +354,8 @@ fn shortest_trimmed(row: Row, finds: [List<Pass>?], edit budget: Effort) -> List
 // Returns whether these passes do the row safely. Use it on a plan that was stored or written by
 // hand.
 export fn is_safe_plan(row: Row, passes: [Pass]) -> Bool {
-  claim result == is_plan(row, passes)
+  claim result == is_safe(row, passes)
   claim never panics
 
-  rules.check_plan(row, passes)
+  rules.check_safety(row, passes)
 }

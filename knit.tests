@@ -358,7 +358,7 @@ test "a stored plan that plaits three loops is only safe if one of them has no l
 test "a plan that wanders is safe just when the slow machine finds no wrap or plait" {
   set_time_limit(120s)
   var safe_count = 0, plaited_count = 0
-  for seed in u64(0)..30_000 {
+  for seed in u64(0)..10_000 {
     made = tangle(seed)
     is_safe = model.replays_well(made.row, made.passes)
     expect is_safe_plan(made.row, made.passes) == is_safe

@@ -5,7 +5,7 @@ import ./knit { Answer, plan }
 import ./src/layers { net_turn }
 import ./src/listing
 import ./src/obstacles
-import ./src/rules { Loop, Needle, Pass, Row, Shift, is_plan, place }
+import ./src/rules { Loop, Needle, Pass, Row, Shift, is_plan, is_safe, place }
 
 // How many needles apart two loops are. This doesn't use the library's own geometry, so that a slip
 // there can't change what's claimed here.
@@ -101,7 +101,7 @@ pub proof fn every_loop_arrives(row: Row, passes: [Pass]) {
 
 // Whether a plan is safe doesn't depend on the repeat, so a wrong one can't let a bad plan through.
 pub proof fn the_repeat_is_only_a_hint(row: Row, passes: [Pass], repeat: u64) {
-  claim is_plan(Row { ..row, repeat }, passes) == is_plan(row, passes)
+  claim is_safe(Row { ..row, repeat }, passes) == is_safe(row, passes)
 }
 
 // The two rows have the same machine, loops and yarn, listed from opposite ends.

@@ -3,7 +3,7 @@
 // Seen from one loop, another is to its left, in front, to its right or behind. A *turn* counts the
 // quarter turns in that order, less those in the other. It's the same from either loop's side.
 
-part proofs/layers
+part plaits, proofs/layers, proofs/plaits
 
 import ./effort { Effort }
 import ./rules { Loop, Needle, Pass, Row, Shift, place, shapes }

@@ -1,13 +1,13 @@
 import random
 import ./model
-import ./rules { check_plan }
+import ./rules { check_safety }
 import ./samples { back, cable, front, short_row, to_back, to_front }
 import ./scrambles { scramble }
 
 // Returns whether the plan is safe, which the library and the slow machine have to agree on.
 fn is_safe(row: Row, passes: [Pass]) -> Bool {
-  if check_plan(row, passes) != model.replays_well(row, passes) { panic("they disagree") }
-  check_plan(row, passes)
+  if check_safety(row, passes) != model.replays_well(row, passes) { panic("they disagree") }
+  check_safety(row, passes)
 }
 
 test "the half of a cable that comes back first goes in front" {

@@ -1,7 +1,7 @@
 // What the machine does, and what makes a plan a safe one. Every other module's claims are in
 // these terms.
 
-import ./layers { keeps_layers }
+import ./layers { has_plait, keeps_layers }
 
 pub type Bed = front | back
 
@@ -118,9 +118,14 @@ pub spec fn shapes(row: Row, passes: [Pass]) -> Bool {
     and every each in row.loops { place(row, passes, each.start, passes.size) == each.target }
 }
 
-// The passes shape the row, and leave its loops lying as their layers ask.
+// The passes shape the row, and leave each two of its loops lying as their layers ask. They may
+// still leave three plaited, so what's shown of every plan holds all the more of the safe ones.
 pub spec fn is_plan(row: Row, passes: [Pass]) -> Bool {
   shapes(row, passes) and keeps_layers(row, passes)
+}
+
+pub spec fn is_safe(row: Row, passes: [Pass]) -> Bool {
+  is_plan(row, passes) and not has_plait(row, passes)
 }
 
 // No plan has fewer passes than this.
@@ -201,7 +206,14 @@ fn Row.can_make(self, pass: Pass) -> Bool {
     )
 }
 
-// Replays the passes, and returns whether they're a plan for the row.
+// Replays the passes, and returns whether they do the row safely.
+pub fn check_safety(row: Row, passes: [Pass]) -> Bool {
+  claim result == is_safe(row, passes)
+
+  check_plan(row, passes) and not layers.check_for_plait(row, passes, _ => {})
+}
+
+// Returns whether the passes are a plan for the row, as if plaits were allowed.
 pub fn check_plan(row: Row, passes: [Pass]) -> Bool {
   claim result == is_plan(row, passes)
 

@@ -94,7 +94,7 @@ pub fn tangle(seed: u64) -> Scramble {
   loops =
     layout.map(start => Loop { start, target: start, slack: 9, layer: u16(rng.below(12) > 0) })
   var row = Row { needle_count: 5, max_shift: 3, loops }
-  for _ in 0..8 + rng.below(24) {
+  for _ in 0..20 + rng.below(60) {
     (shift, from) = (rng.below(7) - 3, layout[rng.below(layout.size)].bed)
     var needles = List<u16>()
     for needle in layout {
@@ -103,8 +103,14 @@ pub fn tangle(seed: u64) -> Scramble {
       if not layout.has(across) or rng.below(100) == 0 { needles.push(needle.index) }
     }
 
-    passes.push(Pass { shift, from, needles })
-    layout = row.after(layout, passes[passes.size - 1])
+    pass = Pass { shift, from, needles }
+    next = row.after(layout, pass)
+
+    // Left to chance, nearly every plan that's long enough for a plait would have a wrap too.
+    if rules.check_plan(row.between(row.starts(), next), passes + [pass]) or rng.below(30) == 0 {
+      passes.push(pass)
+      layout = next
+    }
   }
 
   for i, needle in layout { row.loops[i].target = needle }
@@ -117,7 +123,7 @@ pub fn with_layers(take made: Scramble) -> Scramble {
   for i in 0..made.row.loops.size {
     for layer in [1 + rng.below(9), 1 + rng.below(9), 1 + rng.below(9), 0] {
       made.row.loops[i].layer = u16(layer)
-      if rules.check_plan(made.row, made.passes) { break }
+      if rules.check_safety(made.row, made.passes) { break }
     }
   }
 
