@@ -16,6 +16,7 @@
 10. Effort limits time and memory, and the same row and effort always get the same answer.
 11. A row that's impossible at the default effort is refused as quickly at any greater one.
 12. With no repeat, the end that I list a row from never costs me a pass or a plan.
+13. No plan leaves three of my layered loops plaited, if they start at three different needle numbers and end at three different ones.
 
 ## Other rules
 - A pass is any number of transfers from one bed, at one shift.
@@ -33,7 +34,8 @@
 - Wraps: if either of two loops has a layer, their net turn is half a turn at most.
 - Cables: if two loops have layers that differ, and the one that started to the left ends to the right, the lower layer goes by in front.
 - Stacks: if two loops have layers that differ, and start on different needles and end on the same one, the lower layer ends in front.
-- Layers ask nothing else. Equal layers cross or stack either way, loops that start on one needle stay as they lie, and two that start or end facing each other aren't a cable.
+- Layers ask nothing else, but for plaits. Equal layers cross or stack either way, loops that start on one needle stay as they lie, and two that start or end facing each other aren't a cable.
+- Plaits never make a row `impossible`, or raise its lower bound.
 - A row that only its layers rule out is `impossible`, with a `stuck` run of loops, where that's proven. Otherwise it's `gave_up`.
 - If a row is stuck even without its layers, the run that's named may be one that's stuck without them, though its layers rule out a shorter one.
 - Of several stuck runs that are equally short, the one that's named is the nearest to the end of the yarn that starts further left, whichever end the row is listed from.

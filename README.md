@@ -65,7 +65,7 @@ int main(void) {
 - **List the loops in the order that the yarn runs through them.** A loop's `slack` is how many needles apart it and the next may ever be. Give loops the same target to stack them. With no repeat, it doesn't matter which end you list from: you get the same plan.
 - **For a tube, list the first loop again at the end.** Otherwise the last loop's `slack` is ignored, and a plan may overstretch the seam.
 - **For each pass,** slide the back bed to `shift`, and transfer the listed needles of the bed `from` straight across. At a shift of 1, back needle 4 faces front needle 5. Start with the beds lined up, and line them up again after the last pass.
-- **To say which loops go in front, give them layers,** as below. Without any, a plan may cross or stack loops either way, or leave two wrapped round each other.
+- **To say which loops go in front, give them layers,** as below. Without any, a plan may cross or stack loops either way, or leave them wrapped or plaited.
 - `knit_plan` aborts if it runs out of memory or is given a bed that's neither front nor back. `knit_try_plan` returns a status instead, and can cap the memory, as hosts/c/firmware.c shows.
 - Leave `knit_plan` 1 MB of stack if you can, as the toolchain advises. Its one recursion is at most 12 deep, and the demo ran with 128 KB but not with 64.
 - `knit_is_safe_plan` checks a plan that was stored or written by hand, layers included. It too aborts if it runs out of memory or meets a bed that's neither front nor back, so if the plan may be damaged, call `knit_try_is_safe_plan`.
@@ -73,9 +73,9 @@ int main(void) {
 | Answer | Meaning |
 |-|-|
 | `shortest` | A safe plan. None has fewer passes. |
-| `unproven` | A safe plan, which may not be the shortest. Any plan needs at least `min_passes`. If that's below `knit_max_lower_bound`, which is 12, the effort ran out. If it's 12, no effort can raise it, though more might still find a shorter plan. |
+| `unproven` | A safe plan, which may not be the shortest. Any plan needs at least `min_passes`. If that's below `knit_max_lower_bound`, which is 12, the effort ran out, or the plans that were found of that size are plaited. If it's 12, no effort can raise it, though more might still find a shorter plan. |
 | `impossible` | There's no safe plan. It names the loops at fault, counting from 0. |
-| `gave_up` | The effort ran out with no plan found. Any plan needs at least this many passes. |
+| `gave_up` | The effort ran out, or the search could go no further, with no safe plan found. Any plan needs at least this many passes. |
 
 ## Say which loop goes in front
 Give each loop a `layer`, from 1 to 65,535. **Lower layers go in front,** which is the front bed's side. A layer of 0, which is what you get if you leave it out, means that the loop has none.
@@ -94,7 +94,7 @@ knit_Loop loops[] = {
 | A right cable, whose left half crosses in front | 2, 3, 4, 5 | 4, 5, 2, 3 | 1, 1, 2, 2 |
 | A decrease that leans left | 2, 3 | 3, 3 | 2, 1 |
 | A decrease that leans right | 2, 3 | 3, 3 | 1, 2 |
-| Just that no loop is left wrapped | any | any | 1 for every loop |
+| Just that no loop is left wrapped or plaited | any | any | 1 for every loop |
 
 `dist/firmware` draws the first four, and says from its own replay which loops crossed in front and how each stack lies.
 
@@ -102,6 +102,11 @@ A safe plan keeps three rules for every two loops, neighbors or not. NOTES.md sa
 - **Wraps.** If either has a layer, they end up having gone no more than half a turn round each other.
 - **Cables.** If both have layers, which differ, and they change sides, the lower layer goes by in front.
 - **Stacks.** If both have layers, which differ, and they come from different needles to the same one, the lower layer ends in front.
+
+It keeps one more for every three.
+- **Plaits.** With their starts and ends held, and the other loops ignored, they can be pulled so that each two cross once at most. **This only applies if all three have layers, start at three different needle numbers and end at three different needle numbers.** So three loops may be left plaited if one has no layer, or if two start or end stacked or facing each other.
+
+Lower bounds and stuck runs are worked out as if plaits were allowed. So where the plans that the search finds are plaited, a row may be left `unproven`, or get `gave_up`, whatever the effort. We've only seen that with a few loops on a cramped bed.
 
 Equal layers cross or stack either way, and loops that start on one needle stay as they lie. Layers can cost passes, and `shortest` and `min_passes` then speak of plans that keep them. If they rule a row out, it's `impossible` with a `stuck` run of loops where that's proven, and `gave_up` otherwise.
 
@@ -126,7 +131,7 @@ knit_Row row = {.needle_count = 14, .max_shift = 2, .loops = {.data = loops, .si
 
 - **Each loop after the first repeat has to be a copy of the one a repeat before it:** the same beds, slack and layer, with its start and its target moved along by one distance, to the left or the right. The last repeat may be cut short, and the last loop's slack doesn't matter.
 - **A wrong repeat is never an error.** The row is planned whole, and gets the answer that it would with none. `knit_is_safe_plan` ignores the repeat.
-- **Safety comes before copying.** Copies of a plan can overstretch the yarn between two repeats, land on or wrap each other's loops, or run off the end of the bed. If they do, the search goes on for a shorter plan of the first repeat, whose copies may be safe. That can take up to 25,000,000 steps, and half of any more that are left. Then, if the row has more than three repeats, three are planned together and the middle one is copied. Failing that, the row is planned whole, with the effort that's left. So such a row may take more passes than its first repeat, and its repeats may not all move alike.
+- **Safety comes before copying.** Copies of a plan can overstretch the yarn between two repeats, land on, wrap or plait each other's loops, or run off the end of the bed. If they do, the search goes on for a shorter plan of the first repeat, whose copies may be safe. That can take up to 25,000,000 steps, and half of any more that are left. Then, if the row has more than three repeats, three are planned together and the middle one is copied. Failing that, the row is planned whole, with the effort that's left. So such a row may take more passes than its first repeat, and its repeats may not all move alike.
 - `shortest`, `min_passes` and `impossible` still speak of the whole row.
 
 At an effort of 500,000, a panel of 24 mixed cables gives up with no repeat, and gets a plan of 7 passes with one. With the default, 500 mirrored ropes get a shortest plan of 4. A repeat doesn't always help: on up to 2 in 100 of the repeating rows that we made up, it led to a longer `unproven` plan or to `gave_up`. Well below the default effort, a row whose copies clash may spend it all on its first repeat, so if it gives up, try it with no repeat too. The copied plan is checked on the whole row, so a very wide row still needs some effort for each loop.
@@ -142,7 +147,7 @@ With the default, decreases and simple cables on 1,000 loops are proven shortest
 
 With layers, on a bed that slides 4, 16 mirrored ropes of three over three get a shortest plan of 4 passes, and a panel of 24 mixed cables gets 9. Feather and fan on 144 loops gets a shortest plan of 6, on a bed that slides 2. Rows whose cables and decreases lean every way get longer plans, and may get `gave_up` if their yarn is very tight or they have thousands of loops and no repeat. `knit_is_safe_plan` has no effort to limit it, and compares each two loops whose ranges of needles overlap. That's quick for real rows, but took 50 seconds for 65,534 loops of which one half crossed the other.
 
-Cables that cross over center stitches get a plan with the default, though often a long one: 13 to 16 passes for two over two across two, on a bed that slides 2, and hundreds for a wide panel of many kinds. We tried halves of 2 to 4 loops across 1 to 3 knits or purls, in each order from front to back, with a slack of 4, on beds that slide 1 to 4. These may still get `gave_up`:
+Cables that cross over center stitches get a plan with the default, though often a long one: 14 to 20 passes for two over two across two, on a bed that slides 2, and hundreds for a wide panel of many kinds. We tried halves of 2 to 4 loops across 1 to 3 knits or purls, in each order from front to back, with a slack of 4, on beds that slide 1 to 4. These may still get `gave_up`:
 - Four over four across two, if the center lies between the halves from front to back.
 - Four over four across three, unless the center is at the back and the bed slides at least 2.
 - Wider cables than those, and those in tighter yarn.
@@ -156,7 +161,7 @@ The search is after few passes, and only then few transfers. To save a pass, it 
 ## How it searches
 | File in src/ | Its job |
 |-|-|
-| rules.stet, layers.stet | Say what a safe plan is, and check one |
+| rules.stet, layers.stet, plaits.stet | Say what a safe plan is, and check one |
 | obstacles.stet | Spots the rows that are plainly impossible |
 | listing.stet | Turns a row round, if need be, so that the searches see both of its listings alike |
 | repeats.stet | Tells whether a row really repeats, and copies one repeat's plan along it |
@@ -169,14 +174,15 @@ The search is after few passes, and only then few transfers. To save a pass, it 
 | maze.stet, knots.stet | Failing those, explore every layout of a few neighbors, and how they've turned, to show that they're stuck |
 
 ## What's proved
-These hold for every row, with any repeat and any effort. A safe plan is one that also keeps the layers.
+These hold for every row, with any repeat and any effort. A safe plan is one that also keeps the layers, and leaves no plait.
 - **A plan is only called shortest if no safe plan has fewer passes,** and each "at least" is true.
 - **A row is only called impossible if it has no safe plan,** of any length.
 - **The loops that an `impossible` names are at fault,** though the row may have other faults too. Their yarn doesn't reach, or they share a needle and have different targets, or they're `stuck`: they'd have no plan even with the bed to themselves.
-- **No shorter run of loops is stuck than the one that's named.** There's one exception. If the named loops would be stuck even without layers, the layers may also rule out a shorter run.
-- **If `unproven` or `gave_up` comes with a lower bound below 12, the search had no effort left.** That your effort all went on useful work is only tested.
+- **No shorter run of loops is stuck than the one that's named,** if plaits are allowed. There's one exception. If the named loops would be stuck even without layers, the layers may also rule out a shorter run.
+- **If `unproven` or `gave_up` comes with a lower bound below 12, the search had no effort left,** or else that many passes would do the row if plaits were allowed. That your effort all went on useful work is only tested.
 - **A safe plan does no harm.** The yarn is never overstretched, even partway through a slide or a pass. Every loop ends on its target, and two loops only ever share a needle if they have the same target. The bed stays within its travel, each loop is always on a real needle, and one that's transferred lands straight across.
 - **A safe plan lays the loops as you asked.** No loop that has a layer ends more than half a turn round another. If two loops both have layers, which differ, the lower one goes in front when they change sides or the plan stacks them. Two that start or end facing each other don't count as changing sides.
+- **A safe plan leaves no plait,** by the count that src/plaits.stet gives. That this count finds just the loops that can't be pulled to cross once is only tested.
 - **Of the plans that the search finds, you get the best.** Only two steps of this are proved: trimming a plan never lengthens it, and the step that picks among several picks a shortest. The rest is only tested.
 - **With no repeat, a row gets the same answer from either end:** the same plan and lower bound, or `impossible` from both. The loops that an `impossible` names are counted in your order, and if a row has several faults, each end may be told of a different one.
 - **A repeat is used exactly when the row really repeats,** and a wrong one costs no effort. That a wrong one gets the same answer as none is only tested.
@@ -195,11 +201,13 @@ The proofs have these limits:
 | What | How |
 |-|-|
 | The model is the machine that the spec describes | Plans are replayed on two other simulated machines, one in Stet and one in C. Each follows the turns and the stacks in its own way. Damaged plans are compared with the first |
+| The count of plaits is right | Both simulated machines follow every three loops as a braid, and refuse a plait in any plan that they replay. 10,000 wandering plans, 300 of them plaited, are compared with the first |
 | The searches make safe plans, and no call panics | Wide rows of cables, lace, ribs, purl grounds, tubes and stacks, with and without layers, at many efforts |
-| Plans are found | Small rows are compared with an exhaustive planner that shares only its types with the library, and that lets loops with layers wind a turn and a half at most. Wide rows that were made from a plan of up to 5 passes have to get a shortest one, with or without layers. Without, they have to get one of no more than 5 passes if the bed is then made to slide much further. Of 300 rows of cables and lace, all but 2 have to be decided. 30 rows of cables that cross center stitches have to get a plan |
+| Plans are found | Small rows are compared with an exhaustive planner that shares only its types with the library, and that allows plaits and lets loops with layers wind a turn and a half at most. Wide rows that were made from a plan of up to 5 passes have to get a shortest one, with or without layers. Without, they have to get one of no more than 5 passes if the bed is then made to slide much further. Of 300 rows of cables and lace, all but 2 have to be decided. 30 rows of cables that cross center stitches have to get a plan |
 | How short the unproven plans are, and how many transfers a plan makes | 21 wide rows may do no worse than the records in hosts/c/test.c, and 7 with layers have limits on their passes |
 | The repeats make the same transfers, and a repeat saves effort | Rows of cables and ropes of up to 16,002 loops, and rows whose copies clash. Small rows that repeat are compared with the exhaustive planner, 600 wide ones with their own answers with no repeat, and 400 kinds of lace with their first repeats' |
 | A row with a wrong repeat gets the answer that it would with none | Wrong repeats are compared with none, on small rows and wide ones |
+| More effort doesn't put off a refusal | Small impossible rows have to take no more steps at a greater effort than at the default |
 | Effort limits time and memory | Each row that hosts/c/test.c plans is allowed about a byte and 200 ns for a step, and 4 MB at most on a bed of up to 216 needles that slides up to 4. Cables in very tight yarn, and made-up ones across center stitches, are allowed 16 MB |
 | The C code | test/hosts.sh, test/layers.sh, test/repeats.sh and test/cables.sh run it |
 

@@ -2,13 +2,14 @@
 
 import ./src/beam
 import ./src/cables
-import ./src/effort { Effort }
+import ./src/effort { Effort, OutOfEffort }
+import ./src/layers
 import ./src/listing
 import ./src/maze { Finding, start_needs }
 import ./src/obstacles { Obstacle, has_no_stuck_run_below, is_at_fault }
 import ./src/repeats
 import ./src/routes
-import ./src/rules { Pass, Row, is_impossible, is_plan, is_safe, needs_at_least }
+import ./src/rules { Pass, Row, is_impossible, is_safe, needs_at_least }
 import ./src/schedules { Search, plan_exactly }
 import ./src/stages
 import ./src/trimming
@@ -35,11 +36,13 @@ pub type Answer =
   // A safe plan. No plan has fewer passes.
   | shortest(List<Pass>)
   // A safe plan. There may be a shorter one. If `min_passes` is below `max_lower_bound`, the effort
-  // ran out. If it's equal, no effort can raise it, though more might still find a shorter plan.
+  // ran out, or the plans that were found of that size are plaited. If it's equal, no effort can
+  // raise it, though more might still find a shorter plan.
   | unproven(BestFound)
   // The row has no safe plan.
   | impossible(Obstacle)
-  // The effort ran out before a plan was found. If there is one, it has at least this many passes.
+  // The effort ran out before a safe plan was found, or the search could go no further. If there is
+  // one, it has at least this many passes.
   | gave_up(Size)
 
 // This loop's start or target is past the end of the bed.
@@ -57,11 +60,11 @@ export fn plan(row: Row, effort: u64) -> Answer fails NoSuchNeedle {
   }
 
   claim if succeeds and result is :shortest(passes) {
-    is_plan(row, passes) and needs_at_least(row, passes.size)
+    is_safe(row, passes) and needs_at_least(row, passes.size)
   }
 
   claim if succeeds and result is :unproven(best) {
-    is_plan(row, best.passes)
+    is_safe(row, best.passes)
       and needs_at_least(row, best.min_passes)
       and best.min_passes < best.passes.size
       and best.min_passes <= max_lower_bound
@@ -89,11 +92,17 @@ export fn plan(row: Row, effort: u64) -> Answer fails NoSuchNeedle {
   solve(row, edit budget)
 }
 
+// No effort could raise this lower bound. It's the highest that's ever proved, or else there's a
+// plan of just this many passes, though it may be plaited.
+spec fn cannot_rise(row: Row, min_passes: Int) -> Bool {
+  min_passes == max_lower_bound or not needs_at_least(row, min_passes + 1)
+}
+
 // Does the work of `plan`, for a row whose needles all exist.
 fn solve(row: Row, edit budget: Effort) -> Answer {
   // The search doesn't stop short of a proof while it has both the effort and the reach for one.
-  claim if result is :unproven(best) { budget.left == 0 or best.min_passes == max_lower_bound }
-  claim if result is :gave_up(min_passes) { budget.left == 0 or min_passes == max_lower_bound }
+  claim if result is :unproven(best) { budget.left == 0 or cannot_rise(row, best.min_passes) }
+  claim if result is :gave_up(min_passes) { budget.left == 0 or cannot_rise(row, min_passes) }
 
   if obstacles.find(row) is some(obstacle) { return :impossible(obstacle) }
 
@@ -163,7 +172,7 @@ fn attempt(row: Row, edit budget: Effort) -> Answer {
     best = shorter
   }
 
-  if best is some(passes) and not rules.check_plan(row, passes) {
+  if best is some(passes) and not rules.check_safety(row, passes) {
     panic("the search made an unsafe plan")
   }
 
@@ -252,6 +261,7 @@ fn plan_sample(row: Row, count: Size, first: Size, edit progress: Progress, edit
 fn find_first_plan(row: Row, edit search: Search, edit budget: Effort) -> List<Pass>? {
   claim if needs_at_least(row, old search.min_passes) { needs_at_least(row, search.min_passes) }
   claim search.min_passes <= max(old search.min_passes, max_lower_bound)
+  claim if (old search).is_sound_for(row) { search.is_sound_for(row) }
 
   // Most rows have a plan of a few passes, which trying schedules finds at once.
   var share = budget.split_off(16)
@@ -283,10 +293,14 @@ fn explore_maze(row: Row, edit budget: Effort) -> Finding {
   }
 
   var share = budget.split_off(2)
-  var finding = maze.explore(row, edit share)
-  if finding is :solved(passes) { finding = :solved(trimming.trim(row, passes, edit share)) }
+  finding = maze.explore(row, edit share)
   budget.reclaim(share)
-  finding
+  :solved(passes) = finding else return finding
+
+  // The maze follows loops two at a time, so its plan may be plaited.
+  trimmed = trimming.trim(row, passes, 2, edit budget)
+  is_kept = layers.are_kept(row, trimmed, edit budget) catch OutOfEffort(_) { false }
+  if is_kept { :solved(trimmed) } else { :undecided }
 }
 
 // Tries the searches that prove nothing, and returns the best plan that they find.
@@ -343,9 +357,7 @@ fn shortest_trimmed(row: Row, finds: [List<Pass>?], edit budget: Effort) -> List
     }
 
     passes = found else continue
-    var share = budget.split_off(4)
-    plans.push(trimming.trim(row, passes, edit share))
-    budget.reclaim(share)
+    plans.push(trimming.trim(row, passes, 4, edit budget))
   }
 
   plans.min_by(passes => passes.size)

@@ -393,6 +393,34 @@ test "nor is one of any other shape, whichever search has the last word" {
   }
 }
 
+test "if the plan of the fewest passes is plaited, a longer one is found and left unproven" {
+  loops: List<Loop> = [
+    Loop { start: back(3), target: back(4), slack: 2, layer: 1 },
+    Loop { start: front(2), target: front(3), slack: 2, layer: 1 },
+    Loop { start: back(4), target: front(4), slack: 5, layer: 2 },
+    Loop { start: back(0), target: back(3), slack: 13 },
+    Loop { start: front(4), target: back(2), slack: 2, layer: 1 },
+  ]
+
+  row = Row { needle_count: 5, max_shift: 3, loops }
+  :unproven(best) = plan(row, default_effort) else panic("expected an unproven plan")
+  expect best.min_passes == 5 and best.passes.size == 6 and model.replays_well(row, best.passes)
+}
+
+test "the maze's plan is dropped if it's plaited" {
+  loops: List<Loop> = [
+    Loop { start: front(0), target: back(3), slack: 2, layer: 1 },
+    Loop { start: back(1), target: front(2), slack: 3, layer: 2 },
+    Loop { start: back(3), target: back(0), slack: 4, layer: 2 },
+    Loop { start: front(1), target: back(4), slack: 0, layer: 1 },
+  ]
+
+  row = Row { needle_count: 5, max_shift: 1, loops }
+  var effort = Effort.new(10_000_000)
+  expect maze.explore(row, edit effort) is :solved(passes) and not model.replays_well(row, passes)
+  expect explore_maze(row, edit effort) is :undecided and effort.left > 0
+}
+
 test "the check of a stored plan ignores the repeat" {
   row = Row { ..two_cables(), repeat: each(0, 5, 6) }
   expect is_safe_plan(row, [

@@ -1,6 +1,6 @@
 // Looks for a good plan when the shortest is too long to find by trying schedules. It keeps the few
 // most promising layouts after each pass, so failing to find a plan proves nothing. It doesn't
-// steer by the layers, and only drops a plan that breaks them.
+// steer by the layers, and only drops a plan that breaks them or is plaited.
 
 import ./effort { Effort, OutOfEffort }
 import ./layers

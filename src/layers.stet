@@ -1,4 +1,4 @@
-// What the layers ask of a plan, and the check of that.
+// What the layers ask of a plan, and the check of that. plaits.stet has the rule for three loops.
 //
 // Seen from one loop, another is to its left, in front, to its right or behind. A *turn* counts the
 // quarter turns in that order, less those in the other. It's the same from either loop's side.
@@ -224,7 +224,7 @@ pub fn check(row: Row, passes: [Pass]) -> Bool {
 
 // Pays for a replay, and for following each two loops that may meet. On a wide row, that can be far
 // more work than it took to find the passes.
-pub fn pay_to_follow(row: Row, passes: [Pass], edit effort: Effort) {
+fn pay_to_follow(row: Row, passes: [Pass], edit effort: Effort) {
   for _ in 0..=passes.size { effort.spend_on_layout(row.loops.size) }
   spans = spans_of(replay(row, passes))
   for at in 0..spans.size {
@@ -232,11 +232,15 @@ pub fn pay_to_follow(row: Row, passes: [Pass], edit effort: Effort) {
   }
 }
 
-// Returns whether passes that a search has made to shape the row also keep its layers.
+// Returns whether passes that a search has made to shape the row also keep its layers, and leave no
+// plait.
 pub fn are_kept(row: Row, passes: [Pass], edit effort: Effort) -> Bool {
+  claim if succeeds and shapes(row, passes) { result == rules.is_safe(row, passes) }
+  claim if fails { effort.left == 0 }
+
   if not row.has_layers() { return true }
   pay_to_follow(row, passes, edit effort)
-  rules.check_plan(row, passes)
+  rules.check_plan(row, passes) and not check_for_plait(row, passes, steps => effort.spend(steps))
 }
 
 // Returns each two loops that make a net turn, if either has a layer, along with that turn.

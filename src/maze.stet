@@ -14,7 +14,7 @@ import ./rules {
 pub type Finding =
   // The loops from the first to the second can't all reach their targets and keep their layers.
   | stuck(LoopPair)
-  // A plan for the whole row, which is probably a long one.
+  // A plan for the whole row, which is probably a long one, and may be plaited.
   | solved(List<Pass>)
   | undecided
 

@@ -134,12 +134,14 @@ fn count_crossings(row: Row, passes: [Pass], layouts: [List<Needle>], i: Size, j
   proved require is_whole_replay(row, passes, layouts), max(i, j) < row.loops.size
   claim result == crossings(row, passes, row.loops[i].start, row.loops[j].start, passes.size)
 
-  var count = 0
+  var count = 0, was_left = is_left_of(layouts[0][i], layouts[0][j], 0)
   for k in 0..passes.size {
     invariant count == crossings(row, passes, row.loops[i].start, row.loops[j].start, k)
+    invariant was_left == is_left_of(layouts[k][i], layouts[k][j], 0)
 
-    before = is_left_of(layouts[k][i], layouts[k][j], 0)
-    count += Int(before != is_left_of(layouts[k + 1][i], layouts[k + 1][j], 0))
+    is_left = is_left_of(layouts[k + 1][i], layouts[k + 1][j], 0)
+    count += Int(is_left != was_left)
+    was_left = is_left
   }
 
   count
@@ -174,8 +176,8 @@ fn check_around<E>(
         and (not crosses(row, passes, i, seen.index, 2) or recrossed.has(seen.index))
     }
 
-    pay(1 + passes.size)
     if not can_be_plaited(row.loops[i], row.loops[span.index]) { continue }
+    pay(1 + passes.size)
     count = count_crossings(row, passes, layouts, i, span.index)
     if count > 0 { crossed.push(span.index) }
     if count > 1 { recrossed.push(span.index) }

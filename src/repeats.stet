@@ -2,7 +2,7 @@
 
 import ./effort { Effort, OutOfEffort }
 import ./layers
-import ./rules { Loop, Needle, Pass, Row, is_plan }
+import ./rules { Loop, Needle, Pass, Row, is_safe }
 
 spec fn is_moved(from: Needle, to: Needle, distance: Int) -> Bool {
   to.bed == from.bed and to.index == from.index + distance
@@ -57,14 +57,17 @@ fn is_copy(earlier: Loop, later: Loop, distance: Int) -> Bool {
 // begins at loop `first`. Returns none if that's unsafe, or the effort runs out.
 //
 // What's safe for one repeat may not be for them all. They can overstretch the yarn between them,
-// land on or wrap each other's loops, or run off the end of the bed.
+// land on, wrap or plait each other's loops, or run off the end of the bed.
 pub fn copy_along(row: Row, first: Size, passes: [Pass], edit effort: Effort) -> List<Pass>? {
-  claim if result is some(copied) { is_plan(row, copied) and copied.size <= passes.size }
+  claim if result is some(copied) { is_safe(row, copied) and copied.size <= passes.size }
 
   {
     copied = try copies(row, first, passes, edit effort)
-    if row.has_layers() { layers.pay_to_follow(row, copied, edit effort) }
-    if rules.check_plan(row, copied) { copied } else { none }
+    if rules.check_shaping(row, copied) and layers.are_kept(row, copied, edit effort) {
+      copied
+    } else {
+      none
+    }
   } catch OutOfEffort(_) {
     none
   }

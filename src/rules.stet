@@ -220,7 +220,7 @@ pub fn check_plan(row: Row, passes: [Pass]) -> Bool {
   check_shaping(row, passes) and layers.check(row, passes)
 }
 
-fn check_shaping(row: Row, passes: [Pass]) -> Bool {
+pub fn check_shaping(row: Row, passes: [Pass]) -> Bool {
   claim result == shapes(row, passes)
 
   if row.loops.any(each => each.start.index >= row.needle_count) { return false }

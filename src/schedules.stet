@@ -12,6 +12,8 @@ import ./rules { Bed, Needle, Pass, Row, is_plan, needs_at_least, place, shapes,
 pub type Search {
   // No plan has fewer passes than this.
   pub readonly min_passes: Size,
+  // The size to try next. It's only greater than `min_passes` if a plan of that size was plaited.
+  size: Size,
   // One loop for each kind of move that the row asks for, farthest first.
   examples: List<Size>,
   suspects: List<Size>,
@@ -19,7 +21,7 @@ pub type Search {
 
 // Begins a search, of a row that's known to need at least `min_passes`.
 pub fn Search.new(row: Row, min_passes: Size = 0) -> Search {
-  claim result.min_passes == min_passes
+  claim result.min_passes == min_passes and result.is_sound_for(row)
 
   var kinds = Set<(Bed, Bed, Int)>(), examples = List<Size>()
   for i, each in row.loops {
@@ -28,25 +30,40 @@ pub fn Search.new(row: Row, min_passes: Size = 0) -> Search {
   }
 
   examples.sort_by_int(i => -(Int(row.loops[i].target.index) - Int(row.loops[i].start.index)).abs())
-  Search { min_passes, examples, suspects: List.filled_by(row.loops.size, i => Size(i)) }
+  Search {
+    min_passes,
+    size: min_passes,
+    examples,
+    suspects: List.filled_by(row.loops.size, i => Size(i)),
+  }
 }
 
-// Returns a plan of `min_passes` passes, raising that until there is one. Returns none if it
-// reaches `limit` or outgrows a schedule, or the effort runs out. A later call carries on from that
-// size.
+// If the search has gone on past its lower bound, that's as high as it can be while plaits count.
+pub spec fn Search.is_sound_for(self, row: Row) -> Bool {
+  @size == @min_passes or (@size > @min_passes and not needs_at_least(row, @min_passes + 1))
+}
+
+// Returns a safe plan from the first size of schedule that gives one, and raises `min_passes` as it
+// rules sizes out. Returns none if it reaches `limit` or outgrows a schedule, or the effort runs
+// out. A later call carries on from that size.
 pub fn Search.deepen(edit self, row: Row, limit: Int, edit effort: Effort) -> List<Pass>? {
   claim if needs_at_least(row, old @min_passes) { needs_at_least(row, @min_passes) }
   claim @min_passes <= max(old @min_passes, max_strokes + 1)
-  claim if result is some(passes) {
-    passes.size <= @min_passes
-  } else {
-    @min_passes >= limit or @min_passes > max_strokes or effort.left == 0
+  claim if (old self).is_sound_for(row) { @is_sound_for(row) }
+  claim if (old self).is_sound_for(row) and needs_at_least(row, @min_passes + 1) {
+    if result is some(passes) {
+      passes.size <= @min_passes
+    } else {
+      @min_passes >= limit or @min_passes > max_strokes or effort.left == 0
+    }
   }
 
-  while @min_passes < limit and @min_passes <= max_strokes {
-    found = @try_size(row, edit effort) catch OutOfEffort(_) { return none }
+  while @size < limit and @size <= max_strokes {
+    var saw_plait = false
+    found = @try_size(row, edit saw_plait, edit effort) catch OutOfEffort(_) { return none }
     if found is not none { return found }
-    @min_passes += 1
+    if @size == @min_passes and not saw_plait { @min_passes += 1 }
+    @size += 1
   }
 
   none
@@ -60,16 +77,17 @@ pub fn plan_exactly(row: Row, parts: Int, edit effort: Effort) -> List<Pass>? {
   found
 }
 
-// Returns a plan of `min_passes` passes, or none if there isn't one.
-fn Search.try_size(edit self, row: Row, edit effort: Effort) -> List<Pass>? {
-  claim @min_passes == old @min_passes
-  claim if fails { effort.left == 0 } else if result is some(passes) { passes.size <= @min_passes }
-  claim if succeeds and result is none and needs_at_least(row, @min_passes) {
-    needs_at_least(row, @min_passes + 1)
+// Returns a safe plan of `size` passes at most, if it finds one.
+fn Search.try_size(edit self, row: Row, edit saw_plait: Bool, edit effort: Effort) -> List<Pass>? {
+  claim @min_passes == old @min_passes and @size == old @size
+  claim if fails { effort.left == 0 } else if result is some(passes) { passes.size <= @size }
+  claim if saw_plait and not old saw_plait { not needs_at_least(row, @size + 1) }
+  claim if succeeds and result is none and not saw_plait and needs_at_least(row, @size) {
+    needs_at_least(row, @size + 1)
   }
 
-  menus = menus_for(row, @min_passes, edit effort)
-  complete(row, [], menus, @examples, edit @suspects, edit effort)
+  menus = menus_for(row, @size, edit effort)
+  complete(row, [], menus, @examples, edit @suspects, edit saw_plait, edit effort)
 }
 
 // Returns the strokes that each pass of a shortest plan could be, if it has this size.
@@ -133,26 +151,35 @@ fn all_strokes(row: Row) -> List<Stroke> {
   strokes
 }
 
-// Returns a plan that begins with these strokes and takes the rest from the menus, or none if there
-// isn't one.
+// Returns a safe plan that begins with these strokes and takes the rest from the menus. If it
+// returns none, there's no such plan at all, unless it sets `saw_plait`.
 fn complete(
   row: Row,
   begun: [Stroke],
   menus: [List<Stroke>],
   examples: [Size],
   edit suspects: [Size],
+  edit saw_plait: Bool,
   edit effort: Effort,
 ) -> List<Pass>? {
   require begun.size <= menus.size
   decreases menus.size - begun.size
 
   claim if fails { effort.left == 0 } else if result is some(passes) { passes.size <= menus.size }
+  claim if old saw_plait { saw_plait } else if saw_plait { not needs_at_least(row, menus.size + 1) }
   claim every passes: List<Pass> {
-    if succeeds and result is none { not is_candidate(row, passes, begun, menus) }
+    if succeeds and result is none and not saw_plait { not is_candidate(row, passes, begun, menus) }
   }
 
   if begun.size == menus.size {
-    return fitting.fit(Job { row, schedule: begun }, edit suspects, edit effort)
+    passes = try fitting.fit(Job { row, schedule: begun }, edit suspects, edit effort)
+    if layers.are_kept(row, passes, edit effort) { return passes }
+
+    // The fitter only compares loops two at a time. Other routes might fit with no plait, so this
+    // schedule isn't ruled out.
+    if not rules.check_plan(row, passes) { panic("the fitter made an unsafe plan") }
+    saw_plait = true
+    return none
   }
 
   var strokes = copy menus[begun.size]
@@ -163,13 +190,13 @@ fn complete(
 
   for tried, stroke in strokes {
     invariant every passes: List<Pass> {
-      if is_candidate(row, passes, begun, menus) {
+      if not saw_plait and is_candidate(row, passes, begun, menus) {
         strokes[tried..].has(stroke_of(passes[begun.size]))
       }
     }
 
     longer = begun + [stroke]
-    found = complete(row, longer, menus, examples, edit suspects, edit effort)
+    found = complete(row, longer, menus, examples, edit suspects, edit saw_plait, edit effort)
     if found is not none { return found }
   }
 

@@ -2,6 +2,7 @@
 
 import ./effort { Effort, OutOfEffort }
 import ./fitting
+import ./layers
 import ./ledger { Ledger }
 import ./routes { Job, Stroke }
 import ./rules { Bed, Pass, Row }
@@ -9,17 +10,43 @@ import ./rules { Bed, Pass, Row }
 // How many passes are replanned together. Short stretches are cheap, and long ones find more.
 const stretch_sizes = [3, 5, 7, 9]
 
-// Returns a plan that's no longer than this one.
-pub fn trim(row: Row, take passes: List<Pass>, edit effort: Effort) -> List<Pass> {
+// Returns a plan that's no longer than this one, and is only plaited if this one is. It tries with
+// one of `parts` equal parts of the effort.
+pub fn trim(row: Row, passes: [Pass], parts: u64, edit effort: Effort) -> List<Pass> {
+  claim result.size <= passes.size
+
+  // The ledger follows loops two at a time, so it doesn't see a plait. They're rare, and looking
+  // for one means replaying the whole plan, so that's first left to the end.
+  hasty = trim_all(row, passes, false, parts, edit effort)
+  if hasty.size == passes.size { return passes }
+  is_kept = layers.are_kept(row, hasty, edit effort) catch OutOfEffort(_) { return passes }
+  if is_kept { hasty } else { trim_all(row, passes, true, parts, edit effort) }
+}
+
+fn trim_all(
+  row: Row,
+  take passes: List<Pass>,
+  checks_each: Bool,
+  parts: u64,
+  edit effort: Effort,
+) -> List<Pass> {
   claim result.size <= (old passes).size
 
-  var suspects = List.filled_by(row.loops.size, i => Size(i))
+  var suspects = List.filled_by(row.loops.size, i => Size(i)), share = effort.split_off(parts)
   for size in stretch_sizes {
-    trim_stretches(row, edit passes, size, edit suspects, edit effort) catch OutOfEffort(_) {
+    trim_stretches(
+      row,
+      edit passes,
+      size,
+      checks_each,
+      edit suspects,
+      edit share,
+    ) catch OutOfEffort(_) {
       break
     }
   }
 
+  effort.reclaim(share)
   passes
 }
 
@@ -27,6 +54,7 @@ fn trim_stretches(
   row: Row,
   edit passes: List<Pass>,
   size: Int,
+  checks_each: Bool,
   edit suspects: [Size],
   edit effort: Effort,
 ) {
@@ -45,8 +73,14 @@ fn trim_stretches(
     stretch = row.between(before, after)
     if shorten(stretch, passes[from..to], edit ledger, edit suspects, edit effort)
         is some(shorter) {
-      passes = passes[..from] + shorter + passes[to..]
-      continue
+      trimmed = passes[..from] + shorter + passes[to..]
+      if not checks_each or layers.are_kept(row, trimmed, edit effort) {
+        passes = trimmed
+        continue
+      }
+
+      ledger.remove(stretch, shorter, edit effort)
+      ledger.add(stretch, passes[from..to], edit effort)
     }
 
     if to == passes.size { return }

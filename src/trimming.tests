@@ -1,10 +1,10 @@
 import ./model
 import ./samples { flat_row, layered, to_back, to_front }
-import ./scrambles { scramble, with_layers }
+import ./scrambles { scramble, tangle, with_layers }
 
 fn trimmed(row: Row, passes: [Pass], steps: u64) -> List<Pass> {
-  var effort = Effort.new(steps)
-  trim(row, passes, edit effort)
+  var effort = Effort.new(2 * steps)
+  trim(row, passes, 2, edit effort)
 }
 
 const one_edge_at_a_time: List<Pass> = [
@@ -74,4 +74,20 @@ test "a whole turn isn't left out unless the one that undoes it is too" {
   ledger.add(row, both, edit effort)
   expect shorten(row, wind, edit ledger, edit suspects, edit effort) is none
   expect trimmed(row, both, 1_000_000) == []
+}
+
+test "a plan isn't shortened into a plait" {
+  set_time_limit(120s)
+  var tempted_count = 0
+  for seed in u64(0)..1_000 {
+    made = tangle(seed)
+    if not model.replays_well(made.row, made.passes) { continue }
+    expect model.replays_well(made.row, trimmed(made.row, made.passes, 100_000))
+
+    var effort = Effort.new(100_000)
+    hasty = trim_all(made.row, made.passes, false, 1, edit effort)
+    tempted_count += Int(not model.replays_well(made.row, hasty))
+  }
+
+  expect tempted_count >= 4
 }
