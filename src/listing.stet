@@ -20,6 +20,8 @@ pub fn standard(row: Row) -> Row {
 
 // Returns where a run of the standard listing's loops is in the row's own list.
 pub fn as_listed(row: Row, run: LoopPair) -> LoopPair {
+  require run.first <= run.second < row.loops.size
+
   if not is_backward(row) { return run }
   LoopPair { first: row.loops.size - 1 - run.second, second: row.loops.size - 1 - run.first }
 }
