@@ -44,5 +44,6 @@
 - A row's repeat is how many loops one repeat has, counting from its first loop. 0 is none.
 - A row really repeats if each loop after the first repeat is a copy of the loop one repeat before it: the same beds, slack and layer, with its start and target moved along by one distance for the whole row. That may be to the left, to the right or 0. The last repeat may be cut short, and the last loop's slack doesn't matter.
 - For such a row, the first repeat is planned, and the others make the same transfers in the same passes on their own needles, if that's safe for the whole row. Safety comes before copying, so otherwise the repeats may move differently, and the row may take more passes than its first repeat.
+- The first repeat is searched as it would be alone, even if the first plan that's found for it can't be copied. Question 1 has the limit on that.
 - A repeat that's 0, isn't less than the number of loops or isn't real is ignored, and is never an error. The check of a stored plan ignores any repeat.
 - If the first repeat is stuck, the row is `impossible` once the fewest stuck loops in the whole row have been found, as with no repeat. If the effort runs out first, it's `gave_up`.

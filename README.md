@@ -145,7 +145,7 @@ Effort is also the only limit on memory. Most rows of 200 loops take under 4 MB 
 
 With the default, decreases and simple cables on 1,000 loops are proven shortest in a few milliseconds. Proofs reach about 8 passes if the bed slides 1 needle each way, and about 5 or 6 if it slides 4. Longer plans are usually `unproven`. Wide rows of assorted cables, ribs or tubes on a bed that barely slides may get `gave_up`, and so did 4 of 150 rows with tight yarn that were known to have a plan of 8 passes. If you get `gave_up`, try more effort: those 4 were answered with 10 times the default.
 
-With layers, on a bed that slides 4, 16 mirrored ropes of three over three get a shortest plan of 4 passes, and a panel of 24 mixed cables gets 9. Feather and fan on 144 loops gets a shortest plan of 6, on a bed that slides 2. Rows whose cables and decreases lean every way get longer plans, and may get `gave_up` if their yarn is very tight or they have thousands of loops and no repeat. `knit_is_safe_plan` has no effort to limit it, and compares each two loops whose ranges of needles overlap. That's quick for real rows, but took 50 seconds for 65,534 loops of which one half crossed the other.
+With layers, on a bed that slides 4, 16 mirrored ropes of three over three get a shortest plan of 4 passes, and a panel of 24 mixed cables gets 9. Feather and fan on 144 loops gets a shortest plan of 6, on a bed that slides 2. Rows whose cables and decreases lean every way get longer plans, and may get `gave_up` if their yarn is very tight or they have thousands of loops and no repeat. `knit_is_safe_plan` has no effort to limit it, and compares each two loops whose ranges of needles overlap, and each three of which two cross more than once. That's quick for real rows, but took 2 minutes for 65,534 loops of which one half crossed the other, and 15 seconds for 800 of which one half crossed the other and came back.
 
 Cables that cross over center stitches get a plan with the default, though often a long one: 14 to 20 passes for two over two across two, on a bed that slides 2, and hundreds for a wide panel of many kinds. We tried halves of 2 to 4 loops across 1 to 3 knits or purls, in each order from front to back, with a slack of 4, on beds that slide 1 to 4. These may still get `gave_up`:
 - Four over four across two, if the center lies between the halves from front to back.
