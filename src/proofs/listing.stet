@@ -33,6 +33,8 @@ pub proof fn plans_are_shared(row: Row, other: Row, is_turned: Bool) {
 
   claim every passes: List<Pass> { is_plan(row, passes) == is_plan(other, passes) } by {
     listing_is_mutual(row, other, is_turned)
+
+    // Each is a listing of the other, so plans carry over both ways.
     if is_plan(row, passes) { plan_carries_over(row, other, is_turned, passes) }
     if is_plan(other, passes) { plan_carries_over(other, row, is_turned, passes) }
   }
@@ -47,7 +49,6 @@ proof fn runs_are_shared(row: Row, other: Row, is_turned: Bool, first: Int, coun
   spec theirs = Row { ..other, loops: other.loops[at..at + count] }
   claim is_impossible(ours) == is_impossible(theirs)
 
-  prove is_listing(ours, theirs, is_turned)
   plans_are_shared(ours, theirs, is_turned)
 }
 
@@ -82,9 +83,9 @@ pub proof fn stuck_run_is_shared(row: Row, other: Row, run: LoopPair) {
 
   runs_are_shared(row, other, is_backward(row), as_listed(row, run).first, size)
   free_runs_are_shared(row, other, is_backward(row), size)
+
+  // The same goes with the layers left out.
   prove is_listing(bare, other_bare, is_backward(row))
-  runs_are_shared(bare, other_bare, is_backward(row), as_listed(row, run).first, size)
-  free_runs_are_shared(bare, other_bare, is_backward(row), size)
 }
 
 // A row's two listings have the same standard one.

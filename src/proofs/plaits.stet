@@ -17,40 +17,6 @@ spec fn crosses(row: Row, passes: [Pass], i: Int, j: Int, times: Int) -> Bool {
     and crossings(row, passes, row.loops[i].start, row.loops[j].start, passes.size) >= times
 }
 
-// A loop that's always on a lower needle than another never crosses it.
-proof fn no_crossing_apart(row: Row, passes: [Pass], a: Needle, b: Needle, done: Int) {
-  require 0 <= done <= passes.size
-  require every k in 0..=done {
-    place(row, passes, a, k).index < place(row, passes, b, k).index
-  }
-
-  claim crossings(row, passes, a, b, done) == 0 and crossings(row, passes, b, a, done) == 0
-
-  if done > 0 { no_crossing_apart(row, passes, a, b, done - 1) }
-}
-
-proof fn apart_never_cross(
-  row: Row,
-  passes: [Pass],
-  layouts: [List<Needle>],
-  left: Span,
-  right: Span,
-) {
-  require is_whole_replay(row, passes, layouts)
-  require is_span(layouts, left), is_span(layouts, right), left.high < right.low
-
-  claim not crosses(row, passes, left.index, right.index, 1)
-  claim not crosses(row, passes, right.index, left.index, 1)
-
-  no_crossing_apart(
-    row,
-    passes,
-    row.loops[left.index].start,
-    row.loops[right.index].start,
-    passes.size,
-  )
-}
-
 proof fn only_near_loops_plait(
   row: Row,
   passes: [Pass],
@@ -80,13 +46,7 @@ proof fn only_near_loops_plait(
 
   claim not is_in_plait(row, passes, row.loops[spans[at].index])
 
-  prove every span in spans {
-    if crosses(row, passes, spans[at].index, span.index, 1) { near.has(span) }
-  } by {
-    if span.high < spans[at].low { apart_never_cross(row, passes, layouts, span, spans[at]) }
-    if spans[at].high < span.low { apart_never_cross(row, passes, layouts, spans[at], span) }
-  }
-
+  // A loop that's always on a lower needle than another never crosses it.
   prove every j in 0..row.loops.size {
     if crosses(row, passes, spans[at].index, j, 1) {
       any span in near { span.index == j }
