@@ -134,7 +134,7 @@ knit_Row row = {.needle_count = 14, .max_shift = 2, .loops = {.data = loops, .si
 - **Safety comes before copying.** Copies of a plan can overstretch the yarn between two repeats, land on, wrap or plait each other's loops, or run off the end of the bed. If they do, the search goes on for a shorter plan of the first repeat, whose copies may be safe. That can take up to 25,000,000 steps, and half of any more that are left. Then, if the row has more than three repeats, three are planned together and the middle one is copied. Failing that, the row is planned whole, with the effort that's left. So such a row may take more passes than its first repeat, and its repeats may not all move alike.
 - `shortest`, `min_passes` and `impossible` still speak of the whole row.
 
-At an effort of 500,000, a panel of 24 mixed cables gives up with no repeat, and gets a plan of 7 passes with one. With the default, 500 mirrored ropes get a shortest plan of 4. A repeat doesn't always help: on up to 2 in 100 of the repeating rows that we made up, it led to a longer `unproven` plan or to `gave_up`. Well below the default effort, a row whose copies clash may spend it all on its first repeat, so if it gives up, try it with no repeat too. The copied plan is checked on the whole row, so a very wide row still needs some effort for each loop.
+At an effort of 500,000, a panel of 24 mixed cables gives up with no repeat, and gets a plan of 7 passes with one. With the default, 500 mirrored ropes get a shortest plan of 4. A repeat doesn't always help: on up to 2 in 100 of the repeating rows that we made up, it led to a longer `unproven` plan or to `gave_up`. Well below the default effort, a row whose copies clash may also spend it all on its first repeat, which cost another 5 in 100 their plans at 5,000,000. If one gives up, try it with no repeat too. The copied plan is checked on the whole row, so a very wide row still needs some effort for each loop.
 
 ## Effort
 `effort` is counted in steps and not in time, so a row always gets the same answer. On a desktop, a step took about 10 ns, so the default is about a second for a row that uses it all.
