@@ -253,6 +253,25 @@ knit_Row mixed_panel(int repeats, int max_shift) {
   return with_enough_yarn(row);
 }
 
+knit_Row mirrored_panel(Panel panel) {
+  int group_size = 0;
+  for (int i = 0; i < 3; i++) group_size += panel.widths[i] ? 2 + 2 * panel.widths[i] : 0;
+
+  knit_Row row = in_one_layer(plain_row(panel.groups * group_size + 2, panel.max_shift, MARGIN));
+  for (int k = 0, at = 0; k < panel.groups; k++) {
+    for (int i = 0; i < 3; i++) {
+      if (panel.widths[i]) at = add_rope(row, at, panel.widths[i], k % 2 == 0);
+    }
+  }
+
+  for (size_t i = 0; i < row.loops.size; i++) {
+    knit_Loop *loop = &row.loops.data[i];
+    loop->slack = (uint16_t)panel.slack;
+    if (panel.has_purls && loop->start.index == loop->target.index) make_purl(loop);
+  }
+  return with_repeat(with_enough_yarn(row), 2 * (uint64_t)group_size);
+}
+
 knit_Row graded_panel(int repeats, int max_shift) {
   knit_Row row = plain_row(repeats * 28 + 2, max_shift, MARGIN);
   for (int k = 0, at = 0; k < repeats; k++) {

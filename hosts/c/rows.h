@@ -73,6 +73,18 @@ knit_Row mirrored_ropes(int repeats, int width, int max_shift);
 // The same, but each repeat has a cable of one over one, two over two and three over three.
 knit_Row mixed_panel(int repeats, int max_shift);
 
+// Groups of cables, each after two plain loops, and then two plain loops more.
+typedef struct {
+  int groups;
+  int widths[3];  // Those of one group's cables. 0 is no cable.
+  int max_shift, slack;
+  bool has_purls;  // Whether the plain loops are on the back bed.
+} Panel;
+
+// The first group has its left halves in front, the next its right halves, and so on. The row says
+// that it repeats every two groups.
+knit_Row mirrored_panel(Panel panel);
+
 // Each repeat has cables of one over one up to four over four, with no layers.
 knit_Row graded_panel(int repeats, int max_shift);
 

@@ -16,7 +16,12 @@ enum { MEMORY_LIMIT = 64 << 20, USUAL_MEMORY_LIMIT = 4 << 20, MAX_NEEDLES = UINT
     } \
   } while (0)
 
-typedef struct { int kind; size_t pass_count, transfer_count, min_passes; } Outcome;
+typedef struct {
+  int kind;
+  size_t pass_count, transfer_count, min_passes;
+  size_t stuck_count;  // How many loops are named as stuck.
+  bool is_in_step;     // Whether there's a plan in which the repeats make the same transfers.
+} Outcome;
 
 // A call may take a byte for each step of effort, and a little for the row itself, up to `most`.
 static size_t memory_limit(knit_Row row, uint64_t effort, size_t most) {
@@ -34,6 +39,28 @@ static bool is_tidy(knit_Pass pass) {
     if (pass.needles.data[n - 1] >= pass.needles.data[n]) return false;
   }
   return pass.needles.size > 0;
+}
+
+static int compare_needles(const void *a, const void *b) { return *(const uint16_t *)a - *(const uint16_t *)b; }
+
+// Moves a loop across if a tidy pass names its needle, and returns whether it did.
+static bool carry(knit_Pass pass, knit_Needle *at) {
+  if (at->bed != pass.from) return false;
+  if (!bsearch(&at->index, pass.needles.data, pass.needles.size, sizeof at->index, compare_needles)) return false;
+  *at = at->bed == knit_Bed_front ? (knit_Needle){knit_Bed_back, (uint16_t)(at->index - pass.shift)}
+                                  : (knit_Needle){knit_Bed_front, (uint16_t)(at->index + pass.shift)};
+  return true;
+}
+
+// Each loop is transferred in the same passes as the one a repeat before it.
+static bool repeats_in_step(knit_Row row, knit_PassList passes) {
+  for (uint64_t i = row.repeat; i < row.loops.size; i++) {
+    knit_Needle earlier = row.loops.data[i - row.repeat].start, later = row.loops.data[i].start;
+    for (size_t k = 0; k < passes.size; k++) {
+      if (carry(passes.data[k], &earlier) != carry(passes.data[k], &later)) return false;
+    }
+  }
+  return true;
 }
 
 // Plans a row within the limits above, and replays the plan if there is one.
@@ -56,6 +83,11 @@ static Outcome plan_within(knit_Row row, uint64_t effort, size_t most_memory) {
       EXPECT(is_tidy(passes.data[k]));
       outcome.transfer_count += passes.data[k].needles.size;
     }
+    outcome.is_in_step = row.repeat > 0 && repeats_in_step(row, passes);
+  } else if (outcome.kind == knit_Answer_gave_up) {
+    outcome.min_passes = (size_t)result.ok.gave_up;
+  } else if (result.ok.impossible.kind == knit_Obstacle_stuck) {
+    outcome.stuck_count = (size_t)(result.ok.impossible.stuck.second - result.ok.impossible.stuck.first + 1);
   }
 
   knit_free_heap(&heap);
@@ -520,7 +552,8 @@ static void test_layers(void) {
 
 static void test_wide_rows_that_repeat(void) {
   EXPECT(run(without_layers(mixed_panel(8, 4)), 500000).kind == knit_Answer_gave_up);
-  EXPECT(has_plan_within(run(with_repeat(without_layers(mixed_panel(8, 4)), 18), 500000), 8));
+  Outcome copied = run(with_repeat(without_layers(mixed_panel(8, 4)), 18), 500000);
+  EXPECT(has_plan_within(copied, 7) && copied.is_in_step);
   EXPECT(is_shortest(run(with_repeat(without_layers(mixed_panel(8, 4)), 18), knit_default_effort), 6));
   EXPECT(is_shortest(run(with_repeat(mirrored_ropes(500, 3, 4), 16), knit_default_effort), 4));
   EXPECT(is_shortest(run(with_repeat(mirrored_ropes(16, 3, 4), UINT64_MAX), knit_default_effort), 4));
@@ -575,7 +608,43 @@ static void test_panels_from_either_end(void) {
   EXPECT(has_plan_within(run(from_other_end(graded_panel(6, 4)), knit_default_effort), 7));
 }
 
+// The limits are what these rows get with no repeat.
+static void test_panels_that_are_best_planned_whole(void) {
+  EXPECT(has_plan_within(run(mirrored_panel((Panel){8, {1, 2, 3}, 2, 2, false}), knit_default_effort), 18));
+  EXPECT(has_plan_within(run(mirrored_panel((Panel){8, {2, 4}, 3, 3, false}), knit_default_effort), 25));
+  EXPECT(has_plan_within(run(mirrored_panel((Panel){6, {3, 2, 3}, 4, 3, true}), knit_default_effort), 9));
+}
+
+static void test_ropes_at_other_efforts(void) {
+  knit_Row row = mirrored_panel((Panel){18, {3}, 2, 2, false});
+  EXPECT(row.loops.size == 146 && row.repeat == 16);
+  EXPECT(has_plan_within(plan(row, 5000000), 21));
+  EXPECT(has_plan_within(plan(row, 10000000), 21));
+  EXPECT(has_plan_within(plan(row, 20000000), 19));
+  EXPECT(has_plan_within(plan(row, knit_default_effort), 18));
+
+  // The copied plan is as short as the whole row's, but only the whole row gives that lower bound.
+  Outcome most = run(row, 300000000);
+  EXPECT(has_plan_within(most, 18) && most.min_passes >= 8);
+  EXPECT(most.pass_count < 18 || most.is_in_step);
+}
+
+static void test_stuck_row_that_repeats(void) {
+  knit_Row row = repeated(tight_cable(20, 5, 1), 18, 198, 8);
+  clock_t began = clock();
+  EXPECT(plan_within(row, knit_default_effort, 16 << 20).stuck_count == 3);
+  clock_t usual = clock() - began;
+
+  began = clock();
+  EXPECT(plan_within(row, UINT64_MAX, 16 << 20).stuck_count == 3);
+  EXPECT(clock() - began <= 3 * usual);
+  free(row.loops.data);
+}
+
 static void test_repeats(void) {
+  test_panels_that_are_best_planned_whole();
+  test_ropes_at_other_efforts();
+  test_stuck_row_that_repeats();
   test_panels_from_either_end();
   test_wide_rows_that_repeat();
   test_made_up_repeats();
