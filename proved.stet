@@ -104,6 +104,28 @@ pub proof fn the_repeat_is_only_a_hint(row: Row, passes: [Pass], repeat: u64) {
   claim is_safe(Row { ..row, repeat }, passes) == is_safe(row, passes)
 }
 
+// `ours` has no more passes than `theirs` and a lower bound that's no lower, or is a refusal too.
+spec fn is_as_good(ours: Answer, theirs: Answer) -> Bool {
+  match (ours, theirs) {
+    (:shortest(a), :shortest(b)) => a.size == b.size
+    (:shortest(a), :unproven(b)) => b.min_passes <= a.size <= b.passes.size
+    (:unproven(a), :unproven(b)) => a.passes.size <= b.passes.size and a.min_passes >= b.min_passes
+    (:shortest(a), :gave_up(min_passes)) => a.size >= min_passes
+    (:unproven(a), :gave_up(min_passes)) => a.min_passes >= min_passes
+    (:gave_up(a), :gave_up(b)) => a >= b
+    (:impossible(_), :gave_up(_) | :impossible(_)) => true
+    else => false
+  }
+}
+
+// Saying that a row repeats never costs a plan, a pass or a proof.
+pub proof fn a_repeat_costs_nothing(row: Row, effort: u64) {
+  claim if plan(row, effort) returns ours
+      and plan(Row { ..row, repeat: 0 }, effort) returns theirs {
+    is_as_good(ours, theirs)
+  }
+}
+
 // The two rows have the same machine, loops and yarn, listed from opposite ends.
 spec fn are_opposites(row: Row, other: Row) -> Bool {
   last = row.loops.size - 1

@@ -559,8 +559,14 @@ static void test_wide_rows_that_repeat(void) {
   EXPECT(is_shortest(run(with_repeat(mirrored_ropes(16, 3, 4), UINT64_MAX), knit_default_effort), 4));
 }
 
+static bool is_as_good(Outcome ours, Outcome theirs) {
+  if (ours.kind == knit_Answer_impossible) return !has_plan(theirs);
+  if (theirs.kind == knit_Answer_impossible || ours.min_passes < theirs.min_passes) return false;
+  return !has_plan(theirs) || has_plan_within(ours, theirs.pass_count);
+}
+
 // Whether or not the copies clash, the plan is safe and stays within its effort, and the answer squares
-// with the one that the row gets with no repeat.
+// with the one that the row gets with no repeat, and is as good.
 static void test_made_up_repeats(void) {
   int decided_count = 0, decided_whole_count = 0;
   seed_rows(4);
@@ -575,11 +581,29 @@ static void test_made_up_repeats(void) {
     Outcome hinted = plan(row, effort), whole = run(with_repeat(row, 0), effort);
     if (has_plan(hinted)) EXPECT(whole.kind != knit_Answer_impossible && whole.min_passes <= hinted.pass_count);
     if (has_plan(whole)) EXPECT(hinted.kind != knit_Answer_impossible && hinted.min_passes <= whole.pass_count);
+    EXPECT(is_as_good(hinted, whole));
     decided_count += hinted.kind != knit_Answer_gave_up;
     decided_whole_count += whole.kind != knit_Answer_gave_up;
   }
 
   EXPECT(decided_count > decided_whole_count);
+}
+
+// These need far more effort than most made-up rows do, and their copies often clash.
+static void test_made_up_panels(void) {
+  seed_rows(6);
+  for (int round = 0; round < 60; round++) {
+    Panel panel = {.groups = 4 + random_below(6)};
+    for (int i = random_below(3); i >= 0; i--) panel.widths[i] = 1 + random_below(4);
+    panel.max_shift = 1 + random_below(4);
+    panel.slack = 2 + random_below(2);
+    panel.has_purls = random_below(2);
+
+    knit_Row row = mirrored_panel(panel);
+    uint64_t effort = (uint64_t)1 << (20 + random_below(5));
+    Outcome hinted = plan(row, effort), whole = run(with_repeat(row, 0), effort);
+    EXPECT(is_as_good(hinted, whole));
+  }
 }
 
 // Copying a plan along such a row, and checking it, can be far more work than finding it.
@@ -642,12 +666,13 @@ static void test_stuck_row_that_repeats(void) {
 }
 
 static void test_repeats(void) {
+  test_made_up_repeats();
+  test_made_up_panels();
   test_panels_that_are_best_planned_whole();
   test_ropes_at_other_efforts();
   test_stuck_row_that_repeats();
   test_panels_from_either_end();
   test_wide_rows_that_repeat();
-  test_made_up_repeats();
   test_largest_rows_that_repeat();
 }
 
