@@ -1,7 +1,7 @@
 # Notes
 
 ## Open questions about the spec
-1. If a first repeat's plan clashes with its copies, the effort can go on a shorter plan for that repeat, or on more of the row, and there's no telling which will pay. You asked for the first repeat's plan, so that comes first. At an effort of 5,000,000, about 5 in 100 made-up rows gave up for that reason, and would otherwise have had a plan. To keep that from happening at the default, the first repeat gets only half of what's left beyond 25,000,000 steps, so one that needs nearly all of a greater effort may not get its plan. Is that the balance that you want?
+None.
 
 ## Rules that must always hold
 1. My yarn is never overstretched, even partway through a plan.
@@ -17,6 +17,7 @@
 11. A row that's impossible at the default effort is refused as quickly at any greater one.
 12. With no repeat, the end that I list a row from never costs me a pass or a plan.
 13. No plan leaves three of my layered loops plaited, if they start at three different needle numbers and end at three different ones.
+14. Saying that a row repeats never costs me a plan or a pass. At any effort, its lower bound is no lower than with no repeat, and it's impossible if it would be with none.
 
 ## Other rules
 - A pass is any number of transfers from one bed, at one shift.
@@ -43,7 +44,8 @@
 - The row doesn't say how a stack lies at the start, so the simulated machine draws its earlier loops in front.
 - A row's repeat is how many loops one repeat has, counting from its first loop. 0 is none.
 - A row really repeats if each loop after the first repeat is a copy of the loop one repeat before it: the same beds, slack and layer, with its start and target moved along by one distance for the whole row. That may be to the left, to the right or 0. The last repeat may be cut short, and the last loop's slack doesn't matter.
-- For such a row, the first repeat is planned, and the others make the same transfers in the same passes on their own needles, if that's safe for the whole row. Safety comes before copying, so otherwise the repeats may move differently, and the row may take more passes than its first repeat.
-- The first repeat is searched as it would be alone, even if the first plan that's found for it can't be copied. Question 1 has the limit on that.
+- For such a row, the first repeat is planned, and the others make the same transfers in the same passes on their own needles, if that's safe for the whole row. Safety and fewer passes both come before copying, so the repeats may move differently, and the row may take more passes than its first repeat. If the plan that the row gets with no repeat is no shorter, the copied one is kept.
+- The first repeat is searched as it would be alone, even if the first plan that's found for it can't be copied. That gets 25,000,000 steps and half of any more that are left, so a first repeat that needs nearly all of a greater effort may not get its plan.
+- A row that its repeat proves shortest isn't planned again with none. Rule 11 makes one exception: if the repeat finds no plan within the default effort, the row is tried with no repeat at the default before the repeat gets any more.
 - A repeat that's 0, isn't less than the number of loops or isn't real is ignored, and is never an error. The check of a stored plan ignores any repeat.
-- If the first repeat is stuck, the row is `impossible` once the fewest stuck loops in the whole row have been found, as with no repeat. If the effort runs out first, it's `gave_up`.
+- If the first repeat is stuck, the row is `impossible` once the fewest stuck loops in the whole row have been found, as with no repeat. If the effort runs out first, both with the repeat and without, it's `gave_up`.

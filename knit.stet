@@ -49,7 +49,8 @@ pub type Answer =
 pub data NoSuchNeedle { loop_index: Size }
 
 // Looks for a safe plan with as few passes as it can. `effort` limits the time and memory that it
-// takes, and the same arguments always give the same answer.
+// takes, and the same arguments always give the same answer. A row that really repeats may take
+// twice as many steps, and gets at least as good an answer as it would with no repeat.
 //
 // The beds have to be lined up before the first pass. Line them up again after the last.
 export fn plan(row: Row, effort: u64) -> Answer fails NoSuchNeedle {
@@ -88,8 +89,8 @@ export fn plan(row: Row, effort: u64) -> Answer fails NoSuchNeedle {
     fail NoSuchNeedle { loop_index }
   }
 
-  var budget = Effort.new(effort)
-  solve(row, edit budget)
+  var budget = Effort.new(effort), repeat_budget = Effort.new(effort)
+  solve(row, edit budget, edit repeat_budget)
 }
 
 // No effort could raise this lower bound. It's the highest that's ever proved, or else there's a
@@ -98,30 +99,78 @@ spec fn cannot_rise(row: Row, min_passes: Int) -> Bool {
   min_passes == max_lower_bound or not needs_at_least(row, min_passes + 1)
 }
 
-// Does the work of `plan`, for a row whose needles all exist.
-fn solve(row: Row, edit budget: Effort) -> Answer {
+// Does the work of `plan`, for a row whose needles all exist. If it really repeats, it's planned
+// both ways, and each way has its own budget so that neither can starve the other.
+fn solve(row: Row, edit budget: Effort, edit repeat_budget: Effort) -> Answer {
+  require repeat_budget.left == budget.left
+
   // The search doesn't stop short of a proof while it has both the effort and the reach for one.
-  claim if result is :unproven(best) { budget.left == 0 or cannot_rise(row, best.min_passes) }
-  claim if result is :gave_up(min_passes) { budget.left == 0 or cannot_rise(row, min_passes) }
+  claim if result is (:unproven(_) | :gave_up(_)) and not cannot_rise(row, result.min_passes()) {
+    budget.left == 0 and (repeat_budget.left == 0 or repeats.size_of(row) is none)
+  }
 
   if obstacles.find(row) is some(obstacle) { return :impossible(obstacle) }
 
-  // The searches for a plan each use up a share of the effort before stuck loops are looked for. So
-  // they begin with no more than the default, or more effort would only put off a refusal.
-  spare = budget.split_beyond(default_effort)
-  has_spare = spare.left > 0
-  first = attempt(row, edit budget)
-  budget.reclaim(spare)
-  if not has_spare or first is (:shortest(_) | :impossible(_)) { return first }
+  has_spare = budget.left > default_effort
+  repeat = repeats.size_of(row)
+  if repeat is none {
+    return finish(row, none, begin(row, none, edit budget), has_spare, edit budget)
+  }
 
-  second = attempt(row, edit budget)
-  if second is :impossible(_) { return second }
-  plans = [second, first].filter_map(answer => answer.passes())
-  conclude(plans.min_by(passes => passes.size), max(first.min_passes(), second.min_passes()))
+  // With no plan yet, the row may be stuck, and more effort mustn't put off that refusal. Otherwise
+  // the repeat goes on first, since it may settle the row by itself.
+  begun = begin(row, repeat, edit repeat_budget)
+  begun_whole = if begun is :gave_up(_) { begin(row, none, edit budget) } else { none }
+  if begun_whole is some(:impossible(obstacle)) { return :impossible(obstacle) }
+
+  by_repeats = finish(row, repeat, begun, has_spare, edit repeat_budget)
+  if by_repeats.is_settled() { return by_repeats }
+
+  first_whole = begun_whole else begin(row, none, edit budget)
+  combine(by_repeats, finish(row, none, first_whole, has_spare, edit budget))
 }
 
-fn Answer.passes(self) -> List<Pass>? {
-  match self {
+// The searches for a plan each use up a share of the effort before stuck loops are looked for. So
+// they begin with no more than the default, or more effort would only put off a refusal.
+fn begin(row: Row, repeat: Size?, edit budget: Effort) -> Answer {
+  spare = budget.split_beyond(default_effort)
+  first = attempt(row, repeat, edit budget)
+  budget.reclaim(spare)
+  first
+}
+
+// Tries to do better than the first attempt, if there was more effort than that could have.
+fn finish(
+  row: Row,
+  repeat: Size?,
+  take first: Answer,
+  has_spare: Bool,
+  edit budget: Effort,
+) -> Answer {
+  if not has_spare or first.is_settled() { return first }
+  combine(attempt(row, repeat, edit budget), first)
+}
+
+// Keeps the shorter plan and the higher lower bound of two answers. `preferred` wins a tie.
+fn combine(take preferred: Answer, take other: Answer) -> Answer {
+  claim result.is_settled()
+    or (not other.is_settled() and result.min_passes() >= other.min_passes())
+  claim if other is :unproven(theirs) and not result.is_settled() {
+    result is :unproven(ours) and ours.passes.size <= theirs.passes.size
+  }
+
+  if preferred is :impossible(_) { return preferred }
+  if other is :impossible(_) { return other }
+  min_passes = max(preferred.min_passes(), other.min_passes())
+  (ours, theirs) = (preferred.passes(), other.passes())
+  is_beaten = theirs is some(passes) and passes.size < (ours?.size else Int.max_value())
+  conclude(if is_beaten { theirs } else { ours }, min_passes)
+}
+
+fn Answer.is_settled(self) -> Bool { self is (:shortest(_) | :impossible(_)) }
+
+fn Answer.passes(take self) -> List<Pass>? {
+  match take self {
     :shortest(passes) => passes
     :unproven(best) => best.passes
     :impossible(_) | :gave_up(_) => none
@@ -137,19 +186,56 @@ fn Answer.min_passes(self) -> Size {
   }
 }
 
-fn conclude(best: List<Pass>?, min_passes: Size) -> Answer {
+fn conclude(take best: List<Pass>?, min_passes: Size) -> Answer {
   passes = best else return :gave_up(min_passes)
   if passes.size <= min_passes { return :shortest(passes) }
   :unproven(BestFound { passes, min_passes })
 }
 
-// Gives each search its turn, on a row that has no obstacle.
-fn attempt(row: Row, edit budget: Effort) -> Answer {
-  progress = plan_by_repeats(row, edit budget)
+// Gives each search its turn, on a row that has no obstacle. `repeat` is how many loops its real
+// repeat has, or none to plan it whole.
+fn attempt(row: Row, repeat: Size?, edit budget: Effort) -> Answer {
+  progress = if repeat is some(size) {
+    plan_by_repeats(row, size, edit budget)
+  } else {
+    Progress {}
+  }
 
-  // If that settled the row or used up the effort, there's nothing left for these to do.
+  // If that settled the row or used up the effort, there's nothing left for this to do.
   whole = listing.standard(row)
   proof listing.plans_are_shared(row, whole, listing.is_backward(row))
+  answer = plan_whole(whole, progress, edit budget)
+  if answer is :impossible(:stuck(loops)) {
+    proof listing.stuck_run_is_shared(row, whole, loops)
+    return :impossible(:stuck(listing.as_listed(row, loops)))
+  }
+
+  if answer is (:shortest(passes) | :unproven(BestFound { passes, .. }))
+      and not rules.check_safety(row, passes) {
+    panic("the search made an unsafe plan")
+  }
+
+  answer
+}
+
+// Searches all of a row's loops at once, going on from what any sample has shown.
+fn plan_whole(whole: Row, take progress: Progress, edit budget: Effort) -> Answer {
+  claim if needs_at_least(whole, progress.min_passes) { needs_at_least(whole, result.min_passes()) }
+  claim if result is :unproven(best) { best.min_passes < best.passes.size }
+  claim if result is (:unproven(_) | :gave_up(_)) {
+    result.min_passes() <= max(progress.min_passes, max_lower_bound)
+  }
+
+  claim if result is :impossible(obstacle) {
+    obstacle is :stuck(_) and is_impossible(whole) and is_at_fault(whole, obstacle)
+  }
+
+  claim if result is :impossible(:stuck(run)) and rules.has_sound_ends(whole) {
+    has_no_stuck_run_below(whole, run.second - run.first + 1)
+      or (is_at_fault(whole.without_layers(), :stuck(run))
+        and has_no_stuck_run_below(whole.without_layers(), run.second - run.first + 1))
+  }
+
   var search = Search.new(whole, progress.min_passes), best = progress.best
   if best is none and not progress.is_stuck {
     best = find_first_plan(whole, edit search, edit budget)
@@ -159,10 +245,7 @@ fn attempt(row: Row, edit budget: Effort) -> Answer {
   // name.
   if best is none {
     match explore_maze(whole, edit budget) {
-      :stuck(loops) => {
-        proof listing.stuck_run_is_shared(row, whole, loops)
-        return :impossible(:stuck(listing.as_listed(row, loops)))
-      }
+      :stuck(loops) => return :impossible(:stuck(loops))
       :solved(passes) => best = passes
       :undecided => {}
     }
@@ -172,25 +255,17 @@ fn attempt(row: Row, edit budget: Effort) -> Answer {
     best = shorter
   }
 
-  if best is some(passes) and not rules.check_safety(row, passes) {
-    panic("the search made an unsafe plan")
-  }
-
   conclude(best, search.min_passes)
 }
 
 // What a sample has shown of the whole row.
 data Progress { best: List<Pass>? = none, min_passes: Size = 0, is_stuck: Bool = false }
 
-// If the row really repeats, tries to do it by planning just a repeat or a few.
-fn plan_by_repeats(row: Row, edit budget: Effort) -> Progress {
+// Tries to do a row that repeats every `size` loops by planning just a repeat or a few.
+fn plan_by_repeats(row: Row, size: Size, edit budget: Effort) -> Progress {
   claim needs_at_least(row, result.min_passes) and result.min_passes <= max_lower_bound
 
-  // Any other row is planned whole, from the beginning and with all of its effort.
-  claim if repeats.size_of(row) is none { result == Progress {} and budget.left == old budget.left }
-
   var progress = Progress {}
-  size = repeats.size_of(row) else return progress
 
   // One repeat is nearly always enough.
   plan_sample(row, size, 0, edit progress, edit budget)

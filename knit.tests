@@ -283,11 +283,11 @@ test "an impossible row says why" {
     and loops.first == 1
 }
 
-// Returns a row's answer, and how much of the effort went on it.
+// Returns a row's answer, and how many steps it took.
 fn answer_and_cost(row: Row, effort: u64) -> (Answer, u64) {
-  var budget = Effort.new(effort)
-  answer = solve(row, edit budget)
-  (answer, effort - budget.left)
+  var budget = Effort.new(effort), repeat_budget = Effort.new(effort)
+  answer = solve(row, edit budget, edit repeat_budget)
+  (answer, (effort - budget.left) + (effort - repeat_budget.left))
 }
 
 test "a stuck cable takes no longer to refuse with more effort" {
@@ -298,7 +298,7 @@ test "a stuck cable takes no longer to refuse with more effort" {
 }
 
 test "whatever is impossible at the default effort is refused for no more at a greater one" {
-  set_time_limit(120s)
+  set_time_limit(480s)
   var stuck_count = 0
   for seed in u64(0)..100 {
     for row in [
@@ -468,6 +468,29 @@ test "so do 500 of them" {
   row = Row { ..mirrored_ropes(500), repeat: 16 }
   expect row.loops.size == 4_002
   expect plan(row, default_effort) is :shortest(passes) and passes.size == 4
+}
+
+// Returns whether a row is proven shortest by its repeat, with no step spent on planning it whole.
+fn is_settled_by_repeat(row: Row, effort: u64) -> Bool {
+  var budget = Effort.new(effort), repeat_budget = Effort.new(effort)
+  solve(row, edit budget, edit repeat_budget) is :shortest(_) and budget.left == effort
+}
+
+test "a row that its repeat proves shortest isn't planned again with none" {
+  row = Row { ..mirrored_ropes(16), repeat: 16 }
+  expect is_settled_by_repeat(row, each(default_effort, u64.max_value()))
+}
+
+test "nor is one whose proof takes more than the default effort" {
+  set_time_limit(480s)
+  offsets = [0, 0, 1, -1, 0, 0, 2, 2, -2, -2]
+  layers: List<u16> = [1, 1, 1, 2, 1, 1, 1, 1, 2, 2, 1, 1, 2, 1, 1, 1, 2, 2, 1, 1]
+  bare = snug_row(List.filled_by(62, i => offsets[i % 10]), 1, 3)
+  row = Row { ..layered(bare, List.filled_by(62, i => layers[i % 20])), repeat: 20 }
+
+  var budget = Effort.new(default_effort)
+  expect begin(row, 20, edit budget) is :unproven(_)
+  expect is_settled_by_repeat(row, 3 * default_effort)
 }
 
 test "a wrong repeat changes nothing" {

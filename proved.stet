@@ -1,10 +1,11 @@
 // What a knitter can count on from any plan. `is_plan` only looks at the moments when the bed
 // stops, and says nothing of stacks, so these show that no harm is done in between.
 
-import ./knit { Answer, plan }
+import ./knit { Answer, default_effort, plan }
 import ./src/layers { net_turn }
 import ./src/listing
 import ./src/obstacles
+import ./src/repeats
 import ./src/rules { Loop, Needle, Pass, Row, Shift, is_plan, is_safe, place }
 
 // How many needles apart two loops are. This doesn't use the library's own geometry, so that a slip
@@ -120,10 +121,40 @@ spec fn is_as_good(ours: Answer, theirs: Answer) -> Bool {
 
 // Saying that a row repeats never costs a plan, a pass or a proof.
 pub proof fn a_repeat_costs_nothing(row: Row, effort: u64) {
-  claim if plan(row, effort) returns ours
-      and plan(Row { ..row, repeat: 0 }, effort) returns theirs {
+  spec plain = Row { ..row, repeat: 0 }
+  claim if plan(row, effort) returns ours and plan(plain, effort) returns theirs {
     is_as_good(ours, theirs)
   }
+
+  // No true answer can beat one that's proven.
+  listing.plans_are_shared(row, plain, false)
+  prove if plan(row, effort) returns ours and plan(plain, effort) returns theirs {
+    if ours is (:shortest(_) | :impossible(_)) { is_as_good(ours, theirs) }
+  }
+
+  // Any other has been compared with the very answer that the row gets with no repeat.
+  prove listing.standard(row) == listing.standard(plain)
+  prove repeats.size_of(plain) is none
+  if repeats.size_of(row) is none {
+    a_wrong_repeat_is_ignored(row, effort)
+  } else {
+    prove if plan(row, effort) returns ours and plan(plain, effort) returns theirs {
+      if ours is (:unproven(_) | :gave_up(_)) { is_as_good(ours, theirs) }
+    } by {
+      cases effort > default_effort
+    }
+  }
+}
+
+// A wrong repeat changes nothing.
+pub proof fn a_wrong_repeat_is_ignored(row: Row, effort: u64) {
+  require repeats.size_of(row) is none
+
+  spec plain = Row { ..row, repeat: 0 }
+  claim if plan(row, effort) returns ours and plan(plain, effort) returns theirs { ours == theirs }
+
+  prove listing.standard(row) == listing.standard(plain)
+  prove repeats.size_of(plain) is none
 }
 
 // The two rows have the same machine, loops and yarn, listed from opposite ends.
@@ -150,6 +181,7 @@ pub proof fn either_end_will_do(row: Row, other: Row, effort: u64) {
   }
 
   listing.standard_is_shared(row, other)
+  prove repeats.size_of(row) is none and repeats.size_of(other) is none
   prove obstacles.has_no_obstacle(row) == obstacles.has_no_obstacle(other)
 }
 

@@ -622,6 +622,21 @@ static void test_largest_rows_that_repeat(void) {
   }
 }
 
+// This row's copied plan takes about 12 MB, and is kept while the row is planned whole. The simulated
+// machine would take too long to replay it.
+static void test_memory_for_a_huge_copied_plan(void) {
+  knit_Row row = repeated(flat_row((int[]){100}, 1, 2, 1, 100), 1, 60000, 0);
+  knit_Heap heap = {.limit = 29 << 20};
+  knit_AnswerOrNoSuchNeedle result;
+  EXPECT(knit_try_plan(&heap, &row, knit_default_effort, &result) == knit_RETURNED);
+  EXPECT(result.kind == knit_AnswerOrNoSuchNeedle_ok && result.ok.kind == knit_Answer_unproven);
+
+  knit_PassList passes = result.ok.unproven.passes;
+  EXPECT(passes.size == 100 && is_safe(row, passes.data, passes.size));
+  knit_free_heap(&heap);
+  free(row.loops.data);
+}
+
 static void test_panels_from_either_end(void) {
   for (uint64_t repeat = 0; repeat <= 36; repeat += 36) {
     EXPECT(has_plan_within(run(with_repeat(mixed_panel(8, 4), repeat), knit_default_effort), 9));
@@ -665,15 +680,19 @@ static void test_stuck_row_that_repeats(void) {
   free(row.loops.data);
 }
 
-static void test_repeats(void) {
-  test_made_up_repeats();
+static void test_panels(void) {
   test_made_up_panels();
   test_panels_that_are_best_planned_whole();
   test_ropes_at_other_efforts();
   test_stuck_row_that_repeats();
+}
+
+static void test_repeats(void) {
+  test_made_up_repeats();
   test_panels_from_either_end();
   test_wide_rows_that_repeat();
   test_largest_rows_that_repeat();
+  test_memory_for_a_huge_copied_plan();
 }
 
 static bool gets_plan(CenterCable cable, int max_shift) {
@@ -715,6 +734,12 @@ int main(int argc, char **argv) {
   if (argc > 1 && !strcmp(argv[1], "--repeats")) {
     test_repeats();
     puts("The C tests of repeats passed.");
+    return 0;
+  }
+
+  if (argc > 1 && !strcmp(argv[1], "--panels")) {
+    test_panels();
+    puts("The C tests of panels passed.");
     return 0;
   }
 
