@@ -111,7 +111,7 @@ Lower bounds and stuck runs are worked out as if plaits were allowed. So where t
 Equal layers cross or stack either way, and loops that start on one needle stay as they lie. Layers can cost passes, and `shortest` and `min_passes` then speak of plans that keep them. If they rule a row out, it's `impossible` with a `stuck` run of loops where that's proven, and `gave_up` otherwise.
 
 ## Say that a row repeats
-If a row is one pattern several times over, set its `repeat` to the number of loops in one repeat, counting from the first loop. The library then plans just that repeat and copies the plan along the bed, which takes far less effort. 0, which is what you get if you leave it out, means none.
+If a row is one pattern several times over, set its `repeat` to the number of loops in one repeat, counting from the first loop. The library then plans just that repeat and copies the plan along the bed, which often takes far less effort. 0, which is what you get if you leave it out, means none.
 
 ```c
 // Two cables of two over two, on front needles 1 to 12. You still list every loop.
@@ -132,16 +132,19 @@ knit_Row row = {.needle_count = 14, .max_shift = 2, .loops = {.data = loops, .si
 - **Each loop after the first repeat has to be a copy of the one a repeat before it:** the same beds, slack and layer, with its start and its target moved along by one distance, to the left or the right. The last repeat may be cut short, and the last loop's slack doesn't matter.
 - **A wrong repeat is never an error.** The row is planned whole, and gets the answer that it would with none. `knit_is_safe_plan` ignores the repeat.
 - **Safety comes before copying.** Copies of a plan can overstretch the yarn between two repeats, land on, wrap or plait each other's loops, or run off the end of the bed. If they do, the search goes on for a shorter plan of the first repeat, whose copies may be safe. That can take up to 25,000,000 steps, and half of any more that are left. Then, if the row has more than three repeats, three are planned together and the middle one is copied. Failing that, the row is planned whole, with the effort that's left. So such a row may take more passes than its first repeat, and its repeats may not all move alike.
+- **A repeat never costs a plan or a pass.** Unless all that proves the row `shortest` or `impossible`, it's also planned as if it had no repeat, with the full effort again. You get the shorter plan and the higher lower bound, or `impossible` if either way finds it so. If the plans are as short, you get the copied one. **So a row that really repeats may take up to twice the steps that its effort gives.**
 - `shortest`, `min_passes` and `impossible` still speak of the whole row.
 
-At an effort of 500,000, a panel of 24 mixed cables gives up with no repeat, and gets a plan of 7 passes with one. With the default, 500 mirrored ropes get a shortest plan of 4. A repeat doesn't always help: on up to 2 in 100 of the repeating rows that we made up, it led to a longer `unproven` plan or to `gave_up`. Well below the default effort, a row whose copies clash may also spend it all on its first repeat, which cost another 5 in 100 their plans at 5,000,000. If one gives up, try it with no repeat too. The copied plan is checked on the whole row, so a very wide row still needs some effort for each loop.
+At an effort of 500,000, a panel of 24 mixed cables gives up with no repeat, and gets a plan of 7 passes with one. With the default, 500 mirrored ropes get a shortest plan of 4. The copied plan is checked on the whole row, so a very wide row still needs some effort for each loop.
 
 ## Effort
-`effort` is counted in steps and not in time, so a row always gets the same answer. On a desktop, a step took about 10 ns, so the default is about a second for a row that uses it all.
+`effort` is counted in steps and not in time, so a row always gets the same answer. On a desktop, a step took about 10 ns, so the default is about a second for a row that uses it all. A row that really repeats may take twice its effort, so about two seconds.
 
 If you give more than the default, the row is first tried with just the default. An `impossible` or a `shortest` then comes back as quickly as it would have. Any other row is tried again with the rest, and gets the better of the two answers. That only helps if you give several times the default, and it may take all that you give.
 
-Effort is also the only limit on memory. Most rows of 200 loops take under 4 MB with the default, but **one with a cable in very tight yarn took 15 MB,** and the worst row that we tried took 29 MB. If memory is short, call `knit_try_plan` with a cap, and try again with less effort if it's reached. On a bed of 216 needles, no row that we tried took more than a byte for each step, plus 64 KB and 128 bytes a loop. Beds that slide thousands of needles took about twice that.
+A row that really repeats gets those two tries with its repeat, and two without. If it's `impossible` at the default, that still comes back as quickly. So does a `shortest` that its repeat proves, but one that's only proven without the repeat waits for the repeat's second try, which may find a copied plan that's as short.
+
+Effort is also the only limit on memory. Most rows of 200 loops take under 4 MB with the default, but **one with a cable in very tight yarn took 15 MB,** and the worst row that we tried took 29 MB. If memory is short, call `knit_try_plan` with a cap, and try again with less effort if it's reached. On a bed of 216 needles, no row that we tried took more than a byte for each step, plus 64 KB and 128 bytes a loop. Beds that slide thousands of needles took about twice that. A row that really repeats keeps to the same limits, though if it's planned both ways, it may take a little more than either way would alone.
 
 With the default, decreases and simple cables on 1,000 loops are proven shortest in a few milliseconds. Proofs reach about 8 passes if the bed slides 1 needle each way, and about 5 or 6 if it slides 4. Longer plans are usually `unproven`. Wide rows of assorted cables, ribs or tubes on a bed that barely slides may get `gave_up`, and so did 4 of 150 rows with tight yarn that were known to have a plan of 8 passes. If you get `gave_up`, try more effort: those 4 were answered with 10 times the default.
 
@@ -185,7 +188,8 @@ These hold for every row, with any repeat and any effort. A safe plan is one tha
 - **A safe plan leaves no plait,** by the count that src/plaits.stet gives. That this count finds just the loops that can't be pulled to cross once is only tested.
 - **Of the plans that the search finds, you get the best.** Only two steps of this are proved: trimming a plan never lengthens it, and the step that picks among several picks a shortest. The rest is only tested.
 - **With no repeat, a row gets the same answer from either end:** the same plan and lower bound, or `impossible` from both. The loops that an `impossible` names are counted in your order, and if a row has several faults, each end may be told of a different one.
-- **A repeat is used exactly when the row really repeats,** and a wrong one costs no effort. That a wrong one gets the same answer as none is only tested.
+- **A repeat never makes the answer worse.** If a row gets a plan with no repeat, then at the same effort it gets one of no more passes with a repeat. Its lower bound is no lower, and if it's `impossible` with no repeat, it is with one. That the copied plan wins a tie is only tested.
+- **A repeat is taken for real exactly when the row really repeats,** and a wrong one gets the same answer as none.
 - **`knit_is_safe_plan` accepts exactly the safe plans,** whatever the repeat.
 - **`knit_plan` refuses a row exactly when a start or a target is past the end of the bed,** and names such a loop.
 
@@ -205,10 +209,10 @@ The proofs have these limits:
 | The searches make safe plans, and no call panics | Wide rows of cables, lace, ribs, purl grounds, tubes and stacks, with and without layers, at many efforts |
 | Plans are found | Small rows are compared with an exhaustive planner that shares only its types with the library, and that allows plaits and lets loops with layers wind a turn and a half at most. Wide rows that were made from a plan of up to 5 passes have to get a shortest one, with or without layers. Without, they have to get one of no more than 5 passes if the bed is then made to slide much further. Of 300 rows of cables and lace, all but 2 have to be decided. 30 rows of cables that cross center stitches have to get a plan |
 | How short the unproven plans are, and how many transfers a plan makes | 21 wide rows may do no worse than the records in hosts/c/test.c, and 7 with layers have limits on their passes |
-| The repeats make the same transfers, and a repeat saves effort | Rows of cables and ropes of up to 16,002 loops, and rows whose copies clash. Small rows that repeat are compared with the exhaustive planner, 600 wide ones with their own answers with no repeat, and 400 kinds of lace with their first repeats' |
-| A row with a wrong repeat gets the answer that it would with none | Wrong repeats are compared with none, on small rows and wide ones |
-| More effort doesn't put off a refusal | Small impossible rows have to take no more steps at a greater effort than at the default |
-| Effort limits time and memory | Each row that hosts/c/test.c plans is allowed about a byte and 200 ns for a step, and 4 MB at most on a bed of up to 216 needles that slides up to 4. Cables in very tight yarn, and made-up ones across center stitches, are allowed 16 MB |
-| The C code | test/hosts.sh, test/layers.sh, test/repeats.sh and test/cables.sh run it |
+| The repeats make the same transfers, and a repeat saves effort | Rows of cables and ropes of up to 16,002 loops, and rows whose copies clash. Small rows that repeat are compared with the exhaustive planner, 600 wide ones and 60 cable panels with their own answers with no repeat, and 400 kinds of lace with their first repeats' |
+| A row that its repeat proves shortest isn't planned again | Two rows have to take no step without their repeat, and one of them needs more than the default effort |
+| More effort doesn't put off a refusal | Small impossible rows have to take no more steps at a greater effort than at the default. A wide one that repeats is timed |
+| Effort limits time and memory | Each row that hosts/c/test.c plans is allowed about a byte and 200 ns for a step, and 4 MB at most on a bed of up to 216 needles that slides up to 4. Cables in very tight yarn, and made-up ones across center stitches, are allowed 16 MB. A row that repeats gets no more |
+| The C code | test/hosts.sh, test/layers.sh, test/repeats.sh, test/panels.sh and test/cables.sh run it |
 
 `stet test --scripts` runs all of those. slow/hosts.sh also gives one row unlimited effort, to see its lower bound stop at 12.
