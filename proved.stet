@@ -253,7 +253,6 @@ pub proof fn stacks_lie_as_asked(row: Row, passes: [Pass], near: Loop, far: Loop
 
   turn_gives_the_view(row, passes, near.start, far.start, k)
   stack_makes_no_turn(row, passes, near.start, far.start, k + 1, passes.size)
-  prove near.start != far.start and near.target == far.target
   prove (
     view(near.start, far.start, 0) + net_turn(row, passes, near.start, far.start, k + 1)
   ).floor_mod(4) == 1

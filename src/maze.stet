@@ -79,7 +79,6 @@ pub fn find_stuck_without_layers(row: Row, edit effort: Effort) -> LoopPair? {
     Row { ..bare, loops: bare.loops[run.first..run.second + 1] },
     0,
   )
-  prove if has_sound_ends(row) { has_sound_ends(bare) }
   run
 }
 

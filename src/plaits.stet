@@ -136,6 +136,7 @@ fn count_crossings(row: Row, passes: [Pass], layouts: [List<Needle>], i: Size, j
 
   var count = 0, was_left = is_left_of(layouts[0][i], layouts[0][j], 0)
   for k in 0..passes.size {
+    // The count so far is that of the first `k` passes.
     invariant count == crossings(row, passes, row.loops[i].start, row.loops[j].start, k)
     invariant was_left == is_left_of(layouts[k][i], layouts[k][j], 0)
 

@@ -77,6 +77,7 @@ proof fn every_pair_is_covered(row: Row, passes: [Pass], spans: [Span]) {
   prove every i in 0..row.loops.size {
     every j in 0..row.loops.size { lie_well(row, passes, i, j) }
   } by {
+    // Two loops turn alike whichever is seen from the other, so each pair is only compared once.
     turn_is_mutual(row, passes, row.loops[i].start, row.loops[j].start, passes.size)
   }
 }

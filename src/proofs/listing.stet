@@ -16,12 +16,6 @@ pub spec fn is_listing(row: Row, other: Row, is_turned: Bool) -> Bool {
     }
 }
 
-proof fn listing_is_mutual(row: Row, other: Row, is_turned: Bool) {
-  require is_listing(row, other, is_turned)
-
-  claim is_listing(other, row, is_turned)
-}
-
 proof fn plan_carries_over(row: Row, other: Row, is_turned: Bool, passes: [Pass]) {
   require is_listing(row, other, is_turned), is_plan(row, passes)
 
@@ -32,8 +26,6 @@ pub proof fn plans_are_shared(row: Row, other: Row, is_turned: Bool) {
   require is_listing(row, other, is_turned)
 
   claim every passes: List<Pass> { is_plan(row, passes) == is_plan(other, passes) } by {
-    listing_is_mutual(row, other, is_turned)
-
     // Each is a listing of the other, so plans carry over both ways.
     if is_plan(row, passes) { plan_carries_over(row, other, is_turned, passes) }
     if is_plan(other, passes) { plan_carries_over(other, row, is_turned, passes) }

@@ -41,6 +41,7 @@ proof fn first_pass_is_not_idle(row: Row, passes: List<Pass>) {
           == net_turn(row, passes, a.start, b.start, passes.size)
       }
     } by {
+      // A pass that moves no loop turns none.
       idle_start_makes_no_turn(row, passes, a.start, b.start, rest.size)
     }
 
