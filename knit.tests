@@ -631,3 +631,57 @@ test "a row does as well as its first repeat, if the copies are safe and there's
 
   expect copied_count >= 1_000
 }
+
+test "a cable on the back bed crosses as asked, in the last two layers" {
+  moves = [(back(2), back(4)), (back(3), back(5)), (back(4), back(2)), (back(5), back(3))]
+  (forward, left, right) = (to_front(0, [2, 3, 4, 5]), to_back(2, [4, 5]), to_back(-2, [2, 3]))
+  expect plan(short_row(moves, [65_534, 65_534, 65_535, 65_535]), default_effort)
+    == :shortest([forward, left, right])
+  expect plan(short_row(moves, [65_535, 65_535, 65_534, 65_534]), default_effort)
+    == :shortest([forward, right, left])
+}
+
+test "of two stuck cables, the same loops are named from either end" {
+  offsets = [0, 0, 2, 2, -2, -2, 0, 0]
+  row = snug_row(offsets[..] + offsets, 1, 1)
+  expect plan(row, default_effort) == :impossible(:stuck(LoopPair { first: 2, second: 4 }))
+  expect plan(from_other_end(row), default_effort)
+    == :impossible(:stuck(LoopPair { first: 11, second: 13 }))
+}
+
+test "a tube's decreases lean either way, whatever it says of a repeat" {
+  moves = [
+    (front(2), front(4)),
+    (front(4), front(4)),
+    (front(6), front(6)),
+    (back(7), back(7)),
+    (back(5), back(5)),
+    (back(3), back(5)),
+    (front(2), front(4)),
+  ]
+
+  (layers, size) = each(([u16(2), 1, 0, 0, 2, 1, 2], 3), ([u16(1), 2, 0, 0, 1, 2, 1], 5))
+  row = Row { ..short_row(moves, layers), needle_count: 10 }
+  expect shortest_size(row) == size
+
+  answer = plan(row, default_effort)
+  for repeat in u64(1)..=8 { expect plan(Row { ..row, repeat }, default_effort) == answer }
+}
+
+test "a stored plan may be untidy, but the machine has to be able to make each pass" {
+  row = Row { ..flat_row([1, 0], 2, 2, margin: 2), needle_count: 8 }
+  expect is_safe_plan(row, [to_back(0, [6, 2, 2]), to_back(2, []), to_front(1, [2])])
+  expect not is_safe_plan(row, [to_back(0, [6, 2, 2]), to_back(3, []), to_front(1, [2])])
+  expect not is_safe_plan(row, [to_back(0, [2]), to_front(1, [2, 7])])
+}
+
+test "a row whose yarn is too short is impossible, though nothing has to move" {
+  loops = [1, 2, 5].map(index => Loop { start: front(index), target: front(index), slack: 2 })
+  var row = Row { needle_count: 8, max_shift: 2, loops }
+  effort = each(0, default_effort)
+  expect plan(row, effort) == :impossible(:stretched_at_start(1))
+  expect plan(from_other_end(row), effort) == :impossible(:stretched_at_start(0))
+
+  for edit each in row.loops { each.slack = 3 }
+  expect plan(row, effort) == :shortest([])
+}

@@ -383,6 +383,22 @@ static void test_tight_cables(void) {
   }
 }
 
+static void test_trying_again_after_the_cap(void) {
+  knit_Row row = flat_row((int[200]){[100] = 2, 2, -2, -2}, 200, 1, 1, 8);
+  row.loops.data[99].slack = row.loops.data[101].slack = row.loops.data[103].slack = 3;
+
+  knit_AnswerOrNoSuchNeedle result;
+  knit_Heap heap = {.limit = 1000000};
+  EXPECT(knit_try_plan(&heap, &row, knit_default_effort, &result) == knit_OUT_OF_MEMORY);
+  EXPECT(knit_try_plan(&heap, &row, 500000, &result) == knit_HEAP_LOST);
+
+  knit_Heap new_heap = {.limit = 1000000};
+  EXPECT(knit_try_plan(&new_heap, &row, 500000, &result) == knit_RETURNED);
+  EXPECT(result.kind == knit_AnswerOrNoSuchNeedle_ok && result.ok.kind == knit_Answer_gave_up);
+  knit_free_heap(&new_heap);
+  free(row.loops.data);
+}
+
 static void test_bad_calls(void) {
   knit_Row row = sleeve(200, 4);
   knit_AnswerOrNoSuchNeedle result;
@@ -757,6 +773,7 @@ int main(int argc, char **argv) {
 
   test_machine();
   test_bad_calls();
+  test_trying_again_after_the_cap();
   test_damaged_plans();
   test_real_rows();
   test_made_up_rows();
