@@ -374,7 +374,7 @@ fn explore_maze(row: Row, edit budget: Effort) -> Finding {
 
   // The maze follows loops two at a time, so its plan may be plaited.
   trimmed = trimming.trim(row, passes, 2, edit budget)
-  is_kept = layers.are_kept(row, trimmed, edit budget) catch OutOfEffort(_) { false }
+  is_kept = rules.check_safety_in_search(row, trimmed, edit budget) catch OutOfEffort(_) { false }
   if is_kept { :solved(trimmed) } else { :undecided }
 }
 

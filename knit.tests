@@ -321,7 +321,7 @@ test "whatever is impossible at the default effort is refused for no more at a g
   expect stuck_count >= 50
 }
 
-// The proofs are all in terms of `is_plan`, so this checks that it means what the spec does.
+// The proofs are all in terms of `is_safe`, so this checks that it means what the spec does.
 test "a damaged plan is safe just when it does no harm on the slow machine" {
   seed = u64(each(0..200))
   var row = each(model.small_row(seed), model.small_layered_row(seed)), rng = random.new(seed)
@@ -363,7 +363,7 @@ test "a plan that wanders is safe just when the slow machine finds no wrap or pl
     is_safe = model.replays_well(made.row, made.passes)
     expect is_safe_plan(made.row, made.passes) == is_safe
     safe_count += Int(is_safe)
-    plaited_count += Int(not is_safe and rules.check_plan(made.row, made.passes))
+    plaited_count += Int(not is_safe and rules.check_safety_ignoring_plaits(made.row, made.passes))
   }
 
   // Both have to come up often, for this to show much.

@@ -1,12 +1,12 @@
-// What a knitter can count on from any plan. `is_plan` only looks at the moments when the bed
-// stops, and says nothing of stacks, so these show that no harm is done in between.
+// What a knitter can count on from any plan. The rules only look at the moments when the bed stops,
+// and say nothing of stacks, so these show that no harm is done in between.
 
 import ./knit { Answer, default_effort, plan }
 import ./src/layers { net_turn }
 import ./src/listing
 import ./src/obstacles
 import ./src/repeats
-import ./src/rules { Loop, Needle, Pass, Row, Shift, is_plan, is_safe, place }
+import ./src/rules { Loop, Needle, Pass, Row, Shift, is_safe_ignoring_plaits, is_safe, place }
 
 // How many needles apart two loops are. This doesn't use the library's own geometry, so that a slip
 // there can't change what's claimed here.
@@ -22,7 +22,7 @@ spec fn shift_of(passes: [Pass], k: Int) -> Shift {
 
 // The yarn reaches at every point of every slide, including the first and the one back to 0.
 pub proof fn yarn_holds_while_sliding(row: Row, passes: [Pass], done: Int, shift: Shift) {
-  require is_plan(row, passes), 0 <= done <= passes.size
+  require is_safe_ignoring_plaits(row, passes), 0 <= done <= passes.size
   require min(shift_of(passes, done - 1), shift_of(passes, done)) <= shift
   require shift <= max(shift_of(passes, done - 1), shift_of(passes, done))
 
@@ -37,7 +37,7 @@ pub proof fn yarn_holds_while_sliding(row: Row, passes: [Pass], done: Int, shift
 
 // The yarn reaches partway through pass `k`, whichever of two neighbors the carriage has got to.
 pub proof fn yarn_holds_during_a_pass(row: Row, passes: [Pass], k: Int, i: Int) {
-  require is_plan(row, passes), 0 <= k < passes.size, 0 < i < row.loops.size
+  require is_safe_ignoring_plaits(row, passes), 0 <= k < passes.size, 0 < i < row.loops.size
 
   claim every left in k..=k + 1 {
     every right in k..=k + 1 {
@@ -53,7 +53,7 @@ pub proof fn yarn_holds_during_a_pass(row: Row, passes: [Pass], k: Int, i: Int) 
 // Two loops only ever share a needle if they have the same target. That holds between passes, and
 // partway through one, when the carriage has got to loop `i` and not yet to loop `j`.
 pub proof fn only_wanted_stacks(row: Row, passes: [Pass], done: Int, i: Int, j: Int) {
-  require is_plan(row, passes), 0 <= done <= passes.size
+  require is_safe_ignoring_plaits(row, passes), 0 <= done <= passes.size
   require 0 <= i < row.loops.size, 0 <= j < row.loops.size
   require row.loops[i].target != row.loops[j].target
 
@@ -68,7 +68,7 @@ pub proof fn only_wanted_stacks(row: Row, passes: [Pass], done: Int, i: Int, j: 
 
 // The bed stays within its travel, and each loop is always on a real needle.
 pub proof fn stays_on_the_machine(row: Row, passes: [Pass], done: Int, i: Int) {
-  require is_plan(row, passes), 0 <= done <= passes.size, 0 <= i < row.loops.size
+  require is_safe_ignoring_plaits(row, passes), 0 <= done <= passes.size, 0 <= i < row.loops.size
 
   claim shift_of(passes, done).abs() <= row.max_shift
   claim place(row, passes, row.loops[i].start, done).index < row.needle_count
@@ -80,7 +80,7 @@ pub proof fn stays_on_the_machine(row: Row, passes: [Pass], done: Int, i: Int) {
 // stays where it is. `place` leaves a loop alone if no needle faces it, where a machine would drop
 // it, so this shows that a plan never counts on that.
 pub proof fn no_loop_is_dropped(row: Row, passes: [Pass], k: Int, start: Needle) {
-  require is_plan(row, passes), 0 <= k < passes.size
+  require is_safe_ignoring_plaits(row, passes), 0 <= k < passes.size
 
   spec before = place(row, passes, start, k)
   spec after = place(row, passes, start, k + 1)
@@ -95,7 +95,7 @@ pub proof fn no_loop_is_dropped(row: Row, passes: [Pass], k: Int, start: Needle)
 
 // Each loop ends on its target.
 pub proof fn every_loop_arrives(row: Row, passes: [Pass]) {
-  require is_plan(row, passes)
+  require is_safe_ignoring_plaits(row, passes)
 
   claim every each in row.loops { place(row, passes, each.start, passes.size) == each.target }
 }
@@ -216,7 +216,10 @@ spec fn turned(row: Row, passes: [Pass], a: Needle, b: Needle, slides: Int) -> I
 
 // No loop that has a layer is left wrapped round another.
 pub proof fn no_loop_is_left_wrapped(row: Row, passes: [Pass], a: Loop, b: Loop) {
-  require is_plan(row, passes), row.loops.has(a), row.loops.has(b), a.layer > 0 or b.layer > 0
+  require is_safe_ignoring_plaits(row, passes),
+    row.loops.has(a),
+    row.loops.has(b),
+    a.layer > 0 or b.layer > 0
 
   claim turned(row, passes, a.start, b.start, passes.size + 1).abs() <= 2
 
@@ -226,7 +229,10 @@ pub proof fn no_loop_is_left_wrapped(row: Row, passes: [Pass], a: Loop, b: Loop)
 // If two loops change sides, the lower layer goes from the left by the front to the right, or back
 // that way.
 pub proof fn cables_cross_as_asked(row: Row, passes: [Pass], near: Loop, far: Loop) {
-  require is_plan(row, passes), row.loops.has(near), row.loops.has(far), 0 < near.layer < far.layer
+  require is_safe_ignoring_plaits(row, passes),
+    row.loops.has(near),
+    row.loops.has(far),
+    0 < near.layer < far.layer
 
   spec ends = (view(near.start, far.start, 0), view(near.target, far.target, 0))
   claim if ends == (0, 2) {
@@ -243,7 +249,10 @@ pub proof fn cables_cross_as_asked(row: Row, passes: [Pass], near: Loop, far: Lo
 // When pass `k` stacks two loops, the lower layer is the one that was on the front bed. This
 // doesn't speak of turns at all.
 pub proof fn stacks_lie_as_asked(row: Row, passes: [Pass], near: Loop, far: Loop, k: Int) {
-  require is_plan(row, passes), row.loops.has(near), row.loops.has(far), 0 < near.layer < far.layer
+  require is_safe_ignoring_plaits(row, passes),
+    row.loops.has(near),
+    row.loops.has(far),
+    0 < near.layer < far.layer
   require 0 <= k < passes.size
   require place(row, passes, near.start, k) != place(row, passes, far.start, k)
   require place(row, passes, near.start, k + 1) == place(row, passes, far.start, k + 1)
@@ -270,7 +279,7 @@ proof fn slide_matches(a: Needle, b: Needle, from: Shift, to: Shift) {
 
 // The library's way of counting, a pass at a time, comes to the same.
 proof fn turns_match(row: Row, passes: [Pass], a: Needle, b: Needle, done: Int) {
-  require is_plan(row, passes), 0 <= done <= passes.size
+  require is_safe_ignoring_plaits(row, passes), 0 <= done <= passes.size
 
   spec here = (place(row, passes, a, done), place(row, passes, b, done))
   claim turned(row, passes, a, b, done + 1)
@@ -281,7 +290,7 @@ proof fn turns_match(row: Row, passes: [Pass], a: Needle, b: Needle, done: Int) 
 }
 
 proof fn turn_gives_the_view(row: Row, passes: [Pass], a: Needle, b: Needle, done: Int) {
-  require is_plan(row, passes), 0 <= done <= passes.size
+  require is_safe_ignoring_plaits(row, passes), 0 <= done <= passes.size
   require place(row, passes, a, done) != place(row, passes, b, done)
 
   claim (view(a, b, 0) + net_turn(row, passes, a, b, done)).floor_mod(4)

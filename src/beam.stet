@@ -54,7 +54,7 @@ fn sweep(row: Row, settings: Settings, limit: Int, edit effort: Effort) -> List<
 
     if next.first_where(draft => draft.layout == targets) is some(done) {
       passes = done.passes.map(pass => pass.value)
-      return if layers.are_kept(row, passes, edit effort) { passes } else { none }
+      return if rules.check_safety_in_search(row, passes, edit effort) { passes } else { none }
     }
 
     var ranking = List.filled_by(next.size, i => (distance(row, next[i], settings.way_cost), i))

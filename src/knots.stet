@@ -21,7 +21,7 @@ fn wrapped(turn: Int) -> i8 {
 // leaves some loops wound four times round each other.
 fn untangle(row: Row, edit effort: Effort) -> List<Pass>? {
   claim if succeeds and result is none { is_impossible(row) }
-  claim if succeeds and result is some(passes) { is_plan(row, passes) }
+  claim if succeeds and result is some(passes) { is_safe_ignoring_plaits(row, passes) }
 
   effort.spend(200 + 16 * row.loops.size * row.loops.size)
   pairs = layered_pairs(row)
@@ -34,7 +34,7 @@ fn untangle(row: Row, edit effort: Effort) -> List<Pass>? {
     here = copy seen.key_at(parent)
     if is_done(row, pairs, here) {
       passes = retrace(seen, parent)
-      return if rules.check_plan(row, passes) { passes } else { fail TooWound {} }
+      return if rules.check_safety_ignoring_plaits(row, passes) { passes } else { fail TooWound {} }
     }
 
     for move in moves(row, here.layout, edit effort) {

@@ -6,7 +6,7 @@
 part plaits, proofs/layers, proofs/plaits
 
 import ./effort { Effort }
-import ./rules { Loop, Needle, Pass, Row, Shift, place, shapes }
+import ./rules { Loop, Needle, Pass, Row, Shift, place, is_safe_ignoring_layers }
 
 // Returns the turn that two loops make as the beds slide from lined up to `shift`. It's the one on
 // the front bed that goes by in front.
@@ -69,7 +69,7 @@ pub spec fn is_allowed(a: Loop, b: Loop, turn: Int) -> Bool {
 }
 
 // Every two loops keep those rules.
-pub spec fn keeps_layers(row: Row, passes: [Pass]) -> Bool {
+pub spec fn pairs_keep_layers(row: Row, passes: [Pass]) -> Bool {
   every a in row.loops {
     every b in row.loops {
       is_allowed(a, b, net_turn(row, passes, a.start, b.start, passes.size))
@@ -190,10 +190,11 @@ fn turn_between(layouts: [List<Needle>], passes: [Pass], i: Size, j: Size) -> In
   turn
 }
 
-// Returns whether passes that shape the row also keep its layers.
-pub fn check(row: Row, passes: [Pass]) -> Bool {
-  proved require shapes(row, passes)
-  claim result == keeps_layers(row, passes)
+// Returns whether each two loops keep their layers, in passes that shape the row. It doesn't look
+// for plaits.
+pub fn check_pairs(row: Row, passes: [Pass]) -> Bool {
+  proved require is_safe_ignoring_layers(row, passes)
+  claim result == pairs_keep_layers(row, passes)
 
   if not row.has_layers() { return true }
   layouts = replay(row, passes)
@@ -224,23 +225,12 @@ pub fn check(row: Row, passes: [Pass]) -> Bool {
 
 // Pays for a replay, and for following each two loops that may meet. On a wide row, that can be far
 // more work than it took to find the passes.
-fn pay_to_follow(row: Row, passes: [Pass], edit effort: Effort) {
+pub fn pay_to_follow(row: Row, passes: [Pass], edit effort: Effort) {
   for _ in 0..=passes.size { effort.spend_on_layout(row.loops.size) }
   spans = spans_of(replay(row, passes))
   for at in 0..spans.size {
     effort.spend((overlap_end(spans, at) - at) * (1 + passes.size))
   }
-}
-
-// Returns whether passes that a search has made to shape the row also keep its layers, and leave no
-// plait.
-pub fn are_kept(row: Row, passes: [Pass], edit effort: Effort) -> Bool {
-  claim if succeeds and shapes(row, passes) { result == rules.is_safe(row, passes) }
-  claim if fails { effort.left == 0 }
-
-  if not row.has_layers() { return true }
-  pay_to_follow(row, passes, edit effort)
-  rules.check_plan(row, passes) and not check_for_plait(row, passes, steps => effort.spend(steps))
 }
 
 // Returns each two loops that make a net turn, if either has a layer, along with that turn.

@@ -4,7 +4,7 @@
 part proofs/listing
 
 import ./obstacles { LoopPair, has_no_stuck_run_below, is_at_fault }
-import ./rules { Loop, Pass, Row, is_impossible, is_plan }
+import ./rules { Loop, Pass, Row, is_impossible, is_safe_ignoring_plaits }
 
 // Returns the row as the searches should see it, which is the same for both of its listings. It has
 // no repeat, and its last slack is 0.

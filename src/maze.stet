@@ -7,8 +7,8 @@ import ./effort { Effort }
 import ./layers { is_allowed, net_turn, pass_turn }
 import ./obstacles { LoopPair, has_no_stuck_run_below, is_at_fault }
 import ./rules {
-  Loop, Needle, Pass, Row, Shift, has_sound_ends, is_impossible, is_plan, is_possible,
-  needs_at_least, place, reaches, shapes, yarn_holds,
+  Loop, Needle, Pass, Row, Shift, has_sound_ends, is_impossible, is_safe_ignoring_plaits,
+  is_possible, needs_at_least, place, reaches, is_safe_ignoring_layers, yarn_holds,
 }
 
 pub type Finding =
@@ -218,8 +218,8 @@ fn is_dead_end(row: Row, layouts: Set<List<Needle>>, edit effort: Effort) -> Boo
     if not moves(row, layout, edit effort).all(move => layouts.has(move.layout)) { return false }
   }
 
-  prove every passes: List<Pass> { not is_plan(row, passes) } by {
-    if is_plan(row, passes) {
+  prove every passes: List<Pass> { not is_safe_ignoring_plaits(row, passes) } by {
+    if is_safe_ignoring_plaits(row, passes) {
       stays_inside(row, all, passes, passes.size)
       prove every layout in all {
         if is_at(row, passes, passes.size, layout) { layout == row.targets() }

@@ -1,6 +1,6 @@
 // Reasons why a row is impossible.
 
-import ./rules { Needle, Pass, Row, is_impossible, is_plan, reaches }
+import ./rules { Needle, Pass, Row, is_impossible, is_safe_ignoring_plaits, reaches }
 
 // Two loops, by their places in the row's list.
 pub data LoopPair { first: Size, second: Size }
@@ -65,7 +65,7 @@ pub fn find(row: Row) -> Obstacle? {
   pair = try find_unwanted_stack(row, row.starts())
 
   // Loops that start together end together, so one of them would miss its target.
-  prove every passes: List<Pass> { not is_plan(row, passes) } by {
+  prove every passes: List<Pass> { not is_safe_ignoring_plaits(row, passes) } by {
     rules.stay_together(row, passes, row.loops[pair.first].start, row.loops[pair.second].start, 0)
   }
 

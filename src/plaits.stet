@@ -210,7 +210,7 @@ fn check_around<E>(
 // Returns whether passes that shape the row leave a plait. How much work that takes only shows as
 // it goes, so it calls `pay` with the steps that it's about to take.
 pub fn check_for_plait<E>(row: Row, passes: [Pass], pay: fn(Int) fails E) -> Bool fails E {
-  proved require shapes(row, passes)
+  proved require is_safe_ignoring_layers(row, passes)
   claim if succeeds { result == has_plait(row, passes) }
 
   if not row.has_layers() { return false }

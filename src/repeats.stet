@@ -63,7 +63,8 @@ pub fn copy_along(row: Row, first: Size, passes: [Pass], edit effort: Effort) ->
 
   {
     copied = try copies(row, first, passes, edit effort)
-    if rules.check_shaping(row, copied) and layers.are_kept(row, copied, edit effort) {
+    if rules.check_safety_ignoring_layers(row, copied)
+        and rules.check_safety_in_search(row, copied, edit effort) {
       copied
     } else {
       none

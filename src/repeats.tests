@@ -70,7 +70,7 @@ test "any repeat can be the one that's copied, and a pass that it has no part in
 
 // Returns whether the passes are safe for the first repeat alone, and yet aren't copied.
 fn clashes(row: Row, passes: [Pass]) -> Bool {
-  rules.check_plan(Row { ..row, loops: row.loops[..Size(row.repeat)] }, passes)
+  rules.check_safety_ignoring_plaits(Row { ..row, loops: row.loops[..Size(row.repeat)] }, passes)
     and size_of(row) is not none
     and copied(row, passes) is none
 }

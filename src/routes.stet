@@ -3,7 +3,7 @@
 import ./effort { Effort }
 import ./layers { net_turn }
 import ./ledger { Ledger }
-import ./rules { Bed, Needle, Pass, Row, Shift, is_plan, place, reaches }
+import ./rules { Bed, Needle, Pass, Row, Shift, is_safe_ignoring_plaits, place, reaches }
 
 // The most passes that a schedule can have. Longer ones are too many to try in any case.
 pub const max_strokes = 11
@@ -28,7 +28,7 @@ pub data Job { row: read Row, schedule: [Stroke], rest: read Ledger? = none }
 // The job is a whole row, and the passes are a plan for it that has just its strokes.
 pub spec fn fits(job: Job, passes: [Pass]) -> Bool {
   job.rest is none
-    and is_plan(job.row, passes)
+    and is_safe_ignoring_plaits(job.row, passes)
     and passes.size == job.schedule.size
     and follows(passes, job.schedule)
 }

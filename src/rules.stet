@@ -1,7 +1,12 @@
 // What the machine does, and what makes a plan a safe one. Every other module's claims are in
 // these terms.
+//
+// A safe plan shapes the row, has each two loops keep their layers, and leaves no three plaited.
+// `is_safe` asks all of that, and the names that ask less say what they ignore. Each `is_safe…` is
+// for claims, and the `check_safety…` with the same ending works it out.
 
-import ./layers { has_plait, keeps_layers }
+import ./effort { Effort }
+import ./layers { has_plait, pairs_keep_layers }
 
 pub type Bed = front | back
 
@@ -106,9 +111,9 @@ pub spec fn yarn_holds(row: Row, passes: [Pass], done: Int, shift: Shift) -> Boo
   }
 }
 
-// The passes take each loop from a real needle to its target, from beds that are lined up to beds
-// that are lined up, and the yarn reaches wherever the bed stops.
-pub spec fn shapes(row: Row, passes: [Pass]) -> Bool {
+// The passes *shape* the row. They take each loop from a real needle to its target, from beds that
+// are lined up to beds that are lined up, and the yarn reaches wherever the bed stops.
+pub spec fn is_safe_ignoring_layers(row: Row, passes: [Pass]) -> Bool {
   (every each in row.loops { each.start.index < row.needle_count })
     and yarn_holds(row, passes, 0, 0)
     and (every k, pass in passes {
@@ -119,25 +124,28 @@ pub spec fn shapes(row: Row, passes: [Pass]) -> Bool {
 }
 
 // The passes shape the row, and leave each two of its loops lying as their layers ask. They may
-// still leave three plaited, so what's shown of every plan holds all the more of the safe ones.
-pub spec fn is_plan(row: Row, passes: [Pass]) -> Bool {
-  shapes(row, passes) and keeps_layers(row, passes)
+// still leave three plaited. The searches' proofs call such passes a *plan*, and what they show of
+// every plan holds all the more of the safe ones.
+pub spec fn is_safe_ignoring_plaits(row: Row, passes: [Pass]) -> Bool {
+  is_safe_ignoring_layers(row, passes) and pairs_keep_layers(row, passes)
 }
 
 pub spec fn is_safe(row: Row, passes: [Pass]) -> Bool {
-  is_plan(row, passes) and not has_plait(row, passes)
+  is_safe_ignoring_plaits(row, passes) and not has_plait(row, passes)
 }
 
-// No plan has fewer passes than this.
+// No plan has fewer passes than this, even if plaits are allowed. The shortest safe one may have
+// more.
 pub spec fn needs_at_least(row: Row, count: Int) -> Bool {
   every passes: List<Pass> {
-    if is_plan(row, passes) { passes.size >= count }
+    if is_safe_ignoring_plaits(row, passes) { passes.size >= count }
   }
 }
 
-// The row has no plan of any size.
+// The row has no plan of any size, even if plaits are allowed. So this is false of a row whose
+// plans are all plaited.
 pub spec fn is_impossible(row: Row) -> Bool {
-  every passes: List<Pass> { not is_plan(row, passes) }
+  every passes: List<Pass> { not is_safe_ignoring_plaits(row, passes) }
 }
 
 // Each loop starts on a real needle, and the yarn reaches both at the start and at the targets.
@@ -210,18 +218,29 @@ fn Row.can_make(self, pass: Pass) -> Bool {
 pub fn check_safety(row: Row, passes: [Pass]) -> Bool {
   claim result == is_safe(row, passes)
 
-  check_plan(row, passes) and not layers.check_for_plait(row, passes, _ => {})
+  check_safety_ignoring_plaits(row, passes) and not layers.check_for_plait(row, passes, _ => {})
 }
 
-// Returns whether the passes are a plan for the row, as if plaits were allowed.
-pub fn check_plan(row: Row, passes: [Pass]) -> Bool {
-  claim result == is_plan(row, passes)
+// Does the same for a search, which has to pay for the work, and whose passes already shape the
+// row. So if the row has no layers, there's nothing left to check.
+pub fn check_safety_in_search(row: Row, passes: [Pass], edit effort: Effort) -> Bool {
+  claim if succeeds and is_safe_ignoring_layers(row, passes) { result == is_safe(row, passes) }
+  claim if fails { effort.left == 0 }
 
-  check_shaping(row, passes) and layers.check(row, passes)
+  if not row.has_layers() { return true }
+  layers.pay_to_follow(row, passes, edit effort)
+  check_safety_ignoring_plaits(row, passes)
+    and not layers.check_for_plait(row, passes, steps => effort.spend(steps))
 }
 
-pub fn check_shaping(row: Row, passes: [Pass]) -> Bool {
-  claim result == shapes(row, passes)
+pub fn check_safety_ignoring_plaits(row: Row, passes: [Pass]) -> Bool {
+  claim result == is_safe_ignoring_plaits(row, passes)
+
+  check_safety_ignoring_layers(row, passes) and layers.check_pairs(row, passes)
+}
+
+pub fn check_safety_ignoring_layers(row: Row, passes: [Pass]) -> Bool {
+  claim result == is_safe_ignoring_layers(row, passes)
 
   if row.loops.any(each => each.start.index >= row.needle_count) { return false }
 

@@ -7,7 +7,10 @@ import ./effort { Effort, OutOfEffort }
 import ./fitting
 import ./layers { net_turn }
 import ./routes { Job, Stroke, follows, max_strokes, traces }
-import ./rules { Bed, Needle, Pass, Row, is_plan, needs_at_least, place, shapes, yarn_holds }
+import ./rules {
+  Bed, Needle, Pass, Row, is_safe_ignoring_plaits, needs_at_least, place, is_safe_ignoring_layers,
+  yarn_holds,
+}
 
 pub type Search {
   // No plan has fewer passes than this.
@@ -38,7 +41,8 @@ pub fn Search.new(row: Row, min_passes: Size = 0) -> Search {
   }
 }
 
-// If the search has gone on past its lower bound, that's as high as it can be while plaits count.
+// The search is either still at the size of its lower bound, or has found a plaited plan of that
+// size and moved on. Lower bounds allow plaits, so in that case this one can never rise.
 pub spec fn Search.is_sound_for(self, row: Row) -> Bool {
   @size == @min_passes or (@size > @min_passes and not needs_at_least(row, @min_passes + 1))
 }
@@ -93,7 +97,10 @@ fn Search.try_size(edit self, row: Row, edit saw_plait: Bool, edit effort: Effor
 // Returns the strokes that each pass of a shortest plan could be, if it has this size.
 fn menus_for(row: Row, size: Size, edit effort: Effort) -> List<List<Stroke>> {
   claim every passes: List<Pass> {
-    if succeeds and needs_at_least(row, size) and is_plan(row, passes) and passes.size == size {
+    if succeeds
+        and needs_at_least(row, size)
+        and is_safe_ignoring_plaits(row, passes)
+        and passes.size == size {
       is_on_menus(passes, result)
     }
   }
@@ -111,7 +118,7 @@ fn menu_for(row: Row, k: Size, size: Size) -> List<Stroke> {
   require k < size
 
   claim every passes: List<Pass> {
-    if needs_at_least(row, size) and is_plan(row, passes) and passes.size == size {
+    if needs_at_least(row, size) and is_safe_ignoring_plaits(row, passes) and passes.size == size {
       result.has(stroke_of(passes[k]))
     }
   } by {
@@ -173,11 +180,14 @@ fn complete(
 
   if begun.size == menus.size {
     passes = try fitting.fit(Job { row, schedule: begun }, edit suspects, edit effort)
-    if layers.are_kept(row, passes, edit effort) { return passes }
+    if rules.check_safety_in_search(row, passes, edit effort) { return passes }
 
     // The fitter only compares loops two at a time. Other routes might fit with no plait, so this
     // schedule isn't ruled out.
-    if not rules.check_plan(row, passes) { panic("the fitter made an unsafe plan") }
+    if not rules.check_safety_ignoring_plaits(row, passes) {
+      panic("the fitter made an unsafe plan")
+    }
+
     saw_plait = true
     return none
   }

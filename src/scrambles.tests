@@ -107,7 +107,8 @@ pub fn tangle(seed: u64) -> Scramble {
     next = row.after(layout, pass)
 
     // Left to chance, nearly every plan that's long enough for a plait would have a wrap too.
-    if rules.check_plan(row.between(row.starts(), next), passes + [pass]) or rng.below(30) == 0 {
+    if rules.check_safety_ignoring_plaits(row.between(row.starts(), next), passes + [pass])
+        or rng.below(30) == 0 {
       passes.push(pass)
       layout = next
     }

@@ -19,7 +19,10 @@ pub fn trim(row: Row, passes: [Pass], parts: u64, edit effort: Effort) -> List<P
   // for one means replaying the whole plan, so that's first left to the end.
   hasty = trim_all(row, passes, false, parts, edit effort)
   if hasty.size == passes.size { return passes }
-  is_kept = layers.are_kept(row, hasty, edit effort) catch OutOfEffort(_) { return passes }
+  is_kept = rules.check_safety_in_search(row, hasty, edit effort) catch OutOfEffort(_) {
+    return passes
+  }
+
   if is_kept { hasty } else { trim_all(row, passes, true, parts, edit effort) }
 }
 
@@ -74,7 +77,7 @@ fn trim_stretches(
     if shorten(stretch, passes[from..to], edit ledger, edit suspects, edit effort)
         is some(shorter) {
       trimmed = passes[..from] + shorter + passes[to..]
-      if not checks_each or layers.are_kept(row, trimmed, edit effort) {
+      if not checks_each or rules.check_safety_in_search(row, trimmed, edit effort) {
         passes = trimmed
         continue
       }

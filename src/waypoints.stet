@@ -33,7 +33,11 @@ fn follow(row: Row, stops: [List<Needle>], edit effort: Effort) -> List<Pass>? {
 
   // Each leg keeps the layers, but loops that face each other at a stop may be going by on the
   // wrong side.
-  if layout == row.targets() and layers.are_kept(row, passes, edit effort) { passes } else { none }
+  if layout == row.targets() and rules.check_safety_in_search(row, passes, edit effort) {
+    passes
+  } else {
+    none
+  }
 }
 
 // A leg's loops don't go far, and the exact search reaches furthest if the bed slides least.

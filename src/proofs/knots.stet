@@ -99,7 +99,9 @@ proof fn one_needle_stays_tied(
   count: Int,
   knot: Knot,
 ) {
-  require is_plan(row, passes), 0 <= k < passes.size, 0 <= count < passes[k].needles.size
+  require is_safe_ignoring_plaits(row, passes),
+    0 <= k < passes.size,
+    0 <= count < passes[k].needles.size
   require is_knot_midway(row, pairs, passes, k, count, knot), is_tied_in(row, pairs, knot, all)
 
   claim is_knot_midway(row, pairs, passes, k, count + 1, knot)
@@ -130,7 +132,9 @@ proof fn one_pass_stays_tied(
   k: Int,
   count: Int,
 ) {
-  require is_plan(row, passes), 0 <= k < passes.size, 0 <= count <= passes[k].needles.size
+  require is_safe_ignoring_plaits(row, passes),
+    0 <= k < passes.size,
+    0 <= count <= passes[k].needles.size
   require every knot in all { is_tied_in(row, pairs, knot, all) }
   require any knot in all { is_knot_at(row, pairs, passes, k, knot) }
 
@@ -153,7 +157,7 @@ proof fn pass_ends(row: Row, pairs: [Pair], passes: [Pass], k: Int, knot: Knot) 
 }
 
 proof fn stays_tied(row: Row, pairs: [Pair], all: [Knot], passes: [Pass], done: Int) {
-  require is_plan(row, passes), 0 <= done <= passes.size
+  require is_safe_ignoring_plaits(row, passes), 0 <= done <= passes.size
   require every knot in all { is_tied_in(row, pairs, knot, all) }
   require any knot in all { is_knot_at(row, pairs, passes, 0, knot) }
 
@@ -180,7 +184,7 @@ spec fn is_goal(row: Row, pairs: [Pair], knot: Knot) -> Bool {
 
 // A plan's turns are small wherever the layers care, so they're the same modulo 16.
 proof fn plan_ends_at_goal(row: Row, pairs: [Pair], passes: [Pass], knot: Knot) {
-  require is_plan(row, passes), is_knot_at(row, pairs, passes, passes.size, knot)
+  require is_safe_ignoring_plaits(row, passes), is_knot_at(row, pairs, passes, passes.size, knot)
 
   claim is_goal(row, pairs, knot)
 }
@@ -194,8 +198,8 @@ proof fn no_way_out(row: Row, pairs: [Pair], all: [Knot], first: Knot) {
 
   claim is_impossible(row)
 
-  prove every passes: List<Pass> { not is_plan(row, passes) } by {
-    if is_plan(row, passes) {
+  prove every passes: List<Pass> { not is_safe_ignoring_plaits(row, passes) } by {
+    if is_safe_ignoring_plaits(row, passes) {
       stays_tied(row, pairs, all, passes, passes.size)
       if all.first_where(each => is_knot_at(row, pairs, passes, passes.size, each)) is some(last) {
         plan_ends_at_goal(row, pairs, passes, last)

@@ -55,7 +55,9 @@ proof fn apart_lie_well(
   left: Span,
   right: Span,
 ) {
-  require shapes(row, passes), layouts.size == passes.size + 1, is_replay(row, passes, layouts)
+  require is_safe_ignoring_layers(row, passes),
+    layouts.size == passes.size + 1,
+    is_replay(row, passes, layouts)
   require is_span(layouts, left), is_span(layouts, right), left.high < right.low
 
   claim lie_well(row, passes, left.index, right.index)
@@ -72,7 +74,7 @@ proof fn every_pair_is_covered(row: Row, passes: [Pass], spans: [Span]) {
     every q in p..spans.size { lie_well(row, passes, spans[p].index, spans[q].index) }
   }
 
-  claim keeps_layers(row, passes)
+  claim pairs_keep_layers(row, passes)
 
   prove every i in 0..row.loops.size {
     every j in 0..row.loops.size { lie_well(row, passes, i, j) }

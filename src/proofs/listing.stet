@@ -17,18 +17,20 @@ pub spec fn is_listing(row: Row, other: Row, is_turned: Bool) -> Bool {
 }
 
 proof fn plan_carries_over(row: Row, other: Row, is_turned: Bool, passes: [Pass]) {
-  require is_listing(row, other, is_turned), is_plan(row, passes)
+  require is_listing(row, other, is_turned), is_safe_ignoring_plaits(row, passes)
 
-  claim is_plan(other, passes)
+  claim is_safe_ignoring_plaits(other, passes)
 }
 
 pub proof fn plans_are_shared(row: Row, other: Row, is_turned: Bool) {
   require is_listing(row, other, is_turned)
 
-  claim every passes: List<Pass> { is_plan(row, passes) == is_plan(other, passes) } by {
+  claim every passes: List<Pass> {
+    is_safe_ignoring_plaits(row, passes) == is_safe_ignoring_plaits(other, passes)
+  } by {
     // Each is a listing of the other, so plans carry over both ways.
-    if is_plan(row, passes) { plan_carries_over(row, other, is_turned, passes) }
-    if is_plan(other, passes) { plan_carries_over(other, row, is_turned, passes) }
+    if is_safe_ignoring_plaits(row, passes) { plan_carries_over(row, other, is_turned, passes) }
+    if is_safe_ignoring_plaits(other, passes) { plan_carries_over(other, row, is_turned, passes) }
   }
 }
 

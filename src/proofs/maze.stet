@@ -85,7 +85,9 @@ spec fn is_next_move(
 
 // Transferring a pass's next needle either changes nothing, or is a move.
 proof fn one_needle_is_a_move(row: Row, passes: [Pass], k: Int, count: Int, layout: [Needle]) {
-  require is_plan(row, passes), 0 <= k < passes.size, 0 <= count < passes[k].needles.size
+  require is_safe_ignoring_plaits(row, passes),
+    0 <= k < passes.size,
+    0 <= count < passes[k].needles.size
   require is_midway(row, passes, k, count, layout)
 
   claim is_midway(row, passes, k, count + 1, layout)
@@ -122,7 +124,9 @@ proof fn one_needle_stays_inside(
   count: Int,
   layout: [Needle],
 ) {
-  require is_plan(row, passes), 0 <= k < passes.size, 0 <= count < passes[k].needles.size
+  require is_safe_ignoring_plaits(row, passes),
+    0 <= k < passes.size,
+    0 <= count < passes[k].needles.size
   require is_midway(row, passes, k, count, layout), is_enclosed(row, layout, all)
 
   claim is_midway(row, passes, k, count + 1, layout)
@@ -132,7 +136,9 @@ proof fn one_needle_stays_inside(
 }
 
 proof fn one_pass_stays_inside(row: Row, all: [List<Needle>], passes: [Pass], k: Int, count: Int) {
-  require is_plan(row, passes), 0 <= k < passes.size, 0 <= count <= passes[k].needles.size
+  require is_safe_ignoring_plaits(row, passes),
+    0 <= k < passes.size,
+    0 <= count <= passes[k].needles.size
   require every layout in all { is_enclosed(row, layout, all) }
   require any layout in all { is_at(row, passes, k, layout) }
 
@@ -147,7 +153,7 @@ proof fn one_pass_stays_inside(row: Row, all: [List<Needle>], passes: [Pass], k:
 }
 
 proof fn stays_inside(row: Row, all: [List<Needle>], passes: [Pass], done: Int) {
-  require is_plan(row, passes), 0 <= done <= passes.size
+  require is_safe_ignoring_plaits(row, passes), 0 <= done <= passes.size
   require every layout in all { is_enclosed(row, layout, all) }
   require any layout in all { is_at(row, passes, 0, layout) }
 

@@ -10,12 +10,12 @@ spec fn is_on_menus(passes: [Pass], menus: [List<Stroke>]) -> Bool {
 
 // A plan that `complete` is asked to look for.
 spec fn is_candidate(row: Row, passes: [Pass], begun: [Stroke], menus: [List<Stroke>]) -> Bool {
-  is_plan(row, passes) and follows(passes, begun) and is_on_menus(passes, menus)
+  is_safe_ignoring_plaits(row, passes) and follows(passes, begun) and is_on_menus(passes, menus)
 }
 
 // A plan that's made of the strokes `begun`, and then one of `strokes`.
 spec fn ends_with_one_of(row: Row, passes: [Pass], begun: [Stroke], strokes: [Stroke]) -> Bool {
-  is_plan(row, passes)
+  is_safe_ignoring_plaits(row, passes)
     and follows(passes, begun)
     and passes.size == begun.size + 1
     and strokes.has(stroke_of(passes[begun.size]))
@@ -23,7 +23,7 @@ spec fn ends_with_one_of(row: Row, passes: [Pass], begun: [Stroke], strokes: [St
 
 // A shortest plan's first pass is from a bed where a loop starts.
 proof fn first_pass_is_not_idle(row: Row, passes: List<Pass>) {
-  require is_plan(row, passes), passes.size > 0, needs_at_least(row, passes.size)
+  require is_safe_ignoring_plaits(row, passes), passes.size > 0, needs_at_least(row, passes.size)
 
   claim any each in row.loops { each.start.bed == passes[0].from }
 
@@ -46,7 +46,7 @@ proof fn first_pass_is_not_idle(row: Row, passes: List<Pass>) {
     }
 
     // That's a shorter plan, and there's none.
-    prove is_plan(row, rest)
+    prove is_safe_ignoring_plaits(row, rest)
   }
 }
 
@@ -62,7 +62,7 @@ proof fn idle_start_makes_no_turn(row: Row, passes: [Pass], a: Needle, b: Needle
 
 // A shortest plan's last pass is to a bed where a loop ends.
 proof fn last_pass_is_not_idle(row: Row, passes: List<Pass>) {
-  require is_plan(row, passes), passes.size > 0, needs_at_least(row, passes.size)
+  require is_safe_ignoring_plaits(row, passes), passes.size > 0, needs_at_least(row, passes.size)
 
   claim any each in row.loops { each.target.bed != passes[passes.size - 1].from }
 
@@ -82,6 +82,6 @@ proof fn last_pass_is_not_idle(row: Row, passes: List<Pass>) {
     }
 
     // That's a shorter plan, and there's none.
-    prove is_plan(row, rest)
+    prove is_safe_ignoring_plaits(row, rest)
   }
 }
