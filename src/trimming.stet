@@ -17,77 +17,69 @@ pub fn trim(row: Row, passes: [Pass], parts: u64, edit effort: Effort) -> List<P
 
   // The ledger follows loops two at a time, so it doesn't see a plait. They're rare, and looking
   // for one means replaying the whole plan, so that's first left to the end.
-  hasty = trim_all(row, passes, false, parts, edit effort)
+  hasty = trim_all(row, passes, :allow_plaits, parts, edit effort)
   if hasty.size == passes.size { return passes }
-  is_kept = rules.check_safety_in_search(row, hasty, edit effort) catch OutOfEffort(_) {
+  is_safe = rules.check_safety_in_search(row, hasty, edit effort) catch OutOfEffort(_) {
     return passes
   }
 
-  if is_kept { hasty } else { trim_all(row, passes, true, parts, edit effort) }
+  if is_safe { hasty } else { trim_all(row, passes, :refuse_plaits, parts, edit effort) }
 }
+
+// Whether a change that plaits the plan is kept.
+type PlaitRule = allow_plaits | refuse_plaits
+
+// A plan that's being trimmed.
+type Draft { passes: List<Pass>, plait_rule: PlaitRule, suspects: List<Size> }
 
 fn trim_all(
   row: Row,
   take passes: List<Pass>,
-  checks_each: Bool,
+  plait_rule: PlaitRule,
   parts: u64,
   edit effort: Effort,
 ) -> List<Pass> {
   claim result.size <= (old passes).size
 
-  var suspects = List.filled_by(row.loops.size, i => Size(i)), share = effort.split_off(parts)
+  var draft = Draft { passes, plait_rule, suspects: List.filled_by(row.loops.size, i => Size(i)) }
+  var share = effort.split_off(parts)
   for size in stretch_sizes {
-    trim_stretches(
-      row,
-      edit passes,
-      size,
-      checks_each,
-      edit suspects,
-      edit share,
-    ) catch OutOfEffort(_) {
-      break
-    }
+    draft.trim_stretches(row, size, edit share) catch OutOfEffort(_) { break }
   }
 
   effort.reclaim(share)
-  passes
+  draft.passes
 }
 
-fn trim_stretches(
-  row: Row,
-  edit passes: List<Pass>,
-  size: Int,
-  checks_each: Bool,
-  edit suspects: [Size],
-  edit effort: Effort,
-) {
-  claim passes.size <= (old passes).size
+// Tries to shorten each stretch of `size` passes, from the first to the last.
+fn Draft.trim_stretches(edit self, row: Row, size: Int, edit effort: Effort) {
+  claim @passes.size <= (old @passes).size
 
   var ledger = Ledger.new(row)
-  ledger.add(row, passes, edit effort)
+  ledger.add(row, @passes, edit effort)
 
   var before = row.starts(), from = 0
-  while from < passes.size {
-    to = min(from + size, passes.size)
+  while from < @passes.size {
+    to = min(from + size, @passes.size)
     effort.spend(4 * size * before.size)
     var after = copy before
-    for pass in passes[from..to] { after = row.after(after, pass) }
+    for pass in @passes[from..to] { after = row.after(after, pass) }
 
     stretch = row.between(before, after)
-    if shorten(stretch, passes[from..to], edit ledger, edit suspects, edit effort)
+    if shorten(stretch, @passes[from..to], edit ledger, edit @suspects, edit effort)
         is some(shorter) {
-      trimmed = passes[..from] + shorter + passes[to..]
-      if not checks_each or rules.check_safety_in_search(row, trimmed, edit effort) {
-        passes = trimmed
+      trimmed = @passes[..from] + shorter + @passes[to..]
+      if @plait_rule is :allow_plaits or rules.check_safety_in_search(row, trimmed, edit effort) {
+        @passes = trimmed
         continue
       }
 
       ledger.remove(stretch, shorter, edit effort)
-      ledger.add(stretch, passes[from..to], edit effort)
+      ledger.add(stretch, @passes[from..to], edit effort)
     }
 
-    if to == passes.size { return }
-    before = row.after(before, passes[from])
+    if to == @passes.size { return }
+    before = row.after(before, @passes[from])
     from += 1
   }
 }

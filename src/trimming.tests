@@ -85,7 +85,7 @@ test "a plan isn't shortened into a plait" {
     expect model.replays_well(made.row, trimmed(made.row, made.passes, 100_000))
 
     var effort = Effort.new(100_000)
-    hasty = trim_all(made.row, made.passes, false, 1, edit effort)
+    hasty = trim_all(made.row, made.passes, :allow_plaits, 1, edit effort)
     tempted_count += Int(not model.replays_well(made.row, hasty))
   }
 
