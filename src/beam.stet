@@ -4,7 +4,7 @@
 
 import ./effort { Effort, OutOfEffort }
 import ./layers
-import ./rules { Bed, Needle, Pass, Row, Shift }
+import ./rules { Bed, Needle, Pass, Row, Shift, tidy_needles }
 
 // Wider beams seldom find anything better.
 const widths = [1, 4, 16, 64, 256]
@@ -181,9 +181,7 @@ fn choose_needles(
     choice = Int(choices_before[i][choice])
   }
 
-  needles.sort()
-  needles.dedup()
-  needles
+  tidy_needles(needles)
 }
 
 fn is_cheaper(cost: Int, best: Int?) -> Bool {

@@ -2,7 +2,7 @@
 // plans are long, so it's for rows that the other searches can't do.
 
 import ./effort { Effort, OutOfEffort }
-import ./rules { Bed, Loop, Needle, Pass, Row }
+import ./rules { Bed, Loop, Needle, Pass, Row, tidy_needles }
 import ./stages { Feature }
 import ./waypoints
 import ./weaving { Cable, Room, Step, Strand, Tie }
@@ -136,9 +136,7 @@ fn Draft.put_on(edit self, row: Row, beds: [Bed], shift: Int, edit effort: Effor
     }
 
     if needles.is_empty() { continue }
-    needles.sort()
-    needles.dedup()
-    pass = Pass { shift, from, needles }
+    pass = Pass { shift, from, needles: tidy_needles(needles) }
     @layout = row.after(@layout, pass)
     @passes.push(pass)
   }

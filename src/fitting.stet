@@ -21,6 +21,9 @@ spec fn is_open(job: Job, passes: [Pass], field: [Options]) -> Bool {
   fits(job, passes) and every options in field { allows(job.row, passes, options) }
 }
 
+// Returns the `suspects` for a row's first call of `fit`.
+pub fn first_suspects(row: Row) -> List<Size> { List.filled_by(row.loops.size, i => Size(i)) }
+
 // Returns a plan that follows the schedule, or none if there isn't one. The row must have no
 // obstacle.
 //

@@ -2,7 +2,7 @@ import ./routes { Stroke }
 import ./samples { back, flat_row, front, to_back, to_front }
 
 fn fitted(row: Row, schedule: [Stroke]) -> List<Pass>? {
-  var suspects = List.filled_by(row.loops.size, i => Size(i)), effort = Effort.new(1_000_000)
+  var suspects = first_suspects(row), effort = Effort.new(1_000_000)
   fit(Job { row, schedule }, edit suspects, edit effort)
 }
 

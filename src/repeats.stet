@@ -2,7 +2,7 @@
 
 import ./effort { Effort, OutOfEffort }
 import ./layers
-import ./rules { Loop, Needle, Pass, Row, is_safe }
+import ./rules { Loop, Needle, Pass, Row, is_safe, tidy_needles }
 
 spec fn is_moved(from: Needle, to: Needle, distance: Int) -> Bool {
   to.bed == from.bed and to.index == from.index + distance
@@ -92,10 +92,8 @@ fn copies(row: Row, first: Size, passes: [Pass], edit effort: Effort) -> List<Pa
       needles.push(try u16.of(Int(each.start.index) + drift))
     }
 
-    needles.sort()
-    needles.dedup()
     if not needles.is_empty() {
-      copied.push(Pass { shift: pass.shift, from: pass.from, needles })
+      copied.push(Pass { shift: pass.shift, from: pass.from, needles: tidy_needles(needles) })
     }
 
     layout = next

@@ -3,7 +3,9 @@
 import ./effort { Effort }
 import ./layers { net_turn }
 import ./ledger { Ledger }
-import ./rules { Bed, Needle, Pass, Row, Shift, is_safe_ignoring_plaits, place, reaches }
+import ./rules {
+  Bed, Needle, Pass, Row, Shift, is_safe_ignoring_plaits, place, reaches, tidy_needles,
+}
 
 // The most passes that a schedule can have. Longer ones are too many to try in any case.
 pub const max_strokes = 11
@@ -158,10 +160,8 @@ pub fn transfer_count(route: Route, schedule: [Stroke]) -> Int {
 // Returns the passes that send loops along these routes, leaving out any that would be idle.
 pub fn to_passes(routes: [Route], schedule: [Stroke]) -> List<Pass> {
   passes = List.filled_by(schedule.size, k => {
-    var needles = routes.filter(route => route[k] != route[k + 1]).map(route => route[k].index)
-    needles.sort()
-    needles.dedup()
-    Pass { shift: schedule[k].shift, from: schedule[k].from, needles }
+    needles = routes.filter(route => route[k] != route[k + 1]).map(route => route[k].index)
+    Pass { shift: schedule[k].shift, from: schedule[k].from, needles: tidy_needles(needles) }
   })
 
   passes.filter(pass => not pass.needles.is_empty())

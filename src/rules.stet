@@ -46,6 +46,13 @@ pub type Shift = Int where -65_535 <= it <= 65_535
 // A stored plan may have been damaged, so any shift is let in, for the checker to refuse.
 pub data Pass { shift: Int, from: Bed, needles: List<u16> }
 
+// Returns these needles as a pass should list them: once each, from left to right.
+pub fn tidy_needles(take needles: List<u16>) -> List<u16> {
+  needles.sort()
+  needles.dedup()
+  needles
+}
+
 pub fn Bed.other(self) -> Bed {
   claim result != self
 

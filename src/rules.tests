@@ -50,3 +50,5 @@ test "loops that meet can't be parted again" {
   expect not check_safety_ignoring_plaits(row, passes)
   expect check_safety_ignoring_plaits(flat_row([0, -1], 2, 1), passes)
 }
+
+expect tidy_needles([6, 2, 6, 0, 2]) == [0, 2, 6]

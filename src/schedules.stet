@@ -33,12 +33,7 @@ pub fn Search.new(row: Row, min_passes: Size = 0) -> Search {
   }
 
   examples.sort_by_int(i => -(Int(row.loops[i].target.index) - Int(row.loops[i].start.index)).abs())
-  Search {
-    min_passes,
-    size: min_passes,
-    examples,
-    suspects: List.filled_by(row.loops.size, i => Size(i)),
-  }
+  Search { min_passes, size: min_passes, examples, suspects: fitting.first_suspects(row) }
 }
 
 // The search is either still at the size of its lower bound, or has found a plaited plan of that

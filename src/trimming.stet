@@ -41,7 +41,7 @@ fn trim_all(
 ) -> List<Pass> {
   claim result.size <= (old passes).size
 
-  var draft = Draft { passes, plait_rule, suspects: List.filled_by(row.loops.size, i => Size(i)) }
+  var draft = Draft { passes, plait_rule, suspects: fitting.first_suspects(row) }
   var share = effort.split_off(parts)
   for size in stretch_sizes {
     draft.trim_stretches(row, size, edit share) catch OutOfEffort(_) { break }
