@@ -2,8 +2,8 @@
 // plans are long, so it's for rows that the other searches can't do.
 
 import ./effort { Effort, OutOfEffort }
+import ./features { Feature }
 import ./rules { Bed, Loop, Needle, Pass, Row, tidy_needles }
-import ./stages { Feature }
 import ./waypoints
 import ./weaving { Cable, Room, Step, Strand, Tie }
 
@@ -14,8 +14,7 @@ pub fn find_plan(row: Row, edit effort: Effort) -> List<Pass>? {
 
 fn weave(row: Row, edit effort: Effort) -> List<Pass>? {
   effort.spend_on_layout(8 * row.loops.size)
-  var pending =
-    stages.features(row).filter(feature => is_cable(row.loops[feature.from..feature.to]))
+  var pending = features.cut(row).filter(feature => is_cable(row.loops[feature.from..feature.to]))
   if pending.is_empty() or has_facing_loops(row) { return none }
 
   // Without layers, the beam does better on a cable that has just two parts.

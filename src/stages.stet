@@ -3,18 +3,16 @@
 
 import ./beam
 import ./effort { Effort }
-import ./rules { Pass, Row, reaches }
+import ./features { Feature }
+import ./rules { Pass, Row }
 import ./schedules { plan_exactly }
-
-// The loops `from..to`, which can be at their starts or their targets whatever the others are at.
-pub data Feature { from: Size, to: Size }
 
 // Returns a plan that's made of several stages, one after another, or none if it doesn't find one.
 // The row must have no obstacle.
 pub fn find_plan(row: Row, edit effort: Effort) -> List<Pass>? {
   // Features of the same shape go in the same stage, since they can share all of their passes.
   var by_shape = Map<List<Int>, List<Feature>>()
-  for feature in features(row) {
+  for feature in features.cut(row) {
     shape = row.loops[feature.from..feature.to].map(
       each => Int(each.target.index) - Int(each.start.index)
     )
@@ -44,30 +42,6 @@ pub fn find_plan(row: Row, edit effort: Effort) -> List<Pass>? {
   }
 
   passes
-}
-
-// Cuts the row wherever the loops on each side keep to their own needles, and the yarn between them
-// reaches whichever side is done first.
-pub fn features(row: Row) -> List<Feature> {
-  var lowest_from = List.filled(row.loops.size + 1, Int.max_value())
-  for i, each in reverse row.loops {
-    lowest_from[i] = min(lowest_from[i + 1], Int(min(each.start.index, each.target.index)))
-  }
-
-  var found = List<Feature>(), from: Size = 0, highest = -1
-  for i, each in row.loops {
-    highest = max(highest, Int(max(each.start.index, each.target.index)))
-    if highest >= lowest_from[i + 1] { continue }
-    if row.loops.get(i + 1) is some(next) {
-      if not reaches(each.start, next.target, 0, each.slack) { continue }
-      if not reaches(each.target, next.start, 0, each.slack) { continue }
-    }
-
-    found.push(Feature { from, to: i + 1 })
-    from = i + 1
-  }
-
-  found
 }
 
 // Returns the stage with these features of the row added to its work.

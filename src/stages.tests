@@ -2,29 +2,6 @@ import ./model
 import ./samples { flat_row }
 import ./scrambles { scramble }
 
-test "a row is cut between its cables, and not through one" {
-  expect features(flat_row([1, -1, 0, 2, -1, -1], 3, 1)).map(each => (each.from, each.to))
-    == [(0, 2), (2, 3), (3, 6)]
-}
-
-test "loops stay in one feature if the yarn wouldn't reach with only one side done" {
-  var row = flat_row([1, 1], 2, 1, margin: 2)
-  row.loops[1].start.index += 1
-  row.loops[1].target.index += 1
-  expect features(row).size == 1
-  row.loops[0].slack = 3
-  expect features(row).size == 2
-}
-
-test "the same goes if it's the loop on the left that moves away" {
-  var row = flat_row([-1, -1], 2, 1, margin: 2)
-  row.loops[1].start.index += 1
-  row.loops[1].target.index += 1
-  expect features(row).size == 1
-  row.loops[0].slack = 3
-  expect features(row).size == 2
-}
-
 test "a row of several kinds of cable is planned in stages" {
   row = flat_row([1, -1, 0, 2, 2, -2, -2, 0, 3, -1, -1, -1, 0, 1, -1], 4, 2, margin: 3)
   var effort = Effort.new(1_000_000)
