@@ -9,7 +9,7 @@ part of maze
 type Pair = (Size, Size)
 
 // A layout, and the net turn of each pair.
-data Knot { layout: List<Needle>, turns: List<i8> }
+type Knot = State<List<i8>>
 
 fn wrapped(turn: Int) -> i8 {
   claim result == modulo(turn)
@@ -19,42 +19,38 @@ fn wrapped(turn: Int) -> i8 {
 
 // Returns a plan, or none if the row is impossible. Fails with `TooWound` if the way that it finds
 // leaves some loops wound four times round each other.
-fn untangle(row: Row, edit effort: Effort) -> List<Pass>? {
+fn solve_with_layers(row: Row, edit effort: Effort) -> List<Pass>? {
   claim if succeeds and result is none { is_impossible(row) }
   claim if succeeds and result is some(passes) { is_safe_ignoring_plaits(row, passes) }
 
   effort.spend(200 + 16 * row.loops.size * row.loops.size)
   pairs = layered_pairs(row)
-  targets = row.targets()
-  var seen = Map<Knot, Origin?>(), open = Heap<(Int, Size)>()
-  seen[first_knot(row, pairs)] = none
-  open.push((0, 0), (a, b) => a < b)
 
-  while open.pop((a, b) => a < b) is some((_, parent)) {
-    here = copy seen.key_at(parent)
-    if is_done(row, pairs, here) {
-      passes = retrace(seen, parent)
-      return if rules.check_safety_ignoring_plaits(row, passes) { passes } else { fail TooWound {} }
+  // Turns cost as much as loops to keep, and about 100 bytes more for a list of their own.
+  turns_cost = 100 + 4 * pairs.size
+  ending = walk(
+    row,
+    first_knot(row, pairs).turns,
+    turns_cost,
+    (knot, move, edit budget) => turns_after(pairs, knot, move, edit budget),
+    turns => turns_left(row, pairs, turns),
+    edit effort,
+  )
+
+  match take ending {
+    :arrived(passes) => if rules.check_safety_ignoring_plaits(row, passes) {
+      passes
+    } else {
+      fail TooWound {}
     }
+    :enclosed(knots) => {
+      if not is_knotted(row, pairs, Set.of(knots), edit effort) {
+        panic("the search missed a knot")
+      }
 
-    for move in moves(row, here.layout, edit effort) {
-      next = knot_after(pairs, here, move, edit effort)
-      if seen.has(next) { continue }
-      effort.spend_on_layout(targets.size + pairs.size)
-      effort.spend(100)
-      open.push(
-        (distance(next.layout, targets) + turns_left(row, pairs, next), seen.size),
-        (a, b) => a < b,
-      )
-      seen[next] = Origin { parent, shift: move.shift, needle: move.needle }
+      none
     }
   }
-
-  if not is_knotted(row, pairs, Set.of(seen.keys()), edit effort) {
-    panic("the search missed a knot")
-  }
-
-  none
 }
 
 type TooWound {}
@@ -74,23 +70,21 @@ fn first_knot(row: Row, pairs: [Pair]) -> Knot {
   Knot { layout: row.starts(), turns: List.filled(pairs.size, i8(0)) }
 }
 
-fn knot_after(pairs: [Pair], knot: Knot, move: Move, edit effort: Effort) -> Knot {
+fn turns_after(pairs: [Pair], knot: Knot, move: Move, edit effort: Effort) -> List<i8> {
   require knot.turns.size == pairs.size
 
   claim if succeeds {
-    result.layout == move.layout and has_turned(pairs, knot, move.shift, result)
+    has_turned(pairs, knot, move.shift, Knot { layout: move.layout, turns: result })
   }
 
   effort.spend(10 + pairs.size)
-  turns = List.filled_by(pairs.size, at => {
+  List.filled_by(pairs.size, at => {
     (i, j) = pairs[at]
     wrapped(
       knot.turns[at]
         + pass_turn(knot.layout[i], knot.layout[j], move.shift, move.layout[i], move.layout[j])
     )
   })
-
-  Knot { layout: move.layout, turns }
 }
 
 fn is_done(row: Row, pairs: [Pair], knot: Knot) -> Bool {
@@ -104,13 +98,13 @@ fn is_done(row: Row, pairs: [Pair], knot: Knot) -> Bool {
 }
 
 // Returns how many quarter turns the loops are from some that their layers allow.
-fn turns_left(row: Row, pairs: [Pair], knot: Knot) -> Int {
+fn turns_left(row: Row, pairs: [Pair], turns: [i8]) -> Int {
   var total = 0
   for at, (i, j) in pairs {
     var least = 16
     for turn in -2..=2 {
       if layers.allows(row.loops[i], row.loops[j], turn) {
-        least = min(least, (turn - knot.turns[at]).abs())
+        least = min(least, (turn - turns[at]).abs())
       }
     }
 
@@ -157,7 +151,8 @@ fn has_no_way_out(
       }
     }
 
-    if not knots.has(knot_after(pairs, knot, move, edit effort)) { return false }
+    turns = turns_after(pairs, knot, move, edit effort)
+    if not knots.has(Knot { layout: move.layout, turns }) { return false }
   }
 
   true

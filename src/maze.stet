@@ -45,9 +45,9 @@ pub fn explore(row: Row, edit effort: Effort) -> Finding {
       }
 
       found = (if part.has_layers() {
-        untangle(part, edit effort)
+        solve_with_layers(part, edit effort)
       } else {
-        solve(part, edit effort)
+        solve_without_layers(part, edit effort)
       }) catch _ {
         return :undecided
       }
@@ -85,52 +85,95 @@ pub fn find_stuck_without_layers(row: Row, edit effort: Effort) -> LoopPair? {
 // One needle's loops are transferred. A pass can always be made as several of these.
 data Move { shift: Shift, needle: Needle, layout: List<Needle> }
 
-// How a layout was first reached, from the one at the position `parent`.
+// A layout, and what the search keeps of how its loops have turned round each other.
+data State<Turns> { layout: List<Needle>, turns: Turns }
+
+// Without layers, turns don't matter, and keeping none saves the memory.
+data NoTurns {}
+
+// How a state was first reached, from the one at the position `parent`.
 data Origin { parent: Size, shift: Shift, needle: Needle }
 
+type Ending<Turns> =
+  // These passes take the loops to their targets, with no turns left to make.
+  | arrived(List<Pass>)
+  // These are all the states that the loops can get into.
+  | enclosed(List<State<Turns>>)
+
 // Returns a plan for a row that has no layers, or none if it's impossible.
-fn solve(row: Row, edit effort: Effort) -> List<Pass>? {
+fn solve_without_layers(row: Row, edit effort: Effort) -> List<Pass>? {
   proved require not row.has_layers()
   claim if succeeds and result is none { is_impossible(row) }
   claim if succeeds and result is not none and has_sound_ends(row) { not is_impossible(row) }
 
   effort.spend_on_layout(row.loops.size)
+  match take walk(row, NoTurns {}, 0, (_, _, edit _) => NoTurns {}, _ => 0, edit effort) {
+    :arrived(passes) => passes
+    :enclosed(states) => {
+      var layouts = Set<List<Needle>>()
+      for state in take states { layouts.add(state.layout) }
+      if not is_dead_end(row, layouts, edit effort) { panic("the search missed a layout") }
+      none
+    }
+  }
+}
+
+// Makes every move from every state, until the row is done or there are no new states. The caller
+// says how turns are followed: `turns_after` gives those after a move, `turns_left` counts those
+// still to be made, and it costs `turns_cost` to keep one state's.
+fn walk<Turns: Key + Copy + Owned, E>(
+  row: Row,
+  take first_turns: Turns,
+  turns_cost: Int,
+  turns_after: fn(State<Turns>, Move, edit Effort) -> Turns fails E,
+  turns_left: fn(Turns) -> Int,
+  edit effort: Effort,
+) -> Ending<Turns> {
+  claim if succeeds and result is :arrived(_) and has_sound_ends(row) and not row.has_layers() {
+    not is_impossible(row)
+  }
+
   targets = row.targets()
-  var seen = Map<List<Needle>, Origin?>(), open = Heap<(Int, Size)>()
-  seen[row.starts()] = none
+  var seen = Map<State<Turns>, Origin?>(), open = Heap<(Int, Size)>()
+  seen[State { layout: row.starts(), turns: first_turns }] = none
   open.push((0, 0), (a, b) => a < b)
   proof start_is_reachable(row, row.starts())
 
-  // The closest layouts come first, so that an easy row is soon done with.
+  // The closest states come first, so that an easy row is soon done with.
   while open.pop((a, b) => a < b) is some((_, parent)) {
-    // Some safe passes lead to each layout that's been seen.
+    // Some passes lead to each layout that's been seen, and do no harm on the way.
     invariant if has_sound_ends(row) {
-      every layout, _ in seen { is_reachable(row, layout, seen.size) }
+      every state, _ in seen { is_reachable(row, state.layout, seen.size) }
     }
 
-    spec here = if parent < seen.size { seen.key_at(parent) } else { targets }
+    spec here = if parent < seen.size { seen.key_at(parent).layout } else { targets }
     spec depth = seen.size
-    if seen.key_at(parent) == targets {
+    if seen.key_at(parent).layout == targets and turns_left(seen.key_at(parent).turns) == 0 {
       proof reachable_targets_have_a_plan(row, here, depth)
-      return retrace(seen, parent)
+      return :arrived(retrace(seen, parent))
     }
 
-    for move in moves(row, seen.key_at(parent), edit effort) {
+    for move in moves(row, seen.key_at(parent).layout, edit effort) {
       invariant seen.size >= depth
       invariant if has_sound_ends(row) {
-        every layout, _ in seen { is_reachable(row, layout, seen.size) }
+        every state, _ in seen { is_reachable(row, state.layout, seen.size) }
       }
 
-      if seen.has(move.layout) { continue }
+      turns = turns_after(seen.key_at(parent), move, edit effort)
+      next = State { layout: move.layout, turns }
+      if seen.has(next) { continue }
       effort.spend_on_layout(targets.size)
-      open.push((distance(move.layout, targets), seen.size), (a, b) => a < b)
-      seen[move.layout] = Origin { parent, shift: move.shift, needle: move.needle }
+      effort.spend(turns_cost)
+      open.push(
+        (distance(next.layout, targets) + turns_left(next.turns), seen.size),
+        (a, b) => a < b,
+      )
+      seen[next] = Origin { parent, shift: move.shift, needle: move.needle }
       proof move_is_reachable(row, here, move, depth)
     }
   }
 
-  if not is_dead_end(row, Set.of(seen.keys()), edit effort) { panic("the search missed a layout") }
-  none
+  :enclosed(seen.keys())
 }
 
 fn distance(layout: [Needle], targets: [Needle]) -> Int {
@@ -143,8 +186,8 @@ fn distance(layout: [Needle], targets: [Needle]) -> Int {
   total
 }
 
-// Returns the passes that lead to a layout, joining the moves that can share one.
-fn retrace<State: Key>(seen: Map<State, Origin?>, end: Size) -> List<Pass> {
+// Returns the passes that lead to a state, joining the moves that can share one.
+fn retrace<Turns: Key + Owned>(seen: Map<State<Turns>, Origin?>, end: Size) -> List<Pass> {
   var steps = List<Origin>(), at = end
   while seen.value_at(at) is some(origin) {
     steps.push(origin)

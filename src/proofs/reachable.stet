@@ -55,9 +55,7 @@ proof fn move_is_reachable(row: Row, layout: [Needle], move: Move, limit: Int) {
 }
 
 proof fn reachable_targets_have_a_plan(row: Row, layout: [Needle], limit: Int) {
-  require not row.has_layers()
-
   claim if has_sound_ends(row) and layout == row.targets() and is_reachable(row, layout, limit) {
-    not is_impossible(row)
+    row.has_layers() or not is_impossible(row)
   }
 }
