@@ -25,13 +25,10 @@ fn solve_with_layers(row: Row, edit effort: Effort) -> List<Pass>? {
 
   effort.spend(200 + 16 * row.loops.size * row.loops.size)
   pairs = layered_pairs(row)
-
-  // Turns cost as much as loops to keep, and about 100 bytes more for a list of their own.
-  turns_cost = 100 + 4 * pairs.size
   ending = walk(
     row,
     first_knot(row, pairs).turns,
-    turns_cost,
+    cost_of_turns(pairs),
     (knot, move, edit budget) => turns_after(pairs, knot, move, edit budget),
     turns => turns_left(row, pairs, turns),
     edit effort,
@@ -54,6 +51,10 @@ fn solve_with_layers(row: Row, edit effort: Effort) -> List<Pass>? {
 }
 
 type TooWound {}
+
+// A knot's turns are paid for like a layout's loops, at 4 steps each. They also need a list of
+// their own, which takes about 100 bytes, in a Map that has room to grow.
+fn cost_of_turns(pairs: [Pair]) -> Int { 100 + 4 * pairs.size }
 
 fn layered_pairs(row: Row) -> List<Pair> {
   var pairs = List<Pair>()

@@ -62,13 +62,13 @@ fn waypoints(row: Row, edit effort: Effort) -> List<List<Needle>> {
   var layout = row.starts(), found = List<List<Needle>>()
   ranks = final_order(row)
   while swap_neighbors(ranks, edit layout) {
-    effort.spend(200 + 32 * layout.size)
+    pay_for_stop(layout.size, edit effort)
     if is_usable(row, layout) { found.push(layout) }
   }
 
   targets = row.targets()
   while layout != targets {
-    effort.spend(200 + 32 * layout.size)
+    pay_for_stop(layout.size, edit effort)
     for i, edit needle in layout {
       step = (Int(targets[i].index) - Int(needle.index)).sign()
       needle = Needle { bed: targets[i].bed, index: u16(needle.index + step) }
@@ -79,6 +79,10 @@ fn waypoints(row: Row, edit effort: Effort) -> List<List<Needle>> {
 
   found
 }
+
+// Making a stop and checking it fills a few Maps that have an entry for each loop. With the stop
+// itself, that's about as much as eight layouts.
+fn pay_for_stop(loop_count: Size, edit effort: Effort) { effort.spend_on_layout(8 * loop_count) }
 
 // Returns a key for each loop, by which they should stand from left to right. A loop can't be put
 // into the middle of a stack, so those that are to be stacked line up by their layers, rising or

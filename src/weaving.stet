@@ -14,6 +14,10 @@ pub const max_strands = 63
 // Each shift multiplies the states to explore, and sliding further seldom helps.
 const max_travel = 4
 
+// A state has a shift, a drift and a larger origin than a layout does. This is about the bytes that
+// it takes to keep those, in a Map that has room to grow.
+const state_cost = 100
+
 // One of a cable's loops. Its *places* are counted along the ground, from the cable's left edge.
 pub data Strand { start: u16, target: u16, slack: u16, layer: u16 }
 
@@ -83,7 +87,7 @@ pub fn cross(cable: Cable, room: Room, edit effort: Effort) -> List<Step>? {
         if seen.has(next) { continue }
 
         effort.spend_on_layout(targets.size)
-        effort.spend(100)
+        effort.spend(state_cost)
         pass_count = origin.pass_count + passes_between(origin.sides, sides)
         open.push(
           (3 * disorder(places, targets) + pass_count + drift.abs(), seen.size),
