@@ -6,7 +6,7 @@ import ./src/effort { Effort, OutOfEffort }
 import ./src/layers
 import ./src/listing
 import ./src/maze { Finding, start_needs }
-import ./src/obstacles { Obstacle, has_no_stuck_run_below, is_at_fault }
+import ./src/obstacles { Obstacle, has_fewest_stuck, is_at_fault }
 import ./src/repeats
 import ./src/routes
 import ./src/rules { Pass, Row, is_impossible, is_safe, needs_at_least }
@@ -75,12 +75,7 @@ export fn plan(row: Row, effort: u64) -> Answer fails NoSuchNeedle {
     is_impossible(row) and is_at_fault(row, obstacle)
   }
 
-  // No fewer loops would be stuck, or else that's so with the layers left out, and these still are.
-  claim if succeeds and result is :impossible(:stuck(run)) {
-    has_no_stuck_run_below(row, run.second - run.first + 1)
-      or (is_at_fault(row.without_layers(), :stuck(run))
-        and has_no_stuck_run_below(row.without_layers(), run.second - run.first + 1))
-  }
+  claim if succeeds and result is :impossible(:stuck(run)) { has_fewest_stuck(row, run) }
 
   claim if succeeds and result is :gave_up(min_passes) { needs_at_least(row, min_passes) }
 
@@ -231,9 +226,7 @@ fn plan_whole(whole: Row, take progress: Progress, edit budget: Effort) -> Answe
   }
 
   claim if result is :impossible(:stuck(run)) and rules.has_sound_ends(whole) {
-    has_no_stuck_run_below(whole, run.second - run.first + 1)
-      or (is_at_fault(whole.without_layers(), :stuck(run))
-        and has_no_stuck_run_below(whole.without_layers(), run.second - run.first + 1))
+    has_fewest_stuck(whole, run)
   }
 
   var search = Search.new(whole, progress.min_passes), best = progress.best
@@ -351,11 +344,7 @@ fn find_first_plan(row: Row, edit search: Search, edit budget: Effort) -> List<P
 // Looks for loops that are stuck, with some of the effort. It may come upon a plan instead.
 fn explore_maze(row: Row, edit budget: Effort) -> Finding {
   claim if result is :stuck(run) { is_impossible(row) and is_at_fault(row, :stuck(run)) }
-  claim if result is :stuck(run) and rules.has_sound_ends(row) {
-    has_no_stuck_run_below(row, run.second - run.first + 1)
-      or (is_at_fault(row.without_layers(), :stuck(run))
-        and has_no_stuck_run_below(row.without_layers(), run.second - run.first + 1))
-  }
+  claim if result is :stuck(run) and rules.has_sound_ends(row) { has_fewest_stuck(row, run) }
 
   // Loops that are stuck whatever their layers are far cheaper to find with the layers left out.
   // The legs have had some of the effort, so this gets more of what's left than the maze usually

@@ -41,6 +41,15 @@ pub spec fn has_no_stuck_run_below(row: Row, size: Int) -> Bool {
   }
 }
 
+// No fewer loops than this run's would be stuck. Or else that's so with the layers left out, and
+// the run is still stuck without them.
+pub spec fn has_fewest_stuck(row: Row, run: LoopPair) -> Bool {
+  size = run.second - run.first + 1
+  bare = row.without_layers()
+  has_no_stuck_run_below(row, size)
+    or (is_at_fault(bare, :stuck(run)) and has_no_stuck_run_below(bare, size))
+}
+
 // The yarn reaches at the start and at the targets, and no stack has to be parted.
 pub spec fn has_no_obstacle(row: Row) -> Bool {
   (every i in 1..row.loops.size {
