@@ -1,5 +1,6 @@
 // Plans the bed shifts and loop transfers that shape one row on a flatbed knitting machine.
 
+import ./src/answers { better_of, conclude }
 import ./src/beam
 import ./src/cables
 import ./src/effort { Effort, OutOfEffort }
@@ -29,21 +30,8 @@ const short_travel: u16 = 4
 // the row.
 const first_repeat_effort: u64 = default_effort / 4
 
-// A safe plan, and the fewest passes that the search couldn't rule out.
-pub data BestFound { passes: List<Pass>, min_passes: Size }
-
-pub type Answer =
-  // A safe plan. No plan has fewer passes.
-  | shortest(List<Pass>)
-  // A safe plan. There may be a shorter one. If `min_passes` is below `max_lower_bound`, the effort
-  // ran out, or the plans that were found of that size are plaited. If it's equal, no effort can
-  // raise it, though more might still find a shorter plan.
-  | unproven(BestFound)
-  // The row has no safe plan.
-  | impossible(Obstacle)
-  // The effort ran out before a safe plan was found, or the search could go no further. If there is
-  // one, it has at least this many passes.
-  | gave_up(Size)
+pub type Answer = answers.Answer
+pub type BestFound = answers.BestFound
 
 // This loop's start or target is past the end of the bed.
 pub data NoSuchNeedle { loop_index: Size }
@@ -122,7 +110,7 @@ fn solve(row: Row, edit budget: Effort, edit repeat_budget: Effort) -> Answer {
   if by_repeats.is_settled() { return by_repeats }
 
   first_whole = begun_whole else begin(row, none, edit budget)
-  combine(by_repeats, finish(row, none, first_whole, has_spare, edit budget))
+  better_of(by_repeats, finish(row, none, first_whole, has_spare, edit budget))
 }
 
 // The searches for a plan each use up a share of the effort before stuck loops are looked for. So
@@ -143,48 +131,7 @@ fn finish(
   edit budget: Effort,
 ) -> Answer {
   if not has_spare or first.is_settled() { return first }
-  combine(attempt(row, repeat, edit budget), first)
-}
-
-// Keeps the shorter plan and the higher lower bound of two answers. `preferred` wins a tie.
-fn combine(take preferred: Answer, take other: Answer) -> Answer {
-  claim result.is_settled()
-    or (not other.is_settled() and result.min_passes() >= other.min_passes())
-  claim if other is :unproven(theirs) and not result.is_settled() {
-    result is :unproven(ours) and ours.passes.size <= theirs.passes.size
-  }
-
-  if preferred is :impossible(_) { return preferred }
-  if other is :impossible(_) { return other }
-  min_passes = max(preferred.min_passes(), other.min_passes())
-  (ours, theirs) = (preferred.passes(), other.passes())
-  is_beaten = theirs is some(passes) and passes.size < (ours?.size else Int.max_value())
-  conclude(if is_beaten { theirs } else { ours }, min_passes)
-}
-
-fn Answer.is_settled(self) -> Bool { self is (:shortest(_) | :impossible(_)) }
-
-fn Answer.passes(take self) -> List<Pass>? {
-  match take self {
-    :shortest(passes) => passes
-    :unproven(best) => best.passes
-    :impossible(_) | :gave_up(_) => none
-  }
-}
-
-fn Answer.min_passes(self) -> Size {
-  match self {
-    :shortest(passes) => passes.size
-    :unproven(best) => best.min_passes
-    :gave_up(min_passes) => min_passes
-    :impossible(_) => 0
-  }
-}
-
-fn conclude(take best: List<Pass>?, min_passes: Size) -> Answer {
-  passes = best else return :gave_up(min_passes)
-  if passes.size <= min_passes { return :shortest(passes) }
-  :unproven(BestFound { passes, min_passes })
+  better_of(attempt(row, repeat, edit budget), first)
 }
 
 // Gives each search its turn, on a row that has no obstacle. `repeat` is how many loops its real

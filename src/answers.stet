@@ -1,0 +1,63 @@
+// What the library says of a row, and how two answers for one row are made into one.
+
+import ./obstacles { Obstacle }
+import ./rules { Pass }
+
+// A safe plan, and the fewest passes that the search couldn't rule out.
+pub data BestFound { passes: List<Pass>, min_passes: Size }
+
+pub type Answer =
+  // A safe plan. No plan has fewer passes.
+  | shortest(List<Pass>)
+  // A safe plan. There may be a shorter one. If `min_passes` is below `max_lower_bound`, the effort
+  // ran out, or the plans that were found of that size are plaited. If it's equal, no effort can
+  // raise it, though more might still find a shorter plan.
+  | unproven(BestFound)
+  // The row has no safe plan.
+  | impossible(Obstacle)
+  // The effort ran out before a safe plan was found, or the search could go no further. If there is
+  // one, it has at least this many passes.
+  | gave_up(Size)
+
+// Returns whether no more effort could improve on this answer.
+pub fn Answer.is_settled(self) -> Bool { self is (:shortest(_) | :impossible(_)) }
+
+pub fn Answer.passes(take self) -> List<Pass>? {
+  match take self {
+    :shortest(passes) => passes
+    :unproven(best) => best.passes
+    :impossible(_) | :gave_up(_) => none
+  }
+}
+
+pub fn Answer.min_passes(self) -> Size {
+  match self {
+    :shortest(passes) => passes.size
+    :unproven(best) => best.min_passes
+    :gave_up(min_passes) => min_passes
+    :impossible(_) => 0
+  }
+}
+
+// Returns the answer for a row that has this plan or none, and this lower bound.
+pub fn conclude(take best: List<Pass>?, min_passes: Size) -> Answer {
+  passes = best else return :gave_up(min_passes)
+  if passes.size <= min_passes { return :shortest(passes) }
+  :unproven(BestFound { passes, min_passes })
+}
+
+// Keeps the shorter plan and the higher lower bound of two answers. `preferred` wins a tie.
+pub fn better_of(take preferred: Answer, take other: Answer) -> Answer {
+  claim result.is_settled()
+    or (not other.is_settled() and result.min_passes() >= other.min_passes())
+  claim if other is :unproven(theirs) and not result.is_settled() {
+    result is :unproven(ours) and ours.passes.size <= theirs.passes.size
+  }
+
+  if preferred is :impossible(_) { return preferred }
+  if other is :impossible(_) { return other }
+  min_passes = max(preferred.min_passes(), other.min_passes())
+  (ours, theirs) = (preferred.passes(), other.passes())
+  is_beaten = theirs is some(passes) and passes.size < (ours?.size else Int.max_value())
+  conclude(if is_beaten { theirs } else { ours }, min_passes)
+}
