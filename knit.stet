@@ -1,29 +1,21 @@
 // Plans the bed shifts and loop transfers that shape one row on a flatbed knitting machine.
 
-import ./src/answers { better_of, conclude }
-import ./src/beam
-import ./src/cables
-import ./src/effort { Effort, OutOfEffort }
-import ./src/layers
+import ./src/answers { better_of }
+import ./src/effort { Effort }
 import ./src/listing
-import ./src/maze { Finding, start_needs }
+import ./src/maze { start_needs }
 import ./src/obstacles { Obstacle, has_fewest_stuck, is_at_fault }
 import ./src/repeats
 import ./src/routes
 import ./src/rules { Pass, Row, is_impossible, is_safe, needs_at_least }
-import ./src/schedules { Search, plan_exactly }
-import ./src/stages
-import ./src/trimming
-import ./src/waypoints
+import ./src/schedules { Search }
+import ./src/searches { Progress }
 
 // Enough effort for most rows.
 export const default_effort: u64 = 100_000_000
 
 // However much effort it's given, the search never proves that a row needs more passes than this.
 export const max_lower_bound: Size = routes.max_strokes + 1
-
-// Most rows need the bed to slide no further than this.
-const short_travel: u16 = 4
 
 // If a first repeat's copies clash, the search for a shorter plan gets this much effort, and half
 // of any more. It seldom ends by itself, so with no limit, no effort would be enough to try more of
@@ -146,7 +138,7 @@ fn attempt(row: Row, repeat: Size?, edit budget: Effort) -> Answer {
   // If that settled the row or used up the effort, there's nothing left for this to do.
   whole = listing.standard(row)
   proof listing.plans_are_shared(row, whole, listing.is_backward(row))
-  answer = plan_whole(whole, progress, edit budget)
+  answer = searches.plan_whole(whole, progress, edit budget)
   if answer is :impossible(:stuck(loops)) {
     proof listing.stuck_run_is_shared(row, whole, loops)
     return :impossible(:stuck(listing.as_listed(row, loops)))
@@ -159,47 +151,6 @@ fn attempt(row: Row, repeat: Size?, edit budget: Effort) -> Answer {
 
   answer
 }
-
-// Searches all of a row's loops at once, going on from what any sample has shown.
-fn plan_whole(whole: Row, take progress: Progress, edit budget: Effort) -> Answer {
-  claim if needs_at_least(whole, progress.min_passes) { needs_at_least(whole, result.min_passes()) }
-  claim if result is :unproven(best) { best.min_passes < best.passes.size }
-  claim if result is (:unproven(_) | :gave_up(_)) {
-    result.min_passes() <= max(progress.min_passes, max_lower_bound)
-  }
-
-  claim if result is :impossible(obstacle) {
-    obstacle is :stuck(_) and is_impossible(whole) and is_at_fault(whole, obstacle)
-  }
-
-  claim if result is :impossible(:stuck(run)) and rules.has_sound_ends(whole) {
-    has_fewest_stuck(whole, run)
-  }
-
-  var search = Search.new(whole, progress.min_passes), best = progress.best
-  if best is none and not progress.is_stuck {
-    best = find_first_plan(whole, edit search, edit budget)
-  }
-
-  // Even if the sample is stuck, fewer loops may be stuck elsewhere, and those are the ones to
-  // name.
-  if best is none {
-    match explore_maze(whole, edit budget) {
-      :stuck(loops) => return :impossible(:stuck(loops))
-      :solved(passes) => best = passes
-      :undecided => {}
-    }
-  }
-
-  if search.deepen(whole, best?.size else Int.max_value(), edit budget) is some(shorter) {
-    best = shorter
-  }
-
-  conclude(best, search.min_passes)
-}
-
-// What a sample has shown of the whole row.
-data Progress { best: List<Pass>? = none, min_passes: Size = 0, is_stuck: Bool = false }
 
 // Tries to do a row that repeats every `size` loops by planning just a repeat or a few.
 fn plan_by_repeats(row: Row, size: Size, edit budget: Effort) -> Progress {
@@ -235,20 +186,14 @@ fn plan_sample(row: Row, count: Size, first: Size, edit progress: Progress, edit
   var search = Search.new(sample, progress.min_passes), spare = Effort.new(0)
   var limit = progress.best?.size else Int.max_value()
   if progress.best is none {
-    var found = find_first_plan(sample, edit search, edit budget)
+    finding = searches.find_plan_or_stuck(sample, edit search, edit budget)
     progress.min_passes = search.min_passes
-    if found is none {
-      match explore_maze(sample, edit budget) {
-        :stuck(_) => {
-          progress.is_stuck = true
-          return
-        }
-        :solved(passes) => found = passes
-        :undecided => {}
-      }
+    if finding is :stuck(_) {
+      progress.is_stuck = true
+      return
     }
 
-    if found is some(passes) {
+    if finding is :solved(passes) {
       progress.best = repeats.copy_along(row, first, passes, edit budget)
       limit = progress.best?.size else passes.size
 
@@ -270,108 +215,6 @@ fn plan_sample(row: Row, count: Size, first: Size, edit progress: Progress, edit
   }
 
   progress.min_passes = search.min_passes
-}
-
-// Looks for a plan with some of the effort. It needn't be a shortest one.
-fn find_first_plan(row: Row, edit search: Search, edit budget: Effort) -> List<Pass>? {
-  claim if needs_at_least(row, old search.min_passes) { needs_at_least(row, search.min_passes) }
-  claim search.min_passes <= max(old search.min_passes, max_lower_bound)
-  claim if (old search).is_sound_for(row) { search.is_sound_for(row) }
-
-  // Most rows have a plan of a few passes, which trying schedules finds at once.
-  var share = budget.split_off(16)
-  var best = search.deepen(row, Int.max_value(), edit share)
-  budget.reclaim(share)
-
-  if best is none { best = find_any_plan(row, search.min_passes, edit budget) }
-  try_short_travel(row, search.min_passes, edit best, edit budget)
-  best
-}
-
-// Looks for loops that are stuck, with some of the effort. It may come upon a plan instead.
-fn explore_maze(row: Row, edit budget: Effort) -> Finding {
-  claim if result is :stuck(run) { is_impossible(row) and is_at_fault(row, :stuck(run)) }
-  claim if result is :stuck(run) and rules.has_sound_ends(row) { has_fewest_stuck(row, run) }
-
-  // Loops that are stuck whatever their layers are far cheaper to find with the layers left out.
-  // The legs have had some of the effort, so this gets more of what's left than the maze usually
-  // does.
-  if row.has_layers() {
-    spare = budget.split_off(3)
-    stuck = maze.find_stuck_without_layers(row, edit budget)
-    budget.reclaim(spare)
-    if stuck is some(loops) { return :stuck(loops) }
-  }
-
-  var share = budget.split_off(2)
-  finding = maze.explore(row, edit share)
-  budget.reclaim(share)
-  :solved(passes) = finding else return finding
-
-  // The maze follows loops two at a time, so its plan may be plaited.
-  trimmed = trimming.trim(row, passes, 2, edit budget)
-  is_kept = rules.check_safety_in_search(row, trimmed, edit budget) catch OutOfEffort(_) { false }
-  if is_kept { :solved(trimmed) } else { :undecided }
-}
-
-// Tries the searches that prove nothing, and returns the best plan that they find.
-fn find_any_plan(row: Row, min_passes: Size, edit budget: Effort) -> List<Pass>? {
-  var share = budget.split_off(3)
-  stepped = if row.has_layers() { waypoints.find_plan(row, edit share) } else { none }
-  budget.reclaim(share)
-
-  share = budget.split_off(4)
-  swept = beam.find_plan(row, min_passes, edit share)
-  budget.reclaim(share)
-
-  // Having a plan at all matters more than proving anything about it.
-  share = budget.split_off(if swept is none { 2 } else { 6 })
-  staged = stages.find_plan(row, edit share)
-  budget.reclaim(share)
-
-  best = shortest_trimmed(row, [swept, staged, stepped], edit budget)
-  if best is not none { return best }
-
-  share = budget.split_off(2)
-  woven = cables.find_plan(row, edit share)
-  budget.reclaim(share)
-  shortest_trimmed(row, [woven], edit budget)
-}
-
-// Each search tries every shift, so a bed that slides far spreads the effort thin. This plans the
-// row again as if the bed slid less, and keeps that plan if it's better.
-fn try_short_travel(row: Row, min_passes: Size, edit best: List<Pass>?, edit budget: Effort) {
-  claim if old best is some(before) { best is some(after) and after.size <= before.size }
-
-  limit = best?.size else Int.max_value()
-  if row.max_shift <= short_travel or limit <= min_passes { return }
-
-  limited = Row { ..row, max_shift: short_travel }
-  var share = budget.split_off(2)
-  found = plan_exactly(limited, 4, edit share) else find_any_plan(limited, min_passes, edit share)
-  budget.reclaim(share)
-  if found is some(passes) and passes.size < limit { best = passes }
-}
-
-// Trims each plan that was found, and returns the one that's then shortest.
-fn shortest_trimmed(row: Row, finds: [List<Pass>?], edit budget: Effort) -> List<Pass>? {
-  claim every found in finds {
-    if found is some(passes) { result is some(best) and best.size <= passes.size }
-  }
-
-  var plans = List<List<Pass>>()
-  for done, found in finds {
-    invariant every earlier in finds[..done] {
-      if earlier is some(passes) {
-        any kept in plans { kept.size <= passes.size }
-      }
-    }
-
-    passes = found else continue
-    plans.push(trimming.trim(row, passes, 4, edit budget))
-  }
-
-  plans.min_by(passes => passes.size)
 }
 
 // Returns whether these passes do the row safely. Use it on a plan that was stored or written by
