@@ -3,12 +3,11 @@
 import ./src/answers { better_of }
 import ./src/effort { Effort }
 import ./src/listing
-import ./src/maze { start_needs }
 import ./src/obstacles { Obstacle, has_fewest_stuck, is_at_fault }
 import ./src/repeats
 import ./src/routes
 import ./src/rules { Pass, Row, is_impossible, is_safe, needs_at_least }
-import ./src/schedules { Search }
+import ./src/sampling
 import ./src/searches { Progress }
 
 // Enough effort for most rows.
@@ -16,11 +15,6 @@ export const default_effort: u64 = 100_000_000
 
 // However much effort it's given, the search never proves that a row needs more passes than this.
 export const max_lower_bound: Size = routes.max_strokes + 1
-
-// If a first repeat's copies clash, the search for a shorter plan gets this much effort, and half
-// of any more. It seldom ends by itself, so with no limit, no effort would be enough to try more of
-// the row.
-const first_repeat_effort: u64 = default_effort / 4
 
 pub type Answer = answers.Answer
 pub type BestFound = answers.BestFound
@@ -130,7 +124,7 @@ fn finish(
 // repeat has, or none to plan it whole.
 fn attempt(row: Row, repeat: Size?, edit budget: Effort) -> Answer {
   progress = if repeat is some(size) {
-    plan_by_repeats(row, size, edit budget)
+    sampling.plan_by_repeats(row, size, edit budget)
   } else {
     Progress {}
   }
@@ -150,71 +144,6 @@ fn attempt(row: Row, repeat: Size?, edit budget: Effort) -> Answer {
   }
 
   answer
-}
-
-// Tries to do a row that repeats every `size` loops by planning just a repeat or a few.
-fn plan_by_repeats(row: Row, size: Size, edit budget: Effort) -> Progress {
-  claim needs_at_least(row, result.min_passes) and result.min_passes <= max_lower_bound
-
-  var progress = Progress {}
-
-  // One repeat is nearly always enough.
-  plan_sample(row, size, 0, edit progress, edit budget)
-
-  // If its copies clash, the middle one of three has had to allow for a neighbor on each side.
-  if not progress.is_stuck and 3 * size < row.loops.size {
-    proof maze.start_needs_no_more(row, size, 3 * size, progress.min_passes)
-    plan_sample(row, 3 * size, size, edit progress, edit budget)
-  }
-
-  progress
-}
-
-// Plans a row's first `count` loops as a *sample*, with the bed to themselves, and has every repeat
-// copy the one that begins at loop `first`. Other loops only get in the way, so the row needs at
-// least the passes that the sample does.
-fn plan_sample(row: Row, count: Size, first: Size, edit progress: Progress, edit budget: Effort) {
-  claim if start_needs(row, count, old progress.min_passes) {
-    start_needs(row, count, progress.min_passes)
-  }
-
-  claim progress.min_passes <= max(old progress.min_passes, max_lower_bound)
-
-  listed = Row { ..row, loops: row.loops[..count] }
-  sample = listing.standard(listed)
-  proof listing.plans_are_shared(listed, sample, listing.is_backward(listed))
-  var search = Search.new(sample, progress.min_passes), spare = Effort.new(0)
-  var limit = progress.best?.size else Int.max_value()
-  if progress.best is none {
-    finding = searches.find_plan_or_stuck(sample, edit search, edit budget)
-    progress.min_passes = search.min_passes
-    if finding is :stuck(_) {
-      progress.is_stuck = true
-      return
-    }
-
-    if finding is :solved(passes) {
-      progress.best = repeats.copy_along(row, first, passes, edit budget)
-      limit = progress.best?.size else passes.size
-
-      // This plan's copies clash, but a shorter one's may not. That's only worth the effort for the
-      // first repeat, since after three it's better spent on the whole row.
-      if progress.best is none {
-        if first > 0 { return }
-        spare = budget.split_beyond(first_repeat_effort)
-        budget.reclaim(spare.split_off(2))
-      }
-    }
-  }
-
-  shorter = search.deepen(sample, limit, edit budget)
-  budget.reclaim(spare)
-  if shorter is some(passes)
-      and repeats.copy_along(row, first, passes, edit budget) is some(copied) {
-    progress.best = copied
-  }
-
-  progress.min_passes = search.min_passes
 }
 
 // Returns whether these passes do the row safely. Use it on a plan that was stored or written by

@@ -8,7 +8,7 @@ import ./layers { is_allowed, net_turn, pass_turn }
 import ./obstacles { LoopPair, has_no_stuck_run_below, is_at_fault }
 import ./rules {
   Loop, Needle, Pass, Row, Shift, has_sound_ends, is_impossible, is_safe_ignoring_plaits,
-  is_possible, needs_at_least, place, reaches, is_safe_ignoring_layers, yarn_holds,
+  is_possible, place, reaches, is_safe_ignoring_layers, yarn_holds,
 }
 
 pub type Finding =

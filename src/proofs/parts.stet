@@ -1,5 +1,4 @@
-// Why a row is impossible if some of its loops are, even with their layers left out, and why it
-// needs as many passes as they do.
+// Why a row is impossible if some of its loops are, even with their layers left out.
 
 part of maze
 
@@ -18,26 +17,4 @@ proof fn part_needs_a_plan(row: Row, part: Row, first: Int) {
   require is_part(row, part, first)
 
   claim if is_impossible(part) { is_impossible(row) }
-}
-
-// The row's first `count` loops would need this many passes, with the bed to themselves.
-pub spec fn start_needs(row: Row, count: Int, passes: Int) -> Bool {
-  0 <= count <= row.loops.size and needs_at_least(Row { ..row, loops: row.loops[..count] }, passes)
-}
-
-// More of the row needs at least as many.
-pub proof fn start_needs_no_more(row: Row, fewer: Int, more: Int, count: Int) {
-  require start_needs(row, fewer, count), fewer <= more <= row.loops.size
-
-  claim start_needs(row, more, count)
-  claim needs_at_least(row, count)
-
-  spec part = Row { ..row, loops: row.loops[..fewer] }
-  part_needs_no_more(Row { ..row, loops: row.loops[..more] }, part, count)
-}
-
-proof fn part_needs_no_more(row: Row, part: Row, count: Int) {
-  require is_part(row, part, 0), needs_at_least(part, count)
-
-  claim needs_at_least(row, count)
 }
