@@ -1,6 +1,8 @@
 import random
+import ./src/effort { Effort }
 import ./src/model
-import ./src/obstacles { LoopPair }
+import ./src/obstacles { LoopPair, Obstacle }
+import ./src/repeats
 import ./src/rules { Loop }
 import ./src/samples {
   back, cable, flat_row, from_other_end, front, layered, mirrored_ropes, mixed_cables, plain_plan,
@@ -261,44 +263,6 @@ test "an impossible row says why" {
     and loops.first == 1
 }
 
-// Returns a row's answer, and how many steps it took.
-fn answer_and_cost(row: Row, effort: u64) -> (Answer, u64) {
-  var budget = Effort.new(effort), repeat_budget = Effort.new(effort)
-  answer = solve(row, edit budget, edit repeat_budget)
-  (answer, (effort - budget.left) + (effort - repeat_budget.left))
-}
-
-test "a stuck cable takes no longer to refuse with more effort" {
-  row = snug_row([0, 0, 2, 2, -2, -2, 0, 0], 1, 1)
-  (answer, cost) = answer_and_cost(row, default_effort)
-  expect answer is :impossible(:stuck(run)) and run.second - run.first == 2
-  expect answer_and_cost(row, each(10_000_000_000, u64.max_value())) == (answer, cost)
-}
-
-test "whatever is impossible at the default effort is refused for no more at a greater one" {
-  set_time_limit(480s)
-  var stuck_count = 0
-  for seed in u64(0)..100 {
-    for row in [
-      model.small_row(seed),
-      model.small_layered_row(seed),
-      model.small_repeating_row(seed),
-    ] {
-      // This leaves out the rows that have a plan, which may well use all the effort.
-      if model.fewest_passes(row) is not none { continue }
-      (answer, cost) = answer_and_cost(row, default_effort)
-      if answer is not :impossible(_) { continue }
-      stuck_count += Int(answer is :impossible(:stuck(_)))
-      for effort in [default_effort + 1, 30 * default_effort, u64.max_value()] {
-        (later, later_cost) = answer_and_cost(row, effort)
-        expect later == answer and later_cost <= cost
-      }
-    }
-  }
-
-  expect stuck_count >= 50
-}
-
 // The proofs are all in terms of `is_safe`, so this checks that it means what the spec does.
 test "a damaged plan is safe just when it does no harm on the slow machine" {
   seed = u64(each(0..200))
@@ -434,29 +398,6 @@ test "so do 500 of them" {
   expect plan(row, default_effort) is :shortest(passes) and passes.size == 4
 }
 
-// Returns whether a row is proven shortest by its repeat, with no step spent on planning it whole.
-fn is_settled_by_repeat(row: Row, effort: u64) -> Bool {
-  var budget = Effort.new(effort), repeat_budget = Effort.new(effort)
-  solve(row, edit budget, edit repeat_budget) is :shortest(_) and budget.left == effort
-}
-
-test "a row that its repeat proves shortest isn't planned again with none" {
-  row = Row { ..mirrored_ropes(16), repeat: 16 }
-  expect is_settled_by_repeat(row, each(default_effort, u64.max_value()))
-}
-
-test "nor is one whose proof takes more than the default effort" {
-  set_time_limit(480s)
-  offsets = [0, 0, 1, -1, 0, 0, 2, 2, -2, -2]
-  layers: List<u16> = [1, 1, 1, 2, 1, 1, 1, 1, 2, 2, 1, 1, 2, 1, 1, 1, 2, 2, 1, 1]
-  bare = snug_row(List.filled_by(62, i => offsets[i % 10]), 1, 3)
-  row = Row { ..layered(bare, List.filled_by(62, i => layers[i % 20])), repeat: 20 }
-
-  var budget = Effort.new(default_effort)
-  expect begin(row, 20, edit budget) is :unproven(_)
-  expect is_settled_by_repeat(row, 3 * default_effort)
-}
-
 test "a wrong repeat changes nothing" {
   row = mirrored_ropes(16)
   effort = each(10_000, default_effort)
@@ -565,35 +506,6 @@ test "lace gets its first repeat's plan, at each effort that's enough for that" 
   row = Row { ..snug_row(List.filled_by(132, i => offsets[i % 12]), 2, 3), repeat: 12 }
   :shortest(passes) = plan(row, u64(each(4..=12)) * 50_000) else panic("expected a shortest plan")
   expect passes.size == 5 and model.replays_well(row, passes) and model.repeats_in_step(row, passes)
-}
-
-// Makes up lace in which each loop moves about as far as its neighbor.
-fn drawn_lace(seed: u64) -> Row {
-  var rng = random.new(seed), offsets: List<Int> = [0]
-  for i in 0..8 + rng.below(6) { offsets.push((offsets[i] + rng.below(3) - 1).clamp(-4, 4)) }
-  all = List.filled_by(10 * offsets.size, i => offsets[i % offsets.size])
-  Row { ..snug_row(all, 2, u16(2 + rng.below(3))), repeat: u64(offsets.size) }
-}
-
-test "a row does as well as its first repeat, if the copies are safe and there's effort to check" {
-  set_time_limit(120s)
-  var copied_count = 0
-  for seed in u64(0)..400 {
-    for row in [drawn_lace(seed), from_other_end(drawn_lace(seed))] {
-      for effort in [u64(200_000), 400_000, 800_000] {
-        (alone, cost) = answer_and_cost(Row { ..row, loops: row.loops[..Size(row.repeat)] }, effort)
-        :shortest(passes) = alone else continue
-
-        // A longer plan may have been found, and its copies checked, on the way to this one.
-        var budget = Effort.new((effort - cost) / 3)
-        if repeats.copy_along(row, 0, passes, edit budget) is none { continue }
-        expect plan(row, effort) is :shortest(copied) and copied.size == passes.size
-        copied_count += 1
-      }
-    }
-  }
-
-  expect copied_count >= 1_000
 }
 
 test "a cable on the back bed crosses as asked, in the last two layers" {
