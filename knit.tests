@@ -5,10 +5,12 @@ import ./src/obstacles { LoopPair, Obstacle }
 import ./src/repeats
 import ./src/rules { Loop }
 import ./src/samples {
-  back, cable, flat_row, from_other_end, front, layered, mirrored_ropes, mixed_cables, plain_plan,
-  plaiting_plan, wide_cable, repeated, short_row, snug_row, to_back, to_front, two_cables,
+  back, cable, flat_row, from_other_end, front, layered, mirrored_ropes, mixed_cables,
+  unplaited_plan, plaiting_plan, three_over_three_across_one, repeated, row_of_moves, snug_row,
+  to_back, to_front, two_cables,
 }
 import ./src/scrambles { scramble, tangle, with_layers }
+import ./src/small_rows { small_layered_row, small_repeating_row, small_row }
 
 // Returns the size of the row's plan, if that's safe and is called shortest.
 fn shortest_size(row: Row) -> Int? {
@@ -39,37 +41,37 @@ test "a cable crosses either way in three passes" {
 
 test "a decrease takes a pass more if the loop that moves goes in front" {
   single = [(front(2), front(3)), (front(3), front(3))]
-  expect shortest_size(short_row(single, [2, 1])) == 2
-  expect shortest_size(short_row(single, [1, 1])) == 2
-  expect shortest_size(short_row(single, [1, 2])) == 3
+  expect shortest_size(row_of_moves(single, [2, 1])) == 2
+  expect shortest_size(row_of_moves(single, [1, 1])) == 2
+  expect shortest_size(row_of_moves(single, [1, 2])) == 3
 
   double = single[..] + [(front(4), front(3))]
-  expect shortest_size(short_row(double, [2, 1, 3])) == 3
-  expect shortest_size(short_row(double, [1, 2, 3])) == 4
+  expect shortest_size(row_of_moves(double, [2, 1, 3])) == 3
+  expect shortest_size(row_of_moves(double, [1, 2, 3])) == 4
 }
 
 test "loops that start on one needle stay as they lie, whatever their layers" {
   moves = [(front(2), front(3)), (front(2), front(3))]
-  expect shortest_size(short_row(moves, [2, 1])) == 2
-  expect shortest_size(short_row(moves, [1, 2])) == 2
+  expect shortest_size(row_of_moves(moves, [2, 1])) == 2
+  expect shortest_size(row_of_moves(moves, [1, 2])) == 2
 }
 
 test "a knit and a purl change places, with either in front" {
   moves = [(front(3), front(4)), (back(4), back(3))]
-  expect shortest_size(short_row(moves, [1, 2])) == 3
-  expect shortest_size(short_row(moves, [2, 1])) == 4
+  expect shortest_size(row_of_moves(moves, [1, 2])) == 3
+  expect shortest_size(row_of_moves(moves, [2, 1])) == 4
 }
 
 test "facing loops are stacked, with either in front" {
   moves = [(front(3), front(3)), (back(3), front(3))]
-  expect shortest_size(short_row(moves, [1, 2])) == 1
-  expect shortest_size(short_row(moves, [2, 1])) == 3
+  expect shortest_size(row_of_moves(moves, [1, 2])) == 1
+  expect shortest_size(row_of_moves(moves, [2, 1])) == 3
 }
 
 test "on a bed that doesn't slide, facing loops can only be stacked as they lie" {
   moves = [(front(3), front(3)), (back(3), front(3))]
-  expect shortest_size(Row { ..short_row(moves, [1, 2]), max_shift: 0 }) == 1
-  expect plan(Row { ..short_row(moves, [2, 1]), max_shift: 0 }, default_effort)
+  expect shortest_size(Row { ..row_of_moves(moves, [1, 2]), max_shift: 0 }) == 1
+  expect plan(Row { ..row_of_moves(moves, [2, 1]), max_shift: 0 }, default_effort)
     == :impossible(:stuck(LoopPair { first: 0, second: 1 }))
 }
 
@@ -80,7 +82,7 @@ test "a loop can't go between two that share a needle, however it winds round th
     (front(2), front(3)),
     (front(3), each(front(2), front(3))),
   ]
-  expect plan(short_row(moves, [0, 1, 3, 2]), default_effort)
+  expect plan(row_of_moves(moves, [0, 1, 3, 2]), default_effort)
     == :impossible(:stuck(LoopPair { first: 1, second: 3 }))
 }
 
@@ -163,20 +165,20 @@ fn is_truthful(row: Row, answer: Answer) -> Bool {
 }
 
 test "whatever the effort, the answer is true" (seed: u64, effort: u16) {
-  row = model.small_row(seed)
+  row = small_row(seed)
   expect is_truthful(row, plan(row, u64(effort)))
 }
 
 test "so it is if the row has layers" (seed: u64, effort: u16) {
   set_time_limit(120s)
-  row = model.small_layered_row(seed)
+  row = small_layered_row(seed)
   expect is_truthful(row, plan(row, 4 * u64(effort)))
 }
 
 // `small_row` keeps clear of the obstacles that need no search, so this puts them in.
 test "a row with a slip in it is refused for the loops at fault" {
   seed = u64(each(0..200))
-  var row = model.small_row(seed), rng = random.new(seed + 1_000)
+  var row = small_row(seed), rng = random.new(seed + 1_000)
   for _ in 0..2 {
     i = rng.below(row.loops.size)
     match rng.below(3) {
@@ -200,7 +202,7 @@ test "a plan that's too long to prove shortest says so" {
 
 test "a small row is always decided, and truly" {
   set_time_limit(120s)
-  row = model.small_row(u64(each(0..200)))
+  row = small_row(u64(each(0..200)))
   answer = plan(row, 1_000_000)
   expect is_truthful(row, answer)
   expect answer is not :gave_up(_)
@@ -210,7 +212,7 @@ test "a small row is always decided, and truly" {
 
 test "so is a small row that has layers" {
   set_time_limit(120s)
-  row = model.small_layered_row(u64(each(0..300)))
+  row = small_layered_row(u64(each(0..300)))
   answer = plan(row, default_effort)
   expect is_truthful(row, answer)
   expect answer is not :gave_up(_)
@@ -266,7 +268,7 @@ test "an impossible row says why" {
 // The proofs are all in terms of `is_safe`, so this checks that it means what the spec does.
 test "a damaged plan is safe just when it does no harm on the slow machine" {
   seed = u64(each(0..200))
-  var row = each(model.small_row(seed), model.small_layered_row(seed)), rng = random.new(seed)
+  var row = each(small_row(seed), small_layered_row(seed)), rng = random.new(seed)
   :shortest(passes) = plan(row, 100_000) else return
   expect is_safe_plan(row, passes)
   if passes.is_empty() { return }
@@ -289,8 +291,8 @@ test "a damaged plan is safe just when it does no harm on the slow machine" {
 }
 
 test "a stored plan that plaits three loops is only safe if one of them has no layer" {
-  var row = wide_cable()
-  expect is_safe_plan(row, plain_plan)
+  var row = three_over_three_across_one()
+  expect is_safe_plan(row, unplaited_plan)
   expect not is_safe_plan(row, plaiting_plan)
   expect is_safe_plan(row.without_layers(), plaiting_plan)
   row.loops[5].layer = 0
@@ -315,7 +317,7 @@ test "a plan that wanders is safe just when the slow machine finds no wrap or pl
 test "neither of two cables that are easy to plait is left that way" {
   set_time_limit(120s)
   row = each(
-    wide_cable(),
+    three_over_three_across_one(),
     layered(snug_row([0, 0, 3, 0, 0, -3, 0, 0], 2, 1), [1, 1, 1, 2, 2, 2, 1, 1]),
   )
   expect plan(row, default_effort).passes() is some(passes) and model.replays_well(row, passes)
@@ -454,14 +456,14 @@ test "the fewest loops that are stuck are named, though the first repeat is stuc
 
 test "whatever the effort, the answer for a row that repeats is true" (seed: u64, effort: u16) {
   set_time_limit(120s)
-  row = model.small_repeating_row(seed)
+  row = small_repeating_row(seed)
   expect repeats.size_of(row) is not none
   expect is_truthful(row, plan(row, 4 * u64(effort)))
 }
 
 test "a small row that repeats is always decided, and truly" {
   set_time_limit(120s)
-  row = model.small_repeating_row(u64(each(0..300)))
+  row = small_repeating_row(u64(each(0..300)))
   answer = plan(row, 10_000_000)
   expect is_truthful(row, answer)
   expect answer is not :gave_up(_)
@@ -470,7 +472,7 @@ test "a small row that repeats is always decided, and truly" {
 }
 
 test "whatever the effort, a wrong repeat changes nothing" (seed: u64, effort: u16, repeat: u8) {
-  row = each(model.small_row(seed), model.small_layered_row(seed))
+  row = each(small_row(seed), small_layered_row(seed))
   hinted = Row { ..row, repeat: u64(repeat % 6) }
   if repeats.size_of(hinted) is none { expect plan(hinted, u64(effort)) == plan(row, u64(effort)) }
 }
@@ -491,7 +493,7 @@ fn is_alike_from_other_end(row: Row, effort: u64) -> Bool {
 
 test "a small row gets as good an answer from either end" (seed: u64, effort: u16) {
   set_time_limit(120s)
-  row = each(model.small_row(seed), model.small_layered_row(seed))
+  row = each(small_row(seed), small_layered_row(seed))
   expect is_alike_from_other_end(row, 4 * u64(effort))
 }
 
@@ -511,9 +513,9 @@ test "lace gets its first repeat's plan, at each effort that's enough for that" 
 test "a cable on the back bed crosses as asked, in the last two layers" {
   moves = [(back(2), back(4)), (back(3), back(5)), (back(4), back(2)), (back(5), back(3))]
   (forward, left, right) = (to_front(0, [2, 3, 4, 5]), to_back(2, [4, 5]), to_back(-2, [2, 3]))
-  expect plan(short_row(moves, [65_534, 65_534, 65_535, 65_535]), default_effort)
+  expect plan(row_of_moves(moves, [65_534, 65_534, 65_535, 65_535]), default_effort)
     == :shortest([forward, left, right])
-  expect plan(short_row(moves, [65_535, 65_535, 65_534, 65_534]), default_effort)
+  expect plan(row_of_moves(moves, [65_535, 65_535, 65_534, 65_534]), default_effort)
     == :shortest([forward, right, left])
 }
 
@@ -537,7 +539,7 @@ test "a tube's decreases lean either way, whatever it says of a repeat" {
   ]
 
   (layers, size) = each(([u16(2), 1, 0, 0, 2, 1, 2], 3), ([u16(1), 2, 0, 0, 1, 2, 1], 5))
-  row = Row { ..short_row(moves, layers), needle_count: 10 }
+  row = Row { ..row_of_moves(moves, layers), needle_count: 10 }
   expect shortest_size(row) == size
 
   answer = plan(row, default_effort)

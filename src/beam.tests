@@ -1,6 +1,7 @@
 import ./model
 import ./samples { back, flat_row, front, layered }
 import ./scrambles { scramble }
+import ./small_rows { small_layered_row, small_row }
 
 fn found(row: Row) -> List<Pass>? {
   var effort = Effort.new(2_000_000)
@@ -41,7 +42,7 @@ test "a plan that would break the layers is dropped" {
 }
 
 test "whatever it finds is safe" (seed: u64) {
-  row = each(model.small_row(seed), model.small_layered_row(seed))
+  row = each(small_row(seed), small_layered_row(seed))
   expect if found(row) is some(passes) { model.replays_well(row, passes) } else { true }
 }
 

@@ -1,7 +1,7 @@
 import random
 import ./model
 import ./rules { check_safety }
-import ./samples { back, cable, front, short_row, to_back, to_front }
+import ./samples { back, cable, front, row_of_moves, to_back, to_front }
 import ./scrambles { scramble }
 
 // Returns whether the plan is safe, which the library and the slow machine have to agree on.
@@ -29,7 +29,7 @@ test "loops that aren't neighbors have to cross as their layers ask" {
 }
 
 fn two_that_stay(layers: [u16]) -> Row {
-  short_row([(front(3), front(3)), (front(4), front(4))], layers)
+  row_of_moves([(front(3), front(3)), (front(4), front(4))], layers)
 }
 
 test "a loop may go by on the wrong side if it comes back the same way" {
@@ -54,13 +54,18 @@ test "a whole turn is only safe if neither loop has a layer" {
 test "of two loops that are stacked, the one from the front bed is in front, wherever they go next" {
   passes = [to_front(0, [3]), to_back(0, [3])]
   moves = [(front(3), back(3)), (back(3), back(3))]
-  expect is_safe(short_row(moves, [1, 2]), passes) and not is_safe(short_row(moves, [2, 1]), passes)
+  expect is_safe(row_of_moves(moves, [1, 2]), passes)
+    and not is_safe(row_of_moves(moves, [2, 1]), passes)
 }
 
 test "loops that start or end facing each other aren't a cable" {
   layers = each([u16(1), 2], [u16(2), 1])
-  expect is_safe(short_row([(front(3), front(3)), (front(4), back(3))], layers), [to_back(1, [4])])
-  expect is_safe(short_row([(front(3), front(3)), (back(3), front(4))], layers), [to_front(1, [3])])
+  expect is_safe(row_of_moves([(front(3), front(3)), (front(4), back(3))], layers), [
+    to_back(1, [4]),
+  ])
+  expect is_safe(row_of_moves([(front(3), front(3)), (back(3), front(4))], layers), [
+    to_front(1, [3]),
+  ])
 }
 
 test "a made-up plan keeps some layers just when it does on the slow machine" {

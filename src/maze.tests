@@ -1,5 +1,6 @@
 import ./model
 import ./samples { flat_row, layered }
+import ./small_rows { small_layered_row, small_row }
 
 fn explored(row: Row, steps: u64 = 10_000_000) -> Finding {
   var effort = Effort.new(steps)
@@ -27,7 +28,7 @@ test "a list of layouts is only a dead end if nothing leads out of it" {
 }
 
 test "it decides a small row as the exhaustive planner does" (seed: u64) {
-  row = model.small_row(seed)
+  row = small_row(seed)
   match explored(row, 1_000_000_000) {
     :solved(passes) => expect model.replays_well(row, passes)
     :stuck(_) => expect model.fewest_passes(row) is none
@@ -37,7 +38,7 @@ test "it decides a small row as the exhaustive planner does" (seed: u64) {
 
 test "it decides one that has layers in the same way" {
   set_time_limit(120s)
-  row = model.small_layered_row(u64(each(0..1_000)))
+  row = small_layered_row(u64(each(0..1_000)))
   match explored(row, 1_000_000_000) {
     :solved(passes) => expect model.replays_well(row, passes)
     :stuck(_) => expect model.fewest_passes(row) is none

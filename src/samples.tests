@@ -34,7 +34,7 @@ pub fn from_other_end(take row: Row) -> Row {
 }
 
 // Loops that each go from one needle to another, on a bed of 8 needles that slides 2.
-pub fn short_row(moves: [(Needle, Needle)], layers: [u16]) -> Row {
+pub fn row_of_moves(moves: [(Needle, Needle)], layers: [u16]) -> Row {
   loops = moves.map(((start, target)) => Loop { start, target, slack: 3 })
   layered(Row { needle_count: 8, max_shift: 2, loops }, layers)
 }
@@ -87,11 +87,11 @@ pub fn mixed_cables() -> Row { panel(List.filled_by(24, k => 1 + k % 3), false) 
 pub fn mirrored_ropes(count: Int) -> Row { panel(List.filled(count, 3), true) }
 
 // Three over three across one, all in layer 1.
-pub fn wide_cable() -> Row {
+pub fn three_over_three_across_one() -> Row {
   layered(snug_row([0, 0, 4, 4, 4, 0, -4, -4, -4, 0, 0], 4, 2), List.filled(11, u16(1)))
 }
 
-// This crosses it with no wrap, but plaits the loops from f13, f14 and f15.
+// This crosses that cable with no wrap, but plaits the loops from f13, f14 and f15.
 pub const plaiting_plan: List<Pass> = [
   to_back(-1, [14, 15, 16]),
   to_back(-2, [10, 11, 12]),
@@ -106,7 +106,8 @@ pub const plaiting_plan: List<Pass> = [
   to_front(-1, [11, 13, 14, 16]),
 ]
 
-pub const plain_plan: List<Pass> = [
+// This crosses the same cable in as many passes, and leaves no plait.
+pub const unplaited_plan: List<Pass> = [
   to_back(-2, [10, 11, 12]),
   to_back(0, [15, 16]),
   to_front(2, [13, 14]),

@@ -2,6 +2,7 @@ import /knit { plan }
 import ./model
 import ./rules { Loop }
 import ./samples { back, flat_row, front, to_back, to_front }
+import ./small_rows { small_row }
 
 test "of two plans, the one that's shorter once it's trimmed is kept" {
   row = flat_row([1, 0, 0, 0, -1], 2, 1)
@@ -16,7 +17,7 @@ test "of two plans, the one that's shorter once it's trimmed is kept" {
 }
 
 test "a cramped row that defeats the other searches gets the maze's plan, trimmed" {
-  row = model.small_row(488)
+  row = small_row(488)
   var effort = Effort.new(1_000_000)
   expect find_any_plan(row, 0, edit effort) is none
 

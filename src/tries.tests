@@ -2,6 +2,7 @@ import random
 import /knit { plan }
 import ./model
 import ./samples { from_other_end, layered, mirrored_ropes, snug_row }
+import ./small_rows { small_layered_row, small_repeating_row, small_row }
 
 // Returns a row's answer, and how many steps it took.
 fn answer_and_cost(row: Row, effort: u64) -> (Answer, u64) {
@@ -20,11 +21,7 @@ test "whatever is impossible at the default effort is refused for no more at a g
   set_time_limit(480s)
   var stuck_count = 0
   for seed in u64(0)..100 {
-    for row in [
-      model.small_row(seed),
-      model.small_layered_row(seed),
-      model.small_repeating_row(seed),
-    ] {
+    for row in [small_row(seed), small_layered_row(seed), small_repeating_row(seed)] {
       // This leaves out the rows that have a plan, which may well use all the effort.
       if model.fewest_passes(row) is not none { continue }
       (answer, cost) = answer_and_cost(row, default_effort)

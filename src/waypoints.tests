@@ -1,6 +1,7 @@
 import ./model
 import ./samples { flat_row, layered }
 import ./scrambles { scramble, with_layers }
+import ./small_rows { small_layered_row }
 
 fn found(row: Row, steps: u64 = 10_000_000) -> List<Pass>? {
   var effort = Effort.new(steps)
@@ -39,7 +40,7 @@ test "two wide cables cross opposite ways on a bed that barely slides" {
 }
 
 test "whatever it finds for a small row is safe" (seed: u64, effort: u16) {
-  row = model.small_layered_row(seed)
+  row = small_layered_row(seed)
   if found(row, 8 * u64(effort)) is some(passes) { expect model.replays_well(row, passes) }
 }
 
