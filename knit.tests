@@ -5,7 +5,7 @@ import ./src/obstacles { LoopPair, Obstacle }
 import ./src/repeats
 import ./src/rules { Loop }
 import ./src/samples {
-  back, cable, flat_row, from_other_end, front, layered, mirrored_ropes, mixed_cables,
+  CenterCable, back, cable, flat_row, from_other_end, front, layered, mirrored_ropes, mixed_cables,
   unplaited_plan, plaiting_plan, three_over_three_across_one, repeated, row_of_moves, snug_row,
   to_back, to_front, two_cables,
 }
@@ -318,20 +318,15 @@ test "neither of two cables that are easy to plait is left that way" {
   set_time_limit(120s)
   row = each(
     three_over_three_across_one(),
-    layered(snug_row([0, 0, 3, 0, 0, -3, 0, 0], 2, 1), [1, 1, 1, 2, 2, 2, 1, 1]),
+    CenterCable { widths: [1, 2, 1], depths: [1, 2, 2] }.row(2, 1),
   )
   expect plan(row, default_effort).passes() is some(passes) and model.replays_well(row, passes)
 }
 
 test "nor is one of any other shape, whichever search has the last word" {
   set_time_limit(120s)
-  (left, center, right) = (each(2, 3), each(1, 2), each(1..=3))
-  offsets = [0, 0][..]
-    + List.filled(left, center + right)
-    + List.filled(center, right - left)
-    + List.filled(right, -center - left)
-    + [0, 0]
-  row = layered(snug_row(offsets, each(2, 4), each(1, 2)), List.filled(offsets.size, u16(1)))
+  widths = [each(2, 3), each(1, 2), each(1..=3)]
+  row = CenterCable { widths }.row(each(2, 4), each(1, 2))
   if plan(row, each(1_000_000, 4_000_000)).passes() is some(passes) {
     expect model.replays_well(row, passes)
   }

@@ -1,6 +1,6 @@
 import random
 import ./model
-import ./samples { back, layered, snug_row }
+import ./samples { CenterCable, back, layered, snug_row }
 
 fn found(row: Row, steps: u64 = 10_000_000) -> List<Pass>? {
   var effort = Effort.new(steps)
@@ -12,26 +12,20 @@ fn is_done_safely(row: Row) -> Bool {
 }
 
 // Two over two across two, with a plain loop at each side.
-const offsets: List<Int> = [0, 4, 4, 0, 0, -4, -4, 0]
-const layers: List<u16> = [1, 1, 1, 3, 3, 2, 2, 1]
+const usual = CenterCable { widths: [2, 2, 2], depths: [1, 3, 2], border: 1 }
+const offsets: List<Int> = usual.offsets()
+const layers: List<u16> = usual.layers()
 
 test "a cable is woven across its center, with its parts in any order from front to back" {
   set_time_limit(120s)
   (width, center) = (each(1..=3), each(1..=2))
-  (left, middle, right) = (u16(each(1..=3)), u16(each(1..=3)), u16(each(1, 3)))
-  far = width + center
-  moves =
-    [0][..] + List.filled(width, far) + List.filled(center, 0) + List.filled(width, -far) + [0]
-  depths = [u16(1)][..]
-    + List.filled(width, left)
-    + List.filled(center, middle)
-    + List.filled(width, right)
-    + [1]
-  expect is_done_safely(layered(snug_row(moves, 4, each(1, 3)), depths))
+  depths = [u16(each(1..=3)), u16(each(1..=3)), u16(each(1, 3))]
+  cable = CenterCable { widths: [width, center, width], depths, border: 1 }
+  expect is_done_safely(cable.row(4, each(1, 3)))
 }
 
 test "cables that are alike share their passes" {
-  once = found(layered(snug_row(offsets, 4, 2), layers)) else panic("expected a plan")
+  once = found(usual.row(4, 2)) else panic("expected a plan")
   row = layered(snug_row(offsets + offsets + offsets, 4, 2), layers + layers + layers)
   expect found(row)?.size == once.size and is_done_safely(row)
 }

@@ -86,10 +86,35 @@ fn panel(widths: [Int], has_layers: Bool) -> Row {
 pub fn mixed_cables() -> Row { panel(List.filled_by(24, k => 1 + k % 3), false) }
 pub fn mirrored_ropes(count: Int) -> Row { panel(List.filled(count, 3), true) }
 
-// Three over three across one, all in layer 1.
-pub fn three_over_three_across_one() -> Row {
-  layered(snug_row([0, 0, 4, 4, 4, 0, -4, -4, -4, 0, 0], 4, 2), List.filled(11, u16(1)))
+// A cable whose halves change places across some center stitches.
+pub data CenterCable {
+  // How many loops the left half, the center and the right half have.
+  widths: [Int; 3],
+  // The layers of those three parts.
+  depths: [u16; 3] = [1, 1, 1],
+  // How many plain loops there are at each side. They're in layer 1.
+  border: Int = 2,
 }
+
+pub fn CenterCable.offsets(self) -> List<Int> {
+  [left, center, right] = @widths
+  @per_loop(0, [center + right, right - left, -center - left])
+}
+
+pub fn CenterCable.layers(self) -> List<u16> { @per_loop(u16(1), @depths) }
+
+fn CenterCable.per_loop<T: Plain>(self, plain: T, parts: [T; 3]) -> List<T> {
+  var all = List.filled(@border, plain)
+  for i, part in parts { all.grow_by(@widths[i], part) }
+  all.grow_by(@border, plain)
+  all
+}
+
+pub fn CenterCable.row(self, slack: u16, max_shift: u16) -> Row {
+  layered(snug_row(@offsets(), slack, max_shift), @layers())
+}
+
+pub fn three_over_three_across_one() -> Row { CenterCable { widths: [3, 1, 3] }.row(4, 2) }
 
 // This crosses that cable with no wrap, but plaits the loops from f13, f14 and f15.
 pub const plaiting_plan: List<Pass> = [
@@ -120,3 +145,9 @@ pub const unplaited_plan: List<Pass> = [
   to_front(1, [14]),
   to_front(2, [12]),
 ]
+
+test "a cable's halves change places, and its center makes room for the wider one" {
+  crossing = CenterCable { widths: [1, 2, 3], depths: [4, 6, 5], border: 1 }
+  expect crossing.offsets() == [0, 5, 2, 2, -3, -3, -3, 0]
+  expect crossing.layers() == [1, 4, 6, 6, 5, 5, 5, 1]
+}
