@@ -200,20 +200,24 @@ test "a plan that's too long to prove shortest says so" {
   expect best.passes.size == 20 and best.min_passes < 20
 }
 
-test "a small row is always decided, and truly" {
-  set_time_limit(120s)
-  row = small_row(u64(each(0..200)))
-  answer = plan(row, 1_000_000)
-  expect is_truthful(row, answer)
-  expect answer is not :gave_up(_)
-
-  if model.fewest_passes(row) is some(count) and count <= 6 { expect shortest_size(row) == count }
+// How many rows of each kind are tried, and the effort that has to be enough for them.
+table SmallKind | count: Int | effort: u64 {
+  plain         | 200        | 1_000_000
+  layered       | 300        | default_effort
+  repeating     | 300        | 10_000_000
 }
 
-test "so is a small row that has layers" {
-  set_time_limit(120s)
-  row = small_layered_row(u64(each(0..300)))
-  answer = plan(row, default_effort)
+test "a small row is always decided, and truly, even if it has layers or repeats" {
+  set_time_limit(360s)
+  kind = each(SmallKind.all)
+  seed = u64(each(0..kind.count))
+  row = match kind {
+    :plain => small_row(seed)
+    :layered => small_layered_row(seed)
+    :repeating => small_repeating_row(seed)
+  }
+
+  answer = plan(row, kind.effort)
   expect is_truthful(row, answer)
   expect answer is not :gave_up(_)
 
@@ -454,16 +458,6 @@ test "whatever the effort, the answer for a row that repeats is true" (seed: u64
   row = small_repeating_row(seed)
   expect repeats.size_of(row) is not none
   expect is_truthful(row, plan(row, 4 * u64(effort)))
-}
-
-test "a small row that repeats is always decided, and truly" {
-  set_time_limit(120s)
-  row = small_repeating_row(u64(each(0..300)))
-  answer = plan(row, 10_000_000)
-  expect is_truthful(row, answer)
-  expect answer is not :gave_up(_)
-
-  if model.fewest_passes(row) is some(count) and count <= 6 { expect shortest_size(row) == count }
 }
 
 test "whatever the effort, a wrong repeat changes nothing" (seed: u64, effort: u16, repeat: u8) {

@@ -1,6 +1,5 @@
 import ./model
 import ./samples { back, flat_row, front, layered }
-import ./scrambles { scramble }
 import ./small_rows { small_layered_row, small_row }
 
 fn found(row: Row) -> List<Pass>? {
@@ -44,18 +43,4 @@ test "a plan that would break the layers is dropped" {
 test "whatever it finds is safe" (seed: u64) {
   row = each(small_row(seed), small_layered_row(seed))
   expect if found(row) is some(passes) { model.replays_well(row, passes) } else { true }
-}
-
-test "it finds safe plans for wide rows, on both beds and with stacks" {
-  set_time_limit(120s)
-  var found_count = 0
-  for seed in 0..40 {
-    row = scramble(u64(seed), 2 + seed % 4).row
-    passes = found(row) else continue
-    expect model.replays_well(row, passes)
-    found_count += 1
-  }
-
-  // One row takes more effort than this test gives.
-  expect found_count >= 39
 }

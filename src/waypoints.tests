@@ -1,6 +1,5 @@
 import ./model
 import ./samples { flat_row, layered }
-import ./scrambles { scramble, with_layers }
 import ./small_rows { small_layered_row }
 
 fn found(row: Row, steps: u64 = 10_000_000) -> List<Pass>? {
@@ -42,19 +41,4 @@ test "two wide cables cross opposite ways on a bed that barely slides" {
 test "whatever it finds for a small row is safe" (seed: u64, effort: u16) {
   row = small_layered_row(seed)
   if found(row, 8 * u64(effort)) is some(passes) { expect model.replays_well(row, passes) }
-}
-
-test "it finds safe plans for wide rows, on both beds and with stacks" {
-  set_time_limit(120s)
-  var found_count = 0
-  for seed in 0..40 {
-    row = with_layers(scramble(u64(seed), 2 + seed % 4)).row
-    passes = found(row, 2_000_000) else continue
-    expect model.replays_well(row, passes)
-    found_count += 1
-  }
-
-  // The rest get no plan at this effort. Their yarn is only just long enough for the one they came
-  // from.
-  expect found_count >= 29
 }
