@@ -164,12 +164,12 @@ fn is_truthful(row: Row, answer: Answer) -> Bool {
   }
 }
 
-test "whatever the effort, the answer is true" (seed: u64, effort: u16) {
+test "whatever the effort, the answer for a small row is true" (seed: u64, effort: u16) {
   row = small_row(seed)
   expect is_truthful(row, plan(row, u64(effort)))
 }
 
-test "so it is if the row has layers" (seed: u64, effort: u16) {
+test "whatever the effort, the answer for a row that has layers is true" (seed: u64, effort: u16) {
   set_time_limit(120s)
   row = small_layered_row(seed)
   expect is_truthful(row, plan(row, 4 * u64(effort)))
@@ -327,7 +327,7 @@ test "neither of two cables that are easy to plait is left that way" {
   expect plan(row, default_effort).passes() is some(passes) and model.replays_well(row, passes)
 }
 
-test "nor is one of any other shape, whichever search has the last word" {
+test "a cable across a center isn't left plaited, whichever search has the last word" {
   set_time_limit(120s)
   widths = [each(2, 3), each(1, 2), each(1..=3)]
   row = CenterCable { widths }.row(each(2, 4), each(1, 2))
@@ -393,7 +393,7 @@ test "mirrored ropes take four passes, with a repeat of two ropes or of four" {
   expect passes.size == 4 and model.replays_well(row, passes) and model.repeats_in_step(row, passes)
 }
 
-test "so do 500 of them" {
+test "500 mirrored ropes take four passes, with a repeat" {
   row = Row { ..mirrored_ropes(500), repeat: 16 }
   expect row.loops.size == 4_002
   expect plan(row, default_effort) is :shortest(passes) and passes.size == 4
@@ -486,7 +486,7 @@ test "a small row gets as good an answer from either end" (seed: u64, effort: u1
   expect is_alike_from_other_end(row, 4 * u64(effort))
 }
 
-test "so does a wide one, on both beds and with stacks" {
+test "a wide row gets as good an answer from either end, on both beds and with stacks" {
   set_time_limit(120s)
   made = scramble(u64(each(0..20)), 6)
   expect is_alike_from_other_end(each(made, with_layers(made)).row, each(100_000, 2_000_000))

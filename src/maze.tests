@@ -36,7 +36,7 @@ test "it decides a small row as the exhaustive planner does" (seed: u64) {
   }
 }
 
-test "it decides one that has layers in the same way" {
+test "it decides a small row that has layers as the exhaustive planner does" {
   set_time_limit(120s)
   row = small_layered_row(u64(each(0..1_000)))
   match explored(row, 1_000_000_000) {

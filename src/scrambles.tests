@@ -136,7 +136,7 @@ test "a scrambled row's own plan does no harm" (seed: u64) {
   expect model.replays_well(made.row, made.passes)
 }
 
-test "nor does it once the row has layers" {
+test "a scrambled row's own plan keeps the layers that it's given" {
   made = with_layers(scramble(u64(each(0..20)), 6))
   expect made.row.loops.count(each => each.layer > 0) > made.row.loops.size / 2
   expect model.replays_well(made.row, made.passes)
