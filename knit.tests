@@ -1,22 +1,16 @@
 import random
 import ./src/effort { Effort }
 import ./src/model
-import ./src/obstacles { LoopPair, Obstacle }
+import ./src/obstacles { LoopPair }
 import ./src/repeats
 import ./src/rules { Loop }
 import ./src/samples {
-  CenterCable, back, cable, flat_row, from_other_end, front, layered, mirrored_ropes, mixed_cables,
-  unplaited_plan, plaiting_plan, three_over_three_across_one, repeated, row_of_moves, snug_row,
-  to_back, to_front, two_cables,
+  CenterCable, back, flat_row, from_other_end, front, mirrored_ropes, mixed_cables, plaiting_plan,
+  repeated, snug_row, three_over_three_across_one, to_back, to_front, two_cables, unplaited_plan,
 }
 import ./src/scrambles { scramble, tangle, with_layers }
-import ./src/small_rows { small_layered_row, small_repeating_row, small_row }
-
-// Returns the size of the row's plan, if that's safe and is called shortest.
-fn shortest_size(row: Row) -> Int? {
-  :shortest(passes) = plan(row, default_effort) else return none
-  if model.replays_well(row, passes) { passes.size } else { none }
-}
+import ./src/small_rows { small_layered_row, small_row }
+import ./tests/verdicts { blames_the_right_loops, shortest_size }
 
 test "a row with nothing to move needs no passes" {
   expect plan(flat_row([], 0, 0), default_effort) == :shortest([])
@@ -32,58 +26,6 @@ test "everyday shaping gets a shortest plan" {
   expect shortest_size(flat_row([1, 1, 1, 0, 0, 0, 0, -1, -1, -1], 2, 4, margin: 2)) == 3
   expect shortest_size(flat_row([0, 2, 2, -2, -2, 0], 3, 4, margin: 2)) == 3
   expect shortest_size(flat_row([0, 1, 0, -1, 0, 1, 0, -1, 0], 2, 4, margin: 2)) == 3
-}
-
-test "a cable crosses either way in three passes" {
-  expect shortest_size(cable([0, 1, 1, 2, 2, 0])) == 3
-  expect shortest_size(cable([0, 2, 2, 1, 1, 0])) == 3
-}
-
-test "a decrease takes a pass more if the loop that moves goes in front" {
-  single = [(front(2), front(3)), (front(3), front(3))]
-  expect shortest_size(row_of_moves(single, [2, 1])) == 2
-  expect shortest_size(row_of_moves(single, [1, 1])) == 2
-  expect shortest_size(row_of_moves(single, [1, 2])) == 3
-
-  double = single[..] + [(front(4), front(3))]
-  expect shortest_size(row_of_moves(double, [2, 1, 3])) == 3
-  expect shortest_size(row_of_moves(double, [1, 2, 3])) == 4
-}
-
-test "loops that start on one needle stay as they lie, whatever their layers" {
-  moves = [(front(2), front(3)), (front(2), front(3))]
-  expect shortest_size(row_of_moves(moves, [2, 1])) == 2
-  expect shortest_size(row_of_moves(moves, [1, 2])) == 2
-}
-
-test "a knit and a purl change places, with either in front" {
-  moves = [(front(3), front(4)), (back(4), back(3))]
-  expect shortest_size(row_of_moves(moves, [1, 2])) == 3
-  expect shortest_size(row_of_moves(moves, [2, 1])) == 4
-}
-
-test "facing loops are stacked, with either in front" {
-  moves = [(front(3), front(3)), (back(3), front(3))]
-  expect shortest_size(row_of_moves(moves, [1, 2])) == 1
-  expect shortest_size(row_of_moves(moves, [2, 1])) == 3
-}
-
-test "on a bed that doesn't slide, facing loops can only be stacked as they lie" {
-  moves = [(front(3), front(3)), (back(3), front(3))]
-  expect shortest_size(Row { ..row_of_moves(moves, [1, 2]), max_shift: 0 }) == 1
-  expect plan(Row { ..row_of_moves(moves, [2, 1]), max_shift: 0 }, default_effort)
-    == :impossible(:stuck(LoopPair { first: 0, second: 1 }))
-}
-
-test "a loop can't go between two that share a needle, however it winds round them" {
-  moves = [
-    (front(0), front(0)),
-    (front(2), front(3)),
-    (front(2), front(3)),
-    (front(3), each(front(2), front(3))),
-  ]
-  expect plan(row_of_moves(moves, [0, 1, 3, 2]), default_effort)
-    == :impossible(:stuck(LoopPair { first: 1, second: 3 }))
 }
 
 test "a tube's seam is kept if its first loop is listed again at the end" {
@@ -124,142 +66,11 @@ test "with no effort, the search says that it gave up" {
   expect plan(flat_row([1, 0], 2, 2), 0) == :gave_up(1)
 }
 
-// Returns whether the row would have a plan if it had only these loops.
-fn is_doable(row: Row, loops: [Loop]) -> Bool {
-  model.fewest_passes(Row { ..row, loops }) is not none
-}
-
-// Returns whether the loops that are named would be trouble by themselves, in the way that's said.
-fn blames_the_right_loops(row: Row, obstacle: Obstacle) -> Bool {
-  match obstacle {
-    :stretched_at_start(i) =>
-      not is_doable(row, row.loops[i..i + 2].map(each => Loop { ..each, target: each.start }))
-    :stretched_at_target(i) =>
-      not is_doable(row, row.loops[i..i + 2].map(each => Loop { ..each, start: each.target }))
-    :parts_a_stack(pair) => row.loops[pair.first].start == row.loops[pair.second].start
-      and row.loops[pair.first].target != row.loops[pair.second].target
-
-    // Naming the whole row would be true but no help, so it must take both ends to be stuck.
-    :stuck(run) => is_least_stuck(row, run) or is_least_stuck(row.without_layers(), run)
-  }
-}
-
-fn is_least_stuck(row: Row, run: LoopPair) -> Bool {
-  not is_doable(row, row.loops[run.first..run.second + 1])
-    and is_doable(row, row.loops[run.first..run.second])
-    and is_doable(row, row.loops[run.first + 1..run.second + 1])
-}
-
-// Returns whether all that an answer says is true, going by the exhaustive planner.
-fn is_truthful(row: Row, answer: Answer) -> Bool {
-  fewest = model.fewest_passes(row)
-  match answer {
-    :shortest(passes) => model.replays_well(row, passes) and fewest == passes.size
-    :unproven(best) => model.replays_well(row, best.passes)
-      and fewest is some(count)
-      and best.min_passes <= count
-      and best.min_passes < best.passes.size
-    :impossible(obstacle) => fewest is none and blames_the_right_loops(row, obstacle)
-    :gave_up(min_passes) => fewest is none or (fewest is some(count) and min_passes <= count)
-  }
-}
-
-test "whatever the effort, the answer for a small row is true" (seed: u64, effort: u16) {
-  row = small_row(seed)
-  expect is_truthful(row, plan(row, u64(effort)))
-}
-
-test "whatever the effort, the answer for a row that has layers is true" (seed: u64, effort: u16) {
-  set_time_limit(120s)
-  row = small_layered_row(seed)
-  expect is_truthful(row, plan(row, 4 * u64(effort)))
-}
-
-// `small_row` keeps clear of the obstacles that need no search, so this puts them in.
-test "a row with a slip in it is refused for the loops at fault" {
-  seed = u64(each(0..200))
-  var row = small_row(seed), rng = random.new(seed + 1_000)
-  for _ in 0..2 {
-    i = rng.below(row.loops.size)
-    match rng.below(3) {
-      0 => row.loops[i].slack = u16(rng.below(2))
-      1 => row.loops[i].target = front(rng.below(row.needle_count))
-      else => row.loops[i].start = row.loops[rng.below(row.loops.size)].start
-    }
-  }
-
-  answer = plan(row, 1_000_000)
-  expect is_truthful(row, answer)
-  expect answer is not :gave_up(_)
-}
-
 test "a plan that's too long to prove shortest says so" {
   row = flat_row([20, 20], 1, 1, margin: 21)
   :unproven(best) = plan(row, 100_000) else panic("expected an unproven plan")
   expect model.replays_well(row, best.passes)
   expect best.passes.size == 20 and best.min_passes < 20
-}
-
-// How many rows of each kind are tried, and the effort that has to be enough for them.
-table SmallKind | count: Int | effort: u64 {
-  plain         | 200        | 1_000_000
-  layered       | 300        | default_effort
-  repeating     | 300        | 10_000_000
-}
-
-test "a small row is always decided, and truly, even if it has layers or repeats" {
-  set_time_limit(360s)
-  kind = each(SmallKind.all)
-  seed = u64(each(0..kind.count))
-  row = match kind {
-    :plain => small_row(seed)
-    :layered => small_layered_row(seed)
-    :repeating => small_repeating_row(seed)
-  }
-
-  answer = plan(row, kind.effort)
-  expect is_truthful(row, answer)
-  expect answer is not :gave_up(_)
-
-  if model.fewest_passes(row) is some(count) and count <= 6 { expect shortest_size(row) == count }
-}
-
-test "a wide row that has a plan of a few passes gets a shortest one" {
-  set_time_limit(120s)
-  made = scramble(u64(each(0..40)), each(2..6))
-  expect shortest_size(made.row) is some(count) and count <= made.passes.size
-}
-
-test "a wide row whose layers are kept by a plan of a few passes gets a shortest one" {
-  set_time_limit(120s)
-  made = with_layers(scramble(u64(each(0..20)), each(2..6)))
-  expect shortest_size(made.row) is some(count) and count <= made.passes.size
-}
-
-test "a wide row with a plan of a few passes gets one as short, however far the bed can slide" {
-  set_time_limit(120s)
-  made = scramble(u64(each(0..5)), 5)
-  row = Row { ..made.row, max_shift: each(20, 100, 65_535) }
-  passes = match plan(row, default_effort) {
-    :shortest(found) => found
-    :unproven(best) => best.passes
-    else => panic("expected a plan")
-  }
-
-  expect model.replays_well(row, passes) and passes.size <= made.passes.size
-}
-
-test "whatever the effort, a wide row's answer squares with a known plan" (seed: u64) {
-  set_time_limit(120s)
-  made = scramble(seed, 3 + Int(seed % 7))
-  known = made.passes.size
-  expect is_safe_plan(made.row, made.passes)
-  expect match plan(made.row, each(10_000, 1_000_000)) {
-    :shortest(passes) => model.replays_well(made.row, passes) and passes.size <= known
-    :unproven(best) => model.replays_well(made.row, best.passes) and best.min_passes <= known
-    :impossible(_) => false
-    :gave_up(min_passes) => min_passes <= known
-  }
 }
 
 test "an impossible row says why" {
@@ -453,13 +264,6 @@ test "the fewest loops that are stuck are named, though the first repeat is stuc
   expect plan(row, default_effort) == :impossible(:stuck(LoopPair { first: 4, second: 5 }))
 }
 
-test "whatever the effort, the answer for a row that repeats is true" (seed: u64, effort: u16) {
-  set_time_limit(120s)
-  row = small_repeating_row(seed)
-  expect repeats.size_of(row) is not none
-  expect is_truthful(row, plan(row, 4 * u64(effort)))
-}
-
 test "whatever the effort, a wrong repeat changes nothing" (seed: u64, effort: u16, repeat: u8) {
   row = each(small_row(seed), small_layered_row(seed))
   hinted = Row { ..row, repeat: u64(repeat % 6) }
@@ -499,40 +303,12 @@ test "lace gets its first repeat's plan, at each effort that's enough for that" 
   expect passes.size == 5 and model.replays_well(row, passes) and model.repeats_in_step(row, passes)
 }
 
-test "a cable on the back bed crosses as asked, in the last two layers" {
-  moves = [(back(2), back(4)), (back(3), back(5)), (back(4), back(2)), (back(5), back(3))]
-  (forward, left, right) = (to_front(0, [2, 3, 4, 5]), to_back(2, [4, 5]), to_back(-2, [2, 3]))
-  expect plan(row_of_moves(moves, [65_534, 65_534, 65_535, 65_535]), default_effort)
-    == :shortest([forward, left, right])
-  expect plan(row_of_moves(moves, [65_535, 65_535, 65_534, 65_534]), default_effort)
-    == :shortest([forward, right, left])
-}
-
 test "of two stuck cables, the same loops are named from either end" {
   offsets = [0, 0, 2, 2, -2, -2, 0, 0]
   row = snug_row(offsets[..] + offsets, 1, 1)
   expect plan(row, default_effort) == :impossible(:stuck(LoopPair { first: 2, second: 4 }))
   expect plan(from_other_end(row), default_effort)
     == :impossible(:stuck(LoopPair { first: 11, second: 13 }))
-}
-
-test "a tube's decreases lean either way, whatever it says of a repeat" {
-  moves = [
-    (front(2), front(4)),
-    (front(4), front(4)),
-    (front(6), front(6)),
-    (back(7), back(7)),
-    (back(5), back(5)),
-    (back(3), back(5)),
-    (front(2), front(4)),
-  ]
-
-  (layers, size) = each(([u16(2), 1, 0, 0, 2, 1, 2], 3), ([u16(1), 2, 0, 0, 1, 2, 1], 5))
-  row = Row { ..row_of_moves(moves, layers), needle_count: 10 }
-  expect shortest_size(row) == size
-
-  answer = plan(row, default_effort)
-  for repeat in u64(1)..=8 { expect plan(Row { ..row, repeat }, default_effort) == answer }
 }
 
 test "a stored plan may be untidy, but the machine has to be able to make each pass" {
