@@ -239,27 +239,16 @@ static int add_rope(knit_Row row, int at, int width, bool is_left_in_front) {
   return at + 2 + 2 * width;
 }
 
-knit_Row mirrored_ropes(int repeats, int width, int max_shift) {
-  knit_Row row = in_one_layer(plain_row(repeats * (2 + 2 * width) + 2, max_shift, MARGIN));
-  for (int k = 0, at = 0; k < repeats; k++) at = add_rope(row, at, width, k % 2 == 0);
-  return with_enough_yarn(row);
+static int group_size(Panel panel) {
+  int size = 0;
+  for (int i = 0; i < MAX_GROUP_CABLES; i++) size += panel.widths[i] ? 2 + 2 * panel.widths[i] : 0;
+  return size;
 }
 
-knit_Row mixed_panel(int repeats, int max_shift) {
-  knit_Row row = in_one_layer(plain_row(repeats * 18 + 2, max_shift, MARGIN));
-  for (int k = 0, at = 0; k < repeats; k++) {
-    for (int width = 1; width <= 3; width++) at = add_rope(row, at, width, k % 2 == 0);
-  }
-  return with_enough_yarn(row);
-}
-
-knit_Row mirrored_panel(Panel panel) {
-  int group_size = 0;
-  for (int i = 0; i < 3; i++) group_size += panel.widths[i] ? 2 + 2 * panel.widths[i] : 0;
-
-  knit_Row row = in_one_layer(plain_row(panel.groups * group_size + 2, panel.max_shift, MARGIN));
+static knit_Row cable_panel(Panel panel) {
+  knit_Row row = in_one_layer(plain_row(panel.groups * group_size(panel) + 2, panel.max_shift, MARGIN));
   for (int k = 0, at = 0; k < panel.groups; k++) {
-    for (int i = 0; i < 3; i++) {
+    for (int i = 0; i < MAX_GROUP_CABLES; i++) {
       if (panel.widths[i]) at = add_rope(row, at, panel.widths[i], k % 2 == 0);
     }
   }
@@ -269,15 +258,19 @@ knit_Row mirrored_panel(Panel panel) {
     loop->slack = (uint16_t)panel.slack;
     if (panel.has_purls && loop->start.index == loop->target.index) make_purl(loop);
   }
-  return with_repeat(with_enough_yarn(row), 2 * (uint64_t)group_size);
+  return with_enough_yarn(row);
 }
 
-knit_Row graded_panel(int repeats, int max_shift) {
-  knit_Row row = plain_row(repeats * 28 + 2, max_shift, MARGIN);
-  for (int k = 0, at = 0; k < repeats; k++) {
-    for (int width = 1; width <= 4; width++) at = add_rope(row, at, width, true);
-  }
-  return with_enough_yarn(without_layers(row));
+knit_Row repeating_panel(Panel panel) { return with_repeat(cable_panel(panel), 2 * (uint64_t)group_size(panel)); }
+
+knit_Row mirrored_ropes(int groups, int width, int max_shift) {
+  return cable_panel((Panel){groups, {width}, max_shift, 2, false});
+}
+
+knit_Row mixed_panel(int groups, int max_shift) { return cable_panel((Panel){groups, {1, 2, 3}, max_shift, 2, false}); }
+
+knit_Row graded_panel(int groups, int max_shift) {
+  return without_layers(cable_panel((Panel){groups, {1, 2, 3, 4}, max_shift, 2, false}));
 }
 
 knit_Row center_cables(int count, CenterCable cable, int max_shift) {

@@ -8,8 +8,8 @@
 void seed_rows(uint64_t seed);
 int random_below(int limit);
 
-// Each of these makes about `count` loops. Their slack is 2, or just what the start or the targets
-// need if that's more.
+// ---- Flat rows of `count` loops, with no layers ----
+// Each slack is 2 unless it says otherwise, or what the start or the targets need if that's more.
 
 // Three loops at each edge move in by one.
 knit_Row sleeve(int count, int max_shift);
@@ -38,6 +38,7 @@ knit_Row rib_to_plain(int count, int width, int max_shift);
 // Lace in which about one loop in four starts on its neighbor's needle.
 knit_Row stacked_lace(int count, int farthest, int max_shift);
 
+// ---- Tubes of `count` loops, with no layers ----
 // A tube runs along the front bed and returns along the back. It's on every other needle, so that
 // each loop faces a free one, and its slack is 3. `count` has to be even.
 
@@ -46,6 +47,48 @@ knit_Row narrowed_tube(int count, int depth, int max_shift);
 
 // Each loop moves `turn` stitches around the tube.
 knit_Row turned_tube(int count, int turn, int max_shift);
+
+// ---- Rows of a motif several times over ----
+// Each slack is 2 unless it says otherwise, or what the targets need if that's more.
+
+// Lace that repeats every 18 loops, with no layers.
+knit_Row feather_and_fan(int repeats, int max_shift);
+
+enum { MAX_GROUP_CABLES = 4 };
+
+// Groups of cables, each after two plain loops, and then two plain loops more. The first group has its
+// left halves in front, the next its right halves, and so on.
+typedef struct {
+  int groups;
+  int widths[MAX_GROUP_CABLES];  // Those of one group's cables. 0 is no cable.
+  int max_shift, slack;
+  bool has_purls;  // Whether the plain loops are on the back bed.
+} Panel;
+
+// A panel that says that it repeats every two groups.
+knit_Row repeating_panel(Panel panel);
+
+// A panel whose groups are one cable of `width` over `width`.
+knit_Row mirrored_ropes(int groups, int width, int max_shift);
+
+// A panel whose groups have cables of one over one up to three over three.
+knit_Row mixed_panel(int groups, int max_shift);
+
+// A panel whose groups have cables of one over one up to four over four, with no layers.
+knit_Row graded_panel(int groups, int max_shift);
+
+// A cable whose halves change places across some center stitches, which may be purls.
+typedef struct {
+  int left, center, right;  // How many loops each part has.
+  bool has_purls;
+  uint16_t layers[3];  // Those of the three parts, from the left.
+} CenterCable;
+
+// `count` such cables, between pairs of plain loops in layer 1. Their slack is 4, and not 2.
+knit_Row center_cables(int count, CenterCable cable, int max_shift);
+
+// ---- Changes to a row ----
+// Use the row that each returns in place of the one that it was given.
 
 // Gives every loop layer 1, which only asks that none is left wrapped.
 knit_Row in_one_layer(knit_Row row);
@@ -65,40 +108,5 @@ knit_Row with_repeat(knit_Row row, uint64_t repeat);
 // Returns `count` loops that repeat the row's first `repeat`, side by side, with `margin` free needles
 // beyond the furthest start or target at each end. It frees the row that it's given.
 knit_Row repeated(knit_Row row, int repeat, int count, int margin);
-
-// Cables of `width` over `width`, between pairs of plain loops. The first has its left half in front,
-// the next its right half, and so on.
-knit_Row mirrored_ropes(int repeats, int width, int max_shift);
-
-// The same, but each repeat has a cable of one over one, two over two and three over three.
-knit_Row mixed_panel(int repeats, int max_shift);
-
-// Groups of cables, each after two plain loops, and then two plain loops more.
-typedef struct {
-  int groups;
-  int widths[3];  // Those of one group's cables. 0 is no cable.
-  int max_shift, slack;
-  bool has_purls;  // Whether the plain loops are on the back bed.
-} Panel;
-
-// The first group has its left halves in front, the next its right halves, and so on. The row says
-// that it repeats every two groups.
-knit_Row mirrored_panel(Panel panel);
-
-// Each repeat has cables of one over one up to four over four, with no layers.
-knit_Row graded_panel(int repeats, int max_shift);
-
-// A cable whose halves change places across some center stitches, which may be purls.
-typedef struct {
-  int left, center, right;  // How many loops each part has.
-  bool has_purls;
-  uint16_t layers[3];  // Those of the three parts, from the left.
-} CenterCable;
-
-// `count` such cables, between pairs of plain loops in layer 1. Their slack is 4, and not 2.
-knit_Row center_cables(int count, CenterCable cable, int max_shift);
-
-// Lace that repeats every 18 loops, with no layers.
-knit_Row feather_and_fan(int repeats, int max_shift);
 
 #endif

@@ -615,7 +615,7 @@ static void test_made_up_panels(void) {
     panel.slack = 2 + random_below(2);
     panel.has_purls = random_below(2);
 
-    knit_Row row = mirrored_panel(panel);
+    knit_Row row = repeating_panel(panel);
     uint64_t effort = (uint64_t)1 << (20 + random_below(5));
     Outcome hinted = plan(row, effort), whole = run(with_repeat(row, 0), effort);
     EXPECT(is_as_good(hinted, whole));
@@ -665,13 +665,13 @@ static void test_panels_from_either_end(void) {
 
 // The limits are what these rows get with no repeat.
 static void test_panels_that_are_best_planned_whole(void) {
-  EXPECT(has_plan_within(run(mirrored_panel((Panel){8, {1, 2, 3}, 2, 2, false}), knit_default_effort), 18));
-  EXPECT(has_plan_within(run(mirrored_panel((Panel){8, {2, 4}, 3, 3, false}), knit_default_effort), 25));
-  EXPECT(has_plan_within(run(mirrored_panel((Panel){6, {3, 2, 3}, 4, 3, true}), knit_default_effort), 9));
+  EXPECT(has_plan_within(run(repeating_panel((Panel){8, {1, 2, 3}, 2, 2, false}), knit_default_effort), 18));
+  EXPECT(has_plan_within(run(repeating_panel((Panel){8, {2, 4}, 3, 3, false}), knit_default_effort), 25));
+  EXPECT(has_plan_within(run(repeating_panel((Panel){6, {3, 2, 3}, 4, 3, true}), knit_default_effort), 9));
 }
 
 static void test_ropes_at_other_efforts(void) {
-  knit_Row row = mirrored_panel((Panel){18, {3}, 2, 2, false});
+  knit_Row row = repeating_panel((Panel){18, {3}, 2, 2, false});
   EXPECT(row.loops.size == 146 && row.repeat == 16);
   EXPECT(has_plan_within(plan(row, 5000000), 21));
   EXPECT(has_plan_within(plan(row, 10000000), 21));
