@@ -18,5 +18,5 @@ compile firmware hosts/c/firmware.c hosts/c/machine.c
 $out/firmware > $out/firmware.txt
 diff hosts/c/firmware.txt $out/firmware.txt
 
-compile test hosts/c/test.c hosts/c/machine.c hosts/c/rows.c
+compile test hosts/c/test.c hosts/c/tests/checks.c hosts/c/machine.c hosts/c/rows.c
 $out/test "$@"

@@ -161,6 +161,10 @@ knit_Row stacked_lace(int count, int farthest, int max_shift) {
   return with_enough_yarn(row);
 }
 
+Pattern *const two_bed_patterns[TWO_BED_PATTERN_COUNT] = {
+    cables_on_purl, rib, rib_to_plain, stacked_lace, narrowed_tube, turned_tube,
+};
+
 knit_Row in_one_layer(knit_Row row) {
   for (size_t i = 0; i < row.loops.size; i++) row.loops.data[i].layer = 1;
   return row;

@@ -4,7 +4,10 @@
 
 #include "knit.h"
 
-// The rows are drawn from one sequence of numbers, which this starts afresh.
+enum { MAX_NEEDLES = UINT16_MAX };
+
+// The rows are drawn from one sequence of numbers, which this starts afresh. A test that draws any
+// begins with it, so that its rows don't depend on the tests before it.
 void seed_rows(uint64_t seed);
 int random_below(int limit);
 
@@ -47,6 +50,14 @@ knit_Row narrowed_tube(int count, int depth, int max_shift);
 
 // Each loop moves `turn` stitches around the tube.
 knit_Row turned_tube(int count, int turn, int max_shift);
+
+// ---- Any of those that take a size ----
+
+typedef knit_Row Pattern(int count, int size, int max_shift);
+
+// The patterns whose loops are on both beds, or start in stacks.
+enum { TWO_BED_PATTERN_COUNT = 6 };
+extern Pattern *const two_bed_patterns[TWO_BED_PATTERN_COUNT];
 
 // ---- Rows of a motif several times over ----
 // Each slack is 2 unless it says otherwise, or what the targets need if that's more.

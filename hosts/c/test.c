@@ -3,137 +3,21 @@
 #include <stdlib.h>
 #include <string.h>
 #include <time.h>
-#include "machine.h"
 #include "rows.h"
-
-enum { MEMORY_LIMIT = 64 << 20, USUAL_MEMORY_LIMIT = 4 << 20, MAX_NEEDLES = UINT16_MAX };
-
-#define EXPECT(condition) \
-  do { \
-    if (!(condition)) { \
-      printf("test.c:%d: failed: %s\n", __LINE__, #condition); \
-      exit(1); \
-    } \
-  } while (0)
-
-typedef struct {
-  int kind;
-  size_t pass_count, transfer_count, min_passes;
-  size_t stuck_count;  // How many loops are named as stuck.
-  bool is_in_step;     // Whether there's a plan in which the repeats make the same transfers.
-} Outcome;
-
-// A call may take a byte for each step of effort, and a little for the row itself, up to `most`.
-static size_t memory_limit(knit_Row row, uint64_t effort, size_t most) {
-  size_t paid_for = effort < most ? effort + 128 * row.loops.size + (64 << 10) : most;
-  return paid_for < most ? paid_for : most;
-}
-
-// A step takes about 10 ns. This allows 20 times that, for a slow machine, so it only catches a
-// search that has stopped paying for its work.
-static double seconds_limit(uint64_t effort) { return 1 + 200e-9 * (double)effort; }
-
-// The carriage meets the needles in order, and each pass is worth its trip.
-static bool is_tidy(knit_Pass pass) {
-  for (size_t n = 1; n < pass.needles.size; n++) {
-    if (pass.needles.data[n - 1] >= pass.needles.data[n]) return false;
-  }
-  return pass.needles.size > 0;
-}
-
-static int compare_needles(const void *a, const void *b) { return *(const uint16_t *)a - *(const uint16_t *)b; }
-
-// Moves a loop across if a tidy pass names its needle, and returns whether it did.
-static bool carry(knit_Pass pass, knit_Needle *at) {
-  if (at->bed != pass.from) return false;
-  if (!bsearch(&at->index, pass.needles.data, pass.needles.size, sizeof at->index, compare_needles)) return false;
-  *at = at->bed == knit_Bed_front ? (knit_Needle){knit_Bed_back, (uint16_t)(at->index - pass.shift)}
-                                  : (knit_Needle){knit_Bed_front, (uint16_t)(at->index + pass.shift)};
-  return true;
-}
-
-// Each loop is transferred in the same passes as the one a repeat before it.
-static bool repeats_in_step(knit_Row row, knit_PassList passes) {
-  for (uint64_t i = row.repeat; i < row.loops.size; i++) {
-    knit_Needle earlier = row.loops.data[i - row.repeat].start, later = row.loops.data[i].start;
-    for (size_t k = 0; k < passes.size; k++) {
-      if (carry(passes.data[k], &earlier) != carry(passes.data[k], &later)) return false;
-    }
-  }
-  return true;
-}
-
-// Plans a row within the limits above, and replays the plan if there is one.
-static Outcome plan_within(knit_Row row, uint64_t effort, size_t most_memory) {
-  knit_Heap heap = {.limit = memory_limit(row, effort, most_memory)};
-  knit_AnswerOrNoSuchNeedle result;
-  clock_t began = clock();
-  EXPECT(knit_try_plan(&heap, &row, effort, &result) == knit_RETURNED);
-  EXPECT((double)(clock() - began) / CLOCKS_PER_SEC <= seconds_limit(effort));
-  EXPECT(result.kind == knit_AnswerOrNoSuchNeedle_ok);
-
-  Outcome outcome = {.kind = result.ok.kind};
-  if (outcome.kind == knit_Answer_shortest || outcome.kind == knit_Answer_unproven) {
-    knit_PassList passes = outcome.kind == knit_Answer_shortest ? result.ok.shortest : result.ok.unproven.passes;
-    EXPECT(machine_replay(&row, passes, NULL) == NULL);
-    EXPECT(knit_is_safe_plan(&row, (knit_PassSlice){passes.data, passes.size}));
-    outcome.pass_count = passes.size;
-    outcome.min_passes = outcome.kind == knit_Answer_shortest ? passes.size : (size_t)result.ok.unproven.min_passes;
-    for (size_t k = 0; k < passes.size; k++) {
-      EXPECT(is_tidy(passes.data[k]));
-      outcome.transfer_count += passes.data[k].needles.size;
-    }
-    outcome.is_in_step = row.repeat > 0 && repeats_in_step(row, passes);
-  } else if (outcome.kind == knit_Answer_gave_up) {
-    outcome.min_passes = (size_t)result.ok.gave_up;
-  } else if (result.ok.impossible.kind == knit_Obstacle_stuck) {
-    outcome.stuck_count = (size_t)(result.ok.impossible.stuck.second - result.ok.impossible.stuck.first + 1);
-  }
-
-  knit_free_heap(&heap);
-  return outcome;
-}
-
-// Does the same, and holds a real machine's row to the memory that the README says is usual.
-static Outcome plan(knit_Row row, uint64_t effort) {
-  bool is_real = row.needle_count <= 216 && row.max_shift <= 4 && effort <= knit_default_effort;
-  return plan_within(row, effort, is_real ? USUAL_MEMORY_LIMIT : MEMORY_LIMIT);
-}
-
-// Does the same, and then frees the row.
-static Outcome run(knit_Row row, uint64_t effort) {
-  Outcome outcome = plan(row, effort);
-  free(row.loops.data);
-  return outcome;
-}
-
-static bool is_shortest(Outcome outcome, size_t pass_count) {
-  return outcome.kind == knit_Answer_shortest && outcome.pass_count == pass_count;
-}
-
-static bool has_plan(Outcome outcome) {
-  return outcome.kind == knit_Answer_shortest || outcome.kind == knit_Answer_unproven;
-}
+#include "tests/checks.h"
 
 static void test_real_rows(void) {
-  EXPECT(is_shortest(run(sleeve(1000, 4), knit_default_effort), 3));
-  EXPECT(run(sleeve(200, UINT16_MAX), knit_default_effort).pass_count == 3);
-  EXPECT(is_shortest(run(aran(1000, 1, 4), knit_default_effort), 3));
-  EXPECT(run(lace(200, 2, 4), knit_default_effort).kind == knit_Answer_shortest);
-  EXPECT(has_plan(run(lace(200, 4, 4), knit_default_effort)));
-  EXPECT(has_plan(run(aran(200, 3, 4), knit_default_effort)));
+  seed_rows(1);
+  EXPECT(is_shortest(plan_and_free(sleeve(1000, 4), knit_default_effort), 3));
+  EXPECT(plan_and_free(sleeve(200, UINT16_MAX), knit_default_effort).pass_count == 3);
+  EXPECT(is_shortest(plan_and_free(aran(1000, 1, 4), knit_default_effort), 3));
+  EXPECT(plan_and_free(lace(200, 2, 4), knit_default_effort).kind == knit_Answer_shortest);
+  EXPECT(has_plan(plan_and_free(lace(200, 4, 4), knit_default_effort)));
+  EXPECT(has_plan(plan_and_free(aran(200, 3, 4), knit_default_effort)));
 
-  Outcome gathered = run(gather(200, 4), knit_default_effort);
+  Outcome gathered = plan_and_free(gather(200, 4), knit_default_effort);
   EXPECT(has_plan(gathered) && gathered.pass_count <= 80);
 }
-
-typedef knit_Row Pattern(int count, int size, int max_shift);
-
-static Pattern *const two_bed_patterns[] = {
-    cables_on_purl, rib, rib_to_plain, stacked_lace, narrowed_tube, turned_tube,
-};
-
-enum { TWO_BED_PATTERN_COUNT = sizeof two_bed_patterns / sizeof *two_bed_patterns };
 
 // An unsafe plan from any of the searches would stop the call. Which search has the last word
 // depends on the effort, so that's drawn too.
@@ -142,11 +26,11 @@ static void test_both_beds_and_stacks(void) {
   for (int round = 0; round < 50 * TWO_BED_PATTERN_COUNT; round++) {
     int count = 24 + 2 * random_below(60), size = 1 + random_below(3), max_shift = 1 + random_below(4);
     Pattern *pattern = two_bed_patterns[round % TWO_BED_PATTERN_COUNT];
-    run(pattern(count, size, max_shift), (uint64_t)1 << (15 + random_below(9)));
+    plan_and_free(pattern(count, size, max_shift), (uint64_t)1 << (15 + random_below(9)));
   }
 
   for (int i = 0; i < TWO_BED_PATTERN_COUNT; i++) {
-    EXPECT(has_plan(run(two_bed_patterns[i](200, 1, 2), knit_default_effort)));
+    EXPECT(has_plan(plan_and_free(two_bed_patterns[i](200, 1, 2), knit_default_effort)));
   }
 }
 
@@ -189,7 +73,7 @@ static void test_records(void) {
   for (size_t i = 0; i < sizeof records / sizeof *records; i++) {
     Record best = records[i];
     seed_rows(1);
-    Outcome now = run(best.pattern(best.count, best.size, best.max_shift), knit_default_effort);
+    Outcome now = plan_and_free(best.pattern(best.count, best.size, best.max_shift), knit_default_effort);
     EXPECT(has_plan(now));
 
     // Passes come first, so a shorter plan may make more transfers.
@@ -204,21 +88,17 @@ static void test_records(void) {
   EXPECT(!is_worse);
 }
 
-static bool has_plan_within(Outcome outcome, size_t pass_count) {
-  return has_plan(outcome) && outcome.pass_count <= pass_count;
-}
-
 static void test_wide_rows_with_layers(void) {
-  EXPECT(is_shortest(run(mirrored_ropes(16, 3, 4), knit_default_effort), 4));
-  EXPECT(has_plan_within(run(mixed_panel(8, 4), knit_default_effort), 12));
-  EXPECT(has_plan_within(run(in_one_layer(feather_and_fan(8, 2)), knit_default_effort), 7));
+  EXPECT(is_shortest(plan_and_free(mirrored_ropes(16, 3, 4), knit_default_effort), 4));
+  EXPECT(has_plan_within(plan_and_free(mixed_panel(8, 4), knit_default_effort), 12));
+  EXPECT(has_plan_within(plan_and_free(in_one_layer(feather_and_fan(8, 2)), knit_default_effort), 7));
 
   // These are planned in legs. The limits are the best that has been done.
   seed_rows(1);
-  EXPECT(has_plan_within(run(mixed_panel(8, 2), knit_default_effort), 18));
-  EXPECT(has_plan_within(run(in_drawn_layers(aran(200, 3, 1)), knit_default_effort), 19));
-  EXPECT(has_plan_within(run(in_drawn_layers(lace(200, 4, 4)), knit_default_effort), 12));
-  EXPECT(has_plan_within(run(in_drawn_layers(gather(200, 4)), knit_default_effort), 110));
+  EXPECT(has_plan_within(plan_and_free(mixed_panel(8, 2), knit_default_effort), 18));
+  EXPECT(has_plan_within(plan_and_free(in_drawn_layers(aran(200, 3, 1)), knit_default_effort), 19));
+  EXPECT(has_plan_within(plan_and_free(in_drawn_layers(lace(200, 4, 4)), knit_default_effort), 12));
+  EXPECT(has_plan_within(plan_and_free(in_drawn_layers(gather(200, 4)), knit_default_effort), 110));
 }
 
 // The row is as it should be, but for one pair of facing loops that would have to change places.
@@ -235,7 +115,7 @@ static void test_a_fault_in_a_wide_row(void) {
   free(row.loops.data);
 }
 
-// With no layers, feather and fan gets the plan that it always did, which leaves a wrap.
+// With no layers, nothing asks for no wraps, and feather and fan's shortest plan leaves one.
 static void test_a_wrap_is_noticed(void) {
   knit_Row row = feather_and_fan(8, 2);
   knit_AnswerOrNoSuchNeedle result = knit_plan(&row, knit_default_effort);
@@ -258,16 +138,16 @@ static void test_made_up_layers(void) {
     Pattern *pattern = kind == 0 ? aran : kind == 1 ? lace : two_bed_patterns[kind - 2];
     knit_Row row = in_drawn_layers(pattern(count, size, max_shift));
     for (int slips = random_below(8); slips > 0; slips--) row.loops.data[random_below(count)].layer = (uint16_t)random_below(3);
-    run(row, (uint64_t)1 << (12 + random_below(12)));
+    plan_and_free(row, (uint64_t)1 << (12 + random_below(12)));
   }
 }
 
 // Plans a row, with more effort each time that the search gives up, as far as the default.
 static Outcome plan_until_decided(knit_Row row, uint64_t effort) {
-  Outcome outcome = plan(row, effort);
+  Outcome outcome = plan_row(row, effort);
   while (outcome.kind == knit_Answer_gave_up && effort < knit_default_effort) {
     effort = 8 * effort < knit_default_effort ? 8 * effort : knit_default_effort;
-    outcome = plan(row, effort);
+    outcome = plan_row(row, effort);
   }
   return outcome;
 }
@@ -283,6 +163,7 @@ static bool moves_sideways(knit_Row row) {
 // default effort at most, each row that's known to have a plan gets one.
 static void test_made_up_rows(void) {
   int undecided_count = 0;
+  seed_rows(1636530350863846069u);
   for (int round = 0; round < 300; round++) {
     int count = 8 + random_below(40), size = 1 + random_below(4), max_shift = random_below(5);
     bool has_cables = round % 2;
@@ -306,7 +187,7 @@ static void test_made_up_rows(void) {
 static Outcome walk(int distance, uint64_t effort) {
   knit_Row row = flat_row(&distance, 1, 0, 1, 0);
   row.needle_count = 40;
-  return run(row, effort);
+  return plan_and_free(row, effort);
 }
 
 static void test_running_out_of_effort(void) {
@@ -321,7 +202,7 @@ static void test_more_than_the_default_effort(void) {
   EXPECT(has_plan(more) && more.pass_count == usual.pass_count && more.min_passes == usual.min_passes);
 
   clock_t began = clock();
-  EXPECT(run(tight_cable(8, 2, 1), UINT64_MAX).kind == knit_Answer_impossible);
+  EXPECT(plan_and_free(tight_cable(8, 2, 1), UINT64_MAX).kind == knit_Answer_impossible);
   EXPECT((double)(clock() - began) / CLOCKS_PER_SEC <= seconds_limit(knit_default_effort));
 }
 
@@ -334,51 +215,57 @@ static void test_limit_of_proofs(void) {
 
 // These are far beyond any real machine. They only have to be answered, within the memory limit.
 static void test_largest_rows(void) {
-  run(sleeve(MAX_NEEDLES, 1), knit_default_effort);
-  run(aran(MAX_NEEDLES - 16, 3, UINT16_MAX), knit_default_effort);
+  seed_rows(18028742422194414629u);
+  plan_and_free(sleeve(MAX_NEEDLES, 1), knit_default_effort);
+  plan_and_free(aran(MAX_NEEDLES - 16, 3, UINT16_MAX), knit_default_effort);
 
-  run(flat_row((int[]){5, 3, 1, -1, -3, -5}, 6, UINT16_MAX, UINT16_MAX, 30000), knit_default_effort);
-  run(flat_row((int[]){30000}, 1, 0, 1, 30000), knit_default_effort);
-  EXPECT(is_shortest(run(flat_row((int[]){30000}, 1, 0, UINT16_MAX, 30000), UINT64_MAX), 2));
+  plan_and_free(flat_row((int[]){5, 3, 1, -1, -3, -5}, 6, UINT16_MAX, UINT16_MAX, 30000), knit_default_effort);
+  plan_and_free(flat_row((int[]){30000}, 1, 0, 1, 30000), knit_default_effort);
+  EXPECT(is_shortest(plan_and_free(flat_row((int[]){30000}, 1, 0, UINT16_MAX, 30000), UINT64_MAX), 2));
 }
 
 // Comparing every two loops of such a row would take far longer than the effort allows.
 static void test_largest_rows_with_layers(void) {
-  EXPECT(is_shortest(run(mirrored_ropes(125, 3, 4), knit_default_effort), 4));
+  EXPECT(is_shortest(plan_and_free(mirrored_ropes(125, 3, 4), knit_default_effort), 4));
   for (uint64_t effort = 100; effort <= knit_default_effort; effort *= 100) {
-    run(in_one_layer(sleeve(MAX_NEEDLES, 1)), effort);
-    run(mirrored_ropes(8000, 3, UINT16_MAX), effort);
-    run(in_one_layer(flat_row((int[]){30000}, 1, 0, 1, 30000)), effort);
-    run(in_one_layer(flat_row((int[]){5, 3, 1, -1, -3, -5}, 6, UINT16_MAX, UINT16_MAX, 30000)), effort);
+    plan_and_free(in_one_layer(sleeve(MAX_NEEDLES, 1)), effort);
+    plan_and_free(mirrored_ropes(8000, 3, UINT16_MAX), effort);
+    plan_and_free(in_one_layer(flat_row((int[]){30000}, 1, 0, 1, 30000)), effort);
+    plan_and_free(in_one_layer(flat_row((int[]){5, 3, 1, -1, -3, -5}, 6, UINT16_MAX, UINT16_MAX, 30000)), effort);
 
     // Every two loops of a stack have to be compared.
     knit_Row stack = in_one_layer(sleeve(MAX_NEEDLES, 1));
     for (int i = 1; i < MAX_NEEDLES; i++) stack.loops.data[i] = stack.loops.data[0];
-    run(stack, effort);
+    plan_and_free(stack, effort);
   }
 }
 
-// These rows keep the searches busy until the effort is gone, and `plan` holds them to its limits.
+// These rows keep the searches busy until the effort is gone, and `plan_row` holds them to its limits.
 static void test_effort_limits_memory(void) {
   for (uint64_t effort = 1000; effort <= 10000000; effort *= 10) {
     seed_rows(1);
-    run(aran(1000, 3, 4), effort);
-    run(aran(200, 3, 1000), effort);
-    run(in_drawn_layers(aran(1000, 3, 4)), effort);
-    run(in_drawn_layers(gather(1000, 4)), effort);
-    run(flat_row((int[]){30000}, 1, 0, 1, 30000), effort);
-    run(flat_row((int[]){7, 5, 3, 1, -1, -3, -5, -7}, 8, 1, 20, 300), effort);
+    plan_and_free(aran(1000, 3, 4), effort);
+    plan_and_free(aran(200, 3, 1000), effort);
+    plan_and_free(in_drawn_layers(aran(1000, 3, 4)), effort);
+    plan_and_free(in_drawn_layers(gather(1000, 4)), effort);
+    plan_and_free(flat_row((int[]){30000}, 1, 0, 1, 30000), effort);
+    plan_and_free(flat_row((int[]){7, 5, 3, 1, -1, -3, -5, -7}, 8, 1, 20, 300), effort);
   }
 }
 
 // A cable whose yarn is too tight to cross takes the most memory of any real row that we know, since
 // its layouts are listed all along the bed.
 static void test_tight_cables(void) {
+  seed_rows(14937417242839812629u);
   for (int width = 2; width <= 6; width += 2) {
     knit_Row row = tight_cable(200, width, 1);
-    for (uint64_t effort = 1000; effort < knit_default_effort; effort *= 4) plan_within(row, effort, 16 << 20);
-    EXPECT(plan_within(row, knit_default_effort, 16 << 20).kind == knit_Answer_impossible);
-    EXPECT(plan_within(in_drawn_layers(row), knit_default_effort, 16 << 20).kind == knit_Answer_impossible);
+    for (uint64_t effort = 1000; effort < knit_default_effort; effort *= 4) {
+      plan_in_memory(row, effort, TIGHT_CABLE_MEMORY);
+    }
+
+    EXPECT(plan_in_memory(row, knit_default_effort, TIGHT_CABLE_MEMORY).kind == knit_Answer_impossible);
+    row = in_drawn_layers(row);
+    EXPECT(plan_in_memory(row, knit_default_effort, TIGHT_CABLE_MEMORY).kind == knit_Answer_impossible);
     free(row.loops.data);
   }
 }
@@ -413,15 +300,6 @@ static void test_bad_calls(void) {
   row.loops.data[7].target = (knit_Needle){.bed = 2, .index = 7};
   EXPECT(knit_try_plan(&heap, &row, knit_default_effort, &result) != knit_RETURNED);
   free(row.loops.data);
-}
-
-// Asks whether a plan is safe, and expects an answer and not a stop.
-static bool is_safe(knit_Row row, const knit_Pass *passes, size_t count) {
-  knit_Heap heap = {0};
-  bool verdict;
-  EXPECT(knit_try_is_safe_plan(&heap, &row, (knit_PassSlice){passes, count}, &verdict) == knit_RETURNED);
-  knit_free_heap(&heap);
-  return verdict;
 }
 
 static void test_damaged_plans(void) {
@@ -552,7 +430,7 @@ static void test_machine_sees_plaits(void) {
 
   row.loops.data[5].layer = 0;
   EXPECT(!machine_replay(&row, plaiting, NULL) && is_safe(row, plaiting.data, plaiting.size));
-  EXPECT(has_plan(run(in_one_layer(row), knit_default_effort)));
+  EXPECT(has_plan(plan_and_free(in_one_layer(row), knit_default_effort)));
 }
 
 static void test_layers(void) {
@@ -567,18 +445,12 @@ static void test_layers(void) {
 }
 
 static void test_wide_rows_that_repeat(void) {
-  EXPECT(run(without_layers(mixed_panel(8, 4)), 500000).kind == knit_Answer_gave_up);
-  Outcome copied = run(with_repeat(without_layers(mixed_panel(8, 4)), 18), 500000);
+  EXPECT(plan_and_free(without_layers(mixed_panel(8, 4)), 500000).kind == knit_Answer_gave_up);
+  Outcome copied = plan_and_free(with_repeat(without_layers(mixed_panel(8, 4)), 18), 500000);
   EXPECT(has_plan_within(copied, 7) && copied.is_in_step);
-  EXPECT(is_shortest(run(with_repeat(without_layers(mixed_panel(8, 4)), 18), knit_default_effort), 6));
-  EXPECT(is_shortest(run(with_repeat(mirrored_ropes(500, 3, 4), 16), knit_default_effort), 4));
-  EXPECT(is_shortest(run(with_repeat(mirrored_ropes(16, 3, 4), UINT64_MAX), knit_default_effort), 4));
-}
-
-static bool is_as_good(Outcome ours, Outcome theirs) {
-  if (ours.kind == knit_Answer_impossible) return !has_plan(theirs);
-  if (theirs.kind == knit_Answer_impossible || ours.min_passes < theirs.min_passes) return false;
-  return !has_plan(theirs) || has_plan_within(ours, theirs.pass_count);
+  EXPECT(is_shortest(plan_and_free(with_repeat(without_layers(mixed_panel(8, 4)), 18), knit_default_effort), 6));
+  EXPECT(is_shortest(plan_and_free(with_repeat(mirrored_ropes(500, 3, 4), 16), knit_default_effort), 4));
+  EXPECT(is_shortest(plan_and_free(with_repeat(mirrored_ropes(16, 3, 4), UINT64_MAX), knit_default_effort), 4));
 }
 
 // Whether or not the copies clash, the plan is safe and stays within its effort, and the answer squares
@@ -594,7 +466,7 @@ static void test_made_up_repeats(void) {
     row = repeated(row, repeat, repeat + 1 + random_below(160), random_below(4));
 
     uint64_t effort = (uint64_t)1 << (12 + random_below(11));
-    Outcome hinted = plan(row, effort), whole = run(with_repeat(row, 0), effort);
+    Outcome hinted = plan_row(row, effort), whole = plan_and_free(with_repeat(row, 0), effort);
     if (has_plan(hinted)) EXPECT(whole.kind != knit_Answer_impossible && whole.min_passes <= hinted.pass_count);
     if (has_plan(whole)) EXPECT(hinted.kind != knit_Answer_impossible && hinted.min_passes <= whole.pass_count);
     EXPECT(is_as_good(hinted, whole));
@@ -617,24 +489,24 @@ static void test_made_up_panels(void) {
 
     knit_Row row = repeating_panel(panel);
     uint64_t effort = (uint64_t)1 << (20 + random_below(5));
-    Outcome hinted = plan(row, effort), whole = run(with_repeat(row, 0), effort);
+    Outcome hinted = plan_row(row, effort), whole = plan_and_free(with_repeat(row, 0), effort);
     EXPECT(is_as_good(hinted, whole));
   }
 }
 
 // Copying a plan along such a row, and checking it, can be far more work than finding it.
 static void test_largest_rows_that_repeat(void) {
-  EXPECT(is_shortest(run(with_repeat(mirrored_ropes(2000, 3, 4), 16), knit_default_effort), 4));
+  EXPECT(is_shortest(plan_and_free(with_repeat(mirrored_ropes(2000, 3, 4), 16), knit_default_effort), 4));
   for (uint64_t effort = 100; effort <= knit_default_effort; effort *= 100) {
     // The simulated machine would take too long over these, if the effort were enough for a plan.
-    if (effort < knit_default_effort) run(with_repeat(mirrored_ropes(8000, 3, 4), 16), effort);
-    run(with_repeat(mirrored_ropes(8000, 3, UINT16_MAX), 32000), effort);
+    if (effort < knit_default_effort) plan_and_free(with_repeat(mirrored_ropes(8000, 3, 4), 16), effort);
+    plan_and_free(with_repeat(mirrored_ropes(8000, 3, UINT16_MAX), 32000), effort);
 
     // One loop has a plan of 2 passes, but every two of its copies would have to be compared.
-    run(in_one_layer(repeated(flat_row((int[]){30000}, 1, 2, UINT16_MAX, 0), 1, 30000, 0)), effort);
+    plan_and_free(in_one_layer(repeated(flat_row((int[]){30000}, 1, 2, UINT16_MAX, 0), 1, 30000, 0)), effort);
 
     // One loop has a plan of 2,000 passes.
-    run(repeated(flat_row((int[]){2000}, 1, 2, 1, 2000), 1, 60000, 0), effort);
+    plan_and_free(repeated(flat_row((int[]){2000}, 1, 2, 1, 2000), 1, 60000, 0), effort);
   }
 }
 
@@ -642,7 +514,7 @@ static void test_largest_rows_that_repeat(void) {
 // machine would take too long to replay it.
 static void test_memory_for_a_huge_copied_plan(void) {
   knit_Row row = repeated(flat_row((int[]){100}, 1, 2, 1, 100), 1, 60000, 0);
-  knit_Heap heap = {.limit = 29 << 20};
+  knit_Heap heap = {.limit = WORST_ROW_MEMORY};
   knit_AnswerOrNoSuchNeedle result;
   EXPECT(knit_try_plan(&heap, &row, knit_default_effort, &result) == knit_RETURNED);
   EXPECT(result.kind == knit_AnswerOrNoSuchNeedle_ok && result.ok.kind == knit_Answer_unproven);
@@ -655,31 +527,32 @@ static void test_memory_for_a_huge_copied_plan(void) {
 
 static void test_panels_from_either_end(void) {
   for (uint64_t repeat = 0; repeat <= 36; repeat += 36) {
-    EXPECT(has_plan_within(run(with_repeat(mixed_panel(8, 4), repeat), knit_default_effort), 9));
-    EXPECT(has_plan_within(run(with_repeat(from_other_end(mixed_panel(8, 4)), repeat), knit_default_effort), 9));
+    knit_Row row = with_repeat(mixed_panel(8, 4), repeat);
+    EXPECT(has_plan_within(plan_row(row, knit_default_effort), 9));
+    EXPECT(has_plan_within(plan_and_free(from_other_end(row), knit_default_effort), 9));
   }
 
-  EXPECT(has_plan_within(run(graded_panel(6, 4), knit_default_effort), 7));
-  EXPECT(has_plan_within(run(from_other_end(graded_panel(6, 4)), knit_default_effort), 7));
+  EXPECT(has_plan_within(plan_and_free(graded_panel(6, 4), knit_default_effort), 7));
+  EXPECT(has_plan_within(plan_and_free(from_other_end(graded_panel(6, 4)), knit_default_effort), 7));
 }
 
 // The limits are what these rows get with no repeat.
 static void test_panels_that_are_best_planned_whole(void) {
-  EXPECT(has_plan_within(run(repeating_panel((Panel){8, {1, 2, 3}, 2, 2, false}), knit_default_effort), 18));
-  EXPECT(has_plan_within(run(repeating_panel((Panel){8, {2, 4}, 3, 3, false}), knit_default_effort), 25));
-  EXPECT(has_plan_within(run(repeating_panel((Panel){6, {3, 2, 3}, 4, 3, true}), knit_default_effort), 9));
+  EXPECT(has_plan_within(plan_and_free(repeating_panel((Panel){8, {1, 2, 3}, 2, 2, false}), knit_default_effort), 18));
+  EXPECT(has_plan_within(plan_and_free(repeating_panel((Panel){8, {2, 4}, 3, 3, false}), knit_default_effort), 25));
+  EXPECT(has_plan_within(plan_and_free(repeating_panel((Panel){6, {3, 2, 3}, 4, 3, true}), knit_default_effort), 9));
 }
 
 static void test_ropes_at_other_efforts(void) {
   knit_Row row = repeating_panel((Panel){18, {3}, 2, 2, false});
   EXPECT(row.loops.size == 146 && row.repeat == 16);
-  EXPECT(has_plan_within(plan(row, 5000000), 21));
-  EXPECT(has_plan_within(plan(row, 10000000), 21));
-  EXPECT(has_plan_within(plan(row, 20000000), 19));
-  EXPECT(has_plan_within(plan(row, knit_default_effort), 18));
+  EXPECT(has_plan_within(plan_row(row, 5000000), 21));
+  EXPECT(has_plan_within(plan_row(row, 10000000), 21));
+  EXPECT(has_plan_within(plan_row(row, 20000000), 19));
+  EXPECT(has_plan_within(plan_row(row, knit_default_effort), 18));
 
   // The copied plan is as short as the whole row's, but only the whole row gives that lower bound.
-  Outcome most = run(row, 300000000);
+  Outcome most = plan_and_free(row, 300000000);
   EXPECT(has_plan_within(most, 18) && most.min_passes >= 8);
   EXPECT(most.pass_count < 18 || most.is_in_step);
 }
@@ -687,11 +560,11 @@ static void test_ropes_at_other_efforts(void) {
 static void test_stuck_row_that_repeats(void) {
   knit_Row row = repeated(tight_cable(20, 5, 1), 18, 198, 8);
   clock_t began = clock();
-  EXPECT(plan_within(row, knit_default_effort, 16 << 20).stuck_count == 3);
+  EXPECT(plan_in_memory(row, knit_default_effort, TIGHT_CABLE_MEMORY).stuck_count == 3);
   clock_t usual = clock() - began;
 
   began = clock();
-  EXPECT(plan_within(row, UINT64_MAX, 16 << 20).stuck_count == 3);
+  EXPECT(plan_in_memory(row, UINT64_MAX, TIGHT_CABLE_MEMORY).stuck_count == 3);
   EXPECT(clock() - began <= 3 * usual);
   free(row.loops.data);
 }
@@ -712,7 +585,7 @@ static void test_repeats(void) {
 }
 
 static bool gets_plan(CenterCable cable, int max_shift) {
-  return has_plan(run(center_cables(1, cable, max_shift), knit_default_effort));
+  return has_plan(plan_and_free(center_cables(1, cable, max_shift), knit_default_effort));
 }
 
 static void test_common_center_cables(void) {
@@ -736,7 +609,7 @@ static void test_made_up_center_cables(void) {
 
     // The hardest of these have many layouts to list, as a cable in tight yarn does.
     knit_Row row = center_cables(round % 3 ? 1 : 2 + random_below(15), cable, 1 + round % 4);
-    EXPECT(has_plan(plan_within(row, knit_default_effort, 16 << 20)));
+    EXPECT(has_plan(plan_in_memory(row, knit_default_effort, TIGHT_CABLE_MEMORY)));
     free(row.loops.data);
   }
 }
