@@ -1,3 +1,3 @@
 #!/bin/sh
-# Runs the C tests of repeats, apart from the rest, to keep test/hosts.sh under a minute. It runs in the package's folder.
-exec sh test/hosts.sh --repeats
+# Runs the C tests of repeats. It runs in the package's folder.
+exec sh hosts/c/run.sh tests/repeats

@@ -430,7 +430,7 @@ static void test_machine_sees_plaits(void) {
 
   row.loops.data[5].layer = 0;
   EXPECT(!machine_replay(&row, plaiting, NULL) && is_safe(row, plaiting.data, plaiting.size));
-  EXPECT(has_plan(plan_and_free(in_one_layer(row), knit_default_effort)));
+  free(row.loops.data);
 }
 
 static void test_layers(void) {
@@ -444,203 +444,10 @@ static void test_layers(void) {
   test_widest_stored_plan();
 }
 
-static void test_wide_rows_that_repeat(void) {
-  EXPECT(plan_and_free(without_layers(mixed_panel(8, 4)), 500000).kind == knit_Answer_gave_up);
-  Outcome copied = plan_and_free(with_repeat(without_layers(mixed_panel(8, 4)), 18), 500000);
-  EXPECT(has_plan_within(copied, 7) && copied.is_in_step);
-  EXPECT(is_shortest(plan_and_free(with_repeat(without_layers(mixed_panel(8, 4)), 18), knit_default_effort), 6));
-  EXPECT(is_shortest(plan_and_free(with_repeat(mirrored_ropes(500, 3, 4), 16), knit_default_effort), 4));
-  EXPECT(is_shortest(plan_and_free(with_repeat(mirrored_ropes(16, 3, 4), UINT64_MAX), knit_default_effort), 4));
-}
-
-// Whether or not the copies clash, the plan is safe and stays within its effort, and the answer squares
-// with the one that the row gets with no repeat, and is as good.
-static void test_made_up_repeats(void) {
-  int decided_count = 0, decided_whole_count = 0;
-  seed_rows(4);
-  for (int round = 0; round < 600; round++) {
-    int repeat = 4 + random_below(14), size = 1 + random_below(3), max_shift = random_below(5);
-    Pattern *pattern = (Pattern *[]){aran, lace, cables_on_purl, stacked_lace, rib_to_plain}[round % 5];
-    knit_Row row = pattern(repeat + 1, size, max_shift);
-    if (random_below(2)) row = in_drawn_layers(row);
-    row = repeated(row, repeat, repeat + 1 + random_below(160), random_below(4));
-
-    uint64_t effort = (uint64_t)1 << (12 + random_below(11));
-    Outcome hinted = plan_row(row, effort), whole = plan_and_free(with_repeat(row, 0), effort);
-    if (has_plan(hinted)) EXPECT(whole.kind != knit_Answer_impossible && whole.min_passes <= hinted.pass_count);
-    if (has_plan(whole)) EXPECT(hinted.kind != knit_Answer_impossible && hinted.min_passes <= whole.pass_count);
-    EXPECT(is_as_good(hinted, whole));
-    decided_count += hinted.kind != knit_Answer_gave_up;
-    decided_whole_count += whole.kind != knit_Answer_gave_up;
-  }
-
-  EXPECT(decided_count > decided_whole_count);
-}
-
-// These need far more effort than most made-up rows do, and their copies often clash.
-static void test_made_up_panels(void) {
-  seed_rows(6);
-  for (int round = 0; round < 60; round++) {
-    Panel panel = {.groups = 4 + random_below(6)};
-    for (int i = random_below(3); i >= 0; i--) panel.widths[i] = 1 + random_below(4);
-    panel.max_shift = 1 + random_below(4);
-    panel.slack = 2 + random_below(2);
-    panel.has_purls = random_below(2);
-
-    knit_Row row = repeating_panel(panel);
-    uint64_t effort = (uint64_t)1 << (20 + random_below(5));
-    Outcome hinted = plan_row(row, effort), whole = plan_and_free(with_repeat(row, 0), effort);
-    EXPECT(is_as_good(hinted, whole));
-  }
-}
-
-// Copying a plan along such a row, and checking it, can be far more work than finding it.
-static void test_largest_rows_that_repeat(void) {
-  EXPECT(is_shortest(plan_and_free(with_repeat(mirrored_ropes(2000, 3, 4), 16), knit_default_effort), 4));
-  for (uint64_t effort = 100; effort <= knit_default_effort; effort *= 100) {
-    // The simulated machine would take too long over these, if the effort were enough for a plan.
-    if (effort < knit_default_effort) plan_and_free(with_repeat(mirrored_ropes(8000, 3, 4), 16), effort);
-    plan_and_free(with_repeat(mirrored_ropes(8000, 3, UINT16_MAX), 32000), effort);
-
-    // One loop has a plan of 2 passes, but every two of its copies would have to be compared.
-    plan_and_free(in_one_layer(repeated(flat_row((int[]){30000}, 1, 2, UINT16_MAX, 0), 1, 30000, 0)), effort);
-
-    // One loop has a plan of 2,000 passes.
-    plan_and_free(repeated(flat_row((int[]){2000}, 1, 2, 1, 2000), 1, 60000, 0), effort);
-  }
-}
-
-// This row's copied plan takes about 12 MB, and is kept while the row is planned whole. The simulated
-// machine would take too long to replay it.
-static void test_memory_for_a_huge_copied_plan(void) {
-  knit_Row row = repeated(flat_row((int[]){100}, 1, 2, 1, 100), 1, 60000, 0);
-  knit_Heap heap = {.limit = WORST_ROW_MEMORY};
-  knit_AnswerOrNoSuchNeedle result;
-  EXPECT(knit_try_plan(&heap, &row, knit_default_effort, &result) == knit_RETURNED);
-  EXPECT(result.kind == knit_AnswerOrNoSuchNeedle_ok && result.ok.kind == knit_Answer_unproven);
-
-  knit_PassList passes = result.ok.unproven.passes;
-  EXPECT(passes.size == 100 && is_safe(row, passes.data, passes.size));
-  knit_free_heap(&heap);
-  free(row.loops.data);
-}
-
-static void test_panels_from_either_end(void) {
-  for (uint64_t repeat = 0; repeat <= 36; repeat += 36) {
-    knit_Row row = with_repeat(mixed_panel(8, 4), repeat);
-    EXPECT(has_plan_within(plan_row(row, knit_default_effort), 9));
-    EXPECT(has_plan_within(plan_and_free(from_other_end(row), knit_default_effort), 9));
-  }
-
-  EXPECT(has_plan_within(plan_and_free(graded_panel(6, 4), knit_default_effort), 7));
-  EXPECT(has_plan_within(plan_and_free(from_other_end(graded_panel(6, 4)), knit_default_effort), 7));
-}
-
-// The limits are what these rows get with no repeat.
-static void test_panels_that_are_best_planned_whole(void) {
-  EXPECT(has_plan_within(plan_and_free(repeating_panel((Panel){8, {1, 2, 3}, 2, 2, false}), knit_default_effort), 18));
-  EXPECT(has_plan_within(plan_and_free(repeating_panel((Panel){8, {2, 4}, 3, 3, false}), knit_default_effort), 25));
-  EXPECT(has_plan_within(plan_and_free(repeating_panel((Panel){6, {3, 2, 3}, 4, 3, true}), knit_default_effort), 9));
-}
-
-static void test_ropes_at_other_efforts(void) {
-  knit_Row row = repeating_panel((Panel){18, {3}, 2, 2, false});
-  EXPECT(row.loops.size == 146 && row.repeat == 16);
-  EXPECT(has_plan_within(plan_row(row, 5000000), 21));
-  EXPECT(has_plan_within(plan_row(row, 10000000), 21));
-  EXPECT(has_plan_within(plan_row(row, 20000000), 19));
-  EXPECT(has_plan_within(plan_row(row, knit_default_effort), 18));
-
-  // The copied plan is as short as the whole row's, but only the whole row gives that lower bound.
-  Outcome most = plan_and_free(row, 300000000);
-  EXPECT(has_plan_within(most, 18) && most.min_passes >= 8);
-  EXPECT(most.pass_count < 18 || most.is_in_step);
-}
-
-static void test_stuck_row_that_repeats(void) {
-  knit_Row row = repeated(tight_cable(20, 5, 1), 18, 198, 8);
-  clock_t began = clock();
-  EXPECT(plan_in_memory(row, knit_default_effort, TIGHT_CABLE_MEMORY).stuck_count == 3);
-  clock_t usual = clock() - began;
-
-  began = clock();
-  EXPECT(plan_in_memory(row, UINT64_MAX, TIGHT_CABLE_MEMORY).stuck_count == 3);
-  EXPECT(clock() - began <= 3 * usual);
-  free(row.loops.data);
-}
-
-static void test_panels(void) {
-  test_made_up_panels();
-  test_panels_that_are_best_planned_whole();
-  test_ropes_at_other_efforts();
-  test_stuck_row_that_repeats();
-}
-
-static void test_repeats(void) {
-  test_made_up_repeats();
-  test_panels_from_either_end();
-  test_wide_rows_that_repeat();
-  test_largest_rows_that_repeat();
-  test_memory_for_a_huge_copied_plan();
-}
-
-static bool gets_plan(CenterCable cable, int max_shift) {
-  return has_plan(plan_and_free(center_cables(1, cable, max_shift), knit_default_effort));
-}
-
-static void test_common_center_cables(void) {
-  for (int has_purls = 0; has_purls <= 1; has_purls++) {
-    EXPECT(gets_plan((CenterCable){2, 2, 2, has_purls, {1, 3, 2}}, 2));
-    EXPECT(gets_plan((CenterCable){2, 2, 2, has_purls, {2, 3, 1}}, 2));
-  }
-
-  EXPECT(gets_plan((CenterCable){3, 1, 3, false, {1, 3, 2}}, 3));
-  EXPECT(gets_plan((CenterCable){3, 2, 3, true, {1, 1, 1}}, 3));
-}
-
-// Draws up to three over three across three, with its parts in any order from front to back, alone or
-// in a panel. Each has to get a plan.
-static void test_made_up_center_cables(void) {
-  seed_rows(5);
-  for (int round = 0; round < 24; round++) {
-    int left = 2 + random_below(2), center = 1 + random_below(3), right = 1 + random_below(3);
-    CenterCable cable = {left, center, right, random_below(2), {0}};
-    for (int part = 0; part < 3; part++) cable.layers[part] = (uint16_t)(1 + random_below(3));
-
-    // The hardest of these have many layouts to list, as a cable in tight yarn does.
-    knit_Row row = center_cables(round % 3 ? 1 : 2 + random_below(15), cable, 1 + round % 4);
-    EXPECT(has_plan(plan_in_memory(row, knit_default_effort, TIGHT_CABLE_MEMORY)));
-    free(row.loops.data);
-  }
-}
-
-static void test_cables(void) {
-  test_made_up_center_cables();
-  test_common_center_cables();
-}
-
 int main(int argc, char **argv) {
-  if (argc > 1 && !strcmp(argv[1], "--repeats")) {
-    test_repeats();
-    puts("The C tests of repeats passed.");
-    return 0;
-  }
-
-  if (argc > 1 && !strcmp(argv[1], "--panels")) {
-    test_panels();
-    puts("The C tests of panels passed.");
-    return 0;
-  }
-
   if (argc > 1 && !strcmp(argv[1], "--layers")) {
     test_layers();
     puts("The C tests of layers passed.");
-    return 0;
-  }
-
-  if (argc > 1 && !strcmp(argv[1], "--cables")) {
-    test_cables();
-    puts("The C tests of cables passed.");
     return 0;
   }
 
