@@ -301,3 +301,10 @@ knit_Row feather_and_fan(int repeats, int max_shift) {
   for (int i = 0; i < repeats * 18; i++) move_by(&row.loops.data[i], offsets[i % 18]);
   return with_enough_yarn(row);
 }
+
+knit_Row long_walk(void) {
+  knit_Row row = plain_row(1, 1, 0);
+  row.loops.data[0] = (knit_Loop){front(0), front(30), 0, 0};
+  row.needle_count = 40;
+  return row;
+}

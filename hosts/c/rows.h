@@ -98,6 +98,11 @@ typedef struct {
 // `count` such cables, between pairs of plain loops in layer 1. Their slack is 4, and not 2.
 knit_Row center_cables(int count, CenterCable cable, int max_shift);
 
+// ---- A row of one loop ----
+
+// It walks 30 needles along a bed that slides 1, which takes a pass for each needle.
+knit_Row long_walk(void);
+
 // ---- Changes to a row ----
 // Use the row that each returns in place of the one that it was given.
 
