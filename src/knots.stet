@@ -41,7 +41,7 @@ fn solve_with_layers(row: Row, edit effort: Effort) -> List<Pass>? {
       fail TooWound {}
     }
     :enclosed(knots) => {
-      if not is_knotted(row, pairs, Set.of(knots), edit effort) {
+      if not is_knotted(row, pairs, Set.of(knots.keys()), edit effort) {
         panic("the search missed a knot")
       }
 

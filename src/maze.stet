@@ -94,11 +94,11 @@ data NoTurns {}
 // How a state was first reached, from the one at the position `parent`.
 data Origin { parent: Size, shift: Shift, needle: Needle }
 
-type Ending<Turns> =
+type Ending<Turns: Key> =
   // These passes take the loops to their targets, with no turns left to make.
   | arrived(List<Pass>)
   // These are all the states that the loops can get into.
-  | enclosed(List<State<Turns>>)
+  | enclosed(Map<State<Turns>, Origin?>)
 
 // Returns a plan for a row that has no layers, or none if it's impossible.
 fn solve_without_layers(row: Row, edit effort: Effort) -> List<Pass>? {
@@ -110,8 +110,7 @@ fn solve_without_layers(row: Row, edit effort: Effort) -> List<Pass>? {
   match take walk(row, NoTurns {}, 0, (_, _, edit _) => NoTurns {}, _ => 0, edit effort) {
     :arrived(passes) => passes
     :enclosed(states) => {
-      var layouts = Set<List<Needle>>()
-      for state in take states { layouts.add(state.layout) }
+      layouts = Set.of(states.map((state, _) => state.layout))
       if not is_dead_end(row, layouts, edit effort) { panic("the search missed a layout") }
       none
     }
@@ -173,7 +172,7 @@ fn walk<Turns: Key + Copy + Owned, E>(
     }
   }
 
-  :enclosed(seen.keys())
+  :enclosed(seen)
 }
 
 fn distance(layout: [Needle], targets: [Needle]) -> Int {
